@@ -1,0 +1,114 @@
+// Says what a controller means, by walking its tree. The builds are judged against this.
+import ./encoding { Value }
+import ./syntax { Condition, Controller, Expression, Operator, Relation, Statement }
+
+const max_passes = 1_000_000
+
+pub table Problem  | message: Str {
+  overflow         | "a result doesn't fit in 32 bits"
+  division_by_zero | "division by zero"
+  endless_loop     | "loops made more than 1,000,000 passes in one cycle"
+}
+
+// A bug in the controller itself. Cycles count from 0.
+pub data Mistake { problem: Problem, line: Int, cycle: Int }
+
+// `outputs` has every output of each cycle that was finished, cycle by cycle.
+pub data Run { outputs: List<Value>, mistake: Mistake? }
+
+type State { values: List<Value>, line: Int = 0, passes: Int = 0 }
+
+pub fn run(controller: Controller, readings: [Value]) -> Run {
+  require readings.size == controller.cycles * controller.sensors.size
+
+  var state = State { values: controller.variables.map(variable => variable.initial) }
+  var outputs = List<Value>()
+  for cycle in 0..controller.cycles {
+    for index, sensor in controller.sensors {
+      state.values[sensor.variable] = readings[cycle * controller.sensors.size + index]
+    }
+
+    state.passes = 0
+    state.execute(controller.body) catch problem {
+      return Run { outputs, mistake: Mistake { problem, line: state.line, cycle } }
+    }
+
+    for variable in controller.outputs { outputs.push(state.values[variable]) }
+  }
+
+  Run { outputs, mistake: none }
+}
+
+fn State.execute(edit self, body: [Statement]) {
+  for statement in body {
+    match statement {
+      :assign(assignment) => {
+        @line = assignment.line
+        @values[assignment.variable] = @evaluate(assignment.value)
+      }
+      :choose(arms, otherwise) => {
+        chosen = arms.find_where(arm => @holds_at(arm.line, arm.condition))
+        if chosen is some(index) { @execute(arms[index].body) } else { @execute(otherwise) }
+      }
+      :repeat(repeated) => while @holds_at(repeated.line, repeated.condition) {
+        @passes += 1
+        if @passes > max_passes { fail Problem.endless_loop }
+        @execute(repeated.body)
+      }
+    }
+  }
+}
+
+fn State.holds_at(edit self, line: Int, condition: Condition) -> Bool {
+  @line = line
+  @holds(condition)
+}
+
+fn State.holds(self, condition: Condition) -> Bool {
+  match condition {
+    :compare(relation, left, right) => compare(relation, @evaluate(left), @evaluate(right))
+    :negation(inner) => not @holds(inner)
+    :all_of(parts) => parts.all(part => @holds(part))
+    :any_of(parts) => parts.any(part => @holds(part))
+  }
+}
+
+fn State.evaluate(self, expression: Expression) -> Value {
+  match expression {
+    :number(value) => value
+    :variable(variable) => @values[variable]
+    :chain(first, steps) => {
+      var value = @evaluate(first)
+      for step in steps {
+        value = calculate(step.operator, value, @evaluate(step.operand))
+      }
+
+      value
+    }
+  }
+}
+
+fn compare(relation: Relation, left: Value, right: Value) -> Bool {
+  match relation {
+    :equal => left == right
+    :not_equal => left != right
+    :at_most => left <= right
+    :at_least => left >= right
+    :less => left < right
+    :greater => left > right
+  }
+}
+
+// Division is Euclidean: the remainder is never negative.
+fn calculate(operator: Operator, left: Value, right: Value) -> Value {
+  if operator is :divide | :remainder and right == 0 { fail Problem.division_by_zero }
+  exact = match operator {
+    :add => left + right
+    :subtract => left - right
+    :multiply => left * right
+    :divide => left.floor_div(right.abs()) * right.sign()
+    :remainder => left.floor_mod(right.abs())
+  }
+
+  Value.of(exact) else fail Problem.overflow
+}
