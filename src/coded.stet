@@ -1,0 +1,280 @@
+// Compiles a controller to AN-coded arithmetic.
+//
+// Nothing is checked until the end of the cycle. An error leaves a wrong signature in a variable or
+// in the flow register, and that spreads to an output, where the checker finds it.
+//
+// Each result is written in two steps: first with whatever offset the operation leaves, and then
+// corrected in place. If one instruction did both, skipping it would leave the register's old code
+// word, which is valid.
+import ./assembler { Assembler, Label }
+import ./encoding { Signature, encode, multiplier, word_limit }
+import ./flow { Residue }
+import ./lowering { Backend, Place }
+import ./machine_code { CellId, Opcode, Program }
+import ./syntax { Controller, Operator, Relation }
+
+// A cell that holds A * value + signature.
+data Word { cell: CellId, signature: Signature }
+
+type Compiler {
+  out: Assembler,
+  last_signature: Signature,
+  variables: List<Word> = [],
+  temporaries: Map<Size, Word> = Map(),
+  flow: CellId,
+  expected_flow: Residue?,            // none after a jump, until the next label
+  label_flows: List<Signature> = [],  // what every path brings to each label
+  a: CellId,                          // These three are scratch, within one operation.
+  b: CellId,
+  c: CellId,
+}
+
+const starting_flow: Signature = 20_011
+
+pub fn compile(controller: Controller) -> Program {
+  var compiler = Compiler.new(controller)
+  var sensors = List<Signature>(), outputs = List<Signature>()
+  for index, sensor in controller.sensors {
+    sensors.push(compiler.sense(index, compiler.variables[sensor.variable]))
+  }
+
+  lowering.lower(edit compiler, controller.body)
+
+  compiler.start_line(0)
+  for index, variable in controller.outputs {
+    outputs.push(compiler.send(u32(index), compiler.variables[variable]))
+  }
+
+  compiler.steer_flow(starting_flow)
+  compiler.out.emit(:commit)
+  compiler.out.finish(controller, :coded(sensors, outputs))
+}
+
+fn Compiler.new(controller: Controller) -> Compiler {
+  var out = Assembler()
+  flow_cell = out.new_register("$flow", starting_flow)
+  (a, b, c) = (out.new_register("$a"), out.new_register("$b"), out.new_register("$c"))
+  var compiler = Compiler {
+    out,
+    last_signature: starting_flow,
+    flow: flow_cell,
+    expected_flow: starting_flow,
+    a,
+    b,
+    c,
+  }
+
+  for variable in controller.variables {
+    signature = compiler.new_signature()
+    cell = compiler.out.new_register(variable.name, encode(variable.initial, signature))
+    compiler.variables.push(Word { cell, signature })
+  }
+
+  compiler
+}
+
+fn Compiler.new_signature(edit self) -> Signature {
+  @last_signature = encoding.next_signature(@last_signature)
+  @last_signature
+}
+
+// Returns the signature that the sensor has to deliver.
+fn Compiler.sense(edit self, index: Int, to: Word) -> Signature {
+  signature = @new_signature()
+  @out.emit(:sense, to.cell, @out.constant(index))
+  @correct(to, signature)
+  signature
+}
+
+// Sends an output with the flow added in, and returns the signature that the checker has to expect.
+fn Compiler.send(edit self, index: u32, output: Word) -> Signature {
+  sent = Word { cell: @a, signature: @new_signature() }
+
+  // Only the flow's remainder is added, or a flow that was off by A would change the value.
+  @out.emit_with(:rem, @a, @flow, multiplier)
+  @out.emit(:add, @a, @a, output.cell)
+  @correct(sent, @current_flow() + output.signature)
+  @out.emit(:send, index, @a)
+  sent.signature
+}
+
+Compiler is Backend {
+  fn start_line(edit self, line: Int) { @out.line = line }
+
+  fn assign(edit self, to: Place, from: Place) {
+    source = @operand(from)
+    @copy_word(@destination(to), source.cell, source.signature)
+  }
+
+  fn calculate(edit self, to: Place, operator: Operator, left: Place, right: Place) {
+    (x, y) = (@operand(left), @operand(right))
+    result = @destination(to)
+    match operator {
+      :add => {
+        @out.emit(:add, result.cell, x.cell, y.cell)
+        @correct(result, x.signature + y.signature)
+      }
+      :subtract => @subtract(result, x, y)
+      :multiply => @multiply(result, x, y)
+      :divide => {
+        @divide(x, y)
+        @copy_word(result, @a, 0)
+      }
+      :remainder => {
+        @divide(x, y)
+        @copy_word(result, @c, x.signature)
+      }
+    }
+
+    if operator is not :remainder { @out.emit_with(:bound, 0, result.cell, word_limit) }
+  }
+
+  fn new_label(edit self) -> Label {
+    @label_flows.push(@new_signature())
+    @out.new_label()
+  }
+
+  // There's no correction after a jump. It would make the flow right if that jump were skipped.
+  fn place(edit self, label: Label) {
+    if @expected_flow is not none { @steer_flow(@label_flows[label]) }
+    @out.place(label)
+    @expected_flow = @label_flows[label]
+  }
+
+  fn jump(edit self, label: Label) {
+    @steer_flow(@label_flows[label])
+    @out.emit(:jump, label)
+    @expected_flow = none
+  }
+
+  fn jump_if(edit self, relation: Relation, left: Place, right: Place, label: Label) {
+    (x, y) = (@operand(left), @operand(right))
+    match relation {
+      :less => @jump_on_order(x, y, true, label)
+      :at_least => @jump_on_order(x, y, false, label)
+      :greater => @jump_on_order(y, x, true, label)
+      :at_most => @jump_on_order(y, x, false, label)
+      :not_equal => {
+        @jump_on_order(x, y, true, label)
+        @jump_on_order(y, x, true, label)
+      }
+      :equal => {
+        unequal = @new_label()
+        @jump_on_order(x, y, true, unequal)
+        @jump_on_order(y, x, false, label)
+        @place(unequal)
+      }
+    }
+  }
+}
+
+fn Compiler.operand(edit self, place: Place) -> Word {
+  match place {
+    :number(value) => {
+      signature = @new_signature()
+      Word { cell: @out.constant(encode(value, signature)), signature }
+    }
+    :variable(variable) => @variables[variable]
+    :temporary(depth) =>
+      @temporaries.get(depth) else panic("a temporary is written before it's read")
+  }
+}
+
+// A temporary gets a new signature for each result, so look up the operands first.
+fn Compiler.destination(edit self, place: Place) -> Word {
+  if place is :temporary(depth) {
+    @temporaries[depth] = Word { cell: @out.temporary(depth), signature: @new_signature() }
+  }
+
+  @operand(place)
+}
+
+// Gives a word its signature, when its cell holds A * value + offset.
+fn Compiler.correct(edit self, word: Word, offset: Int) {
+  @out.emit(:add, word.cell, word.cell, @out.constant(word.signature - offset), word.signature)
+}
+
+fn Compiler.copy_word(edit self, to: Word, from: CellId, offset: Int) {
+  @out.emit(:move, to.cell, from)
+  @correct(to, offset)
+}
+
+// Leaves A * value in the register.
+fn Compiler.strip(edit self, register: CellId, word: Word) {
+  @out.emit(:move, register, word.cell)
+  @out.emit_with(:sub, register, register, word.signature)
+}
+
+fn Compiler.subtract(edit self, result: Word, x: Word, y: Word) {
+  @out.emit(:sub, result.cell, x.cell, y.cell)
+  @correct(result, x.signature - y.signature)
+}
+
+// Words with no signature could stand in for each other, so x keeps its own, and its share is taken
+// out of the product. The product gets a new one before the division, because a division with
+// swapped operands gives 0.
+fn Compiler.multiply(edit self, result: Word, x: Word, y: Word) {
+  signature = @new_signature()
+  @strip(@b, y)                    // Ay
+  @out.emit(:mul, @a, x.cell, @b)  // (Ax + Bx)Ay
+  @out.emit_with(:mul, @b, @b, x.signature)
+  @out.emit(:sub, @a, @a, @b)  // AAxy
+  @out.emit_with(:add, @a, @a, multiplier * signature)
+  @out.emit_with(:div, result.cell, @a, multiplier)  // Axy + B
+  @correct(result, signature)
+}
+
+// Leaves A * quotient in a, and A * remainder + x's signature in c.
+//
+// Division doesn't preserve the code, so the processor's quotient is only taken as a guess. It's
+// encoded, the remainder is worked out from that, and the flow records that 0 <= remainder < |y|.
+// No other quotient passes.
+fn Compiler.divide(edit self, x: Word, y: Word) {
+  @strip(@b, y)                                  // Ay
+  @out.emit_with(:sub, @a, x.cell, x.signature)  // Ax
+  @out.emit(:div, @a, @a, @b)                    // q
+  @out.emit_with(:mul, @a, @a, multiplier)       // Aq
+  @out.emit_with(:div, @c, @a, multiplier)       // q again, read from the word that's kept
+  @out.emit(:mul, @c, @c, @b)                    // Aqy
+  @out.emit(:sub, @c, x.cell, @c, x.signature)   // Ar + Bx
+  @out.emit(:abs, @b, @b)
+  @out.emit(:sub, @b, @c, @b, x.signature)  // A(r - |y|) + Bx
+  @fold_known_sign(Word { cell: @b, signature: x.signature }, true)
+  @fold_known_sign(Word { cell: @c, signature: x.signature }, false)
+}
+
+// Jumps if `x < y` has the given answer. Each way out expects its own flow.
+fn Compiler.jump_on_order(edit self, x: Word, y: Word, is_less: Bool, label: Label) {
+  difference = Word { cell: @a, signature: @new_signature() }
+  @subtract(difference, x, y)
+  taken = flow.after_decision(@current_flow(), difference.signature, is_less)
+  not_taken = flow.after_decision(@current_flow(), difference.signature, not is_less)
+  shift = @label_flows[label] - taken
+  @fold(difference.cell, shift)
+  @out.emit(if is_less { :jlt } else { :jge }, label, difference.cell)
+  @expected_flow = (not_taken + shift).floor_mod(multiplier)
+}
+
+fn Compiler.fold_known_sign(edit self, word: Word, is_negative: Bool) {
+  @fold(word.cell, 0)
+  @expected_flow = flow.after_decision(@current_flow(), word.signature, is_negative)
+}
+
+// Folds a word's signature and sign into the flow, and adds `shift`. This overwrites b.
+fn Compiler.fold(edit self, cell: CellId, shift: Int) {
+  @out.emit_with(:remu, @b, cell, multiplier)
+  @out.emit_with(:mul, @flow, @flow, flow.factor)
+  @out.emit(:add, @flow, @flow, @b)
+  if shift != 0 { @out.emit_with(:add, @flow, @flow, shift) }
+  @out.emit_with(:rem, @flow, @flow, multiplier)
+}
+
+// Brings the flow to where paths meet. It adds and never sets, so a wrong flow stays wrong.
+fn Compiler.steer_flow(edit self, signature: Signature) {
+  @correct(Word { cell: @flow, signature }, @current_flow())
+  @expected_flow = signature
+}
+
+fn Compiler.current_flow(self) -> Residue {
+  @expected_flow else panic("every jump is followed by a label")
+}
