@@ -9,6 +9,7 @@
 import ./assembler { Assembler, Label }
 import ./encoding { Signature, encode, multiplier, word_limit }
 import ./flow { Residue }
+import ./headroom
 import ./lowering { Backend, Place }
 import ./machine_code { CellId, Opcode, Program }
 import ./syntax { Controller, Operator, Relation }
