@@ -53,6 +53,6 @@ pub data Program {
   wiring: Wiring,
   sensor_count: Size,
   cycles: Cycles,
-  registers: List<Register>,
-  origins: List<Origin>,  // one for each instruction
+  registers: List<Register>,  // in the order of their cells
+  origins: List<Origin>,      // one for each instruction
 }

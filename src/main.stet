@@ -3,21 +3,30 @@
 import cli
 import io
 import system
+import ./coded
 import ./interpreter { Mistake }
+import ./listing
 import ./parser
+import ./plain
 import ./ride { Seed }
 import ./ride_report
 import ./syntax { Controller }
 
 // Compiles cable-car controllers to AN-coded arithmetic, and counts the faults that go undetected.
 type Command =
-  | run(file: cli.File, RunOptions)  // print a ride without faults
+  | run(file: cli.File, RunOptions)          // print a ride without faults
+  | compile(file: cli.File, CompileOptions)  // print the coded build's machine code
 
 data RunOptions {
   seed: Seed = 1,  // chooses the sensors' readings
 }
 
+data CompileOptions {
+  plain: Bool,  // print the plain build's instead
+}
+
 Command is cli.Cli
+CompileOptions is cli.Cli
 RunOptions is cli.Cli
 
 type Failure { exit_code: u8, message: Text }
@@ -49,9 +58,15 @@ fn run(file: cli.File, seed: Seed) {
   if reference.mistake is some(mistake) { fail mistake_failure(file, seed, mistake) }
 }
 
+fn compile(file: cli.File, is_plain: Bool) {
+  controller = load(file)
+  print(listing.text(if is_plain { plain.compile(controller) } else { coded.compile(controller) }))
+}
+
 fn perform(command: Command) {
   match command {
     :run(file, options) => run(file, options.seed)
+    :compile(file, options) => compile(file, options.plain)
   }
 }
 

@@ -51,3 +51,26 @@ test "a missing file or a wrong option exits with 2" with scenarios {
     expect run_command("run counter --seed -1").exit_code == 2
   })
 }
+
+test "compile lists either build" with scenarios {
+  with_tool(() => {
+    expect run_command("compile counter --plain").stdout.ends_with("""
+      address  line  instruction
+            0        sense step, 0
+            1     5  add total, total, step
+            2     5  bound total, 2147483648
+            3     6  jge @6, 4, total
+            4     6  move brake, 1
+            5     6  jump @7
+            6     6  move brake, 0
+            7        send out0, total
+            8        send out1, brake
+            9        commit
+
+      """)
+
+    listed = run_command("compile counter").stdout
+    expect listed.contains("\nbrake           46525\n")  // 46309 * 1 + 216
+    expect listed.contains("\n     14     6  add brake, brake, -25080           216\n")
+  })
+}
