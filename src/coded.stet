@@ -104,7 +104,7 @@ Compiler is Backend {
 
   fn assign(edit self, to: Place, from: Place) {
     source = @operand(from)
-    @copy_word(@destination(to), source.cell, source.signature)
+    @copy_word(@destination(to), source)
   }
 
   fn calculate(edit self, to: Place, operator: Operator, left: Place, right: Place) {
@@ -117,14 +117,7 @@ Compiler is Backend {
       }
       :subtract => @subtract(result, x, y)
       :multiply => @multiply(result, x, y)
-      :divide => {
-        @divide(x, y)
-        @copy_word(result, @a, 0)
-      }
-      :remainder => {
-        @divide(x, y)
-        @copy_word(result, @c, x.signature)
-      }
+      :divide | :remainder => @divide(result, x, y, wants_remainder: operator is :remainder)
     }
 
     if operator is not :remainder { @out.emit_with(:bound, 0, result.cell, word_limit) }
@@ -195,15 +188,16 @@ fn Compiler.correct(edit self, word: Word, offset: Int) {
   @out.emit(:add, word.cell, word.cell, @out.constant(word.signature - offset), word.signature)
 }
 
-fn Compiler.copy_word(edit self, to: Word, from: CellId, offset: Int) {
-  @out.emit(:move, to.cell, from)
-  @correct(to, offset)
+fn Compiler.copy_word(edit self, to: Word, from: Word) {
+  @out.emit(:move, to.cell, from.cell)
+  @correct(to, from.signature)
 }
 
-// Leaves A * value in the register.
+// Leaves A * value in the register. It adds, because a swapped `sub` would leave -A * value, which
+// looks just as valid.
 fn Compiler.strip(edit self, register: CellId, word: Word) {
   @out.emit(:move, register, word.cell)
-  @out.emit_with(:sub, register, register, word.signature)
+  @out.emit_with(:add, register, register, -word.signature)
 }
 
 fn Compiler.subtract(edit self, result: Word, x: Word, y: Word) {
@@ -211,37 +205,44 @@ fn Compiler.subtract(edit self, result: Word, x: Word, y: Word) {
   @correct(result, x.signature - y.signature)
 }
 
-// Words with no signature could stand in for each other, so x keeps its own, and its share is taken
-// out of the product. The product gets a new one before the division, because a division with
-// swapped operands gives 0.
+// The bare product AAxy is never in a register, because a 0 or any other bare word could stand in
+// for it. So x keeps its signature, and one addition both takes out that signature's share and puts
+// in a new one.
 fn Compiler.multiply(edit self, result: Word, x: Word, y: Word) {
   signature = @new_signature()
   @strip(@b, y)                    // Ay
   @out.emit(:mul, @a, x.cell, @b)  // (Ax + Bx)Ay
-  @out.emit_with(:mul, @b, @b, x.signature)
-  @out.emit(:sub, @a, @a, @b)  // AAxy
-  @out.emit_with(:add, @a, @a, multiplier * signature)
-  @out.emit_with(:div, result.cell, @a, multiplier)  // Axy + B
+  @out.emit_with(:mul, @b, @b, -x.signature)
+  @out.emit_with(:add, @b, @b, multiplier * signature)  // AB - BxAy
+  @out.emit(:add, @a, @a, @b)                           // AAxy + AB
+  @out.emit_with(:div, result.cell, @a, multiplier)     // Axy + B
   @correct(result, signature)
 }
 
-// Leaves A * quotient in a, and A * remainder + x's signature in c.
-//
 // Division doesn't preserve the code, so the processor's quotient is only taken as a guess. It's
-// encoded, the remainder is worked out from that, and the flow records that 0 <= remainder < |y|.
-// No other quotient passes.
-fn Compiler.divide(edit self, x: Word, y: Word) {
+// encoded, the remainder is worked out from that word, and the flow records that
+// 0 <= remainder < |y|. No other quotient passes.
+fn Compiler.divide(edit self, result: Word, x: Word, y: Word, wants_remainder: Bool) {
+  quotient = Word { cell: @a, signature: @new_signature() }
+  remainder = Word { cell: @c, signature: @new_signature() }
+  margin = Word { cell: @b, signature: @new_signature() }
   @strip(@b, y)                                  // Ay
   @out.emit_with(:sub, @a, x.cell, x.signature)  // Ax
   @out.emit(:div, @a, @a, @b)                    // q
-  @out.emit_with(:mul, @a, @a, multiplier)       // Aq
-  @out.emit_with(:div, @c, @a, multiplier)       // q again, read from the word that's kept
-  @out.emit(:mul, @c, @c, @b)                    // Aqy
-  @out.emit(:sub, @c, x.cell, @c, x.signature)   // Ar + Bx
+  @out.emit_with(:mul, @a, @a, multiplier)
+  @correct(quotient, 0)                     // Aq + B
+  @out.emit_with(:div, @c, @a, multiplier)  // q again
+  @out.emit(:mul, @c, @c, @b)
+  @out.emit(:sub, @c, x.cell, @c)
+  @correct(remainder, x.signature)  // Ar + B
   @out.emit(:abs, @b, @b)
-  @out.emit(:sub, @b, @c, @b, x.signature)  // A(r - |y|) + Bx
-  @fold_known_sign(Word { cell: @b, signature: x.signature }, true)
-  @fold_known_sign(Word { cell: @c, signature: x.signature }, false)
+  @out.emit(:sub, @b, @c, @b)
+  @correct(margin, remainder.signature)  // A(r - |y|) + B
+
+  // This comes first, because a fold leaves the remainder's signature in b, where it reads as a 0.
+  @copy_word(result, if wants_remainder { remainder } else { quotient })
+  @fold_known_sign(margin, is_negative: true)
+  @fold_known_sign(remainder, is_negative: false)
 }
 
 // Jumps if `x < y` has the given answer. Each way out expects its own flow.

@@ -14,14 +14,14 @@ pub proof fn legal_products_fit(x: Value, bx: Signature, y: Value, signature: Si
   require is_legal(x * y)
 
   claim fits((multiplier * x + bx) * (multiplier * y))
-  claim fits(multiplier * y * bx)
+  claim fits(multiplier * y * -bx) and fits(multiplier * y * -bx + multiplier * signature)
   claim fits(multiplier * multiplier * x * y + multiplier * signature)
 }
 
-pub proof fn divisions_fit(x: Value, y: Value, quotient: Int) {
+pub proof fn divisions_fit(x: Value, y: Value, quotient: Int, signature: Signature) {
   require 0 <= x - quotient * y < max(y, -y)
 
-  claim fits(multiplier * quotient) and fits(quotient * (multiplier * y))
+  claim fits(multiplier * quotient + signature) and fits(quotient * (multiplier * y))
 }
 
 // The `bound` instruction after each operation traps just when the interpreter finds an overflow.

@@ -1,0 +1,87 @@
+import ./coded
+import ./interpreter
+import ./outcome { Outcome }
+import ./parser
+import ./plain
+import ./syntax { Operator, Relation }
+
+// Every fault of one kind that could strike an instruction.
+fn every_fault(kind: Kind, program: Program) -> List<Fault> {
+  cells = program.registers.map(register => register.cell)
+  match kind {
+    :flip_register =>
+      cells.flat_map(cell => List.filled_by(64, bit => Fault.flip_register(cell, bit)))
+    :flip_address => List.filled_by(address_bits(program), bit => Fault.flip_address(bit))
+    :swap => [:swap]
+    :misread =>
+      (cells + [zero]).flat_map(cell => [Fault.misread_left(cell), Fault.misread_right(cell)])
+    :skip => [:skip]
+  }
+}
+
+// Tries each of those at each step of a ride, and describes the ones that let a wrong output out.
+fn escapes(body: Str, kind: Kind, is_coded: Bool = true) -> List<Text> {
+  controller = parser.parse("cycles 3 sensor a in 0..0 sensor b in 0..0 output x = 0 {body}")
+  program = if is_coded { coded.compile(controller) } else { plain.compile(controller) }
+  readings: List<Value> = [100, 10, -7, 3, -5, -5]
+  expected = interpreter.run(controller, readings).outputs
+  var found = List<Text>(), healthy = Processor(program)
+  loop {
+    for fault in every_fault(kind, program) {
+      var cpu = copy healthy
+      ending = inject(fault, edit cpu, program, readings) else cpu.run(program, readings, 2000)
+      if outcome.judge(expected, cpu.released, ending) is :wrong {
+        found.push("{fault} at address {healthy.address} in cycle {healthy.cycle}")
+      }
+    }
+
+    if healthy.run(program, readings, healthy.steps + 1) is not none { return found }
+  }
+}
+
+const data_faults: List<Kind> = [:flip_register, :swap, :misread, :skip]
+
+test "no data fault or skip gets past coded arithmetic" {
+  expect escapes("x = a {each(Operator.all).symbol} b", each(data_faults)) == []
+}
+
+test "no data fault or skip gets past a coded branch" {
+  body = "if a {each(Relation.all).symbol} b \{ x = 1 } else \{ x = 2 }"
+  expect escapes(body, each(data_faults)) == []
+}
+
+test "no data fault or skip gets past a coded loop" {
+  expect escapes("x = 0 while x < 3 and x < a \{ x = x + 1 }", each(data_faults)) == []
+}
+
+test "every kind of fault gets past a plain build" {
+  expect escapes("x = a - b", each(Kind.all), is_coded: false) != []
+}
+
+test "a jump over a whole assignment gets past a coded build" {
+  expect escapes("x = a x = b x = x + a", :flip_address) != []
+}
+
+test "each fault does what its name says" {
+  program = plain.compile(parser.parse("cycles 1 var a = 9 var b = 2 output x = 5 x = a - b"))
+  (fault, expected) = each(
+    (Fault.flip_register(1, 2), 11),
+    (Fault.flip_address(1), 5),
+    (Fault.swap, -7),
+    (Fault.misread_left(3), 3),
+    (Fault.misread_right(3), 4),
+    (Fault.skip, 5),
+  )
+
+  var cpu = Processor(program)
+  expect inject(fault, edit cpu, program, []) is none
+  expect cpu.run(program, [], 9) == :finished
+  expect cpu.released == [expected]
+}
+
+test "a wrong operand is never the right one" (seed: u16) {
+  program = plain.compile(parser.parse("cycles 1 var a = 9 output x = 5 x = a - x"))
+  var rng = random.new(seed)
+  fault = draw(:misread, program, program.code[0], edit rng)
+  expect fault is :misread_left(0 | 2) | :misread_right(0 | 1)
+}
