@@ -12,7 +12,7 @@ sensor tilt in -45..45
 
 var average_load = 3500
 var bits = 0
-var door = 0
+var doors_left = 0
 var open_doors = 0
 var ready_for = 0
 
@@ -22,12 +22,12 @@ output warning = 0  # the number of open doors, or 9 for a bad load
 average_load = average_load + (load - average_load) / 4
 
 bits = locks
-door = 0
+doors_left = 4
 open_doors = 0
-while door < 4 {
+while doors_left > 0 {
   if bits % 2 == 0 { open_doors = open_doors + 1 }
   bits = bits / 2
-  door = door + 1
+  doors_left = doors_left - 1
 }
 
 warning = open_doors

@@ -53,3 +53,9 @@ pub fn cell_text(program: Program, cell: CellId) -> Text {
 
   "{program.cells[cell]}"
 }
+
+// Says which part of the source an instruction came from.
+pub fn source_text(program: Program, address: Int) -> Text {
+  line = program.origins[address].line
+  if line == 0 { "sensors and outputs" } else { "line {line}" }
+}

@@ -4,18 +4,21 @@ import cli
 import io
 import system
 import ./coded
-import ./interpreter { Mistake }
+import ./interpreter
 import ./listing
 import ./parser
 import ./plain
+import ./replay
 import ./ride { Seed }
 import ./ride_report
 import ./syntax { Controller }
+import ./trial { BadRide, Bench }
 
 // Compiles cable-car controllers to AN-coded arithmetic, and counts the faults that go undetected.
 type Command =
   | run(file: cli.File, RunOptions)          // print a ride without faults
   | compile(file: cli.File, CompileOptions)  // print the coded build's machine code
+  | replay(file: cli.File, seed: Seed)       // run one seed's trials again, and explain them
 
 data RunOptions {
   seed: Seed = 1,  // chooses the sensors' readings
@@ -44,9 +47,10 @@ fn print(text: Str) {
   }
 }
 
-fn mistake_failure(file: cli.File, seed: Seed, mistake: Mistake) -> Failure {
+fn bad_ride(file: cli.File, bad: BadRide) -> Failure {
+  mistake = bad.mistake
   place = "{file.text()}:{mistake.line}"
-  when = "in cycle {mistake.cycle + 1} of seed {seed}"
+  when = "in cycle {mistake.cycle + 1} of seed {bad.seed}"
   Failure { exit_code: 1, message: "{place}: {mistake.problem.message}, {when}" }
 }
 
@@ -55,7 +59,7 @@ fn run(file: cli.File, seed: Seed) {
   readings = ride.draw(controller, seed)
   reference = interpreter.run(controller, readings)
   print(ride_report.text(controller, readings, reference.outputs))
-  if reference.mistake is some(mistake) { fail mistake_failure(file, seed, mistake) }
+  if reference.mistake is some(mistake) { fail bad_ride(file, BadRide { seed, mistake }) }
 }
 
 fn compile(file: cli.File, is_plain: Bool) {
@@ -63,10 +67,17 @@ fn compile(file: cli.File, is_plain: Bool) {
   print(listing.text(if is_plain { plain.compile(controller) } else { coded.compile(controller) }))
 }
 
+fn replay_seed(file: cli.File, seed: Seed) {
+  bench = Bench(load(file))
+  story = replay.text(bench, seed) catch bad { fail bad_ride(file, bad) }
+  print(story)
+}
+
 fn perform(command: Command) {
   match command {
     :run(file, options) => run(file, options.seed)
     :compile(file, options) => compile(file, options.plain)
+    :replay(file, seed) => replay_seed(file, seed)
   }
 }
 

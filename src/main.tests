@@ -74,3 +74,27 @@ test "compile lists either build" with scenarios {
     expect listed.contains("\n     14     6  add brake, brake, -25080           216\n")
   })
 }
+
+test "replay explains both of a seed's trials" with scenarios {
+  with_tool(() => {
+    expect run_command("replay counter 7") == CommandResult {
+      stdout: """
+        Seed 7, plain build: silently wrong
+          when     step 15 of 25, in cycle 2
+          where    sensors and outputs, @8: send out1, brake
+          fault    the left operand was read from total
+          output   brake was 4 instead of 0 in cycle 2
+          ending   the ride finished
+
+        Seed 7, coded build: detected
+          when     step 46 of 79, in cycle 2
+          where    sensors and outputs, @23: send out0, $a
+          fault    the left operand was read from $c
+          ending   an output failed its check, and the car was stopped
+
+        """,
+    }
+
+    expect run_command("replay countdown 7").exit_code == 1
+  })
+}

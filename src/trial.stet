@@ -1,0 +1,110 @@
+// A trial is one ride of one build, with one fault. Its seed decides all of that.
+import random
+import ./coded
+import ./encoding { Value }
+import ./fault { Fault, Kind }
+import ./interpreter
+import ./machine_code { Program }
+import ./outcome { Outcome }
+import ./plain
+import ./processor { Ending, Processor }
+import ./ride { Seed }
+import ./syntax { Controller }
+
+// A ride has hung once it has taken this many times as many steps as it does without the fault.
+pub const watchdog_factor = 10
+
+pub type Build = plain | coded
+
+pub data Bench {
+  controller: Controller,
+  plain: Program,
+  coded: Program,
+  brake: Size?,  // which output is the brake
+}
+
+pub fn Bench.new(controller: Controller) -> Bench {
+  Bench {
+    controller,
+    plain: plain.compile(controller),
+    coded: coded.compile(controller),
+    brake: controller.outputs.find_where(each => controller.variables[each].name == "brake"),
+  }
+}
+
+pub fn Bench.program(self, build: Build) -> read Program {
+  if build is :plain { @plain } else { @coded }
+}
+
+// What both builds' trials of a seed have in common.
+pub data Scenario { seed: Seed, readings: List<Value>, expected: List<Value> }
+
+// The controller makes a mistake of its own on this seed's ride, so there's no right answer.
+pub data BadRide { seed: Seed, mistake: interpreter.Mistake }
+
+pub fn Bench.scenario(self, seed: Seed) -> Scenario {
+  readings = ride.draw(@controller, seed)
+  reference = interpreter.run(@controller, readings)
+  if reference.mistake is some(mistake) { fail BadRide { seed, mistake } }
+  Scenario { seed, readings, expected: reference.outputs }
+}
+
+// When and where a fault struck. Steps and cycles count from 0.
+pub data Strike { step: Int, cycle: Int, address: Int }
+
+pub data Trial {
+  seed: Seed,
+  kind: Kind,
+  fault: Fault,
+  strike: Strike,
+  healthy_steps: Int,  // the ride's length without the fault
+  ending: Ending?,     // none if it hung
+  outcome: Outcome,
+  brake_release: Size?,  // the first cycle in which the brake was wrongly released
+}
+
+// Returns the trial, and the outputs that reached the car.
+pub fn Bench.run(self, build: Build, scenario: Scenario) -> (Trial, List<Int>) {
+  program = @program(build)
+  healthy_steps = ride_without_faults(program, scenario)
+
+  // Both builds start from the same stream, so a seed gives them the same kind of fault.
+  var rng = random.stream(scenario.seed, 1)
+  kind = Kind.all[rng.below(Kind.all.size)]
+  var cpu = Processor(program)
+  if cpu.run(program, scenario.readings, rng.below(healthy_steps)) is not none {
+    panic("a fault strikes before the ride ends")
+  }
+
+  strike = Strike { step: cpu.steps, cycle: cpu.cycle, address: cpu.address }
+  glitch = fault.draw(kind, program, program.code[cpu.address], edit rng)
+  ending = fault.inject(glitch, edit cpu, program, scenario.readings)
+    else cpu.run(program, scenario.readings, watchdog_factor * healthy_steps)
+  trial = Trial {
+    seed: scenario.seed,
+    kind,
+    fault: glitch,
+    strike,
+    healthy_steps,
+    ending,
+    outcome: outcome.judge(scenario.expected, cpu.released, ending),
+    brake_release: @brake_release(scenario, cpu.released),
+  }
+
+  (trial, take cpu.released)
+}
+
+// Returns the number of steps. No trial counts unless its build is right without the fault.
+fn ride_without_faults(program: Program, scenario: Scenario) -> Int {
+  var cpu = Processor(program)
+  ending = cpu.run(program, scenario.readings, Int.max_value())
+  if outcome.judge(scenario.expected, cpu.released, ending) is not :harmless {
+    panic("a build disagrees with the interpreter, without any fault")
+  }
+
+  cpu.steps
+}
+
+fn Bench.brake_release(self, scenario: Scenario, released: [Int]) -> Size? {
+  outcome.first_brake_release(scenario.expected, released, @controller.outputs.size, try @brake)
+}
