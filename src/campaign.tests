@@ -1,0 +1,45 @@
+import ./outcome { Outcome }
+import ./parser
+import ./samples
+import ./trial { Build }
+
+// Expects the summary to be what running each seed alone gives.
+fn expect_same_as_replays(bench: Bench, first_seed: Seed, count: Size) {
+  whole = run(bench, first_seed, count)
+  for build in Build.all {
+    summary = if build is :plain { whole.plain } else { whole.coded }
+    replays = List.filled_by(count, index => bench.run(build, bench.scenario(first_seed + index)).0)
+    expect summary.total.brake_releases == replays.count(each => each.brake_release is not none)
+    for outcome in Outcome.all {
+      expect summary.total.count(outcome) == replays.count(each => each.outcome == outcome)
+      for kind in Kind.all {
+        expect summary.by_kind[Int(kind)].count(outcome)
+          == replays.count(each => each.kind == kind and each.outcome == outcome)
+      }
+    }
+
+    expect summary.escapes.values().flat_map(escapes => escapes.map(each => each.seed)).sorted()
+      == replays.filter(each => each.outcome is :wrong).map(each => each.seed)
+  }
+}
+
+test "a campaign counts what replaying each seed gives" {
+  expect_same_as_replays(Bench(parser.parse(samples.boarding)), 1000, 300)
+}
+
+test "no seed is lost or repeated at the end of a batch" {
+  bench = Bench(parser.parse("cycles 1 output brake = 0 brake = 1"))
+  expect_same_as_replays(bench, 5, each(1, batch_size, batch_size + 1))
+}
+
+test "a campaign stops at the first ride on which the controller itself fails" {
+  bench = Bench(parser.parse("cycles 1 sensor s in 0..50 output x = 0 x = 1 / s"))
+  var first_bad: Seed = 0
+  while ride.draw(bench.controller, first_bad) != [0] { first_bad += 1 }
+  _ = run(bench, 0, 1000) catch bad {
+    expect bad.seed == first_bad
+    return
+  }
+
+  panic("the campaign should have failed")
+}
