@@ -3,12 +3,14 @@
 import cli
 import io
 import system
+import ./campaign
 import ./coded
 import ./interpreter
 import ./listing
 import ./parser
 import ./plain
 import ./replay
+import ./report
 import ./ride { Seed }
 import ./ride_report
 import ./syntax { Controller }
@@ -16,9 +18,10 @@ import ./trial { BadRide, Bench }
 
 // Compiles cable-car controllers to AN-coded arithmetic, and counts the faults that go undetected.
 type Command =
-  | run(file: cli.File, RunOptions)          // print a ride without faults
+  | run(file: cli.File, RunOptions)  // print a ride without faults
   | compile(file: cli.File, CompileOptions)  // print the coded build's machine code
-  | replay(file: cli.File, seed: Seed)       // run one seed's trials again, and explain them
+  | inject(file: cli.File, InjectOptions)  // inject faults into both builds, and count the outcomes
+  | replay(file: cli.File, seed: Seed)  // run one seed's trials again, and explain them
 
 data RunOptions {
   seed: Seed = 1,  // chooses the sensors' readings
@@ -28,7 +31,16 @@ data CompileOptions {
   plain: Bool,  // print the plain build's instead
 }
 
+data InjectOptions {
+  trials: Trials = 20_000,  // how many seeds to try, each on both builds
+  seed: Seed = 1,           // the first seed
+  all: Bool,                // list the seed of every fault that escaped
+} where seed + trials - 1 <= 1 << 56, "the last seed is past 2^56"
+
+type Trials = Int where 1 <= it <= 1 << 56
+
 Command is cli.Cli
+InjectOptions is cli.Cli
 CompileOptions is cli.Cli
 RunOptions is cli.Cli
 
@@ -67,6 +79,14 @@ fn compile(file: cli.File, is_plain: Bool) {
   print(listing.text(if is_plain { plain.compile(controller) } else { coded.compile(controller) }))
 }
 
+fn inject(file: cli.File, options: InjectOptions) {
+  bench = Bench(load(file))
+  results = campaign.run(bench, options.seed, options.trials) catch bad { fail bad_ride(file, bad) }
+  last_seed = options.seed + options.trials - 1
+  print("{file.text()}, seeds {options.seed} to {last_seed}, one fault in each ride\n\n")
+  print(report.text(results, bench.brake is not none, options.all))
+}
+
 fn replay_seed(file: cli.File, seed: Seed) {
   bench = Bench(load(file))
   story = replay.text(bench, seed) catch bad { fail bad_ride(file, bad) }
@@ -77,6 +97,7 @@ fn perform(command: Command) {
   match command {
     :run(file, options) => run(file, options.seed)
     :compile(file, options) => compile(file, options.plain)
+    :inject(file, options) => inject(file, options)
     :replay(file, seed) => replay_seed(file, seed)
   }
 }

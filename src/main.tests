@@ -1,5 +1,5 @@
 // These tests run the real main on a simulated machine.
-import server/scenarios { CommandResult, run_command }
+import server/scenarios { CommandResult, run_command, write_file }
 
 const counter = """
   cycles 3
@@ -96,5 +96,99 @@ test "replay explains both of a seed's trials" with scenarios {
     }
 
     expect run_command("replay countdown 7").exit_code == 1
+  })
+}
+
+test "inject reports the counts, the escapes and how often they happen" with scenarios {
+  with_tool(() => {
+    expect run_command("inject counter --trials 12") == CommandResult {
+      stdout: """
+        counter, seeds 1 to 12, one fault in each ride
+
+        Plain build             trials  harmless  detected  hung  silently wrong  brake released
+          flipped register bit       3         0         2     0               1               0
+          flipped address bit        3         0         3     0               0               0
+          swapped operands           3         1         1     0               1               0
+          wrong operand              2         1         0     0               1               0
+          skipped instruction        1         0         0     0               1               0
+          all faults                12         2         6     0               4               0
+
+          What escaped          where                wrong  brake  seeds to replay
+          swapped operands      line 6                   1      0  2
+          wrong operand         sensors and outputs      1      0  7
+          skipped instruction   line 6                   1      0  10
+          flipped register bit  register total           1      0  12
+
+        Coded build             trials  harmless  detected  hung  silently wrong  brake released
+          flipped register bit       3         3         0     0               0               0
+          flipped address bit        3         0         3     0               0               0
+          swapped operands           3         1         2     0               0               0
+          wrong operand              2         0         2     0               0               0
+          skipped instruction        1         0         1     0               0               0
+          all faults                12         4         8     0               0               0
+
+          No fault escaped.
+
+        A wrong output went unnoticed
+          plain: in 4 of 12 trials, or 33.3%
+          coded: in 0 of 12 trials, so under 25.0% with 95% confidence
+        The brake was released unnoticed
+          plain: in 0 of 12 trials, so under 25.0% with 95% confidence
+          coded: in 0 of 12 trials, so under 25.0% with 95% confidence
+
+        """,
+    }
+  })
+}
+
+// Returns the seeds in the last column of a report's tables of escapes.
+fn listed_seeds(printed: Str) -> List<Int> {
+  var seeds = List<Int>(), column: Size? = none
+  for line in printed.lines() {
+    if line.is_empty() { column = none }
+    if column is some(start) {
+      seeds.append(line[start..].words().filter_map(word => word.to_int()))
+    }
+
+    if line.find_bytes("seeds to replay") is some(start) { column = start }
+  }
+
+  seeds
+}
+
+test "--all lists just the seeds that replay as silently wrong" with scenarios {
+  with_tool(() => {
+    var wrong = List<Int>()
+    for seed in 100..250 {
+      stories = run_command("replay counter {seed}").stdout
+      wrong.grow_by(stories.count("silently wrong"), seed)
+    }
+
+    whole = run_command("inject counter --seed 100 --trials 150 --all").stdout
+    expect listed_seeds(whole).sorted() == wrong
+    expect run_command("inject counter --seed 100 --trials 150").stdout
+      .contains("which --all lists")
+  })
+}
+
+test "a controller with no brake has no brake columns" with scenarios {
+  with_tool(() => {
+    write_file("lamp", "cycles 1 output lamp = 0 lamp = 1")
+    printed = run_command("inject lamp --trials 50").stdout
+    expect printed.contains("What escaped") and not printed.contains("brake")
+  })
+}
+
+test "inject refuses a controller that fails without faults, and seeds that don't exist"
+    with scenarios {
+  with_tool(() => {
+    expect run_command("inject countdown --seed 3") == CommandResult {
+      exit_code: 1,
+      stderr: "cablecar: countdown:3: division by zero, in cycle 2 of seed 3\n",
+    }
+
+    expect run_command("inject counter --trials 0").exit_code == 2
+    expect run_command("inject counter --seed 72057594037927936 --trials 1").exit_code == 0
+    expect run_command("inject counter --seed 72057594037927936 --trials 2").exit_code == 2
   })
 }

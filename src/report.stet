@@ -1,0 +1,113 @@
+// Prints a campaign: the counts for each build, the faults that escaped, and the answer.
+import unicode
+import ./campaign { Campaign, Escape, Site, Summary }
+import ./fault { Kind }
+import ./outcome { Outcome }
+import ./tally { Tally }
+
+// How much of the list of escapes is shown, unless all of it is asked for.
+const sites_shown = 8
+const seeds_shown = 3
+
+pub fn text(results: Campaign, has_brake: Bool, shows_all: Bool) -> Text {
+  var out = ""
+  out.add(build_section("Plain", results.plain, has_brake, shows_all))
+  out.add(build_section("Coded", results.coded, has_brake, shows_all))
+  out.add(answer("A wrong output went unnoticed", results, total => total.count(:wrong)))
+  if has_brake {
+    out.add(answer("The brake was released unnoticed", results, total => total.brake_releases))
+  }
+
+  out
+}
+
+fn build_section(title: Str, summary: Summary, has_brake: Bool, shows_all: Bool) -> Text {
+  var heading: List<Text> = ["{title} build", "trials"]
+  for outcome in Outcome.all { heading.push(outcome.label) }
+  if has_brake { heading.push("brake released") }
+
+  var rows: List<List<Text>> = [heading]
+  for kind in Kind.all {
+    rows.push(count_row(kind.label, summary.by_kind[Int(kind)], has_brake))
+  }
+
+  rows.push(count_row("all faults", summary.total, has_brake))
+
+  var alignments = List.filled(heading.size, unicode.Align.right)
+  alignments[0] = :left
+  "{unicode.format_table(rows, alignments)}\n{escape_table(summary, has_brake, shows_all)}\n"
+}
+
+fn count_row(label: Str, counts: Tally, has_brake: Bool) -> List<Text> {
+  var row: List<Text> = ["  {label}", counts.trials.with_commas()]
+  for outcome in Outcome.all { row.push(counts.count(outcome).with_commas()) }
+  if has_brake { row.push(counts.brake_releases.with_commas()) }
+  row
+}
+
+// The sites that released the brake most often come first.
+fn escape_table(summary: Summary, has_brake: Bool, shows_all: Bool) -> Text {
+  if summary.escapes.is_empty() { return "  No fault escaped.\n" }
+  var sites = summary.escapes.entry_list()
+  sites.sort_by(site => (-brake_releases(site.value), -site.value.size))
+  shown = if shows_all { sites[..] } else { sites.first_items(sites_shown) }
+
+  var rows: List<List<Text>> = [["  What escaped", "where", "wrong", "brake", "seeds to replay"]]
+  for site in shown { rows.push(escape_row(site.key, site.value, shows_all)) }
+  var alignments: List<unicode.Align> = [:left, :left, :right, :right, :left]
+  if not has_brake {
+    for edit row in rows { _ = row.remove(3) }
+    _ = alignments.remove(3)
+  }
+
+  var out = unicode.format_table(rows, alignments)
+  if shown.size < sites.size {
+    hidden = sites[shown.size..].sum(site => site.value.size)
+    out.add("  and {hidden.with_commas()} more, which --all lists\n")
+  }
+
+  out
+}
+
+fn escape_row(site: Site, escapes: [Escape], shows_all: Bool) -> List<Text> {
+  worst_first = escapes.sorted_by(escape => not escape.released_brake)
+  shown = if shows_all { worst_first[..] } else { worst_first.first_items(seeds_shown) }
+  var seeds = shown.map(escape => "{escape.seed}").join(" ")
+  if shown.size < escapes.size { seeds.add(" ...") }
+  releases = brake_releases(escapes).with_commas()
+  ["  {site.kind.label}", site.place, escapes.size.with_commas(), releases, seeds]
+}
+
+fn brake_releases(escapes: [Escape]) -> Int { escapes.count(escape => escape.released_brake) }
+
+fn answer(event: Str, results: Campaign, count: fn(Tally) -> Int) -> Text {
+  (plain, coded) = (results.plain.total, results.coded.total)
+  """
+    {event}
+      plain: {frequency(count(plain), plain.trials)}
+      coded: {frequency(count(coded), coded.trials)}
+
+    """
+}
+
+// Seeing no event doesn't mean that there are none, so that case gives the "rule of three" bound.
+fn frequency(events: Int, trials: Int) -> Text {
+  seen = "in {events.with_commas()} of {trials.with_commas()} trials"
+  if events > 0 { return "{seen}, or {percent(events, trials)}" }
+  if trials <= 3 { return seen }
+  "{seen}, so under {percent(3, trials)} with 95% confidence"
+}
+
+// Keeps three significant digits, so that a rare event never prints as 0.
+fn percent(part: Int, whole: Int) -> Text {
+  share = 100.0 * F64(part) / F64(whole)
+  var places = 0
+  while share * F64(10).powi(places) < 100.0 { places += 1 }
+  "{share.to_fixed(places)}%"
+}
+
+expect frequency(1, 4) == "in 1 of 4 trials, or 25.0%"
+expect frequency(7, 7) == "in 7 of 7 trials, or 100%"
+expect frequency(2, 30_000_000) == "in 2 of 30,000,000 trials, or 0.00000667%"
+expect frequency(0, 30_000) == "in 0 of 30,000 trials, so under 0.0100% with 95% confidence"
+expect frequency(0, 2) == "in 0 of 2 trials"
