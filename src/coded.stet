@@ -241,34 +241,34 @@ fn Compiler.divide(edit self, result: Word, x: Word, y: Word, wants_remainder: B
 
   // This comes first, because a fold leaves the remainder's signature in b, where it reads as a 0.
   @copy_word(result, if wants_remainder { remainder } else { quotient })
-  @fold_known_sign(margin, is_negative: true)
-  @fold_known_sign(remainder, is_negative: false)
+  @fold(margin, is_negative: true)
+  @fold(remainder, is_negative: false)
 }
 
-// Jumps if `x < y` has the given answer. Each way out expects its own flow.
+// Jumps if `x < y` has the given answer.
+//
+// Each way out expects its own flow, and only the one that jumps is steered to the label's. If that
+// were done before the branch, all the tests that share a label would leave the same flow, and a
+// wild jump could pass over one of them unnoticed.
 fn Compiler.jump_on_order(edit self, x: Word, y: Word, is_less: Bool, label: Label) {
   difference = Word { cell: @a, signature: @new_signature() }
+  before = @current_flow()
+  stay = @new_label()
   @subtract(difference, x, y)
-  taken = flow.after_decision(@current_flow(), difference.signature, is_less)
-  not_taken = flow.after_decision(@current_flow(), difference.signature, not is_less)
-  shift = @label_flows[label] - taken
-  @fold(difference.cell, shift)
-  @out.emit(if is_less { :jlt } else { :jge }, label, difference.cell)
-  @expected_flow = (not_taken + shift).floor_mod(multiplier)
+  @fold(difference, is_negative: is_less)
+  @out.emit(if is_less { :jge } else { :jlt }, stay, difference.cell)
+  @jump(label)
+  @out.place(stay)
+  @expected_flow = flow.after_decision(before, difference.signature, not is_less)
 }
 
-fn Compiler.fold_known_sign(edit self, word: Word, is_negative: Bool) {
-  @fold(word.cell, 0)
-  @expected_flow = flow.after_decision(@current_flow(), word.signature, is_negative)
-}
-
-// Folds a word's signature and sign into the flow, and adds `shift`. This overwrites b.
-fn Compiler.fold(edit self, cell: CellId, shift: Int) {
-  @out.emit_with(:remu, @b, cell, multiplier)
+// Folds a word's signature and sign into the flow, and expects the given sign. This overwrites b.
+fn Compiler.fold(edit self, word: Word, is_negative: Bool) {
+  @out.emit_with(:remu, @b, word.cell, multiplier)
   @out.emit_with(:mul, @flow, @flow, flow.factor)
   @out.emit(:add, @flow, @flow, @b)
-  if shift != 0 { @out.emit_with(:add, @flow, @flow, shift) }
   @out.emit_with(:rem, @flow, @flow, multiplier)
+  @expected_flow = flow.after_decision(@current_flow(), word.signature, is_negative)
 }
 
 // Brings the flow to where paths meet. It adds and never sets, so a wrong flow stays wrong.

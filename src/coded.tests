@@ -55,3 +55,16 @@ test "every result carries the signature that the compiler worked out" {
     }
   }
 }
+
+test "tests that jump to the same label still leave different flows" {
+  controller = parser.parse("cycles 1 output x = 0 if x == 0 and x < 1 and x < 2 \{ x = 1 }")
+  program = compile(controller)
+  flow_cell =
+    program.registers.first_where(each => each.name == "$flow")?.cell else panic("no flow")
+  var cpu = Processor(program), flows = List<Int>()
+  while cpu.run(program, [], cpu.steps + 1) is none {
+    if program.code[cpu.address].opcode is :jlt | :jge { flows.push(cpu.cells[flow_cell]) }
+  }
+
+  expect flows.size == 4 and Set.of(flows).size == 4
+}

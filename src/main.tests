@@ -71,7 +71,7 @@ test "compile lists either build" with scenarios {
 
     listed = run_command("compile counter").stdout
     expect listed.contains("\nbrake           46525\n")  // 46309 * 1 + 216
-    expect listed.contains("\n     14     6  add brake, brake, -25080           216\n")
+    expect listed.contains("\n     15     6  add brake, brake, -21600           216\n")
   })
 }
 
@@ -87,8 +87,8 @@ test "replay explains both of a seed's trials" with scenarios {
           ending   the ride finished
 
         Seed 7, coded build: detected
-          when     step 46 of 79, in cycle 2
-          where    sensors and outputs, @23: send out0, $a
+          when     step 46 of 80, in cycle 2
+          where    sensors and outputs, @22: add $a, $a, total
           fault    the left operand was read from $c
           ending   an output failed its check, and the car was stopped
 
@@ -124,8 +124,8 @@ test "inject reports the counts, the escapes and how often they happen" with sce
           flipped address bit        3         0         3     0               0               0
           swapped operands           3         1         2     0               0               0
           wrong operand              2         0         2     0               0               0
-          skipped instruction        1         0         1     0               0               0
-          all faults                12         4         8     0               0               0
+          skipped instruction        1         1         0     0               0               0
+          all faults                12         5         7     0               0               0
 
           No fault escaped.
 
