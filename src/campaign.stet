@@ -8,7 +8,7 @@ import ./tally { Tally }
 import ./trial { Bench, Trial }
 
 // Only this many seeds' trials are in memory at once.
-const batch_size = 8192
+const max_batch_size = 8192
 
 // A kind of fault, and the register or the source line that it struck.
 pub data Site { kind: Kind, place: Text }
@@ -38,7 +38,9 @@ pub fn run(bench: Bench, first_seed: Seed, trials: Size) -> Campaign {
   while done < trials {
     invariant done <= trials and plain.total.trials == done and coded.total.trials == done
 
-    batch = parallel.filled_by(min(batch_size, trials - done), index => {
+    // Batches start small, so that a controller with an endless loop is refused quickly.
+    size = min(min(done + 1, max_batch_size), trials - done)
+    batch = parallel.filled_by(size, index => {
       scenario = bench.scenario(first_seed + done + index)
       (bench.run(:plain, scenario).0, bench.run(:coded, scenario).0)
     })

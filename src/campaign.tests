@@ -29,7 +29,7 @@ test "a campaign counts what replaying each seed gives" {
 
 test "no seed is lost or repeated at the end of a batch" {
   bench = Bench(parser.parse("cycles 1 output brake = 0 brake = 1"))
-  expect_same_as_replays(bench, 5, each(1, batch_size, batch_size + 1))
+  expect_same_as_replays(bench, 5, each(1, 2, 3, 4, 3 * max_batch_size))
 }
 
 test "a campaign stops at the first ride on which the controller itself fails" {
