@@ -20,6 +20,7 @@ pub type Summary {
   pub readonly total: Tally,
   pub readonly by_kind: List<Tally>,
   pub readonly escapes: Map<Site, List<Escape>>,
+  pub readonly healthy_steps: Int = 0,  // in all the rides, without their faults
 }
   claim @total.trials == @by_kind.sum(each => each.trials)
 
@@ -66,6 +67,7 @@ fn Summary.add(edit self, program: Program, counted: Trial) {
   claim @total.trials == old @total.trials + 1
   claim @total.count(counted.outcome) == (old self).total.count(counted.outcome) + 1
 
+  @healthy_steps += counted.healthy_steps
   released_brake = counted.brake_release is not none
   @total.add(counted.outcome, released_brake)
   @by_kind[Int(counted.kind)].add(counted.outcome, released_brake)

@@ -14,7 +14,7 @@ import ./report
 import ./ride { Seed }
 import ./ride_report
 import ./syntax { Controller }
-import ./trial { BadRide, Bench }
+import ./trial { BadRide, Bench, Scenario }
 
 // Compiles cable-car controllers to AN-coded arithmetic, and counts the faults that go undetected.
 type Command =
@@ -72,6 +72,13 @@ fn run(file: cli.File, seed: Seed) {
   reference = interpreter.run(controller, readings)
   print(ride_report.text(controller, readings, reference.outputs))
   if reference.mistake is some(mistake) { fail bad_ride(file, BadRide { seed, mistake }) }
+
+  scenario = Scenario { seed, readings, expected: reference.outputs }
+  plain_steps = trial.ride_without_faults(plain.compile(controller), scenario).with_commas()
+  coded_steps = trial.ride_without_faults(coded.compile(controller), scenario).with_commas()
+  print(
+    "\nBoth builds agree: the plain one in {plain_steps} steps, the coded one in {coded_steps}.\n"
+  )
 }
 
 fn compile(file: cli.File, is_plain: Bool) {

@@ -27,6 +27,8 @@ test "run prints a row for each cycle" with scenarios {
             2     2      4      0
             3     2      6      1
 
+        Both builds agree: the plain one in 25 steps, the coded one in 80.
+
         """,
     }
   })
@@ -129,6 +131,9 @@ test "inject reports the counts, the escapes and how often they happen" with sce
 
           No fault escaped.
 
+        Without its fault, the average ride took
+          plain: 25 steps
+          coded: 80 steps
         A wrong output went unnoticed
           plain: in 4 of 12 trials, or 33.3%
           coded: in 0 of 12 trials, so under 25.0% with 95% confidence

@@ -13,6 +13,7 @@ pub fn text(results: Campaign, has_brake: Bool, shows_all: Bool) -> Text {
   var out = ""
   out.add(build_section("Plain", results.plain, has_brake, shows_all))
   out.add(build_section("Coded", results.coded, has_brake, shows_all))
+  out.add(ride_lengths(results))
   out.add(answer("A wrong output went unnoticed", results, total => total.count(:wrong)))
   if has_brake {
     out.add(answer("The brake was released unnoticed", results, total => total.brake_releases))
@@ -79,6 +80,17 @@ fn escape_row(site: Site, escapes: [Escape], shows_all: Bool) -> List<Text> {
 }
 
 fn brake_releases(escapes: [Escape]) -> Int { escapes.count(escape => escape.released_brake) }
+
+// Each trial has one fault, but a longer ride would meet more of them, so the reader needs this
+// too.
+fn ride_lengths(results: Campaign) -> Text {
+  """
+    Without its fault, the average ride took
+      plain: {(results.plain.healthy_steps / results.plain.total.trials).with_commas()} steps
+      coded: {(results.coded.healthy_steps / results.coded.total.trials).with_commas()} steps
+
+    """
+}
 
 fn answer(event: Str, results: Campaign, count: fn(Tally) -> Int) -> Text {
   (plain, coded) = (results.plain.total, results.coded.total)

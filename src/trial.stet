@@ -95,7 +95,7 @@ pub fn Bench.run(self, build: Build, scenario: Scenario) -> (Trial, List<Int>) {
 }
 
 // Returns the number of steps. No trial counts unless its build is right without the fault.
-fn ride_without_faults(program: Program, scenario: Scenario) -> Int {
+pub fn ride_without_faults(program: Program, scenario: Scenario) -> Int {
   var cpu = Processor(program)
   ending = cpu.run(program, scenario.readings, Int.max_value())
   if outcome.judge(scenario.expected, cpu.released, ending) is not :harmless {
