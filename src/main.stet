@@ -44,11 +44,13 @@ InjectOptions is cli.Cli
 CompileOptions is cli.Cli
 RunOptions is cli.Cli
 
+const byte_order_mark = "\u{feff}"
+
 type Failure { exit_code: u8, message: Text }
 
 fn load(file: cli.File) -> Controller {
   source = io.read_text(file.path()) catch e { fail Failure { exit_code: 2, message: "{e}" } }
-  parser.parse(source) catch e {
+  parser.parse(source.trim_prefix(byte_order_mark)) catch e {
     fail Failure { exit_code: 1, message: "{file.text()}:{e.line}:{e.column}: {e.message}" }
   }
 }

@@ -197,3 +197,10 @@ test "inject refuses a controller that fails without faults, and seeds that don'
     expect run_command("inject counter --seed 72057594037927936 --trials 2").exit_code == 2
   })
 }
+
+test "a file from a Windows editor is read" with scenarios {
+  with_tool(() => {
+    write_file("windows", "\u{feff}cycles 1\r\noutput x = 4  # télécabine\r\n")
+    expect run_command("run windows").stdout.starts_with("cycle  x\n    1  4\n")
+  })
+}
