@@ -62,6 +62,10 @@ test "a jump over a whole assignment gets past a coded build" {
   expect escapes("x = a x = b x = x + a", :flip_address) != []
 }
 
+test "a flipped bit gets past a coded build if it's then multiplied by A" {
+  expect escapes("x = 46309 * a", :flip_register) != []
+}
+
 test "each fault does what its name says" {
   program = plain.compile(parser.parse("cycles 1 var a = 9 var b = 2 output x = 5 x = a - b"))
   (fault, expected) = each(
