@@ -13,3 +13,21 @@
 4. Each trial is counted exactly once, as harmless, detected, hung or silently wrong.
 5. A wrong output that reached the car is always counted as silently wrong, and the report shows it.
 6. Replaying a trial's seed gives the same fault and the same outcome as the report counted.
+
+## Other rules
+- A brake release is counted when `brake` is 0 in a cycle in which the interpreter's isn't. Such a
+  trial is also counted as silently wrong. A controller with no `brake` has no such count.
+- `--trials N` tries N seeds in a row, and each seed is one trial of each build. The two share their
+  readings and their kind of fault. The five kinds are equally likely, and so are a ride's steps.
+- A seed only names the same trial for the same controller and the same version of the compiler.
+- Faults don't reach the program's code or constants, the sensors, the latches or the checker.
+- An operand that an instruction doesn't use is 0. So a swap makes `move` read 0, and neither a swap
+  nor a wrong operand affects `jump` or `commit`.
+- Both builds trap on an overflow, a division by zero or a bad address, so the plain one detects some
+  faults too.
+- If the controller makes a mistake of its own on any seed's ride, `inject` prints no counts, and
+  names the lowest such seed.
+- A flipped register bit is reported under its register, and any other fault under the source line
+  of the instruction that it struck.
+- Blocks, and expressions, nest up to 100 deep.
+- Each variable has its own signature, unless there are more than 46,308 of them.
