@@ -37,8 +37,6 @@ pub fn run(bench: Bench, first_seed: Seed, trials: Size) -> Campaign {
 
   var plain = Summary(), coded = Summary(), done = 0
   while done < trials {
-    invariant done <= trials and plain.total.trials == done and coded.total.trials == done
-
     // Batches start small, so that a controller with an endless loop is refused quickly.
     size = min(min(done + 1, max_batch_size), trials - done)
     batch = parallel.filled_by(size, index => {

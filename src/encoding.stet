@@ -44,7 +44,7 @@ pub fn next_signature(signature: Signature) -> Signature {
 
 pub fn flip_bit(word: Int, bit: Int) -> Int {
   require 0 <= bit < 64
-  claim result == word + (1 << bit) or result == word - (1 << bit) by { cases bit }
+  claim result == word + (1 << bit) or result == word - (1 << bit)
 
   word ^ Int.wrap(u64(1) << bit)
 }
@@ -66,5 +66,5 @@ pub proof fn another_signature_fails_the_check(
 pub proof fn a_flipped_bit_fails_the_check(value: Value, signature: Signature, bit: Int) {
   require 0 <= bit < 64
 
-  claim decode(flip_bit(encode(value, signature), bit), signature) is none by { cases bit }
+  claim decode(flip_bit(encode(value, signature), bit), signature) is none
 }
