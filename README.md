@@ -78,8 +78,9 @@ A seed decides the sensors' readings and one fault, which strikes at a random st
 | hung | Only right outputs, but the ride was still running after ten times its usual steps. |
 | harmless | All the right outputs. |
 
-In the samples, what escapes the coded build is a flipped address bit that skips or repeats a whole
-calculation, since all the words stay valid. An error also escapes if it becomes a multiple of 46309.
+In the samples, what escapes the coded build is a flipped address bit that skips or repeats some
+steps and still leaves valid words, such as a jump over a whole assignment. An error also escapes if
+it becomes a multiple of 46309.
 
 ## How sure this is
 
