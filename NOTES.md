@@ -1,20 +1,17 @@
 # Notes
 
-## Open questions
-- The spec doesn't say what a trial is when a wrong output gets out and the car is stopped
-  afterwards. Here it's silently wrong, because the car has already acted on that output.
-- "Swapped operands" can mean that an instruction's two operands change places, or that one is
-  swapped for another register. Both are injected, and they're reported apart.
-
 ## Rules that must always hold
 1. Without faults, the plain and coded builds give the same outputs as the interpreter.
 2. Without faults, a coded build never raises an alarm: every legal value has room in the encoding.
 3. An output that fails its check never reaches the car, and the car is stopped.
 4. Each trial is counted exactly once, as harmless, detected, hung or silently wrong.
-5. A wrong output that reached the car is always counted as silently wrong, and the report shows it.
+5. A wrong output that reached the car is always counted as silently wrong, even if the car is
+   stopped afterwards, and the report shows it.
 6. Replaying a trial's seed gives the same fault and the same outcome as the report counted.
 
 ## Other rules
+- A fault that swaps an instruction's two operands is reported apart from one that reads an operand
+  from another register.
 - A brake release is counted when `brake` is 0 in a cycle in which the interpreter's isn't. Such a
   trial is also counted as silently wrong. A controller with no `brake` has no such count.
 - `--trials N` tries N seeds in a row, and each seed is one trial of each build. The two share their
