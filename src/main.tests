@@ -77,6 +77,92 @@ test "compile lists either build" with scenarios {
   })
 }
 
+const capped_brake = """
+  cycles 20
+  sensor speed in 0..700
+  output brake = 1
+  brake = speed / 6
+  if brake > 100 \{ brake = 100 }
+  """
+
+const slowed_motor = """
+  cycles 20
+  sensor demand in 0..120
+  output motor = 0
+  motor = demand
+  while motor > 100 \{ motor = motor - 10 }
+  """
+
+test "the plain build of a limit is a bare comparison" with scenarios {
+  with_tool(() => {
+    write_file("cap", capped_brake)
+    expect run_command("compile cap --plain") == CommandResult {
+      stdout: """
+        register  at power-on
+        speed               0
+        brake               1
+
+        address  line  instruction
+              0        sense speed, 0
+              1     4  div brake, speed, 6
+              2     4  bound brake, 2147483648
+              3     5  jge @5, 100, brake
+              4     5  move brake, 100
+              5        send out0, brake
+              6        commit
+
+        """,
+    }
+
+    write_file("loop", slowed_motor)
+    expect run_command("compile loop --plain") == CommandResult {
+      stdout: """
+        register  at power-on
+        demand              0
+        motor               0
+
+        address  line  instruction
+              0        sense demand, 0
+              1     4  move motor, demand
+              2     5  jge @6, 100, motor
+              3     5  sub motor, motor, 10
+              4     5  bound motor, 2147483648
+              5     5  jump @2
+              6        send out0, motor
+              7        commit
+
+        """,
+    }
+  })
+}
+
+const ramp = """
+  cycles 5
+  var speed = 588
+  var left = 5
+  var pace = 0
+  output brake = 1
+  left = left - 1
+  pace = 100 / left
+  speed = speed + 6
+  brake = speed / 6
+  if brake > 100 \{ brake = 100 }
+  """
+
+test "a capped output is sent until the controller makes a mistake" with scenarios {
+  with_tool(() => {
+    write_file("ramp", ramp)
+    stderr = "cablecar: ramp:7: division by zero, in cycle 5 of seed 1\n"
+    expect run_command("run ramp") == CommandResult {
+      exit_code: 1,
+      stdout: "cycle  brake\n    1     99\n    2    100\n    3    100\n    4    100\n",
+      stderr,
+    }
+
+    expect run_command("inject ramp --trials 100") == CommandResult { exit_code: 1, stderr }
+  })
+}
+
 test "replay explains both of a seed's trials" with scenarios {
   with_tool(() => {
     expect run_command("replay counter 7") == CommandResult {
