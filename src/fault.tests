@@ -54,6 +54,19 @@ test "no data fault or skip gets past a coded loop" {
   expect escapes("x = 0 while x < 3 and x < a \{ x = x + 1 }", each(data_faults)) == []
 }
 
+test "no data fault or skip gets past a limit on an output" {
+  body = each(
+    "x = a / 6 if x > 10 \{ x = 10 }",
+    "if a > 50 \{ x = 50 } else \{ x = a }",
+    "if a < 20 \{ x = 0 } else \{ x = 120 - a }",
+    "x = a while x > 80 \{ x = x - 10 }",
+    "x = a if x == 13 \{ x = 0 }",
+    "x = a - a % 10",
+  )
+
+  expect escapes(body, each(data_faults)) == []
+}
+
 test "every kind of fault gets past a plain build" {
   expect escapes("x = a - b", each(Kind.all), is_coded: false) != []
 }
