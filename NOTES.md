@@ -8,6 +8,7 @@
 5. A wrong output that reached the car is always counted as silently wrong, even if the car is
    stopped afterwards, and the report shows it.
 6. Replaying a trial's seed gives the same fault and the same outcome as the report counted.
+7. A corrupted value is no less likely to stop the car because the controller also compared it.
 
 ## Other rules
 - A fault that swaps an instruction's two operands is reported apart from one that reads an operand

@@ -1,0 +1,41 @@
+// Whatever a controller does with a corrupted value on its way to an output, the car has to stop.
+import ./coded
+import ./encoding { multiplier }
+import ./parser
+import ./processor { Processor }
+import ./syntax { Relation }
+
+data Comparison { relation: Relation, limit: i8, is_limit_first: Bool }
+
+// Something that a controller does with its output, x.
+type Use = count_if(Comparison) | cap_if(Comparison) | subtract_from(i8) | round_down
+
+// Any change to a word that its signature can show.
+type Damage = i32 where it % multiplier != 0
+
+fn Comparison.source(self) -> Text {
+  if @is_limit_first { "{@limit} {@relation.symbol} x" } else { "x {@relation.symbol} {@limit}" }
+}
+
+fn Use.source(self) -> Text {
+  match self {
+    :count_if(comparison) => "if {comparison.source()} \{ count = count + 1 }"
+    :cap_if(comparison) => "if {comparison.source()} \{ x = {comparison.limit} }"
+    :subtract_from(number) => "x = {number} - x"
+    :round_down => "x = x - x % 10"
+  }
+}
+
+test "a corrupted value stops the car, however it's used" (
+  initial: i8,
+  damage: Damage,
+  uses: List<Use>,
+) {
+  body = uses.map(each => each.source()).join("\n")
+  program = coded.compile(parser.parse("cycles 1 var count = 0 output x = {initial}\n{body}"))
+  x = program.registers.first_where(each => each.name == "x")?.cell else panic("no x")
+  var cpu = Processor(program)
+  cpu.cells[x] += damage
+  expect cpu.run(program, [], 100_000) is some(:alarm | :overflow)
+  expect cpu.released == []
+}
