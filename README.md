@@ -55,9 +55,9 @@ samples.
 
 A value x is held in a 64-bit register as `46309 * x + B`, where B is its variable's signature. The
 compiler works out the signature of every result. Each comparison folds its operands' signatures and
-its sign into a flow register, which only has the expected value if the right branch was taken. The
-flow is added to every output. A checker outside the processor tests all of a cycle's outputs, and
-stops the car if one fails. src/coded.stet has the details.
+its sign into a flow register, which only has the expected value if the right branch was taken. A
+checker outside the processor tests the flow and each of a cycle's outputs separately, and stops the
+car if one fails. src/coded.stet has the details.
 
 ## Trials
 
@@ -87,7 +87,8 @@ it becomes a multiple of 46309.
 Proved:
 - Every legal value, with any signature, fits in a word and passes its check. With one bit flipped,
   or with another signature, it fails.
-- The checker passes on exactly the values in its latches, or nothing at all if any of them fails.
+- The checker passes on exactly the values in its latches, or nothing at all if any of them fails or
+  the flow is wrong.
 - The formulas of coded arithmetic fit in 64 bits whenever their result is legal. The flow's formula
   gives a different flow for the wrong branch, and a later decision can't undo that. That the
   compiler's instructions follow these formulas is only tested.

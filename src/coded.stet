@@ -1,7 +1,9 @@
 // Compiles a controller to AN-coded arithmetic.
 //
-// Nothing is checked until the end of the cycle. An error leaves a wrong signature in a variable or
-// in the flow register, and that spreads to an output, where the checker finds it.
+// An error leaves a wrong signature in a variable, which spreads to an output, or a wrong number in
+// the flow register. The checker finds either at the end of the cycle. The flow is never mixed into
+// an output: a value that's both compared and sent puts its error in both, and the two could
+// cancel.
 //
 // Each result is written in two steps: first with whatever offset the operation leaves, and then
 // corrected in place. If one instruction did both, skipping it would leave the register's old code
@@ -42,13 +44,16 @@ pub fn compile(controller: Controller) -> Program {
   lowering.lower(edit compiler, controller.body)
 
   compiler.start_line(0)
+  final_flow = compiler.current_flow()
+  compiler.out.emit(:send_flow, 0, compiler.flow)
   for index, variable in controller.outputs {
-    outputs.push(compiler.send(u32(index), compiler.variables[variable]))
+    compiler.out.emit(:send, u32(index), compiler.variables[variable].cell)
+    outputs.push(compiler.variables[variable].signature)
   }
 
   compiler.steer_flow(starting_flow)
   compiler.out.emit(:commit)
-  compiler.out.finish(controller, :coded(sensors, outputs))
+  compiler.out.finish(controller, :coded(sensors, outputs, final_flow))
 }
 
 fn Compiler.new(controller: Controller) -> Compiler {
@@ -85,18 +90,6 @@ fn Compiler.sense(edit self, index: Int, to: Word) -> Signature {
   @out.emit(:sense, to.cell, @out.constant(index))
   @correct(to, signature)
   signature
-}
-
-// Sends an output with the flow added in, and returns the signature that the checker has to expect.
-fn Compiler.send(edit self, index: u32, output: Word) -> Signature {
-  sent = Word { cell: @a, signature: @new_signature() }
-
-  // Only the flow's remainder is added, or a flow that was off by A would change the value.
-  @out.emit_with(:rem, @a, @flow, multiplier)
-  @out.emit(:add, @a, @a, output.cell)
-  @correct(sent, @current_flow() + output.signature)
-  @out.emit(:send, index, @a)
-  sent.signature
 }
 
 Compiler is Backend {

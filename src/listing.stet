@@ -5,9 +5,10 @@ import ./machine_code { CellId, Instruction, Program }
 
 pub fn text(program: Program) -> Text {
   var out = ""
-  if program.wiring is :coded(sensors, outputs) {
+  if program.wiring is :coded(sensors, outputs, flow) {
     out.add("A word is {encoding.multiplier} * value + signature.\n")
-    out.add("The sensors deliver signatures {sensors}, and the checker expects {outputs}.\n\n")
+    out.add("The sensors deliver signatures {sensors}, and the checker expects {outputs}.\n")
+    out.add("It also expects a flow of {flow}.\n\n")
   }
 
   var registers: List<List<Text>> = [["register", "at power-on"]]
@@ -16,7 +17,7 @@ pub fn text(program: Program) -> Text {
   }
 
   var code: List<List<Text>> = [["address", "line", "instruction"]]
-  if program.wiring is :coded(_, _) { code[0].push("signature") }
+  if program.wiring is :coded(_, _, _) { code[0].push("signature") }
   for address, origin in program.origins {
     line: Text = if origin.line == 0 { "" } else { "{origin.line}" }
     var row: List<Text> = ["{address}", line, instruction_text(program, program.code[address])]

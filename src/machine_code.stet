@@ -30,6 +30,7 @@ pub table Opcode | target: Target | operands: Int {
   jge            | :address       | 2
   sense          | :register      | 1  // reads sensor number `left`
   send           | :output        | 1  // puts `left` in an output's latch
+  send_flow      | :unused        | 1  // puts `left` in the flow's latch
   commit         | :unused        | 0  // passes the latches to the car, and starts the next cycle
 }
 
@@ -39,8 +40,9 @@ pub data Instruction { opcode: Opcode, target: u32 = 0, left: CellId = zero, rig
 pub type Wiring =
   // Nothing is checked, and a latch keeps its value until the next `send`.
   | plain(initial_outputs: List<Value>)
-  // Sensors deliver code words, and a checker stands between the latches and the car.
-  | coded(sensors: List<Signature>, outputs: List<Signature>)
+  // Sensors deliver code words, and a checker stands between the latches and the car. It knows each
+  // output's signature, and the flow that every cycle has to end with.
+  | coded(sensors: List<Signature>, outputs: List<Signature>, flow: Int)
 
 pub data Register { cell: CellId, name: Text }
 

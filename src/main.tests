@@ -27,7 +27,7 @@ test "run prints a row for each cycle" with scenarios {
             2     2      4      0
             3     2      6      1
 
-        Both builds agree: the plain one in 25 steps, the coded one in 80.
+        Both builds agree: the plain one in 25 steps, the coded one in 65.
 
         """,
     }
@@ -175,8 +175,8 @@ test "replay explains both of a seed's trials" with scenarios {
           ending   the ride finished
 
         Seed 7, coded build: detected
-          when     step 46 of 80, in cycle 2
-          where    sensors and outputs, @22: add $a, $a, total
+          when     step 38 of 65, in cycle 2
+          where    line 6, @19: add brake, brake, -28792
           fault    the left operand was read from $c
           ending   an output failed its check, and the car was stopped
 
@@ -210,16 +210,16 @@ test "inject reports the counts, the escapes and how often they happen" with sce
         Coded build             trials  harmless  detected  hung  silently wrong  brake released
           flipped register bit       3         3         0     0               0               0
           flipped address bit        3         0         3     0               0               0
-          swapped operands           3         1         2     0               0               0
+          swapped operands           3         2         1     0               0               0
           wrong operand              2         0         2     0               0               0
-          skipped instruction        1         1         0     0               0               0
+          skipped instruction        1         0         1     0               0               0
           all faults                12         5         7     0               0               0
 
           No fault escaped.
 
         Without its fault, the average ride took
           plain: 25 steps
-          coded: 80 steps
+          coded: 65 steps
         A wrong output went unnoticed
           plain: in 4 of 12 trials, or 33.3%
           coded: in 0 of 12 trials, so under 25.0% with 95% confidence

@@ -14,6 +14,7 @@ pub table Ending   | description: Str {
 pub data Processor {
   cells: List<Int>,
   latches: List<Int>,
+  flow_latch: Int? = none,
   address: Int = 0,  // of the next instruction
   steps: Int = 0,    // instructions since power-on
   cycle: Int = 0,
@@ -23,7 +24,7 @@ pub data Processor {
 pub fn Processor.new(program: Program) -> Processor {
   latches: List<Int> = match program.wiring {
     :plain(initial_outputs) => initial_outputs.map(value => Int(value))
-    :coded(_, outputs) => List.filled(outputs.size, 0)
+    :coded(_, outputs, _) => List.filled(outputs.size, 0)
   }
 
   Processor { cells: program.cells, latches }
@@ -72,10 +73,11 @@ pub inline fn Processor.execute(
       reading = readings[@cycle * program.sensor_count + left]
       @cells[target] = match program.wiring {
         :plain(_) => reading
-        :coded(sensors, _) => encoding.encode(reading, sensors[left])
+        :coded(sensors, _, _) => encoding.encode(reading, sensors[left])
       }
     }
     :send => @latches[target] = left
+    :send_flow => @flow_latch = left
     :commit => return @commit(program)
   }
 
@@ -85,9 +87,12 @@ pub inline fn Processor.execute(
 fn Processor.commit(edit self, program: Program) -> Ending? {
   match program.wiring {
     :plain(_) => @released.extend(@latches)
-    :coded(_, outputs) => {
-      if not checker.release(@latches, outputs, edit @released) { return :alarm }
-      @latches.fill(0)  // A word that isn't sent again fails the next check.
+    :coded(_, outputs, flow) => {
+      if not checker.release(@latches, outputs, @flow_latch, flow, edit @released) { return :alarm }
+
+      // A word that isn't sent again fails the next check.
+      @latches.fill(0)
+      @flow_latch = none
     }
   }
 

@@ -60,23 +60,34 @@ test "a quotient and a remainder make up the dividend" (left: Int, right: Int) {
 const echo: List<Instruction> = [
   Instruction { opcode: :sense, target: 1 },
   Instruction { opcode: :send, left: 1 },
+  Instruction { opcode: :send_flow },
   Instruction { opcode: :commit },
 ]
 
 test "each cycle has its own readings, and ends with a commit" {
   expect ride(program_of(echo, [0, 0])) == (:finished, [5, -6])
-  expect ride(program_of(echo, [0, 0], :coded([7], [7]))) == (:finished, [5, -6])
+  expect ride(program_of(echo, [0, 0], :coded([7], [7], 0))) == (:finished, [5, -6])
 }
 
 test "the checker stops the car for a wrong signature, or an output that isn't sent" {
-  expect ride(program_of(echo, [0, 0], :coded([7], [8]))) == (:alarm, [])
-  expect ride(program_of(echo, [0, 0], :coded([7], [7, 7]))) == (:alarm, [])
+  expect ride(program_of(echo, [0, 0], :coded([7], [8], 0))) == (:alarm, [])
+  expect ride(program_of(echo, [0, 0], :coded([7], [7, 7], 0))) == (:alarm, [])
 
   // This sends nothing once the sensor reads below 0.
   var code = copy echo
   code.insert(1, Instruction { opcode: :jlt, target: 3, left: 1 })
-  expect ride(program_of(code, [0, 0], :coded([7], [7]))) == (:alarm, [5])
+  expect ride(program_of(code, [0, 0], :coded([7], [7], 0))) == (:alarm, [5])
   expect ride(program_of(code, [0, 0])) == (:finished, [5, 5])
+}
+
+test "the checker stops the car for a wrong flow, or one that isn't sent" {
+  expect ride(program_of(echo, [0, 0], :coded([7], [7], each(1, encoding.multiplier))))
+    == (:alarm, [])
+
+  // This sends its output but no flow once the sensor reads below 0.
+  var code = copy echo
+  code.insert(2, Instruction { opcode: :jlt, target: 4, left: 1 })
+  expect ride(program_of(code, [0, 0], :coded([7], [7], 0))) == (:alarm, [5])
 }
 
 test "a program may run off its end, or never end" {
