@@ -26,16 +26,24 @@ fn Use.source(self) -> Text {
   }
 }
 
-test "a corrupted value stops the car, however it's used" (
-  initial: i8,
-  damage: Damage,
-  uses: List<Use>,
-) {
-  body = uses.map(each => each.source()).join("\n")
+// Damages x at power-on, and expects the car to be stopped before it gets any output.
+fn expect_stop(initial: Int, damage: Damage, body: Str) {
   program = coded.compile(parser.parse("cycles 1 var count = 0 output x = {initial}\n{body}"))
   x = program.registers.first_where(each => each.name == "x")?.cell else panic("no x")
   var cpu = Processor(program)
   cpu.cells[x] += damage
   expect cpu.run(program, [], 100_000) is some(:alarm | :overflow)
   expect cpu.released == []
+}
+
+test "a corrupted value stops the car, however it's used" (
+  initial: i8,
+  damage: Damage,
+  uses: List<Use>,
+) {
+  expect_stop(initial, damage, uses.map(each => each.source()).join("\n"))
+}
+
+test "a corrupted value stops the car, though it would keep a loop going" {
+  expect_stop(7, 1 << 30, "while x > 100 \{ x = x - 1 }")
 }

@@ -67,6 +67,11 @@ test "no data fault or skip gets past a limit on an output" {
   expect escapes(body, each(data_faults)) == []
 }
 
+test "a second comparison doesn't hide what the first one saw" {
+  body = "if a > 50 \{ x = 1 } else \{ x = 2 } if a * 17688 > 0 \{ }"
+  expect escapes(body, each(data_faults)) == []
+}
+
 test "every kind of fault gets past a plain build" {
   expect escapes("x = a - b", each(Kind.all), is_coded: false) != []
 }
