@@ -8,10 +8,10 @@ import ./syntax { Relation }
 data Comparison { relation: Relation, limit: i8, is_limit_first: Bool }
 
 // Something that a controller does with its output, x.
-type Use = count_if(Comparison) | cap_if(Comparison) | subtract_from(i8) | round_down
+type Use = count_if(Comparison) | cap_if(Comparison) | subtract_from(i8) | round_down | lower_to(i8)
 
 // Any change to a word that its signature can show.
-type Damage = i32 where it % multiplier != 0
+type Damage = Int where -(1 << 62) < it < 1 << 62 and it % multiplier != 0
 
 fn Comparison.source(self) -> Text {
   if @is_limit_first { "{@limit} {@relation.symbol} x" } else { "x {@relation.symbol} {@limit}" }
@@ -23,6 +23,7 @@ fn Use.source(self) -> Text {
     :cap_if(comparison) => "if {comparison.source()} \{ x = {comparison.limit} }"
     :subtract_from(number) => "x = {number} - x"
     :round_down => "x = x - x % 10"
+    :lower_to(limit) => "while x > {limit} \{ x = x - 10 }"
   }
 }
 

@@ -14,8 +14,11 @@ pub const factor = 28_621
 const sign_residue = 1_899  // 2^64 modulo A
 
 pub fn after_decision(flow: Residue, signature: Signature, is_negative: Bool) -> Residue {
-  (flow * factor + residue(signature, is_negative)) % multiplier
+  fold(flow, residue(signature, is_negative))
 }
+
+// What the coded build does to its flow at each decision, whatever the remainder is.
+fn fold(flow: Residue, remainder: Residue) -> Residue { (flow * factor + remainder) % multiplier }
 
 fn residue(signature: Signature, is_negative: Bool) -> Residue {
   if is_negative { (signature + sign_residue) % multiplier } else { signature }
@@ -30,14 +33,22 @@ pub proof fn the_wrong_branch_changes_the_flow(flow: Residue, signature: Signatu
   claim after_decision(flow, signature, true) != after_decision(flow, signature, false)
 }
 
+// A corrupted word shows in the flow, whichever branch it leads to.
+pub proof fn a_corrupted_word_changes_the_flow(flow: Residue, signature: Signature, word: Int) {
+  require word.floor_mod(multiplier) != signature
+
+  claim fold(flow, processor.unsigned_remainder(word, multiplier))
+    != after_decision(flow, signature, word < 0)
+}
+
+// No later decision can put a wrong flow right, even one on a corrupted word.
 pub proof fn a_wrong_flow_stays_wrong(
   expected: Residue,
   actual: Residue,
-  signature: Signature,
-  is_negative: Bool,
+  expected_remainder: Residue,
+  actual_remainder: Residue,
 ) {
   require expected != actual
 
-  claim after_decision(expected, signature, is_negative)
-    != after_decision(actual, signature, is_negative)
+  claim fold(expected, expected_remainder) != fold(actual, actual_remainder)
 }
