@@ -57,7 +57,8 @@ A value x is held in a 64-bit register as `46309 * x + B`, where B is its variab
 compiler works out the signature of every result. Each comparison folds its operands' signatures and
 its sign into a flow register, which only has the expected value if the right branch was taken. A
 checker outside the processor tests the flow and each of a cycle's outputs separately, and stops the
-car if one fails. src/coded.stet has the details.
+car if one fails. An error in the flow grows with every decision, so a loop on a corrupted value
+soon ends in an overflow trap. src/coded.stet has the details.
 
 ## Trials
 
@@ -90,7 +91,8 @@ Proved:
 - The checker passes on exactly the values in its latches, or nothing at all if any of them fails or
   the flow is wrong.
 - The formulas of coded arithmetic fit in 64 bits whenever their result is legal. The flow's formula
-  gives a different flow for the wrong branch, and a later decision can't undo that. That the
+  gives a different flow for the wrong branch, and for a compared word with a wrong signature. Each
+  later decision makes that error at least 65,536 times as large, whatever it compares. That the
   compiler's instructions follow these formulas is only tested.
 - A ride in which any output differs from the interpreter's is judged silently wrong, and the other
   three outcomes are judged as the table says.

@@ -1,16 +1,16 @@
 // Compiles a controller to AN-coded arithmetic.
 //
 // An error leaves a wrong signature in a variable, which spreads to an output, or a wrong number in
-// the flow register. The checker finds either at the end of the cycle. The flow is never mixed into
-// an output: a value that's both compared and sent puts its error in both, and the two could
-// cancel.
+// the flow register. The checker finds either at the end of the cycle, unless the wrong flow has
+// overflowed by then. The flow is never mixed into an output: a value that's both compared and sent
+// puts its error in both, and the two could cancel.
 //
 // Each result is written in two steps: first with whatever offset the operation leaves, and then
 // corrected in place. If one instruction did both, skipping it would leave the register's old code
 // word, which is valid.
 import ./assembler { Assembler, Label }
 import ./encoding { Signature, encode, multiplier, word_limit }
-import ./flow { Residue }
+import ./flow
 import ./headroom
 import ./lowering { Backend, Place }
 import ./machine_code { CellId, Opcode, Program }
@@ -25,7 +25,7 @@ type Compiler {
   variables: List<Word> = [],
   temporaries: Map<Size, Word> = Map(),
   flow: CellId,
-  expected_flow: Residue?,            // none after a jump, until the next label
+  expected_flow: Int?,                // none after a jump, until the next label
   label_flows: List<Signature> = [],  // what every path brings to each label
   a: CellId,                          // These three are scratch, within one operation.
   b: CellId,
@@ -234,8 +234,8 @@ fn Compiler.divide(edit self, result: Word, x: Word, y: Word, wants_remainder: B
 
   // This comes first, because a fold leaves the remainder's signature in b, where it reads as a 0.
   @copy_word(result, if wants_remainder { remainder } else { quotient })
-  @fold(margin, is_negative: true)
-  @fold(remainder, is_negative: false)
+  _ = @fold(margin, is_negative: true)
+  _ = @fold(remainder, is_negative: false)
 }
 
 // Jumps if `x < y` has the given answer.
@@ -245,31 +245,33 @@ fn Compiler.divide(edit self, result: Word, x: Word, y: Word, wants_remainder: B
 // wild jump could pass over one of them unnoticed.
 fn Compiler.jump_on_order(edit self, x: Word, y: Word, is_less: Bool, label: Label) {
   difference = Word { cell: @a, signature: @new_signature() }
-  before = @current_flow()
   stay = @new_label()
   @subtract(difference, x, y)
-  @fold(difference, is_negative: is_less)
+  flow_if_staying = @fold(difference, is_negative: is_less)
   @out.emit(if is_less { :jge } else { :jlt }, stay, difference.cell)
   @jump(label)
   @out.place(stay)
-  @expected_flow = flow.after_decision(before, difference.signature, not is_less)
+  @expected_flow = flow_if_staying
 }
 
-// Folds a word's signature and sign into the flow, and expects the given sign. This overwrites b.
-fn Compiler.fold(edit self, word: Word, is_negative: Bool) {
+// Folds a word's signature and sign into the flow, and expects the given sign. Returns the flow
+// that the other sign would leave. This overwrites b.
+fn Compiler.fold(edit self, word: Word, is_negative: Bool) -> Int {
+  before = @new_signature()
+  @steer_flow(before)  // This keeps a right flow small.
   @out.emit_with(:remu, @b, word.cell, multiplier)
   @out.emit_with(:mul, @flow, @flow, flow.factor)
   @out.emit(:add, @flow, @flow, @b)
-  @out.emit_with(:rem, @flow, @flow, multiplier)
-  @expected_flow = flow.after_decision(@current_flow(), word.signature, is_negative)
+  @expected_flow = flow.after_decision(before, word.signature, is_negative)
+  flow.after_decision(before, word.signature, not is_negative)
 }
 
-// Brings the flow to where paths meet. It adds and never sets, so a wrong flow stays wrong.
+// Brings the flow to a signature. It adds and never sets, so a wrong flow stays wrong.
 fn Compiler.steer_flow(edit self, signature: Signature) {
   @correct(Word { cell: @flow, signature }, @current_flow())
   @expected_flow = signature
 }
 
-fn Compiler.current_flow(self) -> Residue {
+fn Compiler.current_flow(self) -> Int {
   @expected_flow else panic("every jump is followed by a label")
 }

@@ -6,19 +6,23 @@
 import ./encoding { Signature, Value, multiplier }
 import ./processor
 
-pub type Residue = Int where 0 <= it < multiplier
+type Residue = Int where 0 <= it < multiplier
 
-// The flow is multiplied by this at each decision, so that equal and opposite errors don't cancel.
-pub const factor = 28_621
+// The flow is multiplied by this at each decision, and is never reduced modulo A. The factor is
+// over twice any remainder, so an error in the flow can only grow. Within a few decisions it
+// overflows, which stops the car even if a corrupted value is keeping a loop going.
+pub const factor = 1 << 17
 
 const sign_residue = 1_899  // 2^64 modulo A
 
-pub fn after_decision(flow: Residue, signature: Signature, is_negative: Bool) -> Residue {
-  fold(flow, residue(signature, is_negative))
+pub fn after_decision(flow: Signature, signature: Signature, is_negative: Bool) -> Int {
+  claim never panics  // So a right flow never overflows.
+
+  Int(fold(flow, residue(signature, is_negative)))
 }
 
 // What the coded build does to its flow at each decision, whatever the remainder is.
-fn fold(flow: Residue, remainder: Residue) -> Residue { (flow * factor + remainder) % multiplier }
+fn fold(flow: Int, remainder: Residue) -> i128 { i128(flow) * factor + remainder }
 
 fn residue(signature: Signature, is_negative: Bool) -> Residue {
   if is_negative { (signature + sign_residue) % multiplier } else { signature }
@@ -29,12 +33,12 @@ pub proof fn the_remainder_shows_the_sign(left: Value, right: Value, signature: 
     == residue(signature, left < right)
 }
 
-pub proof fn the_wrong_branch_changes_the_flow(flow: Residue, signature: Signature) {
+pub proof fn the_wrong_branch_changes_the_flow(flow: Signature, signature: Signature) {
   claim after_decision(flow, signature, true) != after_decision(flow, signature, false)
 }
 
 // A corrupted word shows in the flow, whichever branch it leads to.
-pub proof fn a_corrupted_word_changes_the_flow(flow: Residue, signature: Signature, word: Int) {
+pub proof fn a_corrupted_word_changes_the_flow(flow: Signature, signature: Signature, word: Int) {
   require word.floor_mod(multiplier) != signature
 
   claim fold(flow, processor.unsigned_remainder(word, multiplier))
@@ -43,12 +47,16 @@ pub proof fn a_corrupted_word_changes_the_flow(flow: Residue, signature: Signatu
 
 // No later decision can put a wrong flow right, even one on a corrupted word.
 pub proof fn a_wrong_flow_stays_wrong(
-  expected: Residue,
-  actual: Residue,
+  expected: Signature,
+  actual: Int,
   expected_remainder: Residue,
   actual_remainder: Residue,
 ) {
   require expected != actual
 
   claim fold(expected, expected_remainder) != fold(actual, actual_remainder)
+  claim distance(fold(expected, expected_remainder), fold(actual, actual_remainder))
+    >= (1 << 16) * distance(expected, actual)
 }
+
+spec fn distance(a: Int, b: Int) -> Int { max(a - b, b - a) }

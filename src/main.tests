@@ -73,7 +73,7 @@ test "compile lists either build" with scenarios {
 
     listed = run_command("compile counter").stdout
     expect listed.contains("\nbrake           46525\n")  // 46309 * 1 + 216
-    expect listed.contains("\n     15     6  add brake, brake, -21600           216\n")
+    expect listed.contains("\n     15     6  add brake, brake, -28792             216\n")
   })
 }
 
@@ -176,7 +176,7 @@ test "replay explains both of a seed's trials" with scenarios {
 
         Seed 7, coded build: detected
           when     step 38 of 65, in cycle 2
-          where    line 6, @19: add brake, brake, -28792
+          where    line 6, @19: add brake, brake, -7754
           fault    the left operand was read from $c
           ending   an output failed its check, and the car was stopped
 
@@ -212,8 +212,8 @@ test "inject reports the counts, the escapes and how often they happen" with sce
           flipped address bit        3         0         3     0               0               0
           swapped operands           3         2         1     0               0               0
           wrong operand              2         0         2     0               0               0
-          skipped instruction        1         0         1     0               0               0
-          all faults                12         5         7     0               0               0
+          skipped instruction        1         1         0     0               0               0
+          all faults                12         6         6     0               0               0
 
           No fault escaped.
 
