@@ -72,6 +72,11 @@ test "a second comparison doesn't hide what the first one saw" {
   expect escapes(body, each(data_faults)) == []
 }
 
+test "no wrong operand gets past a statement that names a variable twice" {
+  body = each("x = x - b", "x = a * b x = x", "x = a * b x = a - a")
+  expect escapes(body, :misread) == []
+}
+
 test "every kind of fault gets past a plain build" {
   expect escapes("x = a - b", each(Kind.all), is_coded: false) != []
 }
