@@ -3,7 +3,9 @@ import ./interpreter
 import ./outcome { Outcome }
 import ./parser
 import ./plain
-import ./syntax { Operator, Relation }
+import ./ride
+import ./samples
+import ./syntax { Controller, Operator, Relation }
 
 // Every fault of one kind that could strike an instruction.
 fn every_fault(kind: Kind, program: Program) -> List<Fault> {
@@ -19,17 +21,25 @@ fn every_fault(kind: Kind, program: Program) -> List<Fault> {
   }
 }
 
-// Tries each of those at each step of a ride, and describes the ones that let a wrong output out.
 fn escapes(body: Str, kind: Kind, is_coded: Bool = true) -> List<Text> {
   controller = parser.parse("cycles 3 sensor a in 0..0 sensor b in 0..0 output x = 0 {body}")
   program = if is_coded { coded.compile(controller) } else { plain.compile(controller) }
   readings: List<Value> = [100, 10, -7, 3, -5, -5]
-  expected = interpreter.run(controller, readings).outputs
+  escapes_on_ride(program, readings, interpreter.run(controller, readings).outputs, kind)
+}
+
+// Tries every fault of one kind at each step, and describes the ones that let a wrong output out.
+fn escapes_on_ride(
+  program: Program,
+  readings: [Value],
+  expected: [Value],
+  kind: Kind,
+) -> List<Text> {
   var found = List<Text>(), healthy = Processor(program)
   loop {
     for fault in every_fault(kind, program) {
       var cpu = copy healthy
-      ending = inject(fault, edit cpu, program, readings) else cpu.run(program, readings, 2000)
+      ending = inject(fault, edit cpu, program, readings) else cpu.run(program, readings, 20_000)
       if outcome.judge(expected, cpu.released, ending) is :wrong {
         found.push("{fault} at address {healthy.address} in cycle {healthy.cycle}")
       }
@@ -75,6 +85,35 @@ test "a second comparison doesn't hide what the first one saw" {
 test "no wrong operand gets past a statement that names a variable twice" {
   body = each("x = x - b", "x = a * b x = x", "x = a * b x = a - a")
   expect escapes(body, :misread) == []
+}
+
+const instruction_faults: List<Kind> = [:swap, :misread, :skip]
+
+test "no faulty instruction gets past a statement, whichever of its variables are the same" {
+  (left, right) = (each("x", "a", "7"), each("x", "a", "b", "7"))
+  statements = Operator.all.map(operator => "x = {left} {operator.symbol} {right}")
+    + Relation.all.map(relation => "if {left} {relation.symbol} {right} \{ x = 1 }")
+    + ["x = {left}"]
+
+  // Multiplying and dividing leave different words in the scratch registers.
+  before = each("x = a * b", "x = a / b")
+  for statement in statements {
+    for kind in instruction_faults { expect escapes("{before} {statement}", kind) == [] }
+  }
+}
+
+// These don't multiply, since a product can make any error a multiple of A.
+test "no faulty instruction gets past random controllers" {
+  source = samples.random_source(each(0..300), [:add, :subtract, :divide, :remainder])
+  controller = Controller { ..parser.parse(source), cycles: 2 }
+  program = coded.compile(controller)
+  readings = ride.draw(controller, 1)
+  reference = interpreter.run(controller, readings)
+  if reference.mistake is none {
+    for kind in instruction_faults {
+      expect escapes_on_ride(program, readings, reference.outputs, kind) == []
+    }
+  }
 }
 
 test "every kind of fault gets past a plain build" {
