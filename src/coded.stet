@@ -96,6 +96,9 @@ Compiler is Backend {
   fn start_line(edit self, line: Int) { @out.line = line }
 
   fn assign(edit self, to: Place, from: Place) {
+    // The correction would be 0, and any bare multiple of A could stand in for that.
+    if to == from { return }
+
     source = @operand(from)
     @copy_word(@destination(to), source)
   }
@@ -193,9 +196,18 @@ fn Compiler.strip(edit self, register: CellId, word: Word) {
   @out.emit_with(:add, register, register, -word.signature)
 }
 
+// x is first copied to a, with a new signature, in two cases. If it has the result's signature, the
+// correction would be y's signature, and y could stand in for that. If it has y's, the difference
+// would be a bare 0, and any bare multiple of A could stand in for that.
 fn Compiler.subtract(edit self, result: Word, x: Word, y: Word) {
-  @out.emit(:sub, result.cell, x.cell, y.cell)
-  @correct(result, x.signature - y.signature)
+  var left = x
+  if x.signature == result.signature or x.signature == y.signature {
+    left = Word { cell: @a, signature: @new_signature() }
+    @copy_word(left, x)
+  }
+
+  @out.emit(:sub, result.cell, left.cell, y.cell)
+  @correct(result, left.signature - y.signature)
 }
 
 // The bare product AAxy is never in a register, because a 0 or any other bare word could stand in
