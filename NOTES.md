@@ -21,8 +21,8 @@
 - Faults don't reach the program's code or constants, the sensors, the latches or the checker.
 - An operand that an instruction doesn't use is 0. So a swap makes `move` read 0, and neither a swap
   nor a wrong operand affects `jump` or `commit`.
-- A wrong flow fails the check of all of that cycle's outputs. If a few more decisions come first, it
-  stops the car sooner, and `replay` calls that an overflow trap.
+- A wrong flow fails the check of all of that cycle's outputs. If a few more decisions come first,
+  it stops the car sooner, and `replay` calls that an overflow trap.
 - Both builds trap on an overflow, a division by zero or a bad address, so the plain one detects some
   faults too.
 - If the controller makes a mistake of its own on any seed's ride, `inject` prints no counts, and

@@ -9,20 +9,20 @@ arithmetic. It then reruns both builds with faults, and counts the wrong answers
     tmp/cablecar run controllers/station.cable --seed 7             # a ride without faults
     tmp/cablecar compile controllers/station.cable                  # the machine code; also --plain
     tmp/cablecar inject controllers/overspeed.cable --trials 50000  # the measurement
-    tmp/cablecar replay controllers/overspeed.cable 34066           # one trial, explained
+    tmp/cablecar replay controllers/overspeed.cable 4161            # one trial, explained
 
 That measurement takes under a second on four cores. It counts each build's outcomes for each kind
 of fault, lists what escaped with seeds to replay (`--all` lists every one), and ends:
 
     Without its fault, the average ride took
       plain: 1,211 steps
-      coded: 5,834 steps
+      coded: 5,695 steps
     A wrong output went unnoticed
       plain: in 9,569 of 50,000 trials, or 19.1%
-      coded: in 17 of 50,000 trials, or 0.0340%
+      coded: in 21 of 50,000 trials, or 0.0420%
     The brake was released unnoticed
       plain: in 1,050 of 50,000 trials, or 2.10%
-      coded: in 5 of 50,000 trials, or 0.0100%
+      coded: in 8 of 50,000 trials, or 0.0160%
 
 These are rates per fault. The coded ride is longer, so in service it would meet more faults.
 
@@ -79,9 +79,15 @@ A seed decides the sensors' readings and one fault, which strikes at a random st
 | hung | Only right outputs, but the ride was still running after ten times its usual steps. |
 | harmless | All the right outputs. |
 
-In the samples, what escapes the coded build is a flipped address bit that skips or repeats some
-steps and still leaves valid words, such as a jump over a whole assignment. An error also escapes if
-it becomes a multiple of 46309.
+## What still escapes the coded build
+
+- **A flipped address bit** that skips or repeats some steps and still leaves valid words, such as a
+  jump over a whole assignment. That's all that escaped in a million trials of each sample.
+- **An error that matches by chance,** because it's a multiple of 46309 by the time that it's
+  compared or sent. A wrong operand may happen to have the right signature, or a product may turn
+  an error into such a multiple. Signatures are fixed when a controller is compiled, so the same
+  match can recur on every ride: run `inject` on each controller. Multiplying a value by a
+  multiple of 46309 always leaves a valid word, whatever error the value had.
 
 ## How sure this is
 
@@ -104,7 +110,10 @@ with the interpreter's outputs and no alarm. If one didn't, the program would pa
 
 Only tested:
 - Both builds agree with the interpreter on the ends of the range, and on 500 random controllers.
-- On small controllers with each operator, each comparison and a loop, no single fault but a flipped
-  address bit gets past the coded build, at any step of a short ride.
+- On small controllers with each operator, each comparison, a loop and limits on an output, no
+  single fault but a flipped address bit gets past the coded build, at any step of a short ride.
+- No swapped or wrong operand and no skipped instruction gets past a statement that repeats a
+  variable, or past random controllers that don't multiply.
+- An output with a wrong signature stops the car, however it's then compared, capped or looped on.
 - A campaign's counts are those of its seeds replayed one by one.
 - The parser, the processor, and the count of brake releases.
