@@ -1,86 +1,55 @@
 // Runs the trials of many seeds, on all cores, and adds them up.
 import parallel
-import ./fault { Kind }
-import ./listing
-import ./machine_code { Program }
 import ./ride { Seed }
-import ./tally { Tally }
-import ./trial { Bench, Trial }
+import ./summary { Summary }
+import ./trial { Bench }
 
-// Only this many seeds' trials are in memory at once.
-const max_batch_size = 8192
-
-// A kind of fault, and the register or the source line that it struck.
-pub data Site { kind: Kind, place: Text }
-
-pub data Escape { seed: Seed, released_brake: Bool }
-
-// One build's trials.
-pub type Summary {
-  pub readonly total: Tally,
-  pub readonly by_kind: List<Tally>,
-  pub readonly escapes: Map<Site, List<Escape>>,
-  pub readonly healthy_steps: Int = 0,  // in all the rides, without their faults
-}
-  claim @total.trials == @by_kind.sum(each => each.trials)
-
-  // Every silently wrong trial is kept for the report.
-  claim @total.count(:wrong) == @escapes.values().sum(each => each.size)
+// The cores share out a round's parts, and each part adds up its own seeds.
+const parts_in_round = 64
+const max_part_size = 8192
 
 pub data Campaign { plain: Summary, coded: Summary }
 
-// Fails with the BadRide of the lowest seed, if there is one.
-pub fn run(bench: Bench, first_seed: Seed, trials: Size) -> Campaign {
-  claim if succeeds {
+// Fails with the BadRide of the lowest seed, if there is one. `seed_limit` is the most seeds to
+// keep in each of a site's lists.
+pub fn run(bench: Bench, first_seed: Seed, trials: Size, seed_limit: Size) -> Campaign {
+  tested claim if succeeds {
     result.plain.total.trials == trials and result.coded.total.trials == trials
   }
 
-  var plain = Summary(), coded = Summary(), done = 0
+  var whole = Campaign(seed_limit), done = 0
   while done < trials {
-    // Batches start small, so that a controller with an endless loop is refused quickly.
-    size = min(min(done + 1, max_batch_size), trials - done)
-    batch = parallel.filled_by(size, index => {
-      scenario = bench.scenario(first_seed + done + index)
-      (bench.run(:plain, scenario).0, bench.run(:coded, scenario).0)
+    // Rounds start small, so that a controller with an endless loop is refused quickly.
+    size = min(min(done + 1, parts_in_round * max_part_size), trials - done)
+    part_size = size.ceil_div(parts_in_round)
+    parts = parallel.filled_by(size.ceil_div(part_size), index => {
+      start = index * part_size
+      run_part(bench, first_seed + done + start, min(part_size, size - start), seed_limit)
     })
 
-    for index, pair in batch {
-      invariant plain.total.trials == done + index and coded.total.trials == done + index
-
-      plain.add(bench.plain, pair.0)
-      coded.add(bench.coded, pair.1)
+    for part in parts {
+      whole.plain.join(part.plain)
+      whole.coded.join(part.coded)
     }
 
-    done += batch.size
+    done += size
   }
 
-  Campaign { plain, coded }
+  whole
 }
 
-fn Summary.new() -> Summary {
-  Summary { total: Tally(), by_kind: List.filled(Kind.all.size, Tally()), escapes: Map() }
+fn Campaign.new(seed_limit: Size) -> Campaign {
+  Campaign { plain: Summary(seed_limit), coded: Summary(seed_limit) }
 }
 
-fn Summary.add(edit self, program: Program, counted: Trial) {
-  claim @total.trials == old @total.trials + 1
-  claim @total.count(counted.outcome) == (old self).total.count(counted.outcome) + 1
-
-  @healthy_steps += counted.healthy_steps
-  released_brake = counted.brake_release is not none
-  @total.add(counted.outcome, released_brake)
-  @by_kind[Int(counted.kind)].add(counted.outcome, released_brake)
-  if counted.outcome is :wrong {
-    escape = Escape { seed: counted.seed, released_brake }
-    @escapes.get_or_insert(site_of(program, counted), []).push(escape)
-  }
-}
-
-fn site_of(program: Program, struck: Trial) -> Site {
-  place: Text = if struck.fault is :flip_register(cell, _) {
-    "register {listing.cell_text(program, cell)}"
-  } else {
-    listing.source_text(program, struck.strike.address)
+fn run_part(bench: Bench, first_seed: Seed, trials: Size, seed_limit: Size) -> Campaign {
+  var part = Campaign(seed_limit)
+  for index in 0..trials {
+    seed = first_seed + index
+    scenario = bench.scenario(seed)
+    part.plain.add(seed, bench.verdict(:plain, scenario))
+    part.coded.add(seed, bench.verdict(:coded, scenario))
   }
 
-  Site { kind: struck.kind, place }
+  part
 }

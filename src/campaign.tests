@@ -1,3 +1,4 @@
+import ./fault { Kind }
 import ./outcome { Outcome }
 import ./parser
 import ./samples
@@ -5,7 +6,7 @@ import ./trial { Build }
 
 // Expects the summary to be what running each seed alone gives.
 fn expect_same_as_replays(bench: Bench, first_seed: Seed, count: Size) {
-  whole = run(bench, first_seed, count)
+  whole = run(bench, first_seed, count, count)
   for build in Build.all {
     summary = if build is :plain { whole.plain } else { whole.coded }
     replays = List.filled_by(count, index => bench.run(build, bench.scenario(first_seed + index)).0)
@@ -18,7 +19,7 @@ fn expect_same_as_replays(bench: Bench, first_seed: Seed, count: Size) {
       }
     }
 
-    expect summary.escapes.values().flat_map(escapes => escapes.map(each => each.seed)).sorted()
+    expect summary.escapes.values().flat_map(each => each.releasing + each.others).sorted()
       == replays.filter(each => each.outcome is :wrong).map(each => each.seed)
   }
 }
@@ -27,16 +28,31 @@ test "a campaign counts what replaying each seed gives" {
   expect_same_as_replays(Bench(parser.parse(samples.boarding)), 1000, 300)
 }
 
-test "no seed is lost or repeated at the end of a batch" {
+test "a campaign with a limit keeps each site's lowest seeds" {
+  bench = Bench(parser.parse("cycles 2 sensor s in 0..1 output brake = 1 brake = s"))
+  (all, few) = (run(bench, 7, 900, 900).plain, run(bench, 7, 900, 3).plain)
+  expect few.escapes.keys() == all.escapes.keys()
+  for site, escapes in all.escapes {
+    kept = few.escapes.get(site) else panic("both have the same sites")
+    expect kept.count == escapes.releasing.size + escapes.others.size
+    expect kept.brake_releases == escapes.releasing.size
+    expect kept.releasing[..] == escapes.releasing.sorted().first_items(3)
+    expect kept.others[..] == escapes.others.sorted().first_items(3)
+  }
+
+  expect all.escapes.values().map(each => (each.releasing + each.others).min() else 0).is_sorted()
+}
+
+test "no seed is lost or repeated at the end of a part" {
   bench = Bench(parser.parse("cycles 1 output brake = 0 brake = 1"))
-  expect_same_as_replays(bench, 5, each(1, 2, 3, 4, 3 * max_batch_size))
+  expect_same_as_replays(bench, 5, each(1, 2, 3, 4, 3 * max_part_size))
 }
 
 test "a campaign stops at the first ride on which the controller itself fails" {
   bench = Bench(parser.parse("cycles 1 sensor s in 0..50 output x = 0 x = 1 / s"))
   var first_bad: Seed = 0
   while ride.draw(bench.controller, first_bad) != [0] { first_bad += 1 }
-  _ = run(bench, 0, 1000) catch bad {
+  _ = run(bench, 0, 1000, 3) catch bad {
     expect bad.seed == first_bad
     return
   }

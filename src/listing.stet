@@ -55,8 +55,7 @@ pub fn cell_text(program: Program, cell: CellId) -> Text {
   "{program.cells[cell]}"
 }
 
-// Says which part of the source an instruction came from.
-pub fn source_text(program: Program, address: Int) -> Text {
-  line = program.origins[address].line
+// Says which part of the source an origin's line stands for.
+pub fn source_text(line: Int) -> Text {
   if line == 0 { "sensors and outputs" } else { "line {line}" }
 }

@@ -90,10 +90,14 @@ fn compile(file: cli.File, is_plain: Bool) {
 
 fn inject(file: cli.File, options: InjectOptions) {
   bench = Bench(load(file))
-  results = campaign.run(bench, options.seed, options.trials) catch bad { fail bad_ride(file, bad) }
+  seed_limit = if options.all { options.trials } else { report.seeds_shown }
+  results = campaign.run(bench, options.seed, options.trials, seed_limit) catch bad {
+    fail bad_ride(file, bad)
+  }
+
   last_seed = options.seed + options.trials - 1
   print("{file.text()}, seeds {options.seed} to {last_seed}, one fault in each ride\n\n")
-  print(report.text(results, bench.brake is not none, options.all))
+  print(report.text(bench, results, options.all))
 }
 
 fn replay_seed(file: cli.File, seed: Seed) {

@@ -15,10 +15,11 @@ fn story(bench: Bench, build: Build, scenario: Scenario) -> Text {
   (result, released) = bench.run(build, scenario)
   strike = result.strike
   instruction = listing.instruction_text(program, program.code[strike.address])
+  source = listing.source_text(program.origins[strike.address].line)
   var out = """
     Seed {scenario.seed}, {build.name} build: {result.outcome.label}
       when     step {strike.step + 1} of {result.healthy_steps}, in cycle {strike.cycle + 1}
-      where    {listing.source_text(program, strike.address)}, @{strike.address}: {instruction}
+      where    {source}, @{strike.address}: {instruction}
       fault    {fault_text(program, result)}
 
     """

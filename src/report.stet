@@ -1,18 +1,23 @@
 // Prints a campaign: the counts for each build, the faults that escaped, and the answer.
 import unicode
-import ./campaign { Campaign, Escape, Site, Summary }
+import ./campaign { Campaign }
 import ./fault { Kind }
+import ./listing
+import ./machine_code { Program }
 import ./outcome { Outcome }
+import ./summary { Escapes, Summary }
 import ./tally { Tally }
+import ./trial { Bench, Site }
 
 // How much of the list of escapes is shown, unless all of it is asked for.
 const sites_shown = 8
-const seeds_shown = 3
+pub const seeds_shown = 3
 
-pub fn text(results: Campaign, has_brake: Bool, shows_all: Bool) -> Text {
+pub fn text(bench: Bench, results: Campaign, shows_all: Bool) -> Text {
+  has_brake = bench.brake is not none
   var out = ""
-  out.add(build_section("Plain", results.plain, has_brake, shows_all))
-  out.add(build_section("Coded", results.coded, has_brake, shows_all))
+  out.add(build_section("Plain", bench.plain, results.plain, has_brake, shows_all))
+  out.add(build_section("Coded", bench.coded, results.coded, has_brake, shows_all))
   out.add(ride_lengths(results))
   out.add(answer("A wrong output went unnoticed", results, total => total.count(:wrong)))
   if has_brake {
@@ -22,7 +27,13 @@ pub fn text(results: Campaign, has_brake: Bool, shows_all: Bool) -> Text {
   out
 }
 
-fn build_section(title: Str, summary: Summary, has_brake: Bool, shows_all: Bool) -> Text {
+fn build_section(
+  title: Str,
+  program: Program,
+  summary: Summary,
+  has_brake: Bool,
+  shows_all: Bool,
+) -> Text {
   var heading: List<Text> = ["{title} build", "trials"]
   for outcome in Outcome.all { heading.push(outcome.label) }
   if has_brake { heading.push("brake released") }
@@ -36,7 +47,8 @@ fn build_section(title: Str, summary: Summary, has_brake: Bool, shows_all: Bool)
 
   var alignments = List.filled(heading.size, unicode.Align.right)
   alignments[0] = :left
-  "{unicode.format_table(rows, alignments)}\n{escape_table(summary, has_brake, shows_all)}\n"
+  escapes = escape_table(program, summary, has_brake, shows_all)
+  "{unicode.format_table(rows, alignments)}\n{escapes}\n"
 }
 
 fn count_row(label: Str, counts: Tally, has_brake: Bool) -> List<Text> {
@@ -47,14 +59,17 @@ fn count_row(label: Str, counts: Tally, has_brake: Bool) -> List<Text> {
 }
 
 // The sites that released the brake most often come first.
-fn escape_table(summary: Summary, has_brake: Bool, shows_all: Bool) -> Text {
+fn escape_table(program: Program, summary: Summary, has_brake: Bool, shows_all: Bool) -> Text {
   if summary.escapes.is_empty() { return "  No fault escaped.\n" }
   var sites = summary.escapes.entry_list()
-  sites.sort_by(site => (-brake_releases(site.value), -site.value.size))
+  sites.sort_by(site => (-site.value.brake_releases, -site.value.count))
   shown = if shows_all { sites[..] } else { sites.first_items(sites_shown) }
 
   var rows: List<List<Text>> = [["  What escaped", "where", "wrong", "brake", "seeds to replay"]]
-  for site in shown { rows.push(escape_row(site.key, site.value, shows_all)) }
+  for site in shown {
+    rows.push(escape_row(program, site.key, site.value, shows_all))
+  }
+
   var alignments: List<unicode.Align> = [:left, :left, :right, :right, :left]
   if not has_brake {
     for edit row in rows { _ = row.remove(3) }
@@ -63,23 +78,26 @@ fn escape_table(summary: Summary, has_brake: Bool, shows_all: Bool) -> Text {
 
   var out = unicode.format_table(rows, alignments)
   if shown.size < sites.size {
-    hidden = sites[shown.size..].sum(site => site.value.size)
+    hidden = sites[shown.size..].sum(site => site.value.count)
     out.add("  and {hidden.with_commas()} more, which --all lists\n")
   }
 
   out
 }
 
-fn escape_row(site: Site, escapes: [Escape], shows_all: Bool) -> List<Text> {
-  worst_first = escapes.sorted_by(escape => not escape.released_brake)
-  shown = if shows_all { worst_first[..] } else { worst_first.first_items(seeds_shown) }
-  var seeds = shown.map(escape => "{escape.seed}").join(" ")
-  if shown.size < escapes.size { seeds.add(" ...") }
-  releases = brake_releases(escapes).with_commas()
-  ["  {site.kind.label}", site.place, escapes.size.with_commas(), releases, seeds]
-}
+fn escape_row(program: Program, site: Site, escapes: Escapes, shows_all: Bool) -> List<Text> {
+  place: Text = match site.place {
+    :register(cell) => "register {listing.cell_text(program, cell)}"
+    :line(line) => listing.source_text(line)
+  }
 
-fn brake_releases(escapes: [Escape]) -> Int { escapes.count(escape => escape.released_brake) }
+  worst_first = escapes.releasing + escapes.others
+  shown = if shows_all { worst_first[..] } else { worst_first.first_items(seeds_shown) }
+  var seeds = shown.map(seed => "{seed}").join(" ")
+  if shown.size < escapes.count { seeds.add(" ...") }
+  releases = escapes.brake_releases.with_commas()
+  ["  {site.kind.label}", place, escapes.count.with_commas(), releases, seeds]
+}
 
 // Each trial has one fault, but a longer ride would meet more of them, so the reader needs this
 // too.

@@ -39,3 +39,16 @@ pub fn Tally.add(edit self, outcome: Outcome, released_brake: Bool) {
     :wrong => @wrong += 1
   }
 }
+
+pub fn Tally.join(edit self, other: Tally) {
+  claim @trials == old @trials + other.trials
+  claim every each: Outcome { @count(each) == (old self).count(each) + other.count(each) }
+  claim @brake_releases == old @brake_releases + other.brake_releases
+
+  @trials += other.trials
+  @brake_releases += other.brake_releases
+  @harmless += other.harmless
+  @detected += other.detected
+  @hung += other.hung
+  @wrong += other.wrong
+}

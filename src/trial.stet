@@ -4,7 +4,7 @@ import ./coded
 import ./encoding { Value }
 import ./fault { Fault, Kind }
 import ./interpreter
-import ./machine_code { Program }
+import ./machine_code { CellId, Program }
 import ./outcome { Outcome }
 import ./plain
 import ./processor { Ending, Processor }
@@ -92,6 +92,28 @@ pub fn Bench.run(self, build: Build, scenario: Scenario) -> (Trial, List<Int>) {
   }
 
   (trial, take cpu.released)
+}
+
+// A kind of fault, and the register or the source line that it struck.
+pub data Site { kind: Kind, place: Place }
+pub type Place = register(CellId) | line(Int)
+
+pub fn site_of(program: Program, kind: Kind, glitch: Fault, address: Int) -> Site {
+  if glitch is :flip_register(cell, _) { return Site { kind, place: :register(cell) } }
+  Site { kind, place: :line(program.origins[address].line) }
+}
+
+// All that a campaign needs to know about a trial.
+pub data Verdict { site: Site, outcome: Outcome, released_brake: Bool, healthy_steps: Int }
+
+pub fn Bench.verdict(self, build: Build, scenario: Scenario) -> Verdict {
+  result = @run(build, scenario).0
+  Verdict {
+    site: site_of(@program(build), result.kind, result.fault, result.strike.address),
+    outcome: result.outcome,
+    released_brake: result.brake_release is not none,
+    healthy_steps: result.healthy_steps,
+  }
 }
 
 // Returns the number of steps. No trial counts unless its build is right without the fault.
