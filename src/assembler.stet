@@ -1,6 +1,8 @@
 // Collects a program's instructions and cells, and fills in its jumps.
 import ./encoding { Signature }
-import ./machine_code { CellId, Instruction, Opcode, Origin, Program, Register, Wiring, zero }
+import ./machine_code {
+  CellId, Instruction, Layout, Opcode, Origin, Program, Register, Wiring, zero,
+}
 import ./syntax { Controller }
 
 // Labels are numbered from 0, in the order that they're made.
@@ -15,6 +17,7 @@ pub type Assembler {
   registers: List<Register> = [],
   temporaries: Map<Size, CellId> = Map(),
   addresses: List<u32?> = [],  // for each label that has been placed
+  starts: List<u32> = [],
 }
 
 pub fn Assembler.new() -> Assembler { Assembler { constants: Map.of_pairs([(0, zero)]) } }
@@ -53,6 +56,9 @@ pub fn Assembler.new_label(edit self) -> Label {
 
 pub fn Assembler.place(edit self, label: Label) { @addresses[label] = u32(@code.size) }
 
+// The next instructions are those of the flowchart's next node.
+pub fn Assembler.start_node(edit self) { @starts.push(u32(@code.size)) }
+
 // A jump's target is a label.
 pub fn Assembler.emit(
   edit self,
@@ -71,7 +77,13 @@ pub fn Assembler.emit_with(edit self, opcode: Opcode, target: u32, left: CellId,
   @emit(opcode, target, left, @constant(word))
 }
 
-pub fn Assembler.finish(self, controller: Controller, take wiring: Wiring) -> Program {
+pub fn Assembler.finish(
+  self,
+  controller: Controller,
+  take wiring: Wiring,
+  take variables: List<CellId>,
+  flow: CellId? = none,
+) -> Program {
   code = @code.map(instruction => {
     if instruction.opcode.target is not :address { return instruction }
     address = @addresses[instruction.target] else panic("every label is placed")
@@ -86,5 +98,6 @@ pub fn Assembler.finish(self, controller: Controller, take wiring: Wiring) -> Pr
     cycles: controller.cycles,
     registers: @registers,
     origins: @origins,
+    layout: Layout { variables, flow, starts: @starts },
   }
 }

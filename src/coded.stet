@@ -44,6 +44,7 @@ pub fn compile(controller: Controller) -> Program {
   lowering.lower(edit compiler, controller.body)
 
   compiler.start_line(0)
+  compiler.start_node()
   final_flow = compiler.current_flow()
   compiler.out.emit(:send_flow, 0, compiler.flow)
   for index, variable in controller.outputs {
@@ -53,7 +54,8 @@ pub fn compile(controller: Controller) -> Program {
 
   compiler.steer_flow(starting_flow)
   compiler.out.emit(:commit)
-  compiler.out.finish(controller, :coded(sensors, outputs, final_flow))
+  cells = compiler.variables.map(word => word.cell)
+  compiler.out.finish(controller, :coded(sensors, outputs, final_flow), cells, compiler.flow)
 }
 
 fn Compiler.new(controller: Controller) -> Compiler {
@@ -94,6 +96,7 @@ fn Compiler.sense(edit self, index: Int, to: Word) -> Signature {
 
 Compiler is Backend {
   fn start_line(edit self, line: Int) { @out.line = line }
+  fn start_node(edit self) { @out.start_node() }
 
   fn assign(edit self, to: Place, from: Place) {
     // The correction would be 0, and any bare multiple of A could stand in for that.

@@ -9,6 +9,7 @@ pub type Place = number(Value) | variable(VariableId) | temporary(depth: Size)
 // Turns single operations into instructions. A result's place may be one of its operands'.
 pub trait Backend {
   start_line(edit self, line: Int)
+  start_node(edit self)
   assign(edit self, to: Place, from: Place)
   calculate(edit self, to: Place, operator: Operator, left: Place, right: Place)
   new_label(edit self) -> Label
@@ -22,6 +23,7 @@ pub fn lower<B: Backend>(edit backend: B, body: [Statement]) {
     match statement {
       :assign(assignment) => {
         backend.start_line(assignment.line)
+        backend.start_node()
         evaluate_into(edit backend, :variable(assignment.variable), assignment.value, 0)
       }
       :choose(arms, otherwise) => {
@@ -66,6 +68,7 @@ fn lower_or_skip<B: Backend>(edit backend: B, guarded: Guarded, skipped: Label) 
 fn jump_when<B: Backend>(edit backend: B, condition: Condition, answer: Bool, label: Label) {
   match condition {
     :compare(relation, left, right) => {
+      backend.start_node()
       left_place = evaluate(edit backend, left, 0)
       right_place = evaluate(edit backend, right, 1)
       backend.jump_if(

@@ -49,6 +49,13 @@ pub data Register { cell: CellId, name: Text }
 // What the compiler knew about an instruction. Line 0 is the start or the end of the cycle.
 pub data Origin { line: Int, result_signature: Signature? = none }
 
+// Where the compiler says that things are. The audit takes none of it on trust.
+pub data Layout {
+  variables: List<CellId> = [],
+  flow: CellId? = none,
+  starts: List<u32> = [],  // the address of each of the flowchart's nodes, and then of its end
+}
+
 pub data Program {
   code: List<Instruction>,
   cells: List<Int>,  // as they are at power-on
@@ -57,4 +64,5 @@ pub data Program {
   cycles: Cycles,
   registers: List<Register>,  // in the order of their cells
   origins: List<Origin>,      // one for each instruction
+  layout: Layout = Layout {},
 }

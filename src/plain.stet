@@ -18,13 +18,14 @@ pub fn compile(controller: Controller) -> Program {
   lowering.lower(edit compiler, controller.body)
 
   compiler.start_line(0)
+  compiler.start_node()
   for index, variable in controller.outputs {
     compiler.out.emit(:send, u32(index), compiler.variables[variable])
   }
 
   compiler.out.emit(:commit)
   initial_outputs = controller.outputs.map(variable => controller.variables[variable].initial)
-  compiler.out.finish(controller, :plain(initial_outputs))
+  compiler.out.finish(controller, :plain(initial_outputs), compiler.variables)
 }
 
 fn Compiler.cell(edit self, place: Place) -> CellId {
@@ -45,6 +46,7 @@ table opcode_for(operator: Operator) -> Opcode {
 
 Compiler is Backend {
   fn start_line(edit self, line: Int) { @out.line = line }
+  fn start_node(edit self) { @out.start_node() }
   fn new_label(edit self) -> Label { @out.new_label() }
   fn place(edit self, label: Label) { @out.place(label) }
   fn jump(edit self, label: Label) { @out.emit(:jump, label) }
