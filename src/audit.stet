@@ -1,0 +1,318 @@
+// Checks a build against its controller once, for every ride at the same time.
+//
+// Each node of the flowchart is run with unknown values in the variables, both as source and as
+// machine code. If they always agree, then on any ride where the controller makes no mistake, the
+// build finishes with the right outputs and no alarm. It then takes a known number of steps at each
+// node, and has known words in its variables, so a campaign needn't run it up to the fault.
+import ./algebra { Algebra, Doubt, Form, number }
+import ./encoding { multiplier, value_limit }
+import ./flowchart { Node, NodeId, Order }
+import ./machine_code { CellId, Instruction, Program }
+import ./processor
+import ./syntax { Controller, Expression, Operator }
+
+// What holds on every healthy ride. Between nodes, a variable's register holds its value times
+// `scale`, plus its offset. A cycle starts with the flow as it is at power-on, and needs nothing
+// from any other register.
+pub data Findings {
+  scale: Int,
+  offsets: List<Int>,
+  fixed_steps: Int,            // for each cycle's sensors and outputs
+  node_steps: List<[Int; 3]>,  // for each Order, which makes no difference to an assignment
+}
+
+// Returns none if the build is wrong, or if the audit can't tell.
+pub fn check(controller: Controller, nodes: [Node], program: Program) -> Findings? {
+  walk(Auditor(controller, program), nodes) catch _ { none }
+}
+
+type Auditor {
+  controller: read Controller,
+  program: read Program,
+  scale: Int,
+  offsets: List<Int>,
+  variable_in: Map<CellId, Size>,
+  registers: Set<CellId>,
+  flows: List<Int?>,  // what every path brings to each node, once one has
+}
+
+// Both sides' state, within one node.
+type Stretch {
+  algebra: Algebra = Algebra(),
+  assigned: Map<Size, Form> = Map(),   // the variables that the source has changed
+  written: Map<CellId, Form> = Map(),  // the registers that the machine code has
+  sent: Map<u32, Form> = Map(),
+  sent_flow: Form? = none,
+  flow: Int,  // at the start
+  address: Int,
+  steps: Int = 0,
+}
+
+fn Auditor.new(controller: Controller, program: Program) -> Auditor {
+  scale = if program.wiring is :plain(_) { 1 } else { multiplier }
+  var offsets = List<Int>(), variable_in = Map<CellId, Size>()
+  for variable, cell in program.layout.variables {
+    offsets.push(program.cells[cell] - scale * controller.variables[variable].initial)
+    variable_in[cell] = variable
+  }
+
+  registers = Set.of(program.registers.map(register => register.cell))
+  flows = List<Int?>.filled(program.layout.starts.size, none)
+  Auditor { controller, program, scale, offsets, variable_in, registers, flows }
+}
+
+fn confirm(is_so: Bool) {
+  if not is_so { fail Doubt.unclear }
+}
+
+fn walk(take auditor: Auditor, nodes: [Node]) -> Findings {
+  confirm(auditor.flows.size == nodes.size + 1)
+  confirm(auditor.variable_in.size == auditor.controller.variables.size)
+  var fixed_steps = auditor.check_sensing(), node_steps = List<[Int; 3]>()
+  for id, node in nodes {
+    // No healthy ride takes a path that's impossible, so its steps don't matter.
+    var steps = [0; 3]
+    for order in Order.all {
+      steps[Int(order)] = if node.action is :assign(_, _, _) and order is not :less {
+        steps[0]
+      } else {
+        auditor.check_node(id, node, order) catch :impossible { 0 }
+      }
+    }
+
+    node_steps.push(steps)
+  }
+
+  fixed_steps += auditor.check_sending()
+  Findings { scale: auditor.scale, offsets: auditor.offsets, fixed_steps, node_steps }
+}
+
+fn Auditor.starting_flow(self) -> Int {
+  if @program.layout.flow is some(cell) { @program.cells[cell] } else { 0 }
+}
+
+// This and the next two return the steps that the build takes.
+fn Auditor.check_sensing(edit self) -> Int {
+  var stretch = Stretch { flow: @starting_flow(), address: 0 }
+  for index, sensor in @controller.sensors {
+    stretch.assigned[sensor.variable] = @reading(edit stretch, index)
+  }
+
+  @arrive(edit stretch, none, 0)
+}
+
+fn Auditor.check_node(edit self, id: NodeId, node: Node, order: Order) -> Int {
+  flow = @flows[id] else fail Doubt.impossible
+  var stretch = Stretch { flow, address: @program.layout.starts[id] }
+  match node.action {
+    :assign(variable, value, next) => {
+      result = stretch.evaluate(value)
+      stretch.assigned[variable] = result
+      @arrive(edit stretch, id, next)
+    }
+    :test(asked) => {
+      left = stretch.evaluate(asked.left)
+      difference = left.minus(stretch.evaluate(asked.right))
+      match order {
+        :less => stretch.algebra.assume(difference, -2 * value_limit, -1)
+        :equal => stretch.algebra.assume(difference, 0, 0)
+        :greater => stretch.algebra.assume(difference, 1, 2 * value_limit)
+      }
+
+      @step(edit stretch)  // A test may lead back to itself.
+      @arrive(edit stretch, id, asked.next(order))
+    }
+  }
+}
+
+fn Auditor.check_sending(edit self) -> Int {
+  end = @flows.size - 1
+  flow = @flows[end] else fail Doubt.unclear
+  var stretch = Stretch { flow, address: @program.layout.starts[end] }
+  while @next_instruction(stretch).opcode is not :commit { @step(edit stretch) }
+  confirm(@check_registers(edit stretch) == @starting_flow())
+  for index, variable in @controller.outputs {
+    var expected = stretch.legal_input(variable)
+    if @program.wiring is :coded(_, signatures, final_flow) {
+      expected = number(signatures[index]).plus(expected, multiplier)
+      confirm(stretch.sent_flow == number(final_flow))
+    }
+
+    confirm(stretch.sent.get(u32(index)) == expected)
+  }
+
+  confirm(stretch.sent.size == @controller.outputs.size)
+  stretch.steps + 1
+}
+
+// Runs the machine code up to the node that the source goes to, and compares the two there.
+fn Auditor.arrive(edit self, edit stretch: Stretch, from: NodeId?, to: NodeId) -> Int {
+  while stretch.address != @program.layout.starts[to] { @step(edit stretch) }
+  confirm(stretch.sent.is_empty() and stretch.sent_flow is none)
+  flow = @check_registers(edit stretch)
+
+  // It would be too late to check a node that's first reached from a later one.
+  if @flows[to] is none and to > (from else -1) { @flows[to] = flow }
+  confirm(@flows[to] == flow)
+  stretch.steps
+}
+
+// Confirms that each variable that either side has changed is right, and returns the flow.
+fn Auditor.check_registers(self, edit stretch: Stretch) -> Int {
+  changed =
+    stretch.assigned.keys() + stretch.written.filter_map((cell, _) => @variable_in.get(cell))
+  for variable in changed {
+    value: Form = stretch.assigned.get(variable) else stretch.legal_input(variable)
+    word = @read(edit stretch, @program.layout.variables[variable])
+    confirm(word == number(@offsets[variable]).plus(value, @scale))
+  }
+
+  cell = @program.layout.flow else return 0
+  @read(edit stretch, cell).as_number() else fail Doubt.unclear
+}
+
+// The source's side. It assumes that the controller makes no mistake.
+
+fn Stretch.evaluate(edit self, expression: Expression) -> Form {
+  match expression {
+    :number(value) => number(value)
+    :variable(variable) => @legal_input(variable)
+    :chain(first, steps) => {
+      var value = @evaluate(first)
+      for step in steps {
+        operand = @evaluate(step.operand)
+        value = @calculate(step.operator, value, operand)
+        @algebra.assume(value, -value_limit, value_limit - 1)
+      }
+
+      value
+    }
+  }
+}
+
+fn Stretch.legal_input(edit self, id: Size) -> Form {
+  value = @algebra.input(id)
+  @algebra.assume(value, -value_limit, value_limit - 1)
+  value
+}
+
+fn Stretch.calculate(edit self, operator: Operator, left: Form, right: Form) -> Form {
+  match operator {
+    :add => left.plus(right)
+    :subtract => left.minus(right)
+    :multiply => @algebra.product(left, right)
+    :divide => @divide(left, right).0
+    :remainder => @divide(left, right).1
+  }
+}
+
+// Returns the quotient and the remainder, and notes what's true of any division of legal values.
+fn Stretch.divide(edit self, left: Form, right: Form) -> (Form, Form) {
+  size = @algebra.magnitude(right)
+  @algebra.assume(size, 1, value_limit)
+  quotient = @algebra.quotient(left, right)
+  whole = @algebra.product(quotient, right)
+  remainder = left.minus(whole)
+  @algebra.assume(quotient, -value_limit, value_limit)
+  @algebra.assume(whole, -2 * value_limit, value_limit)
+  @algebra.assume(remainder, 0, value_limit - 1)
+  @algebra.assume(remainder.minus(size), -value_limit, -1)
+  (quotient, remainder)
+}
+
+// The machine's side. It assumes nothing, so an instruction that might trap is unclear.
+
+fn Auditor.next_instruction(self, stretch: Stretch) -> Instruction {
+  confirm(stretch.steps <= @program.code.size)
+  @program.code.get(stretch.address) else fail Doubt.unclear
+}
+
+fn Auditor.step(self, edit stretch: Stretch) {
+  next = @next_instruction(stretch)
+  left = @read(edit stretch, next.left)
+  right = @read(edit stretch, next.right)
+  stretch.steps += 1
+  stretch.address += 1
+  match next.opcode {
+    :jump | :jeq | :jne | :jlt | :jge => if stretch.jumps(next, left.minus(right)) {
+      stretch.address = next.target
+    }
+    :bound => {
+      range = stretch.algebra.range(left)
+      confirm(right.as_number() is some(limit) and -limit <= range.low and range.high < limit)
+    }
+    :send => stretch.sent[next.target] = left
+    :send_flow => stretch.sent_flow = left
+    else => {
+      word = @result(edit stretch, next, left, right)
+      _ = stretch.algebra.range(word)  // This fails unless it fits.
+      confirm(@registers.has(next.target))
+      stretch.written[next.target] = word
+    }
+  }
+}
+
+fn Auditor.read(self, edit stretch: Stretch, cell: CellId) -> Form {
+  if stretch.written.get(cell) is some(word) { return word }
+  if @variable_in.get(cell) is some(variable) {
+    return number(@offsets[variable]).plus(stretch.legal_input(variable), @scale)
+  }
+
+  if cell == @program.layout.flow { return number(stretch.flow) }
+  confirm(not @registers.has(cell))
+  number(@program.cells[cell])
+}
+
+fn Auditor.reading(self, edit stretch: Stretch, sensor: Size) -> Form {
+  stretch.legal_input(@offsets.size + sensor)
+}
+
+fn Auditor.result(self, edit stretch: Stretch, next: Instruction, left: Form, right: Form) -> Form {
+  match next.opcode {
+    :move => left
+    :abs => stretch.algebra.magnitude(left)
+    :add => left.plus(right)
+    :sub => left.minus(right)
+    :mul => stretch.algebra.product(left, right)
+    :div => stretch.algebra.quotient(left, right)
+    :rem => {
+      quotient = stretch.algebra.quotient(left, right)
+      left.minus(stretch.algebra.product(quotient, right))
+    }
+    :remu => {
+      divisor = right.as_number() else fail Doubt.unclear
+      range = stretch.algebra.range(left)
+      confirm(divisor > 0 and (range.low >= 0 or range.high < 0))
+
+      // Words of one sign that differ by multiples of the divisor have the same remainder.
+      rest = left.fixed_remainder(divisor) else fail Doubt.unclear
+      number(
+        processor.unsigned_remainder(if range.low < 0 { rest - divisor } else { rest }, divisor)
+      )
+    }
+    :sense => {
+      sensor = left.as_number() else fail Doubt.unclear
+      confirm(0 <= sensor < @program.sensor_count)
+      value = @reading(edit stretch, sensor)
+      if @program.wiring is :coded(signatures, _, _) {
+        number(signatures[sensor]).plus(value, multiplier)
+      } else {
+        value
+      }
+    }
+    else => fail Doubt.unclear
+  }
+}
+
+fn Stretch.jumps(self, next: Instruction, difference: Form) -> Bool {
+  if next.opcode is :jump { return true }
+  range = @algebra.range(difference)
+  if next.opcode is :jlt | :jge {
+    confirm(range.high < 0 or range.low >= 0)
+    return (range.high < 0) == (next.opcode is :jlt)
+  }
+
+  is_equal = range.low == 0 and range.high == 0
+  confirm(is_equal or range.high < 0 or range.low > 0)
+  is_equal == (next.opcode is :jeq)
+}

@@ -1,0 +1,137 @@
+import ./coded
+import ./encoding { Value }
+import ./interpreter
+import ./machine_code { Opcode }
+import ./outcome
+import ./parser
+import ./plain
+import ./processor { Processor }
+import ./ride
+import ./samples
+import ./syntax { Relation }
+
+fn findings_of(controller: Controller, program: Program) -> Findings? {
+  check(controller, flowchart.draw(controller.body), program)
+}
+
+fn expect_both_pass(source: Str) {
+  controller = parser.parse(source)
+  expect findings_of(controller, plain.compile(controller)) is not none
+  expect findings_of(controller, coded.compile(controller)) is not none
+}
+
+const header = "cycles 1 sensor a in 0..0 sensor b in 0..0 output x = 3"
+
+test "the samples' builds pass" {
+  expect_both_pass(each(samples.overspeed, samples.station, samples.boarding))
+}
+
+test "every shape of statement passes" {
+  operands = ["x", "a", "0", "-7", "2147483647", "-2147483648", "(a - b)", "(a * b)", "(a % b)"]
+  (left, right) = (each(operands), each(operands))
+  for operator in Operator.all {
+    expect_both_pass("{header} if b > 0 \{ x = {left} {operator.symbol} {right} }")
+  }
+
+  for relation in Relation.all {
+    expect_both_pass("{header} if b > 0 and {left} {relation.symbol} {right} \{ x = 1 }")
+  }
+}
+
+test "random controllers pass, if they can finish a ride" {
+  var doubted = List<Int>()
+  for seed in 0..200 {
+    controller = parser.parse(samples.random_source(seed))
+    if interpreter.run(controller, ride.draw(controller, 1)).mistake is not none { continue }
+    programs = [plain.compile(controller), coded.compile(controller)]
+    if programs.any(program => findings_of(controller, program) is none) { doubted.push(seed) }
+  }
+
+  expect doubted == []
+}
+
+test "the audit can't tell when one of its factors doesn't fit in a word" {
+  controller = parser.parse("{header} x = 5 * a * 1073741824")
+  expect findings_of(controller, coded.compile(controller)) is none
+}
+
+test "the steps are those that the build takes" {
+  controller = parser.parse("{header} if a == b \{ x = a / 3 }")
+  program = each(plain.compile(controller), coded.compile(controller))
+  found = findings_of(controller, program) else panic("the build is right")
+  for order in Order.all {
+    var cpu = Processor(program)
+    expect cpu.run(program, [Int(order), 1], 1000) == :finished
+    body = if order is :equal { found.node_steps[1][0] } else { 0 }
+    expect cpu.steps == found.fixed_steps + found.node_steps[0][Int(order)] + body
+  }
+}
+
+// Every program that differs from this one in one instruction or one constant.
+fn mutants(program: Program) -> List<Program> {
+  var found = List<Program>()
+  for address, right in program.code {
+    var wrong: List<Instruction> = [
+      Instruction { opcode: :jump, target: u32(address + 1) },
+      Instruction { ..right, left: right.right, right: right.left },
+    ]
+
+    for opcode in Opcode.all {
+      if opcode.target == right.opcode.target { wrong.push(Instruction { ..right, opcode }) }
+    }
+
+    for register in program.registers {
+      wrong.push(Instruction { ..right, left: register.cell })
+      wrong.push(Instruction { ..right, right: register.cell })
+      if right.opcode.target is :register {
+        wrong.push(Instruction { ..right, target: register.cell })
+      }
+    }
+
+    if right.opcode.target is :address {
+      wrong.push(Instruction { ..right, target: right.target + 1 })
+    }
+
+    for instruction in wrong {
+      found.push(program)
+      found[found.size - 1].code[address] = instruction
+    }
+  }
+
+  for cell in 0..program.cells.size {
+    for change in [-1, 1, -multiplier, multiplier] {
+      found.push(program)
+      found[found.size - 1].cells[cell] += change
+    }
+  }
+
+  found
+}
+
+test "a miscompiled build doesn't pass, unless it's still right on the edge values" {
+  body = each(
+    "x = x + a - b",
+    "x = a * b",
+    "x = a / b",
+    "x = a % 7",
+    "if a == b \{ x = 1 } else if a < b \{ x = 2 }",
+    "x = 0 while x < 2 and x <= a \{ x = x + 1 }",
+  )
+
+  controller = Controller { ..parser.parse("{header} {body}"), cycles: 2 }
+  program = each(plain.compile(controller), coded.compile(controller))
+  edges: List<Value> = [-2_147_483_648, -46_341, -1, 0, 1, 2, 46_340, 2_147_483_647]
+  for mutant in mutants(program) {
+    if findings_of(controller, mutant) is none { continue }
+    for a in edges {
+      for b in edges {
+        readings = [a, b, b, a]
+        reference = interpreter.run(controller, readings)
+        var cpu = Processor(mutant)
+        ending = cpu.run(mutant, readings, 1000)
+        expect reference.mistake is not none
+          or outcome.judge(reference.outputs, cpu.released, ending) is :harmless
+      }
+    }
+  }
+}
