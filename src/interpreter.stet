@@ -2,7 +2,7 @@
 import ./encoding { Value }
 import ./syntax { Condition, Controller, Expression, Operator, Relation, Statement }
 
-const max_passes = 1_000_000
+pub const max_passes = 1_000_000
 
 pub table Problem  | message: Str {
   overflow         | "a result doesn't fit in 32 bits"
