@@ -1,0 +1,80 @@
+// Starts a build at any cycle of a healthy ride, and tells when a faulty ride has rejoined that
+// one.
+//
+// The audit says what the variables and the flow hold at the start of a cycle. The other registers
+// are scratch. They hold leftovers, which only a fault can bring to light, so they start as
+// `unknown`, and the few trials that would read one start again from an earlier cycle.
+import ./audit { Findings }
+import ./fault { Fault }
+import ./liveness
+import ./machine_code { CellId, Program }
+
+// The audit shows that a healthy ride never has this word.
+pub const unknown = Int.min_value()
+
+// A variable's register holds its value times the build's scale, plus the offset.
+pub data Holder { variable: Size, cell: CellId, offset: Int }
+
+pub data Checkpoints {
+  program: Program,  // This has one cycle, so that a processor stops after each.
+  scale: Int,
+  holders: List<Holder>,
+  carried: List<Holder>,  // the variables that a cycle may read before it writes to them
+  scratch: List<CellId>,
+  live_scratch: List<u64>,  // for each address
+}
+
+// Returns none if there are more scratch registers than a mask has bits.
+pub fn Checkpoints.of(program: Program, findings: Findings) -> Checkpoints? {
+  cells = program.layout.variables
+  holders = List.filled_by(cells.size, variable => {
+    Holder { variable, cell: cells[variable], offset: findings.offsets[variable] }
+  })
+
+  var carried = List<Holder>()
+  for some_holders in holders.chunks(64) {
+    live = liveness.live_masks(program.code, some_holders.map(holder => holder.cell))[0]
+    for bit, holder in some_holders {
+      if (live >> bit) & 1 == 1 { carried.push(holder) }
+    }
+  }
+
+  // A register that's never written keeps its word from power-on.
+  written = program.code.filter(each => each.opcode.target is :register).map(each => each.target)
+  unnamed = Set.of(written).difference(Set.of(cells))
+  scratch = unnamed.keys().filter(cell => cell != program.layout.flow)
+  if scratch.size > 64 { return none }
+  Checkpoints {
+    program: Program { ..program, cycles: 1 },
+    scale: findings.scale,
+    holders,
+    carried,
+    scratch,
+    live_scratch: liveness.live_masks(program.code, scratch),
+  }
+}
+
+// Returns whether a ride might ever read an unknown word, after a fault at this address.
+pub inline fn Checkpoints.exposes_unknown(
+  self,
+  glitch: Fault,
+  address: Int,
+  word_in: fn(CellId) -> Int,
+) -> Bool {
+  var resumed = address
+  match glitch {
+    :misread_left(cell) | :misread_right(cell) => if word_in(cell) == unknown { return true }
+    :flip_address(bit) => resumed = address ^ (1 << bit)
+    :skip => resumed = address + 1
+    :flip_register(_, _) | :swap => {}
+  }
+
+  // A bad address reads nothing.
+  var live = @live_scratch.get(resumed) else return false
+  while live != 0 {
+    if word_in(@scratch[live.trailing_zeros()]) == unknown { return true }
+    live &= live - 1
+  }
+
+  false
+}

@@ -1,0 +1,37 @@
+import ./coded
+import ./flowchart
+import ./listing
+import ./parser
+
+fn checkpoints_of(source: Str) -> Checkpoints {
+  controller = parser.parse("cycles 9 sensor s in 0..9 var a = 0 var b = 0 output x = 0 {source}")
+  program = coded.compile(controller)
+  findings = audit.check(controller, flowchart.draw(controller.body), program) else panic("unclear")
+  Checkpoints.of(program, findings) else panic("too much scratch")
+}
+
+fn carried_by(source: Str) -> List<Text> {
+  found = checkpoints_of(source)
+  found.carried.map(holder => listing.cell_text(found.program, holder.cell))
+}
+
+test "a variable is carried if any path reads it first" {
+  expect carried_by("a = s x = a") == []
+  expect carried_by("if s > 4 \{ a = s } x = a") == ["a"]
+  expect carried_by("while s > b \{ b = b + 1 x = 1 }") == ["b", "x"]
+}
+
+test "only the registers that are written are scratch" {
+  found = checkpoints_of("x = a * b + 1")
+  expect found.scratch.map(cell => listing.cell_text(found.program, cell)) == ["$b", "$a", "$t0"]
+}
+
+test "a fault exposes the scratch that's read before it's written" {
+  found = checkpoints_of("x = a * b")
+  first_write = Int(found.program.layout.starts[0])
+  expect found.exposes_unknown(:skip, first_write, _ => unknown)
+  expect found.exposes_unknown(:misread_left(found.scratch[1]), first_write, _ => unknown)
+  expect not found.exposes_unknown(:skip, first_write, _ => 0)
+  expect not found.exposes_unknown(:flip_register(found.scratch[0], 3), first_write, _ => unknown)
+  expect not found.exposes_unknown(:skip, found.program.code.size - 1, _ => unknown)
+}
