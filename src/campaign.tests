@@ -28,6 +28,15 @@ test "a campaign counts what replaying each seed gives" {
   expect_same_as_replays(Bench(parser.parse(samples.boarding)), 1000, 300)
 }
 
+test "so does a campaign whose seeds have to be run one by one" {
+  unaudited = "cycles 2 var n = 0 output brake = 1 brake = 5 * n * 1073741824"
+  expect_same_as_replays(Bench(parser.parse(unaudited)), 0, 200)
+
+  // One of these seeds has to draw a reading again.
+  redrawn = "cycles 2 sensor s in 0..5000 output brake = 1 brake = s % 2"
+  expect_same_as_replays(Bench(parser.parse(redrawn)), 28_740_371_084_739_700, 200)
+}
+
 test "a campaign with a limit keeps each site's lowest seeds" {
   bench = Bench(parser.parse("cycles 2 sensor s in 0..1 output brake = 1 brake = s"))
   (all, few) = (run(bench, 7, 900, 900).plain, run(bench, 7, 900, 3).plain)

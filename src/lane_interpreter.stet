@@ -40,6 +40,17 @@ pub fn Rides.run(
     and run_cycles(controller, code, edit @frames, edit @rows)
 }
 
+// Returns the cycle in which each lane's build takes the given step.
+pub simd fn Rides.cycles_at(self, build: Build, steps: Row) -> Row {
+  var cycles = [i32(0); lanes.count]
+  for frame in 1..@frames.size / @stride {
+    taken = @steps(frame, build)
+    for k in 0..lanes.count { cycles[k] +%= i32(taken[k] <= steps[k]) }
+  }
+
+  cycles
+}
+
 // The most lanes that fit in a vector.
 const group = 16
 const groups = lanes.count / group

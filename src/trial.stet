@@ -1,5 +1,5 @@
 // A trial is one ride of one build, with one fault. Its seed decides all of that.
-import random
+import random { Rng }
 import ./coded
 import ./encoding { Value }
 import ./fault { Fault, Kind }
@@ -63,16 +63,22 @@ pub data Trial {
   brake_release: Size?,  // the first cycle in which the brake was wrongly released
 }
 
+// Returns a seed's kind of fault, the step that it strikes, and the generator to draw it from. Both
+// builds start from the same stream, so a seed gives them the same kind.
+pub inline fn aim(seed: Seed, healthy_steps: Int) -> (Kind, Int, Rng) {
+  var rng = random.stream(seed, 1)
+  kind = Kind.all[rng.below(Kind.all.size)]
+  step = rng.below(healthy_steps)
+  (kind, step, rng)
+}
+
 // Returns the trial, and the outputs that reached the car.
 pub fn Bench.run(self, build: Build, scenario: Scenario) -> (Trial, List<Int>) {
   program = @program(build)
   healthy_steps = ride_without_faults(program, scenario)
-
-  // Both builds start from the same stream, so a seed gives them the same kind of fault.
-  var rng = random.stream(scenario.seed, 1)
-  kind = Kind.all[rng.below(Kind.all.size)]
-  var cpu = Processor(program)
-  if cpu.run(program, scenario.readings, rng.below(healthy_steps)) is not none {
+  (kind, step, stream) = aim(scenario.seed, healthy_steps)
+  var cpu = Processor(program), rng = copy stream
+  if cpu.run(program, scenario.readings, step) is not none {
     panic("a fault strikes before the ride ends")
   }
 

@@ -1,0 +1,68 @@
+import ./parser
+import ./samples
+
+// Expects the verdicts of running each seed alone, and returns them.
+fn expect_same_verdicts(
+  source: Str,
+  first_seed: Seed,
+  batches: Size,
+  count: Size = lanes.count,
+) -> List<Verdict> {
+  bench = Bench(parser.parse(source))
+  plan = Plan.of(bench) else panic("the controller passes its audit")
+  var batch = Batch(bench, plan), verdicts = List<Verdict>()
+  for start in first_seed..first_seed + batches * count by count {
+    expect batch.run(bench, plan, start, count)
+    for lane in 0..count {
+      scenario = bench.scenario(start + lane)
+      for build in Build.all {
+        verdict = bench.verdict(build, scenario)
+        expect (start + lane, build, batch.verdict(build, lane)) == (start + lane, build, verdict)
+        verdicts.push(verdict)
+      }
+    }
+  }
+
+  verdicts
+}
+
+test "the samples' verdicts are those of their seeds run alone" (seed: u32) {
+  _ = expect_same_verdicts(each(samples.overspeed, samples.station, samples.boarding), seed, 1)
+}
+
+test "random controllers' verdicts are those of their seeds run alone" {
+  source = samples.random_source(each(0..150))
+  bench = Bench(parser.parse(source))
+  is_sound = lanes.count.all_below(
+    seed => {
+      _ = bench.scenario(seed)
+      true
+    } catch _ {
+      false
+    }
+  )
+  if is_sound {
+    _ = expect_same_verdicts(source, 0, 1)
+  } else if Plan.of(bench) is some(plan) {
+    var batch = Batch(bench, plan)
+    expect not batch.run(bench, plan, 0, lanes.count)
+  }
+}
+
+test "a batch needn't be full" {
+  _ = expect_same_verdicts(samples.station, (1 << 56) - 200, 2, each(1, 2, 63))
+}
+
+test "a fault can expose scratch from many cycles before" {
+  rare = "if s == 0 \{ x = (s + 1) * (s + 2) - 1 }"
+  _ = expect_same_verdicts("cycles 30 sensor s in 0..9 output brake = 1 output x = 1 {rare}", 0, 20)
+}
+
+test "a ride can hang in a loop, or after it has rejoined the healthy one" {
+  countdown = "cycles 3 var n = 0 output x = 0 n = 1 while n > 0 \{ n = n - 1 }"
+  expect expect_same_verdicts(countdown, 0, 150).any(verdict => verdict.outcome is :hung)
+}
+
+test "a very long ride has no plan" {
+  expect Plan.of(Bench(parser.parse("cycles 1000000 output x = 0"))) is none
+}
