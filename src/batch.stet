@@ -3,19 +3,24 @@
 // The healthy rides are interpreted side by side. A build then only runs from the cycle of its
 // fault until it stops or rejoins the healthy ride, since the audit vouches for all the other
 // cycles.
-import ./audit
+import ./audit { Findings }
 import ./checkpoint { Checkpoints }
+import ./convoy { Convoy }
 import ./flowchart
 import ./lane_code { Code }
 import ./lane_interpreter { Rides }
+import ./lane_machine_code
 import ./lanes { Lane }
+import ./machine_code { Program }
 import ./pursuit { Course, Pursuit }
 import ./ride { Seed }
-import ./solo { Solo }
+import ./syntax { Controller }
 import ./trial { Bench, Build, Site, Verdict }
 
 // What all of a controller's batches have in common.
-pub type Plan { code: Code, plain: Checkpoints, coded: Checkpoints }
+pub type Plan { code: Code, plain: BuildPlan, coded: BuildPlan }
+
+type BuildPlan { checkpoints: Checkpoints, code: lane_machine_code.Code }
 
 // Each core records this many rows at most, which is 4 MiB.
 const max_recorded_rows = 1 << 14
@@ -32,21 +37,26 @@ pub fn Plan.of(bench: Bench) -> Plan? {
   coded = try audit.check(controller, nodes, bench.coded)
   Plan {
     code: lane_code.compile(controller, nodes, plain, coded),
-    plain: try Checkpoints.of(bench.plain, plain),
-    coded: try Checkpoints.of(bench.coded, coded),
+    plain: try BuildPlan.of(controller, bench.plain, plain),
+    coded: try BuildPlan.of(controller, bench.coded, coded),
+  }
+}
+
+fn BuildPlan.of(controller: Controller, program: Program, findings: Findings) -> BuildPlan? {
+  BuildPlan {
+    checkpoints: try Checkpoints.of(program, findings),
+    code: lane_machine_code.decode(program, controller.outputs.size),
   }
 }
 
 // This is used again for one row of seeds after another.
-pub type Batch { rides: Rides, plain: Runner, coded: Runner }
-
-type Runner { solo: Solo, pursuits: List<Pursuit> = [] }
+pub type Batch { rides: Rides, plain: Convoy, coded: Convoy }
 
 pub fn Batch.new(bench: Bench, plan: Plan) -> Batch {
   Batch {
     rides: Rides(bench.controller, plan.code),
-    plain: Runner { solo: Solo(plan.plain) },
-    coded: Runner { solo: Solo(plan.coded) },
+    plain: Convoy(plan.plain.checkpoints, plan.plain.code),
+    coded: Convoy(plan.coded.checkpoints, plan.coded.code),
   }
 }
 
@@ -58,34 +68,35 @@ pub fn Batch.run(edit self, bench: Bench, plan: Plan, first_seed: Seed, count: S
   var seeds: [Seed; lanes.count] = [first_seed; lanes.count]
   for lane in 0..lanes.count { seeds[lane] = first_seed + min(lane, count - 1) }
   if not @rides.run(bench.controller, plan.code, seeds) { return false }
-  @plain.run(Course { bench, build: :plain, checkpoints: plan.plain, rides: @rides }, seeds)
-  @coded.run(Course { bench, build: :coded, checkpoints: plan.coded, rides: @rides }, seeds)
+  for build in Build.all {
+    planned = if build is :plain { plan.plain } else { plan.coded }
+    edit convoy = if build is :plain { @plain } else { @coded }
+    course = Course { bench, build, checkpoints: planned.checkpoints, rides: @rides }
+    aim(edit convoy.pursuits, course, seeds)
+    convoy.run(course, planned.code)
+  }
+
   true
 }
 
 pub fn Batch.verdict(self, build: Build, lane: Lane) -> Verdict {
-  runner = if build is :plain { @plain } else { @coded }
-  runner.pursuits[lane].verdict()
-}
-
-fn Runner.run(edit self, course: Course, seeds: [Seed; lanes.count]) {
-  @aim(course, seeds)
-  for edit each in @pursuits { @solo.run(course, edit each, 0) }
+  convoy = if build is :plain { @plain } else { @coded }
+  convoy.pursuits[lane].verdict()
 }
 
 // Chooses each trial's kind of fault, and finds the cycle that it strikes in.
-fn Runner.aim(edit self, course: Course, seeds: [Seed; lanes.count]) {
+fn aim(edit pursuits: List<Pursuit>, course: Course, seeds: [Seed; lanes.count]) {
   var strike_steps = [i32(0); lanes.count]
-  @pursuits.clear()
+  pursuits.clear()
   for lane, seed in seeds {
     healthy_steps = course.rides.steps(course.bench.controller.cycles, course.build)[lane]
     (kind, strike_step, rng) = trial.aim(seed, healthy_steps)
     strike_steps[lane] = i32(strike_step)
     site = Site { kind, place: :line(0) }
-    @pursuits.push(Pursuit { lane, rng, strike_step, healthy_steps, cycle: 0, site })
+    pursuits.push(Pursuit { lane, rng, strike_step, healthy_steps, cycle: 0, site })
   }
 
   for lane, cycle in course.rides.cycles_at(course.build, strike_steps) {
-    @pursuits[lane].cycle = cycle
+    pursuits[lane].cycle = cycle
   }
 }

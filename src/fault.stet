@@ -53,14 +53,19 @@ pub fn inject(fault: Fault, edit cpu: Processor, program: Program, readings: [Va
     :flip_register(cell, bit) => cpu.cells[cell] = flip_bit(cpu.cells[cell], bit)
     :flip_address(bit) => cpu.address = flip_bit(cpu.address, bit)
     :skip => cpu.address += 1
-    :swap => return cpu.execute(program, readings, Instruction {
-      ..next,
-      left: next.right,
-      right: next.left,
-    })
-    :misread_left(left) => return cpu.execute(program, readings, Instruction { ..next, left })
-    :misread_right(right) => return cpu.execute(program, readings, Instruction { ..next, right })
+    :swap | :misread_left(_) | :misread_right(_) =>
+      return cpu.execute(program, readings, garble(fault, next))
   }
 
   none
+}
+
+// Returns the instruction as a fault in its operands leaves it.
+pub inline fn garble(fault: Fault, next: Instruction) -> Instruction {
+  match fault {
+    :swap => Instruction { ..next, left: next.right, right: next.left }
+    :misread_left(left) => Instruction { ..next, left }
+    :misread_right(right) => Instruction { ..next, right }
+    :flip_register(_, _) | :flip_address(_) | :skip => next
+  }
 }

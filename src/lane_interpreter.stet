@@ -77,7 +77,7 @@ simd fn run_cycles(
 
   // Within this many sweeps, no cycle has too many passes, and the steps fit in their rows.
   var sweeps_left =
-    min(interpreter.max_passes, i32.max_value() / code.max_sweep_steps - 1) - controller.cycles
+    min(interpreter.max_passes, (1 << 30) / code.max_sweep_steps) - controller.cycles
   if sweeps_left < 0 { return false }
 
   zeros = [[i32(0); group]; groups]

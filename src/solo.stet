@@ -8,7 +8,7 @@ import ./pursuit { Course, Pursuit }
 import ./trial
 
 // The readings are those of the cycle that's running.
-pub type Solo { cpu: Processor, readings: List<Value> }
+pub type Solo { pub cpu: Processor, pub readonly readings: List<Value> }
 
 pub fn Solo.new(checkpoints: Checkpoints) -> Solo {
   program = checkpoints.program
@@ -20,18 +20,30 @@ pub fn Solo.run(edit self, course: Course, edit pursuit: Pursuit, lead: Size) {
   program = course.checkpoints.program
   first = max(pursuit.cycle - lead, 0)
   @restore(course, pursuit.lane, first)
-  for cycle in first..=pursuit.cycle {
+  for cycle in first..pursuit.cycle {
     @start_cycle(course, pursuit.lane, cycle)
-    ending = @cpu.run(program, @readings, pursuit.strike_step)
-    if ending != (if cycle < pursuit.cycle { :finished } else { none }) {
+    if @cpu.run(program, @readings, pursuit.strike_step) != :finished {
       panic("a build disagrees with its audit")
     }
+  }
+
+  @start_cycle(course, pursuit.lane, pursuit.cycle)
+  @strike(course, edit pursuit, lead)
+}
+
+// Runs the rest of a trial, from a healthy state in its fault's cycle. That state was reached from
+// `lead` cycles before.
+pub fn Solo.strike(edit self, course: Course, edit pursuit: Pursuit, lead: Size) {
+  program = course.checkpoints.program
+  if @cpu.run(program, @readings, pursuit.strike_step) is not none {
+    panic("a build disagrees with its audit")
   }
 
   var rng = copy pursuit.rng
   address = @cpu.address
   glitch = fault.draw(pursuit.site.kind, program, program.code[address], edit rng)
-  if first > 0 and course.checkpoints.exposes_unknown(glitch, address, cell => @cpu.cells[cell]) {
+  if lead < pursuit.cycle
+      and course.checkpoints.exposes_unknown(glitch, address, cell => @cpu.cells[cell]) {
     return @run(course, edit pursuit, 2 * lead + 1)
   }
 
@@ -41,7 +53,7 @@ pub fn Solo.run(edit self, course: Course, edit pursuit: Pursuit, lead: Size) {
 }
 
 // `ending` is none if the cycle is still running.
-fn Solo.follow(edit self, course: Course, edit pursuit: Pursuit, take ending: Ending?) {
+pub fn Solo.follow(edit self, course: Course, edit pursuit: Pursuit, take ending: Ending?) {
   loop {
     if ending is none {
       ending = @cpu.run(course.checkpoints.program, @readings, pursuit.step_limit())
@@ -90,7 +102,7 @@ fn Solo.restore(edit self, course: Course, lane: Lane, cycles: Int) {
   @cpu.steps = course.rides.steps(cycles, course.build)[lane]
 }
 
-fn Solo.start_cycle(edit self, course: Course, lane: Lane, cycle: Int) {
+pub fn Solo.start_cycle(edit self, course: Course, lane: Lane, cycle: Int) {
   for index, sensor in course.bench.controller.sensors {
     @readings[index] = course.rides.values(cycle + 1, sensor.variable)[lane]
   }
