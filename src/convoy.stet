@@ -38,7 +38,8 @@ pub fn Convoy.run(edit self, course: Course, code: Code) {
   }
 
   for address in 0..code.operations.size {
-    @hand_over(course, code, replace(edit @machine.waiting[address], 0), address)
+    left_over = replace(edit @machine.waiting[address], 0)
+    if left_over != 0 { @hand_over(course, code, left_over, address) }
   }
 }
 

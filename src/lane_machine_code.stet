@@ -34,7 +34,8 @@ pub data Operation {
   right: RowId = 0,
   word: Int = 0,
   reciprocal: F64 = 0.0,
-  block_end: u32 = 0,  // If lanes may jump to here, this is where they may next part or meet.
+  correction: Int = 0,  // what the next instruction adds to the target, if that's all that it does
+  block_end: u32 = 0,   // If lanes may jump to here, this is where they may next part or meet.
 }
 
 // Where the lanes find a cell's word.
@@ -71,6 +72,7 @@ pub fn decode(program: Program, output_count: Size) -> Code {
   }
 
   mark_blocks(edit code.operations, program)
+  mark_corrections(edit code.operations, program)
   code
 }
 
@@ -166,6 +168,19 @@ fn mark_blocks(edit operations: [Operation], program: Program) {
     if is_start[address] {
       operations[address].block_end = u32(end)
       end = address
+    }
+  }
+}
+
+// Over a third of a coded build's instructions correct the one before, and can be done with it.
+fn mark_corrections(edit operations: [Operation], program: Program) {
+  for address in 1..operations.size {
+    (before, next) = (operations[address - 1], operations[address])
+    is_in_place = next.task is :add_word and next.left == next.target and next.block_end == 0
+    if is_in_place
+        and program.code[address - 1].opcode.target is :register
+        and before.target == next.target {
+      operations[address - 1].correction = next.word
     }
   }
 }

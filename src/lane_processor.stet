@@ -29,7 +29,7 @@ pub data LaneProcessor {
 // `address`, unless it's a jump.
 pub type Stop =
   | strike(Mask)
-  | hard(Mask)  // The others have run it, and wait at the next.
+  | hard(Mask)  // The others have run it, and are waiting further on.
   | jumped_back(Mask)
   | commit(Mask)  // This ends the sweep.
 
@@ -60,7 +60,7 @@ pub simd fn LaneProcessor.sweep(edit self, operations: [Operation]) -> Stop {
       return :strike(struck)
     }
 
-    var hard: Mask = 0, jumping: Mask = 0
+    var jumping: Mask = 0
     match operation.task {
       :jump => jumping = active
       :jump_if_equal(answer) =>
@@ -70,13 +70,20 @@ pub simd fn LaneProcessor.sweep(edit self, operations: [Operation]) -> Stop {
         @address = address
         return :commit(active)
       }
-      else => hard = calculate(edit @rows, operation, active)
-    }
+      else => {
+        // These lanes skip the next instruction if they can do its correction now.
+        is_corrected =
+          (operation.correction != 0) & (@waiting[address + 1] | @strikes[address + 1] == 0)
+        correction = if is_corrected { operation.correction } else { 0 }
+        done = calculate(edit @rows, operation, active, correction)
+        if active & ~done != 0 {
+          @address = address
+          @waiting[address + 1 + Int(is_corrected)] |= active & done
+          return :hard(active & ~done)
+        }
 
-    if hard != 0 {
-      @address = address
-      @waiting[address + 1] |= active & ~hard
-      return :hard(hard)
+        address += Int(is_corrected)
+      }
     }
 
     if jumping != 0 {
@@ -112,7 +119,12 @@ pub inline fn each_lane(mask: Mask, visit: fn(Lane)) {
 // Notes the faults that strike in the block that's starting.
 inline fn LaneProcessor.aim(edit self, active: Mask, block_end: u32) {
   end = i32(block_end)
-  reached = masks.bitmask_x64(k => @due[k] < end) & active & @unaimed
+  var reached: Mask = 0
+  for part in 0..lanes.count / 16 {
+    reached |= u64(masks.bitmask_x16(k => @due[part * 16 + k] < end)) << (part * 16)
+  }
+
+  reached &= active & @unaimed
   @unaimed &= ~reached
   each_lane(reached, lane => { @strikes[@due[lane]] |= u64(1) << lane })
 }
@@ -140,47 +152,95 @@ inline fn compare(
   holds: fn(Int, Int) -> Bool,
 ) -> Mask {
   (left, right) = (rows[operation.left], rows[operation.right])
-  holding = masks.bitmask_x64(k => holds(left[k], right[k]))
+  holding = lanes_where(k => holds(left[k], right[k]))
   active & if answer { holding } else { ~holding }
 }
 
-// Returns the hard lanes. Arithmetic wraps here, and a lane where it might have is hard.
-inline fn calculate(edit rows: [Words], operation: Operation, active: Mask) -> Mask {
+// For words, this is quicker than `masks.bitmask_x64`.
+inline fn lanes_where(holds: fn(Lane) -> Bool) -> Mask {
+  var found = [u64(0); group]
+  for g in 0..groups {
+    for k in 0..group {
+      found[k] = if holds(g * group + k) {
+        found[k] | (u64(1) << (g * group + k))
+      } else {
+        found[k]
+      }
+    }
+  }
+
+  union(found)
+}
+
+inline fn union(parts: [Mask; group]) -> Mask {
+  var whole: Mask = 0
+  for k in 0..group { whole |= parts[k] }
+  whole
+}
+
+// Words this small can be added to each other, and to a correction, without overflow.
+const roomy = 1 << 61
+
+// Returns the lanes that it has been done in. Arithmetic wraps here, so it's only done where it
+// can't.
+inline fn calculate(
+  edit rows: [Words],
+  operation: Operation,
+  active: Mask,
+  correction: Int,
+) -> Mask {
   (word, reciprocal) = (operation.word, operation.reciprocal)
   match operation.task {
-    :add_word => apply(edit rows, operation, active, (a, _) => (a +% word, is_within(a, 1 << 62)))
-    :add =>
-      apply(edit rows, operation, active, (a, b) => (a +% b, (a ^ (a +% b)) & (b ^ (a +% b)) >= 0))
+    :add_word => apply(
+      edit rows,
+      operation,
+      active,
+      (a, _) => (a +% (word +% correction), is_within(a, 2 * roomy)),
+    )
+    :add => apply(edit rows, operation, active, (a, b) => (a +% b +% correction, are_roomy(a, b)))
     :subtract =>
-      apply(edit rows, operation, active, (a, b) => (a -% b, (a ^ b) & (a ^ (a -% b)) >= 0))
-    :abs => apply(edit rows, operation, active, (a, _) => (max(a, 0 -% a), a != Int.min_value()))
-    :multiply =>
-      apply(edit rows, operation, active, (a, b) => (a *% b, (F64(a) * F64(b)).abs() < 9e18))
+      apply(edit rows, operation, active, (a, b) => (a -% b +% correction, are_roomy(a, b)))
+    :abs => apply(
+      edit rows,
+      operation,
+      active,
+      (a, _) => (max(a, 0 -% a) +% correction, is_within(a, 2 * roomy)),
+    )
+    :multiply => apply(
+      edit rows,
+      operation,
+      active,
+      (a, b) => (a *% b +% correction, (F64(a) * F64(b)).abs() < 9e18),
+    )
     :multiply_by_word => {
-      limit = (reciprocal.abs() * 4e18).to_int_clamped(0, 1 << 61)
-      apply(edit rows, operation, active, (a, _) => (a *% word, is_within(a, limit)))
+      limit = (reciprocal.abs() * 9e18).to_int_clamped(0, roomy)
+      apply(edit rows, operation, active, (a, _) => (a *% word +% correction, is_within(a, limit)))
     }
-    :divide =>
-      apply(edit rows, operation, active, (a, b) => (quotient(a, b), is_easy_division(a, b)))
+    :divide => apply(
+      edit rows,
+      operation,
+      active,
+      (a, b) => (quotient(a, b) +% correction, is_easy_division(a, b)),
+    )
     :remainder => apply(
       edit rows,
       operation,
       active,
-      (a, b) => (a -% quotient(a, b) *% b, is_easy_division(a, b)),
+      (a, b) => (a -% quotient(a, b) *% b +% correction, is_easy_division(a, b)),
     )
     :divide_by_word => apply(edit rows, operation, active, (a, _) => {
-      (whole(floor_times(F64(a), reciprocal)), is_within(a, easy_limit))
+      (whole(floor_times(F64(a), reciprocal)) +% correction, is_within(a, easy_limit))
     })
     :remainder_by_word(wrap) => apply(edit rows, operation, active, (a, _) => {
       dividend = if a < 0 { F64(a) + wrap } else { F64(a) }
       rest = floor_times(dividend, reciprocal).mul_add(-F64(word), dividend)
-      (whole(rest), is_within(a, easy_limit))
+      (whole(rest) +% correction, is_within(a, easy_limit))
     })
     :bound => {
       left = rows[operation.left]
-      active & masks.bitmask_x64(k => not is_within(left[k], word))
+      lanes_where(k => is_within(left[k], word))
     }
-    else => active
+    else => 0
   }
 }
 
@@ -191,28 +251,25 @@ inline fn apply(
   active: Mask,
   result: fn(Int, Int) -> (Int, Bool),
 ) -> Mask {
-  var hard_lanes = [u64(0); group]
+  var done = [u64(0); group]
   for g in 0..groups {
     (left, right) = (load(rows[operation.left], g), load(rows[operation.right], g))
     edit target = rows[operation.target]
     var words = load(target, g)
     for k in 0..group {
       (word, is_sure) = result(left[k], right[k])
-      words[k] = if has(active, g * group + k) & is_sure { word } else { words[k] }
-      hard_lanes[k] = if is_sure {
-        hard_lanes[k]
-      } else {
-        hard_lanes[k] | (u64(1) << (g * group + k))
-      }
+      is_done = has(active, g * group + k) & is_sure
+      words[k] = if is_done { word } else { words[k] }
+      done[k] = if is_done { done[k] | (u64(1) << (g * group + k)) } else { done[k] }
     }
 
     for k in 0..group { target[g * group + k] = words[k] }
   }
 
-  var hard: Mask = 0
-  for k in 0..group { hard |= hard_lanes[k] }
-  hard & active
+  union(done)
 }
+
+inline fn are_roomy(a: Int, b: Int) -> Bool { u64.wrap((a +% roomy) | (b +% roomy)) < 2 * roomy }
 
 // Returns whether -limit <= word < limit.
 inline fn is_within(word: Int, limit: Int) -> Bool {
@@ -228,5 +285,10 @@ inline fn floor_times(dividend: F64, reciprocal: F64) -> F64 {
   ((dividend + 0.5) * reciprocal).floor()
 }
 
-// The limits only matter in a hard lane.
-inline fn whole(number: F64) -> Int { number.to_int_clamped(-easy_limit, easy_limit) }
+// From 2^52 up to 2^53, a float's bits count in whole numbers.
+const whole_offset = 6_755_399_441_055_744.0
+
+// This is right for a whole number that's smaller than 2^51.
+inline fn whole(number: F64) -> Int {
+  Int.wrap((number + whole_offset).bits() -% whole_offset.bits())
+}

@@ -30,11 +30,11 @@ pub simd fn draw(
 
     for frame in 0..frames.size by stride {
       for sensor in sensors {
-        span = u64(u32(sensor.high - sensor.low))
+        choices = u32.wrap(sensor.high - sensor.low + 1)  // This is 0 for all 2^32 values.
         low = i32(sensor.low)
         var scaled = [u64(0); group]
         for k in 0..group {
-          bits = (b[k] *% 5).rotate_left(7) *% 9
+          scaled[k] = (b[k] *% 5).rotate_left(7) *% 9
           shifted = b[k] <<% 17
           c[k] ^= a[k]
           d[k] ^= b[k]
@@ -42,10 +42,14 @@ pub simd fn draw(
           a[k] ^= d[k]
           c[k] ^= shifted
           d[k] = d[k].rotate_left(45)
+        }
 
-          // This is bits * (span + 1) / 2^32, so its top half is the reading.
-          (top, bottom) = (bits >> 32, bits & 0xffff_ffff)
-          scaled[k] = top * span +% top +% ((bottom * span +% bottom) >> 32)
+        // This makes it bits * choices / 2^32, whose top half is the reading.
+        if choices != 0 {
+          for k in 0..group {
+            (top, bottom) = (u32(scaled[k] >> 32), u32.wrap(scaled[k]))
+            scaled[k] = u64(top) * u64(choices) +% ((u64(bottom) * u64(choices)) >> 32)
+          }
         }
 
         edit row = frames[frame + sensor.variable]
