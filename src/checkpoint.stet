@@ -3,7 +3,7 @@
 //
 // The audit says what the variables and the flow hold at the start of a cycle. The other registers
 // are scratch. They hold leftovers, which only a fault can bring to light, so they start as
-// `unknown`, and the few trials that would read one start again from an earlier cycle.
+// `unknown`, and the few trials that would read one look for it in the earlier cycles.
 import ./audit { Findings }
 import ./fault { Fault }
 import ./liveness
@@ -54,27 +54,28 @@ pub fn Checkpoints.of(program: Program, findings: Findings) -> Checkpoints? {
   }
 }
 
-// Returns whether a ride might ever read an unknown word, after a fault at this address.
-pub inline fn Checkpoints.exposes_unknown(
+// Returns a register whose unknown word a ride might read, after a fault at this address.
+pub inline fn Checkpoints.exposed_unknown(
   self,
   glitch: Fault,
   address: Int,
   word_in: fn(CellId) -> Int,
-) -> Bool {
+) -> CellId? {
   var resumed = address
   match glitch {
-    :misread_left(cell) | :misread_right(cell) => if word_in(cell) == unknown { return true }
+    :misread_left(cell) | :misread_right(cell) => if word_in(cell) == unknown { return cell }
     :flip_address(bit) => resumed = address ^ (1 << bit)
     :skip => resumed = address + 1
     :flip_register(_, _) | :swap => {}
   }
 
   // A bad address reads nothing.
-  var live = @live_scratch.get(resumed) else return false
+  var live = @live_scratch.get(resumed) else return none
   while live != 0 {
-    if word_in(@scratch[live.trailing_zeros()]) == unknown { return true }
+    cell = @scratch[live.trailing_zeros()]
+    if word_in(cell) == unknown { return cell }
     live &= live - 1
   }
 
-  false
+  none
 }

@@ -29,9 +29,10 @@ test "only the registers that are written are scratch" {
 test "a fault exposes the scratch that's read before it's written" {
   found = checkpoints_of("x = a * b")
   first_write = Int(found.program.layout.starts[0])
-  expect found.exposes_unknown(:skip, first_write, _ => unknown)
-  expect found.exposes_unknown(:misread_left(found.scratch[1]), first_write, _ => unknown)
-  expect not found.exposes_unknown(:skip, first_write, _ => 0)
-  expect not found.exposes_unknown(:flip_register(found.scratch[0], 3), first_write, _ => unknown)
-  expect not found.exposes_unknown(:skip, found.program.code.size - 1, _ => unknown)
+  (b, a) = (found.scratch[0], found.scratch[1])
+  expect found.exposed_unknown(:skip, first_write, _ => unknown) == b
+  expect found.exposed_unknown(:misread_left(a), first_write, _ => unknown) == a
+  expect found.exposed_unknown(:skip, first_write, _ => 0) is none
+  expect found.exposed_unknown(:flip_register(b, 3), first_write, _ => unknown) is none
+  expect found.exposed_unknown(:skip, found.program.code.size - 1, _ => unknown) is none
 }

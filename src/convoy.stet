@@ -11,7 +11,6 @@ import ./machine_code { CellId, Instruction }
 import ./processor { Processor }
 import ./pursuit { Course, Pursuit }
 import ./solo { Solo }
-import ./trial
 
 // With fewer lanes than this, a pass through the code is quicker one ride at a time.
 const min_lanes = 5
@@ -63,10 +62,7 @@ fn Convoy.restore(edit self, course: Course, code: Code) {
   }
 
   for cell in checkpoints.scratch {
-    edit row = rows[code.register_row(cell)]
-    for lane in 0..lanes.count {
-      row[lane] = if cycles[lane] == 0 { row[lane] } else { checkpoint.unknown }
-    }
+    rows[code.register_row(cell)] = [checkpoint.unknown; lanes.count]
   }
 
   for holder in checkpoints.holders {
@@ -150,14 +146,14 @@ inline fn Convoy.place(edit self, lane: Lane, address: Int, steps: Int) {
 inline fn Convoy.strike(edit self, course: Course, code: Code, lane: Lane, address: Int) {
   program = course.checkpoints.program
   next = program.code[address]
-  (kind, steps) = (@pursuits[lane].site.kind, @pursuits[lane].strike_step)
-  var rng = copy @pursuits[lane].rng
-  glitch = fault.draw(kind, program, next, edit rng)
-  if course.checkpoints.exposes_unknown(glitch, address, cell => @word(code, lane, cell)) {
-    return @solo.run(course, edit @pursuits[lane], 1)
+  steps = @pursuits[lane].strike_step
+  glitch = @pursuits[lane].draw_fault(program, address)
+  while course.checkpoints.exposed_unknown(glitch, address, cell => @word(code, lane, cell))
+      is some(cell) {
+    @machine.rows[code.register_row(cell)][lane] =
+      @solo.leftover(course, lane, @pursuits[lane].cycle, cell)
   }
 
-  @pursuits[lane].site = trial.site_of(program, kind, glitch, address)
   match glitch {
     :flip_register(cell, bit) => {
       edit word = @machine.rows[code.register_row(cell)][lane]
@@ -236,7 +232,7 @@ fn Convoy.hand_over(edit self, course: Course, code: Code, leaving: Mask, addres
     for index in 0..cpu.latches.size { cpu.latches[index] = rows[code.latches + index][lane] }
     (cpu.flow_latch, cpu.address, cpu.steps) = (rows[code.flow_latch][lane], address, steps)
     if (@machine.unaimed >> lane) & 1 == 1 {
-      @solo.strike(course, edit @pursuits[lane], 0)
+      @solo.strike(course, edit @pursuits[lane])
     } else {
       @solo.follow(course, edit @pursuits[lane], none)
     }

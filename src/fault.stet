@@ -21,7 +21,7 @@ pub type Fault =
   | skip
 
 // Chooses a fault of one kind, for the instruction that's about to run.
-pub fn draw(kind: Kind, program: Program, instruction: Instruction, edit rng: Rng) -> Fault {
+pub inline fn draw(kind: Kind, program: Program, instruction: Instruction, edit rng: Rng) -> Fault {
   match kind {
     :flip_register => :flip_register(any_register(program, edit rng), rng.below(64))
     :flip_address => :flip_address(rng.below(address_bits(program)))
@@ -39,7 +39,7 @@ pub fn draw(kind: Kind, program: Program, instruction: Instruction, edit rng: Rn
   }
 }
 
-fn any_register(program: Program, edit rng: Rng) -> CellId {
+inline fn any_register(program: Program, edit rng: Rng) -> CellId {
   program.registers[rng.below(program.registers.size)].cell
 }
 

@@ -1,9 +1,10 @@
 // Follows a faulty ride from the cycle of its fault, until its verdict can no longer change.
 import random { Rng }
 import ./checkpoint { Checkpoints }
+import ./fault { Fault }
 import ./lane_interpreter { Rides }
 import ./lanes { Lane }
-import ./machine_code { CellId }
+import ./machine_code { CellId, Program }
 import ./outcome { Outcome }
 import ./processor { Ending }
 import ./trial { Bench, Build, Site, Verdict, watchdog_factor }
@@ -30,6 +31,13 @@ pub data Pursuit {
 }
 
 pub fn Pursuit.step_limit(self) -> Int { watchdog_factor * @healthy_steps }
+
+// Returns the fault, given the address that it strikes at, and notes its site.
+pub inline fn Pursuit.draw_fault(edit self, program: Program, address: Int) -> Fault {
+  glitch = fault.draw(@site.kind, program, program.code[address], edit @rng)
+  @site = trial.site_of(program, @site.kind, glitch, address)
+  glitch
+}
 
 // Judges a cycle's outputs, which have reached the car after `steps` steps in all. Returns whether
 // the ride has to go on.

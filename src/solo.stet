@@ -1,11 +1,12 @@
-// Runs one faulty ride on the ordinary processor, a cycle at a time, from a checkpoint.
+// Runs one faulty ride on the ordinary processor, a cycle at a time, for what the lanes leave to
+// it.
 import ./checkpoint { Checkpoints }
 import ./encoding { Value }
 import ./fault
 import ./lanes { Lane }
+import ./machine_code { CellId }
 import ./processor { Ending, Processor }
 import ./pursuit { Course, Pursuit }
-import ./trial
 
 // The readings are those of the cycle that's running.
 pub type Solo { pub cpu: Processor, pub readonly readings: List<Value> }
@@ -15,39 +16,37 @@ pub fn Solo.new(checkpoints: Checkpoints) -> Solo {
   Solo { cpu: Processor(program), readings: List<Value>.filled(program.sensor_count, 0) }
 }
 
-// Runs a whole trial, from `lead` cycles before its fault's, or from earlier if it has to.
-pub fn Solo.run(edit self, course: Course, edit pursuit: Pursuit, lead: Size) {
+// Returns what a scratch register holds at the start of a healthy cycle, by running the cycles
+// before it, from the last to the first, until one of them writes to it.
+pub fn Solo.leftover(edit self, course: Course, lane: Lane, cycle: Int, cell: CellId) -> Int {
   program = course.checkpoints.program
-  first = max(pursuit.cycle - lead, 0)
-  @restore(course, pursuit.lane, first)
-  for cycle in first..pursuit.cycle {
-    @start_cycle(course, pursuit.lane, cycle)
-    if @cpu.run(program, @readings, pursuit.strike_step) != :finished {
+  for earlier in reverse 0..cycle {
+    @restore(course, lane, earlier)
+    if @cpu.run(program, @readings, Int.max_value()) != :finished {
       panic("a build disagrees with its audit")
     }
+
+    if @cpu.cells[cell] != checkpoint.unknown { return @cpu.cells[cell] }
   }
 
-  @start_cycle(course, pursuit.lane, pursuit.cycle)
-  @strike(course, edit pursuit, lead)
+  program.cells[cell]
 }
 
-// Runs the rest of a trial, from a healthy state in its fault's cycle. That state was reached from
-// `lead` cycles before.
-pub fn Solo.strike(edit self, course: Course, edit pursuit: Pursuit, lead: Size) {
+// Runs the rest of a trial, from a healthy state in its fault's cycle.
+pub fn Solo.strike(edit self, course: Course, edit pursuit: Pursuit) {
   program = course.checkpoints.program
   if @cpu.run(program, @readings, pursuit.strike_step) is not none {
     panic("a build disagrees with its audit")
   }
 
-  var rng = copy pursuit.rng
   address = @cpu.address
-  glitch = fault.draw(pursuit.site.kind, program, program.code[address], edit rng)
-  if lead < pursuit.cycle
-      and course.checkpoints.exposes_unknown(glitch, address, cell => @cpu.cells[cell]) {
-    return @run(course, edit pursuit, 2 * lead + 1)
+  glitch = pursuit.draw_fault(program, address)
+  while course.checkpoints.exposed_unknown(glitch, address, cell => @cpu.cells[cell])
+      is some(cell) {
+    var other = Solo(course.checkpoints)
+    @cpu.cells[cell] = other.leftover(course, pursuit.lane, pursuit.cycle, cell)
   }
 
-  pursuit.site = trial.site_of(program, pursuit.site.kind, glitch, address)
   ending = fault.inject(glitch, edit @cpu, program, @readings)
   @follow(course, edit pursuit, ending)
 }
@@ -74,32 +73,19 @@ pub fn Solo.follow(edit self, course: Course, edit pursuit: Pursuit, take ending
   }
 }
 
-// Puts the processor in the state that it has after this many healthy cycles.
-fn Solo.restore(edit self, course: Course, lane: Lane, cycles: Int) {
+// Puts the registers in the state that they have at the start of a healthy cycle.
+fn Solo.restore(edit self, course: Course, lane: Lane, cycle: Int) {
   checkpoints = course.checkpoints
   program = checkpoints.program
-  for register in program.registers { @cpu.cells[register.cell] = program.cells[register.cell] }
-  if cycles > 0 {
-    for cell in checkpoints.scratch { @cpu.cells[cell] = checkpoint.unknown }
-  }
-
+  if program.layout.flow is some(cell) { @cpu.cells[cell] = program.cells[cell] }
+  for cell in checkpoints.scratch { @cpu.cells[cell] = checkpoint.unknown }
   for holder in checkpoints.holders {
-    value = course.rides.values(cycles, holder.variable)[lane]
+    value = course.rides.values(cycle, holder.variable)[lane]
     @cpu.cells[holder.cell] = checkpoints.scale * value + holder.offset
   }
 
-  // Only the plain build's latches keep their words.
-  for index, variable in course.bench.controller.outputs {
-    @cpu.latches[index] = if course.build is :plain {
-      course.rides.values(cycles, variable)[lane]
-    } else {
-      0
-    }
-  }
-
-  @cpu.flow_latch = none
   @cpu.address = 0
-  @cpu.steps = course.rides.steps(cycles, course.build)[lane]
+  @start_cycle(course, lane, cycle)
 }
 
 pub fn Solo.start_cycle(edit self, course: Course, lane: Lane, cycle: Int) {
