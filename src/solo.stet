@@ -7,6 +7,7 @@ import ./lanes { Lane }
 import ./machine_code { CellId }
 import ./processor { Ending, Processor }
 import ./pursuit { Course, Pursuit }
+import ./runaway
 
 // The readings are those of the cycle that's running.
 pub type Solo { pub cpu: Processor, pub readonly readings: List<Value> }
@@ -55,7 +56,7 @@ pub fn Solo.strike(edit self, course: Course, edit pursuit: Pursuit) {
 pub fn Solo.follow(edit self, course: Course, edit pursuit: Pursuit, take ending: Ending?) {
   loop {
     if ending is none {
-      ending = @cpu.run(course.checkpoints.program, @readings, pursuit.step_limit())
+      ending = runaway.run(edit @cpu, course.checkpoints.program, @readings, pursuit.step_limit())
     }
 
     if ending is not some(:finished) { return pursuit.end(ending) }
