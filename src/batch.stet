@@ -3,19 +3,21 @@
 // The healthy rides are interpreted side by side. A build then only runs from the cycle of its
 // fault until it stops or rejoins the healthy ride, since the audit vouches for all the other
 // cycles.
+import random { Rng }
 import ./audit { Findings }
 import ./checkpoint { Checkpoints }
 import ./convoy { Convoy }
+import ./fault { Kind }
 import ./flowchart
 import ./lane_code { Code }
 import ./lane_interpreter { Rides }
 import ./lane_machine_code
 import ./lanes { Lane }
 import ./machine_code { Program }
-import ./pursuit { Course, Pursuit }
+import ./pursuits { Course }
 import ./ride { Seed }
 import ./syntax { Controller }
-import ./trial { Bench, Build, Site, Verdict }
+import ./trial { Bench, Build, Verdict }
 
 // What all of a controller's batches have in common.
 pub type Plan { code: Code, plain: BuildPlan, coded: BuildPlan }
@@ -50,7 +52,7 @@ fn BuildPlan.of(controller: Controller, program: Program, findings: Findings) ->
 }
 
 // This is used again for one row of seeds after another.
-pub type Batch { rides: Rides, plain: Convoy, coded: Convoy }
+pub type Batch { rides: Rides, plain: Convoy, coded: Convoy, streams: List<(Kind, Rng)> = [] }
 
 pub fn Batch.new(bench: Bench, plan: Plan) -> Batch {
   Batch {
@@ -68,35 +70,20 @@ pub fn Batch.run(edit self, bench: Bench, plan: Plan, first_seed: Seed, count: S
   var seeds: [Seed; lanes.count] = [first_seed; lanes.count]
   for lane in 0..lanes.count { seeds[lane] = first_seed + min(lane, count - 1) }
   if not @rides.run(bench.controller, plan.code, seeds) { return false }
+  @streams.clear()
+  for seed in seeds { @streams.push(trial.fault_stream(seed)) }
   for build in Build.all {
     planned = if build is :plain { plan.plain } else { plan.coded }
     edit convoy = if build is :plain { @plain } else { @coded }
     course = Course { bench, build, checkpoints: planned.checkpoints, rides: @rides }
-    aim(edit convoy.pursuits, course, seeds)
+    convoy.pursuits.start(course, @streams)
     convoy.run(course, planned.code)
   }
 
   true
 }
 
-pub fn Batch.verdict(self, build: Build, lane: Lane) -> Verdict {
+pub inline fn Batch.verdict(self, build: Build, lane: Lane) -> Verdict {
   convoy = if build is :plain { @plain } else { @coded }
-  convoy.pursuits[lane].verdict()
-}
-
-// Chooses each trial's kind of fault, and finds the cycle that it strikes in.
-fn aim(edit pursuits: List<Pursuit>, course: Course, seeds: [Seed; lanes.count]) {
-  var strike_steps = [i32(0); lanes.count]
-  pursuits.clear()
-  for lane, seed in seeds {
-    healthy_steps = course.rides.steps(course.bench.controller.cycles, course.build)[lane]
-    (kind, strike_step, rng) = trial.aim(seed, healthy_steps)
-    strike_steps[lane] = i32(strike_step)
-    site = Site { kind, place: :line(0) }
-    pursuits.push(Pursuit { lane, rng, strike_step, healthy_steps, cycle: 0, site })
-  }
-
-  for lane, cycle in course.rides.cycles_at(course.build, strike_steps) {
-    pursuits[lane].cycle = cycle
-  }
+  convoy.pursuits.verdict(lane)
 }

@@ -24,7 +24,8 @@ pub data Checkpoints {
   live_scratch: List<u64>,  // for each address
 }
 
-// Returns none if there are more scratch registers than a mask has bits.
+// Returns none if there are more scratch registers than a mask has bits, or if a cycle might read
+// one before writing to it.
 pub fn Checkpoints.of(program: Program, findings: Findings) -> Checkpoints? {
   cells = program.layout.variables
   holders = List.filled_by(cells.size, variable => {
@@ -44,13 +45,15 @@ pub fn Checkpoints.of(program: Program, findings: Findings) -> Checkpoints? {
   unnamed = Set.of(written).difference(Set.of(cells))
   scratch = unnamed.keys().filter(cell => cell != program.layout.flow)
   if scratch.size > 64 { return none }
+  live_scratch = liveness.live_masks(program.code, scratch)
+  if live_scratch[0] != 0 { return none }
   Checkpoints {
     program: Program { ..program, cycles: 1 },
     scale: findings.scale,
     holders,
     carried,
     scratch,
-    live_scratch: liveness.live_masks(program.code, scratch),
+    live_scratch,
   }
 }
 
@@ -70,7 +73,10 @@ pub inline fn Checkpoints.exposed_unknown(
   }
 
   // A bad address reads nothing.
-  var live = @live_scratch.get(resumed) else return none
+  needed = try @live_scratch.get(resumed)
+
+  // No scratch is live when a cycle starts, so what's live here has been written since.
+  var live = needed & ~@live_scratch[address]
   while live != 0 {
     cell = @scratch[live.trailing_zeros()]
     if word_in(cell) == unknown { return cell }

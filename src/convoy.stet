@@ -5,18 +5,17 @@ import ./checkpoint
 import ./encoding { flip_bit }
 import ./fault
 import ./lane_machine_code { Code }
-import ./lane_processor { LaneProcessor, Mask, each_lane }
-import ./lanes { Lane }
+import ./lane_processor { LaneProcessor, encode, fill }
+import ./lanes { Lane, Mask, each_lane, only }
 import ./machine_code { CellId, Instruction }
-import ./processor { Processor }
-import ./pursuit { Course, Pursuit }
+import ./pursuits { Course, Pursuits }
 import ./solo { Solo }
 
 // With fewer lanes than this, a pass through the code is quicker one ride at a time.
 const min_lanes = 5
 
 pub type Convoy {
-  pub pursuits: List<Pursuit> = [],  // one for each lane
+  pub pursuits: Pursuits = Pursuits(),
   machine: LaneProcessor,
   solo: Solo,
   steps_to_spare: Int = 0,  // before the watchdog could end any lane's ride
@@ -29,7 +28,7 @@ pub fn Convoy.new(checkpoints: checkpoint.Checkpoints, code: Code) -> Convoy {
 // Follows each of the pursuits to its end.
 pub fn Convoy.run(edit self, course: Course, code: Code) {
   @restore(course, code)
-  var running = u64.max_value()
+  var running = lanes.all
   while running.count_ones() >= min_lanes and @spend(code.operations.size) {
     @sweep(course, code)
     running = 0
@@ -53,24 +52,27 @@ fn Convoy.restore(edit self, course: Course, code: Code) {
   checkpoints = course.checkpoints
   edit rows = @machine.rows
   for row in 0..code.latches { rows[row] = [code.initial[row]; lanes.count] }
-  var cycles = [0; lanes.count]
-  @steps_to_spare = 1 << 29  // This keeps `due` within its type.
-  for lane, each in @pursuits {
-    cycles[lane] = each.cycle
-    @machine.due[lane] = i32(each.strike_step - course.rides.steps(each.cycle, course.build)[lane])
-    @steps_to_spare = min(@steps_to_spare, each.step_limit() - each.strike_step)
+  (cycles, strike_steps) = (@pursuits.cycles, @pursuits.strike_steps)
+  steps = course.rides.steps_in(cycles, course.build)
+  var to_spare = 1 << 29  // This keeps `due` within its type.
+  for lane in 0..lanes.count {
+    @machine.due[lane] = strike_steps[lane] - steps[lane]
+    to_spare = min(to_spare, @pursuits.step_limit(lane) - strike_steps[lane])
   }
 
+  @steps_to_spare = to_spare
   for cell in checkpoints.scratch {
     rows[code.register_row(cell)] = [checkpoint.unknown; lanes.count]
   }
 
   for holder in checkpoints.holders {
-    edit row = rows[code.register_row(holder.cell)]
-    for lane in 0..lanes.count {
-      row[lane] =
-        checkpoints.scale * course.rides.values(cycles[lane], holder.variable)[lane] + holder.offset
-    }
+    values = course.rides.values_in(cycles, holder.variable)
+    encode(
+      edit rows[code.register_row(holder.cell)],
+      values,
+      i32(checkpoints.scale),
+      i32(holder.offset),
+    )
   }
 
   // Only the plain build's latches keep their words.
@@ -80,25 +82,30 @@ fn Convoy.restore(edit self, course: Course, code: Code) {
     }
   }
 
-  for lane in 0..lanes.count { @start_cycle(course, code, lane, cycles[lane]) }
-  @machine.unaimed = u64.max_value()
-  @machine.waiting[0] = u64.max_value()
+  @start_cycle(course, code, lanes.all)
+  @machine.unaimed = lanes.all
 }
 
-inline fn Convoy.start_cycle(edit self, course: Course, code: Code, lane: Lane, cycle: Int) {
+inline fn Convoy.start_cycle(edit self, course: Course, code: Code, starting: Mask) {
   wiring = course.checkpoints.program.wiring
+  cycles = @pursuits.cycles
   for index, sensor in course.bench.controller.sensors {
-    reading = course.rides.values(cycle + 1, sensor.variable)[lane]
-    @machine.rows[code.readings + index][lane] = match wiring {
-      :plain(_) => reading
-      :coded(signatures, _, _) => encoding.encode(reading, signatures[index])
-    }
+    signature = if wiring is :coded(signatures, _, _) { signatures[index] } else { 0 }
+    edit row = @machine.rows[code.readings + index]
+    each_lane(starting, lane => {
+      row[lane] = course.checkpoints.scale
+          * course.rides.values(cycles[lane] + 1, sensor.variable)[lane]
+        + signature
+    })
   }
 
+  // These words fail their checks, as an empty latch does.
   if wiring is :coded(_, _, flow) {
-    for row in code.latches..code.flow_latch { @machine.rows[row][lane] = 0 }
-    @machine.rows[code.flow_latch][lane] = ~flow  // This fails its check, as an empty latch does.
+    for row in code.latches..code.flow_latch { fill(edit @machine.rows[row], starting, 0) }
+    fill(edit @machine.rows[code.flow_latch], starting, ~flow)
   }
+
+  @machine.waiting[0] |= starting
 }
 
 fn Convoy.sweep(edit self, course: Course, code: Code) {
@@ -120,7 +127,7 @@ fn Convoy.sweep(edit self, course: Course, code: Code) {
           @hand_over(course, code, looping, start)
         }
       }
-      :commit(arrived) => return each_lane(arrived, lane => @commit(course, code, lane, address))
+      :commit(arrived) => return @commit(course, code, arrived)
     }
   }
 }
@@ -133,25 +140,25 @@ inline fn Convoy.word(self, code: Code, lane: Lane, cell: CellId) -> Int {
 }
 
 inline fn Convoy.steps(self, lane: Lane, address: Int) -> Int {
-  @pursuits[lane].strike_step + address - @machine.due[lane]
+  @pursuits.strike_steps[lane] + address - @machine.due[lane]
 }
 
 // Has a lane go on from an address, once the sweep gets there.
 inline fn Convoy.place(edit self, lane: Lane, address: Int, steps: Int) {
-  if address >= @machine.waiting.size { return @pursuits[lane].end(:bad_address) }
-  @machine.waiting[address] |= u64(1) << lane
-  @machine.due[lane] = i32(@pursuits[lane].strike_step + address - steps)
+  if address >= @machine.waiting.size { return @pursuits.stop(lane) }
+  @machine.waiting[address] |= only(lane)
+  @machine.due[lane] = i32(@pursuits.strike_steps[lane] + address - steps)
 }
 
 inline fn Convoy.strike(edit self, course: Course, code: Code, lane: Lane, address: Int) {
   program = course.checkpoints.program
   next = program.code[address]
-  steps = @pursuits[lane].strike_step
-  glitch = @pursuits[lane].draw_fault(program, address)
+  steps = @pursuits.strike_steps[lane]
+  glitch = @pursuits.draw_fault(lane, program, address)
   while course.checkpoints.exposed_unknown(glitch, address, cell => @word(code, lane, cell))
       is some(cell) {
     @machine.rows[code.register_row(cell)][lane] =
-      @solo.leftover(course, lane, @pursuits[lane].cycle, cell)
+      @solo.leftover(course, lane, @pursuits.cycles[lane], cell)
   }
 
   match glitch {
@@ -172,13 +179,13 @@ inline fn Convoy.strike(edit self, course: Course, code: Code, lane: Lane, addre
 
 // Has one lane take a step on the ordinary processor. The instruction isn't a `commit`.
 fn Convoy.step(edit self, course: Course, code: Code, lane: Lane, address: Int, next: Instruction) {
-  if next.opcode is :sense { @solo.start_cycle(course, lane, @pursuits[lane].cycle) }
+  if next.opcode is :sense { @solo.start_cycle(course, lane, @pursuits.cycles[lane]) }
   (left, right) = (@word(code, lane, next.left), @word(code, lane, next.right))
   steps = @steps(lane, address)
   edit cpu = @solo.cpu
   (cpu.cells[next.left], cpu.cells[next.right], cpu.address) = (left, right, address)
-  if cpu.execute(course.checkpoints.program, @solo.readings, next) is some(trap) {
-    return @pursuits[lane].end(trap)
+  if cpu.execute(course.checkpoints.program, @solo.readings, next) is not none {
+    return @pursuits.stop(lane)
   }
 
   row = code.operations[address].target
@@ -190,38 +197,58 @@ fn Convoy.step(edit self, course: Course, code: Code, lane: Lane, address: Int, 
   @place(lane, cpu.address, steps + 1)
 }
 
-inline fn Convoy.commit(edit self, course: Course, code: Code, lane: Lane, address: Int) {
-  edit cpu = @solo.cpu
-  for index in 0..cpu.latches.size {
-    cpu.latches[index] = @machine.rows[code.latches + index][lane]
+fn Convoy.commit(edit self, course: Course, code: Code, arrived: Mask) {
+  passed = if course.checkpoints.program.wiring is :coded(_, signatures, flow) {
+    lanes.select(arrived, lane => @check(code, lane, signatures, flow))
+  } else {
+    arrived
   }
 
-  if course.checkpoints.program.wiring is :coded(_, signatures, flow) {
-    cpu.released.clear()
-    sent_flow = @machine.rows[code.flow_latch][lane]
-    if not checker.release(cpu.latches, signatures, sent_flow, flow, edit cpu.released) {
-      return @pursuits[lane].end(:alarm)
-    }
-  }
-
-  outputs = if course.build is :plain { @solo.cpu.latches[..] } else { @solo.cpu.released[..] }
-  steps = @steps(lane, address) + 1
-  rows = @machine.rows[..]
-  if @pursuits[lane].end_cycle(
+  (rows, due, strike_steps) = (@machine.rows[..], @machine.due, @pursuits.strike_steps)
+  length = code.operations.size
+  going_on = @pursuits.end_cycle(
     course,
-    steps,
-    index => outputs[index],
-    cell => rows[code.register_row(cell)][lane],
+    passed,
+    (index, lane) => rows[code.latches + index][lane],
+    (cell, lane) => rows[code.register_row(cell)][lane],
+    lane => strike_steps[lane] + length - due[lane],
+  )
+
+  each_lane(going_on, lane => { @machine.due[lane] -= i32(length) })
+  @start_cycle(course, code, going_on)
+}
+
+// Leaves the values that reach the car in a lane's latches, or returns false if it's stopped.
+inline fn Convoy.check(
+  edit self,
+  code: Code,
+  lane: Lane,
+  signatures: [encoding.Signature],
+  flow: Int,
+) -> Bool {
+  edit cpu = @solo.cpu
+  edit rows = @machine.rows
+  for index in 0..signatures.size { cpu.latches[index] = rows[code.latches + index][lane] }
+  cpu.released.clear()
+  if not checker.release(
+    cpu.latches,
+    signatures,
+    rows[code.flow_latch][lane],
+    flow,
+    edit cpu.released,
   ) {
-    @start_cycle(course, code, lane, @pursuits[lane].cycle)
-    @place(lane, 0, steps)
+    @pursuits.stop(lane)
+    return false
   }
+
+  for index, value in cpu.released { rows[code.latches + index][lane] = value }
+  true
 }
 
 // Finishes these lanes' rides one at a time.
 fn Convoy.hand_over(edit self, course: Course, code: Code, leaving: Mask, address: Int) {
   each_lane(leaving, lane => {
-    @solo.start_cycle(course, lane, @pursuits[lane].cycle)
+    @solo.start_cycle(course, lane, @pursuits.cycles[lane])
     steps = @steps(lane, address)
     rows = @machine.rows[..]
     edit cpu = @solo.cpu
@@ -231,10 +258,10 @@ fn Convoy.hand_over(edit self, course: Course, code: Code, leaving: Mask, addres
 
     for index in 0..cpu.latches.size { cpu.latches[index] = rows[code.latches + index][lane] }
     (cpu.flow_latch, cpu.address, cpu.steps) = (rows[code.flow_latch][lane], address, steps)
-    if (@machine.unaimed >> lane) & 1 == 1 {
-      @solo.strike(course, edit @pursuits[lane])
+    if lanes.has(@machine.unaimed, lane) {
+      @solo.strike(course, edit @pursuits, lane)
     } else {
-      @solo.follow(course, edit @pursuits[lane], none)
+      @solo.follow(course, edit @pursuits, lane, none)
     }
   })
 }

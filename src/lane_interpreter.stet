@@ -40,6 +40,19 @@ pub fn Rides.run(
     and run_cycles(controller, code, edit @frames, edit @rows)
 }
 
+// Returns a variable's value in each lane's own frame.
+pub simd fn Rides.values_in(self, frames: Row, variable: Size) -> Row {
+  (rows, stride) = (@frames[variable..], i32(@stride))
+  var starts = [i32(0); lanes.count], values = [i32(0); lanes.count]
+  for k in 0..lanes.count { starts[k] = frames[k] * stride }
+  for k in 0..lanes.count { values[k] = rows[starts[k]][k] }
+  values
+}
+
+pub fn Rides.steps_in(self, frames: Row, build: Build) -> Row {
+  @values_in(frames, @stride - Build.all.size + Int(build))
+}
+
 // Returns the cycle in which each lane's build takes the given step.
 pub simd fn Rides.cycles_at(self, build: Build, steps: Row) -> Row {
   var cycles = [i32(0); lanes.count]

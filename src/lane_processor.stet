@@ -5,12 +5,9 @@
 // lane whose words are too large, or that might trap, is left as it was, for the caller to step.
 import masks
 import ./lane_machine_code { Code, Operation, easy_limit }
-import ./lanes { Lane }
+import ./lanes { Lane, Mask, each_lane, has }
 
 pub type Words = [Int; lanes.count]
-
-// A set of lanes.
-pub type Mask = u64
 
 pub data LaneProcessor {
   rows: List<Words>,
@@ -106,14 +103,14 @@ pub simd fn LaneProcessor.sweep(edit self, operations: [Operation]) -> Stop {
   }
 }
 
-inline fn has(mask: Mask, lane: Lane) -> Bool { (mask >> lane) & 1 == 1 }
-
-pub inline fn each_lane(mask: Mask, visit: fn(Lane)) {
-  var left = mask
-  while left != 0 {
-    visit(left.trailing_zeros())
-    left &= left - 1
+pub simd fn fill(edit words: Words, mask: Mask, word: Int) {
+  for k in 0..lanes.count {
+    words[k] = if has(mask, k) { word } else { words[k] }
   }
+}
+
+pub simd fn encode(edit words: Words, values: lanes.Row, scale: i32, offset: i32) {
+  for k in 0..lanes.count { words[k] = Int(values[k]) * Int(scale) + offset }
 }
 
 // Notes the faults that strike in the block that's starting.

@@ -6,7 +6,7 @@ import ./fault
 import ./lanes { Lane }
 import ./machine_code { CellId }
 import ./processor { Ending, Processor }
-import ./pursuit { Course, Pursuit }
+import ./pursuits { Course, Pursuits }
 import ./runaway
 
 // The readings are those of the cycle that's running.
@@ -34,42 +34,49 @@ pub fn Solo.leftover(edit self, course: Course, lane: Lane, cycle: Int, cell: Ce
 }
 
 // Runs the rest of a trial, from a healthy state in its fault's cycle.
-pub fn Solo.strike(edit self, course: Course, edit pursuit: Pursuit) {
+pub fn Solo.strike(edit self, course: Course, edit pursuits: Pursuits, lane: Lane) {
   program = course.checkpoints.program
-  if @cpu.run(program, @readings, pursuit.strike_step) is not none {
+  if @cpu.run(program, @readings, pursuits.strike_steps[lane]) is not none {
     panic("a build disagrees with its audit")
   }
 
   address = @cpu.address
-  glitch = pursuit.draw_fault(program, address)
+  glitch = pursuits.draw_fault(lane, program, address)
   while course.checkpoints.exposed_unknown(glitch, address, cell => @cpu.cells[cell])
       is some(cell) {
     var other = Solo(course.checkpoints)
-    @cpu.cells[cell] = other.leftover(course, pursuit.lane, pursuit.cycle, cell)
+    @cpu.cells[cell] = other.leftover(course, lane, pursuits.cycles[lane], cell)
   }
 
   ending = fault.inject(glitch, edit @cpu, program, @readings)
-  @follow(course, edit pursuit, ending)
+  @follow(course, edit pursuits, lane, ending)
 }
 
 // `ending` is none if the cycle is still running.
-pub fn Solo.follow(edit self, course: Course, edit pursuit: Pursuit, take ending: Ending?) {
+pub fn Solo.follow(
+  edit self,
+  course: Course,
+  edit pursuits: Pursuits,
+  lane: Lane,
+  take ending: Ending?,
+) {
   loop {
     if ending is none {
-      ending = runaway.run(edit @cpu, course.checkpoints.program, @readings, pursuit.step_limit())
+      ending =
+        runaway.run(edit @cpu, course.checkpoints.program, @readings, pursuits.step_limit(lane))
     }
 
-    if ending is not some(:finished) { return pursuit.end(ending) }
-    if not pursuit.end_cycle(
+    if ending is none { return pursuits.hang(lane) }
+    if ending != :finished { return pursuits.stop(lane) }
+    going_on = pursuits.end_cycle(
       course,
-      @cpu.steps,
-      index => @cpu.released[index],
-      cell => @cpu.cells[cell],
-    ) {
-      return
-    }
-
-    @start_cycle(course, pursuit.lane, pursuit.cycle)
+      lanes.only(lane),
+      (index, _) => @cpu.released[index],
+      (cell, _) => @cpu.cells[cell],
+      _ => @cpu.steps,
+    )
+    if going_on == 0 { return }
+    @start_cycle(course, lane, pursuits.cycles[lane])
     ending = none
   }
 }

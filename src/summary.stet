@@ -32,7 +32,7 @@ pub fn Summary.new(seed_limit: Size) -> Summary {
 }
 
 // Seeds have to come in order.
-pub fn Summary.add(edit self, seed: Seed, verdict: Verdict) {
+pub inline fn Summary.add(edit self, seed: Seed, verdict: Verdict) {
   tested claim @total.trials == old @total.trials + 1
   tested claim @total.count(verdict.outcome) == (old self).total.count(verdict.outcome) + 1
 

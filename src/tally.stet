@@ -4,23 +4,13 @@ import ./outcome { Outcome }
 pub type Tally {
   pub readonly trials: Size = 0,
   pub readonly brake_releases: Size = 0,
-  harmless: Size = 0,
-  detected: Size = 0,
-  hung: Size = 0,
-  wrong: Size = 0,
+  counts: [Size; Outcome.all.size] = [0; Outcome.all.size],
 }
-  claim @trials == @harmless + @detected + @hung + @wrong
+  claim @trials == @counts[0] + @counts[1] + @counts[2] + @counts[3]
 
 pub fn Tally.new() -> Tally { Tally {} }
 
-pub fn Tally.count(self, outcome: Outcome) -> Size {
-  match outcome {
-    :harmless => @harmless
-    :detected => @detected
-    :hung => @hung
-    :wrong => @wrong
-  }
-}
+pub fn Tally.count(self, outcome: Outcome) -> Size { @counts[Int(outcome)] }
 
 pub fn Tally.add(edit self, outcome: Outcome, released_brake: Bool) {
   claim @trials == old @trials + 1
@@ -32,12 +22,7 @@ pub fn Tally.add(edit self, outcome: Outcome, released_brake: Bool) {
 
   @trials += 1
   @brake_releases += Int(released_brake)
-  match outcome {
-    :harmless => @harmless += 1
-    :detected => @detected += 1
-    :hung => @hung += 1
-    :wrong => @wrong += 1
-  }
+  @counts[Int(outcome)] += 1
 }
 
 pub fn Tally.join(edit self, other: Tally) {
@@ -47,8 +32,5 @@ pub fn Tally.join(edit self, other: Tally) {
 
   @trials += other.trials
   @brake_releases += other.brake_releases
-  @harmless += other.harmless
-  @detected += other.detected
-  @hung += other.hung
-  @wrong += other.wrong
+  for index, count in other.counts { @counts[index] += count }
 }

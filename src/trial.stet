@@ -63,22 +63,21 @@ pub data Trial {
   brake_release: Size?,  // the first cycle in which the brake was wrongly released
 }
 
-// Returns a seed's kind of fault, the step that it strikes, and the generator to draw it from. Both
-// builds start from the same stream, so a seed gives them the same kind.
-pub inline fn aim(seed: Seed, healthy_steps: Int) -> (Kind, Int, Rng) {
+// Returns a seed's kind of fault, and the generator that goes on to draw its step and then the
+// fault. Both builds start from the same stream, so a seed gives them the same kind.
+pub inline fn fault_stream(seed: Seed) -> (Kind, Rng) {
   var rng = random.stream(seed, 1)
   kind = Kind.all[rng.below(Kind.all.size)]
-  step = rng.below(healthy_steps)
-  (kind, step, rng)
+  (kind, rng)
 }
 
 // Returns the trial, and the outputs that reached the car.
 pub fn Bench.run(self, build: Build, scenario: Scenario) -> (Trial, List<Int>) {
   program = @program(build)
   healthy_steps = ride_without_faults(program, scenario)
-  (kind, step, stream) = aim(scenario.seed, healthy_steps)
+  (kind, stream) = fault_stream(scenario.seed)
   var cpu = Processor(program), rng = copy stream
-  if cpu.run(program, scenario.readings, step) is not none {
+  if cpu.run(program, scenario.readings, rng.below(healthy_steps)) is not none {
     panic("a fault strikes before the ride ends")
   }
 
@@ -104,9 +103,12 @@ pub fn Bench.run(self, build: Build, scenario: Scenario) -> (Trial, List<Int>) {
 pub data Site { kind: Kind, place: Place }
 pub type Place = register(CellId) | line(Int)
 
-pub fn site_of(program: Program, kind: Kind, glitch: Fault, address: Int) -> Site {
-  if glitch is :flip_register(cell, _) { return Site { kind, place: :register(cell) } }
-  Site { kind, place: :line(program.origins[address].line) }
+pub inline fn place_of(program: Program, glitch: Fault, address: Int) -> Place {
+  if glitch is :flip_register(cell, _) {
+    :register(cell)
+  } else {
+    :line(program.origins[address].line)
+  }
 }
 
 // All that a campaign needs to know about a trial.
@@ -114,8 +116,9 @@ pub data Verdict { site: Site, outcome: Outcome, released_brake: Bool, healthy_s
 
 pub fn Bench.verdict(self, build: Build, scenario: Scenario) -> Verdict {
   result = @run(build, scenario).0
+  place = place_of(@program(build), result.fault, result.strike.address)
   Verdict {
-    site: site_of(@program(build), result.kind, result.fault, result.strike.address),
+    site: Site { kind: result.kind, place },
     outcome: result.outcome,
     released_brake: result.brake_release is not none,
     healthy_steps: result.healthy_steps,
