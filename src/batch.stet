@@ -24,8 +24,8 @@ pub type Plan { code: Code, plain: BuildPlan, coded: BuildPlan }
 
 type BuildPlan { checkpoints: Checkpoints, code: lane_machine_code.Code }
 
-// Each core records this many rows at most, which is 4 MiB.
-const max_recorded_rows = 1 << 14
+// Each core records this many rows at most, which is 16 MiB.
+const max_recorded_rows = 1 << 16
 
 // Returns none if the controller's trials have to be run one by one.
 pub fn Plan.of(bench: Bench) -> Plan? {
@@ -66,7 +66,7 @@ pub fn Batch.new(bench: Bench, plan: Plan) -> Batch {
 pub fn Batch.run(edit self, bench: Bench, plan: Plan, first_seed: Seed, count: Size) -> Bool {
   require 1 <= count <= lanes.count
 
-  // Spare lanes repeat the last seed.
+  // Spare lanes repeat the last seed's healthy ride, and have no faulty one.
   var seeds: [Seed; lanes.count] = [first_seed; lanes.count]
   for lane in 0..lanes.count { seeds[lane] = first_seed + min(lane, count - 1) }
   if not @rides.run(bench.controller, plan.code, seeds) { return false }
@@ -77,7 +77,7 @@ pub fn Batch.run(edit self, bench: Bench, plan: Plan, first_seed: Seed, count: S
     edit convoy = if build is :plain { @plain } else { @coded }
     course = Course { bench, build, checkpoints: planned.checkpoints, rides: @rides }
     convoy.pursuits.start(course, @streams)
-    convoy.run(course, planned.code)
+    convoy.run(course, planned.code, lanes.all >> (lanes.count - count))
   }
 
   true

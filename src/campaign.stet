@@ -7,7 +7,7 @@ import ./summary { Summary }
 import ./trial { Bench }
 
 // The cores share out a round's parts, and each part adds up its own seeds.
-const parts_in_round = 64
+const parts_in_round = 16
 const max_part_size = 8192
 
 pub data Campaign { plain: Summary, coded: Summary }
@@ -19,7 +19,7 @@ pub fn run(bench: Bench, first_seed: Seed, trials: Size, seed_limit: Size) -> Ca
     result.plain.total.trials == trials and result.coded.total.trials == trials
   }
 
-  plan = Plan.of(bench)
+  plan = if is_worth_planning(bench, trials) { Plan.of(bench) } else { none }
   var whole = Campaign(seed_limit), done = 0
   while done < trials {
     // Rounds start small, so that a controller with an endless loop is refused quickly.
@@ -39,6 +39,13 @@ pub fn run(bench: Bench, first_seed: Seed, trials: Size, seed_limit: Size) -> Ca
   }
 
   whole
+}
+
+// An audit takes about as long as running this many cycles one by one.
+const audit_cost = 2000
+
+fn is_worth_planning(bench: Bench, trials: Size) -> Bool {
+  trials >= 8 and trials >= audit_cost / bench.controller.cycles
 }
 
 fn Campaign.new(seed_limit: Size) -> Campaign {

@@ -29,11 +29,11 @@ test "a campaign counts what replaying each seed gives" {
 }
 
 test "so does a campaign whose seeds have to be run one by one" {
-  unaudited = "cycles 2 var n = 0 output brake = 1 brake = 5 * n * 1073741824"
+  unaudited = "cycles 12 var n = 0 output brake = 1 brake = 5 * n * 1073741824"
   expect_same_as_replays(Bench(parser.parse(unaudited)), 0, 200)
 
   // One of these seeds has to draw a reading again.
-  redrawn = "cycles 2 sensor s in 0..5000 output brake = 1 brake = s % 2"
+  redrawn = "cycles 12 sensor s in 0..5000 output brake = 1 brake = s % 2"
   expect_same_as_replays(Bench(parser.parse(redrawn)), 28_740_371_084_739_700, 200)
 }
 

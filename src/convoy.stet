@@ -25,10 +25,11 @@ pub fn Convoy.new(checkpoints: checkpoint.Checkpoints, code: Code) -> Convoy {
   Convoy { machine: LaneProcessor(code), solo: Solo(checkpoints) }
 }
 
-// Follows each of the pursuits to its end.
-pub fn Convoy.run(edit self, course: Course, code: Code) {
+// Follows the pursuits in these lanes to their ends.
+pub fn Convoy.run(edit self, course: Course, code: Code, used: Mask) {
   @restore(course, code)
-  var running = lanes.all
+  @start_cycle(course, code, used)
+  var running = used
   while running.count_ones() >= min_lanes and @spend(code.operations.size) {
     @sweep(course, code)
     running = 0
@@ -47,7 +48,7 @@ fn Convoy.spend(edit self, steps: Int) -> Bool {
   @steps_to_spare > 0
 }
 
-// Puts each lane at the start of its fault's cycle.
+// Gives each lane the registers that it has at the start of its fault's cycle.
 fn Convoy.restore(edit self, course: Course, code: Code) {
   checkpoints = course.checkpoints
   edit rows = @machine.rows
@@ -82,7 +83,6 @@ fn Convoy.restore(edit self, course: Course, code: Code) {
     }
   }
 
-  @start_cycle(course, code, lanes.all)
   @machine.unaimed = lanes.all
 }
 
