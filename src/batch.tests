@@ -58,11 +58,35 @@ test "a fault can expose scratch from many cycles before" {
   _ = expect_same_verdicts("cycles 30 sensor s in 0..9 output brake = 1 output x = 1 {rare}", 0, 20)
 }
 
-test "a ride can hang in a loop, or after it has rejoined the healthy one" {
+test "so can a fault in a loop that too few rides take for the lanes" {
+  rare = "if s == 1 \{ x = (s + 1) * (s + 2) } n = 0 while s == 0 and n < 9 \{ n = n + 1 }"
+  _ = expect_same_verdicts("cycles 9 sensor s in 0..99 var n = 0 output x = 1 {rare}", 0, 40)
+}
+
+// Reading m for n makes the loop last nearly as long as the watchdog allows.
+test "a ride can hang after it has rejoined the healthy one" {
+  declarations = "cycles 2 var n = 0 var m = {each(35..40)} output x = 0"
+  _ = expect_same_verdicts("{declarations} n = 1 while n > 0 \{ n = n - 1 }", 0, 20)
+}
+
+test "a ride can hang in a loop" {
   countdown = "cycles 3 var n = 0 output x = 0 n = 1 while n > 0 \{ n = n - 1 }"
   expect expect_same_verdicts(countdown, 0, 150).any(verdict => verdict.outcome is :hung)
 }
 
 test "a very long ride has no plan" {
   expect Plan.of(Bench(parser.parse("cycles 1000000 output x = 0"))) is none
+}
+
+test "nor has a controller with more scratch registers than a mask has bits" {
+  nested = "(x + 1) + (".repeat(70) + "1" + ")".repeat(70)
+  expect Plan.of(Bench(parser.parse("cycles 1 output x = 0 x = {nested}"))) is none
+}
+
+test "the lanes give up on an endless loop" {
+  set_time_limit(120s)
+  bench = Bench(parser.parse("cycles 1 output x = 0 while x == 0 \{ }"))
+  plan = Plan.of(bench) else panic("the controller passes its audit")
+  var batch = Batch(bench, plan)
+  expect not batch.run(bench, plan, 0, 1)
 }
