@@ -4,7 +4,7 @@ import ./batch { Batch, Plan }
 import ./lanes
 import ./ride { Seed }
 import ./summary { Summary }
-import ./trial { Bench }
+import ./trial { BadRide, Bench }
 
 // The cores share out a round's parts, and each part adds up its own seeds.
 const parts_in_round = 16
@@ -12,33 +12,67 @@ const max_part_size = 8192
 
 pub data Campaign { plain: Summary, coded: Summary }
 
+spec fn Campaign.counts(self, trials: Int, seed_limit: Size) -> Bool {
+  @plain.total.trials == trials
+    and @plain.seed_limit == seed_limit
+    and @coded.total.trials == trials
+    and @coded.seed_limit == seed_limit
+}
+
 // Fails with the BadRide of the lowest seed, if there is one. `seed_limit` is the most seeds to
 // keep in each of a site's lists.
 pub fn run(bench: Bench, first_seed: Seed, trials: Size, seed_limit: Size) -> Campaign {
-  tested claim if succeeds {
-    result.plain.total.trials == trials and result.coded.total.trials == trials
-  }
+  claim if succeeds { result.counts(trials, seed_limit) }
 
   plan = if is_worth_planning(bench, trials) { Plan.of(bench) } else { none }
   var whole = Campaign(seed_limit), done = 0
   while done < trials {
+    invariant done <= trials and whole.counts(done, seed_limit)
+
     // Rounds start small, so that a controller with an endless loop is refused quickly.
     size = min(min(8 * done + lanes.count, parts_in_round * max_part_size), trials - done)
-    part_size = size.ceil_div(parts_in_round).round_up(lanes.count)
-    parts = parallel.filled_by(size.ceil_div(part_size), index => {
-      start = index * part_size
-      run_part(bench, plan, first_seed + done + start, min(part_size, size - start), seed_limit)
-    })
-
-    for part in parts {
-      whole.plain.join(part.plain)
-      whole.coded.join(part.coded)
-    }
-
+    whole.add_round(bench, plan, first_seed + done, size)
     done += size
   }
 
   whole
+}
+
+// A part's failure is a value, since proofs only follow a parallel loop that can't fail.
+type Part = counted(Campaign) | refused(BadRide)
+
+fn Campaign.add_round(edit self, bench: Bench, plan: Plan?, first_seed: Seed, trials: Size) {
+  proved require trials > 0, @counts(@plain.total.trials, @plain.seed_limit)
+  claim if succeeds {
+    @counts(old @plain.total.trials + trials, old @plain.seed_limit)
+  }
+
+  (done, seed_limit) = (@plain.total.trials, @plain.seed_limit)
+  size = trials.ceil_div(parts_in_round).round_up(lanes.count)
+  count = trials.ceil_div(size)
+  bounds = List.filled_by(count + 1, index => min(index * size, trials))
+  parts = parallel.filled_by(count, index => {
+    try_part(bench, plan, first_seed + bounds[index], bounds[index + 1] - bounds[index], seed_limit)
+  })
+
+  for index, part in parts {
+    invariant @counts(done + bounds[index], seed_limit)
+
+    match part {
+      :counted(counted) => {
+        @plain.join(counted.plain)
+        @coded.join(counted.coded)
+      }
+      :refused(bad) => fail bad
+    }
+  }
+}
+
+fn try_part(bench: Bench, plan: Plan?, first_seed: Seed, trials: Size, seed_limit: Size) -> Part {
+  claim if result is :counted(part) { part.counts(trials, seed_limit) }
+
+  part = run_part(bench, plan, first_seed, trials, seed_limit) catch bad { return :refused(bad) }
+  :counted(part)
 }
 
 // An audit takes about as long as running this many cycles one by one.
@@ -59,23 +93,31 @@ fn run_part(
   trials: Size,
   seed_limit: Size,
 ) -> Campaign {
+  claim if succeeds { result.counts(trials, seed_limit) }
+
   var part = Campaign(seed_limit)
   some(planned) = plan else {
     part.add_one_by_one(bench, first_seed, trials)
     return part
   }
 
-  var batch = Batch(bench, planned)
-  for start in 0..trials by lanes.count {
-    (seed, count) = (first_seed + start, min(lanes.count, trials - start))
+  var batch = Batch(bench, planned), done = 0
+  while done < trials {
+    invariant done <= trials and part.counts(done, seed_limit)
+
+    (seed, count) = (first_seed + done, min(lanes.count, trials - done))
     if batch.run(bench, planned, seed, count) {
       for lane in 0..count {
+        invariant part.counts(done + lane, seed_limit)
+
         part.plain.add(seed + lane, batch.verdict(:plain, lane))
         part.coded.add(seed + lane, batch.verdict(:coded, lane))
       }
     } else {
       part.add_one_by_one(bench, seed, count)
     }
+
+    done += count
   }
 
   part
@@ -83,6 +125,11 @@ fn run_part(
 
 // Runs every ride in full, as `replay` does. Any idle cores help, since these rides may be long.
 fn Campaign.add_one_by_one(edit self, bench: Bench, first_seed: Seed, trials: Size) {
+  claim if succeeds {
+    @plain.total.trials == old @plain.total.trials + trials
+      and @coded.total.trials == old @coded.total.trials + trials
+  }
+
   var done = 0
   while done < trials {
     size = min(min(done + 1, lanes.count), trials - done)

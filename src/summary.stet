@@ -12,8 +12,8 @@ pub type Escapes {
   pub readonly releasing: List<Seed> = [],  // These released the brake.
   pub readonly others: List<Seed> = [],
 }
-  tested claim @releasing.size == min(@brake_releases, @limit)
-  tested claim @others.size == min(@count - @brake_releases, @limit)
+  claim @releasing.size == min(@brake_releases, @limit)
+  claim @others.size == min(@count - @brake_releases, @limit)
 
 pub type Summary {
   pub readonly seed_limit: Size,
@@ -22,10 +22,11 @@ pub type Summary {
   pub readonly escapes: Map<Site, Escapes>,  // in the order of their lowest seeds
   pub readonly healthy_steps: Int = 0,       // in all the rides, without their faults
 }
-  tested claim @total.trials == @by_kind.sum(each => each.trials)
+  claim @total.trials == @by_kind.sum(each => each.trials)
 
   // Every silently wrong trial is counted at a site, for the report.
-  tested claim @total.count(:wrong) == @escapes.values().sum(each => each.count)
+  claim @total.count(:wrong) == count_all(@escapes.values())
+  claim have_limit(@escapes, @seed_limit)
 
 pub fn Summary.new(seed_limit: Size) -> Summary {
   Summary { seed_limit, total: Tally(), by_kind: [Tally(); Kind.all.size], escapes: Map() }
@@ -33,8 +34,8 @@ pub fn Summary.new(seed_limit: Size) -> Summary {
 
 // Seeds have to come in order.
 pub inline fn Summary.add(edit self, seed: Seed, verdict: Verdict) {
-  tested claim @total.trials == old @total.trials + 1
-  tested claim @total.count(verdict.outcome) == (old self).total.count(verdict.outcome) + 1
+  claim @total.trials == old @total.trials + 1
+  claim @total.count(verdict.outcome) == (old self).total.count(verdict.outcome) + 1
 
   @healthy_steps += verdict.healthy_steps
   @total.add(verdict.outcome, verdict.released_brake)
@@ -48,14 +49,33 @@ pub inline fn Summary.add(edit self, seed: Seed, verdict: Verdict) {
 // Adds the trials of later seeds.
 pub fn Summary.join(edit self, later: Summary) {
   require later.seed_limit == @seed_limit
-  tested claim @total.trials == old @total.trials + later.total.trials
+  claim @total.trials == old @total.trials + later.total.trials
 
   @healthy_steps += later.healthy_steps
   @total.join(later.total)
   for index, counts in later.by_kind { @by_kind[index].join(counts) }
-  for site, escapes in later.escapes {
-    @escapes.get_or_insert(site, Escapes { limit: @seed_limit }).join(escapes)
+  join_escapes(edit @escapes, later.escapes, @seed_limit)
+}
+
+fn join_escapes(edit sites: Map<Site, Escapes>, later: Map<Site, Escapes>, limit: Size) {
+  proved require have_limit(sites, limit), have_limit(later, limit)
+  claim have_limit(sites, limit)
+  claim count_all(sites.values()) == count_all((old sites).values()) + count_all(later.values())
+
+  entries = later.entry_list()
+  for at, entry in entries {
+    invariant have_limit(sites, limit)
+    invariant count_all(sites.values())
+      == count_all((old sites).values()) + count_all(later.values()[..at])
+
+    sites.get_or_insert(entry.key, Escapes { limit }).join(entry.value)
   }
+}
+
+spec fn count_all(sites: [Escapes]) -> Int { sites.sum(each => each.count) }
+
+spec fn have_limit(sites: Map<Site, Escapes>, limit: Size) -> Bool {
+  sites.values().all(each => each.limit == limit)
 }
 
 fn Escapes.add(edit self, seed: Seed, released_brake: Bool) {
