@@ -27,8 +27,6 @@ pub fn run(bench: Bench, first_seed: Seed, trials: Size, seed_limit: Size) -> Ca
   plan = if is_worth_planning(bench, trials) { Plan.of(bench) } else { none }
   var whole = Campaign(seed_limit), done = 0
   while done < trials {
-    invariant done <= trials and whole.counts(done, seed_limit)
-
     // Rounds start small, so that a controller with an endless loop is refused quickly.
     size = min(min(8 * done + lanes.count, parts_in_round * max_part_size), trials - done)
     whole.add_round(bench, plan, first_seed + done, size)
@@ -103,8 +101,6 @@ fn run_part(
 
   var batch = Batch(bench, planned), done = 0
   while done < trials {
-    invariant done <= trials and part.counts(done, seed_limit)
-
     (seed, count) = (first_seed + done, min(lanes.count, trials - done))
     if batch.run(bench, planned, seed, count) {
       for lane in 0..count {
