@@ -9,6 +9,8 @@
    stopped afterwards, and the report shows it.
 6. Replaying a trial's seed gives the same fault and the same outcome as the report counted.
 7. A corrupted value is no less likely to stop the car because the controller also compared it.
+8. No trial is counted unless its build has been checked against the controller, on that ride or by
+   the audit.
 
 ## Other rules
 - A fault that swaps an instruction's two operands is reported apart from one that reads an operand

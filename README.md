@@ -11,8 +11,8 @@ arithmetic. It then reruns both builds with faults, and counts the wrong answers
     tmp/cablecar inject controllers/overspeed.cable --trials 50000  # the measurement
     tmp/cablecar replay controllers/overspeed.cable 4161            # one trial, explained
 
-That measurement takes under a second on four cores. It counts each build's outcomes for each kind
-of fault, lists what escaped with seeds to replay (`--all` lists every one), and ends:
+That measurement takes about 10 ms on four cores. It counts each build's outcomes for each kind of
+fault, lists what escaped with seeds to replay (`--all` lists every one), and ends:
 
     Without its fault, the average ride took
       plain: 1,211 steps
@@ -79,6 +79,22 @@ A seed decides the sensors' readings and one fault, which strikes at a random st
 | hung | Only right outputs, but the ride was still running after ten times its usual steps. |
 | harmless | All the right outputs. |
 
+## How a campaign is fast
+
+`replay` runs a seed in the plain way: the interpreter, each build without its fault, and each build
+with it. `inject` gets the same verdicts from far less work. On the samples it tries about five
+million seeds a second, on four cores with AVX-512, in under 5 MB.
+
+1. An audit (src/audit.stet) follows each build once with unknown values, and confirms that it
+   agrees with the controller on every ride. It also finds how many steps each path takes.
+2. The healthy rides of 64 seeds are interpreted side by side (src/lane_interpreter.stet).
+3. Each build's machine code is run from the cycle of its fault, again 64 at a time
+   (src/convoy.stet), until its verdict can't change or it's back in step with the healthy ride.
+
+Seeds are run in the plain way, some 50 times slower, if there are only a few, if the audit can't
+follow a controller's arithmetic, if a ride makes about a million loop passes, or if cycles times
+variables comes to more than about 60,000. Below that size, each core records up to 16 MiB of rides.
+
 ## What still escapes the coded build
 
 - **A flipped address bit** that skips or repeats some steps and still leaves valid words, such as a
@@ -100,13 +116,18 @@ Proved:
   gives a different flow for the wrong branch, and for a compared word with a wrong signature. Each
   later decision makes that error at least 65,536 times as large, whatever it compares. That the
   compiler's instructions follow these formulas is only tested.
-- A ride in which any output differs from the interpreter's is judged silently wrong, and the other
-  three outcomes are judged as the table says.
-- A campaign counts as many trials as were asked for, each under exactly one outcome, and keeps as
-  many escapes as it counts silently wrong trials. Printing them is only tested.
+- When a seed is run in the plain way, a ride in which any output differs from the interpreter's is
+  judged silently wrong, and the other three outcomes are judged as the table says. That `inject`'s
+  fast way gives the same verdicts is only tested.
+- A campaign counts as many trials as were asked for, each under exactly one outcome. The places
+  that it keeps escapes under add up to its silently wrong trials, and each has as many seeds as
+  escapes, up to a limit. That they're the right seeds, that `--all` lifts the limit, and printing
+  them are only tested.
 
-Checked on every ride that `run`, `inject` or `replay` makes: without its fault, each build finishes
-with the interpreter's outputs and no alarm. If one didn't, the program would panic.
+Checked whenever `run`, `inject` or `replay` is used: without its fault, each build finishes with
+the right outputs and no alarm. The plain way checks that on each ride, and panics if it isn't so.
+The fast way is only taken once the audit has checked it for all rides. The audit itself is only
+tested.
 
 Only tested:
 - Both builds agree with the interpreter on the ends of the range, and on 500 random controllers.
@@ -115,5 +136,9 @@ Only tested:
 - No swapped or wrong operand and no skipped instruction gets past a statement that repeats a
   variable, or past random controllers that don't multiply.
 - An output with a wrong signature stops the car, however it's then compared, capped or looped on.
-- A campaign's counts are those of its seeds replayed one by one.
+- A campaign's counts are those of its seeds replayed one by one, on the samples and on random
+  controllers. Rides and instructions that are run side by side agree with the interpreter and the
+  processor, and so do the loops whose passes are skipped.
+- The audit refuses a build with one wrong instruction or constant, on small controllers, unless
+  that build is still right on the ends of the range.
 - The parser, the processor, and the count of brake releases.

@@ -3,7 +3,6 @@
 set -eu
 
 for controller in "$(dirname "$0")"/../controllers/*.cable; do
-  # This takes about a second on four cores.
   timeout 30 "$PROGRAM" inject "$controller" --trials 50000 --all > report
   "$PROGRAM" inject "$controller" --trials 50000 --all | cmp - report
 
