@@ -7,7 +7,7 @@
 import ./algebra { Algebra, Doubt, Form, number }
 import ./encoding { multiplier, value_limit }
 import ./flowchart { Node, NodeId, Order }
-import ./machine_code { CellId, Instruction, Program }
+import ./machine_code { CellId, Instruction, Program, zero }
 import ./processor
 import ./syntax { Controller, Expression, Operator }
 
@@ -23,7 +23,32 @@ pub data Findings {
 
 // Returns none if the build is wrong, or if the audit can't tell.
 pub fn check(controller: Controller, nodes: [Node], program: Program) -> Findings? {
+  if not is_wired_for(controller, program) or not is_well_formed(program) { return none }
   walk(Auditor(controller, program), nodes) catch _ { none }
+}
+
+// The walk only looks at one cycle's instructions, and not at the hardware around them.
+fn is_wired_for(controller: Controller, program: Program) -> Bool {
+  if program.cycles != controller.cycles { return false }
+  if program.sensor_count != controller.sensors.size { return false }
+  match program.wiring {
+    :plain(latches) => latches == controller.outputs.map(each => controller.variables[each].initial)
+    :coded(sensors, outputs, _) =>
+      sensors.size == controller.sensors.size and outputs.size == controller.outputs.size
+  }
+}
+
+// The lanes rely on all of this, even in code that only a fault can reach.
+fn is_well_formed(program: Program) -> Bool {
+  for address, instruction in program.code {
+    opcode = instruction.opcode
+    if opcode.operands < 1 and instruction.left != zero { return false }
+    if opcode.operands < 2 and instruction.right != zero { return false }
+    if opcode.target is :address and instruction.target >= program.code.size { return false }
+    if (opcode is :commit) != (address == program.code.size - 1) { return false }
+  }
+
+  program.cells.get(zero) == 0
 }
 
 type Auditor {

@@ -1,7 +1,7 @@
 import ./coded
 import ./encoding { Value }
 import ./interpreter
-import ./machine_code { Opcode }
+import ./miscompiling { mutants }
 import ./outcome
 import ./parser
 import ./plain
@@ -65,47 +65,6 @@ test "the steps are those that the build takes" {
     body = if order is :equal { found.node_steps[1][0] } else { 0 }
     expect cpu.steps == found.fixed_steps + found.node_steps[0][Int(order)] + body
   }
-}
-
-// Every program that differs from this one in one instruction or one constant.
-fn mutants(program: Program) -> List<Program> {
-  var found = List<Program>()
-  for address, right in program.code {
-    var wrong: List<Instruction> = [
-      Instruction { opcode: :jump, target: u32(address + 1) },
-      Instruction { ..right, left: right.right, right: right.left },
-    ]
-
-    for opcode in Opcode.all {
-      if opcode.target == right.opcode.target { wrong.push(Instruction { ..right, opcode }) }
-    }
-
-    for register in program.registers {
-      wrong.push(Instruction { ..right, left: register.cell })
-      wrong.push(Instruction { ..right, right: register.cell })
-      if right.opcode.target is :register {
-        wrong.push(Instruction { ..right, target: register.cell })
-      }
-    }
-
-    if right.opcode.target is :address {
-      wrong.push(Instruction { ..right, target: right.target + 1 })
-    }
-
-    for instruction in wrong {
-      found.push(program)
-      found[found.size - 1].code[address] = instruction
-    }
-  }
-
-  for cell in 0..program.cells.size {
-    for change in [-1, 1, -multiplier, multiplier] {
-      found.push(program)
-      found[found.size - 1].cells[cell] += change
-    }
-  }
-
-  found
 }
 
 test "a miscompiled build doesn't pass, unless it's still right on the edge values" {

@@ -1,3 +1,4 @@
+import ./miscompiling { mutants }
 import ./parser
 import ./samples
 
@@ -10,6 +11,16 @@ fn expect_same_verdicts(
 ) -> List<Verdict> {
   bench = Bench(parser.parse(source))
   plan = Plan.of(bench) else panic("the controller passes its audit")
+  expect_same_under(bench, plan, first_seed, batches, count)
+}
+
+fn expect_same_under(
+  bench: Bench,
+  plan: Plan,
+  first_seed: Seed,
+  batches: Size,
+  count: Size = lanes.count,
+) -> List<Verdict> {
   var batch = Batch(bench, plan), verdicts = List<Verdict>()
   for start in first_seed..first_seed + batches * count by count {
     expect batch.run(bench, plan, start, count)
@@ -46,6 +57,22 @@ test "random controllers' verdicts are those of their seeds run alone" {
   } else if Plan.of(bench) is some(plan) {
     var batch = Batch(bench, plan)
     expect not batch.run(bench, plan, 0, lanes.count)
+  }
+}
+
+// A build can be right without a fault, and still break something that the lanes take for granted.
+test "a miscompiled build that gets a plan has the verdicts of its seeds run alone" {
+  body = each(
+    "x = s * x % 7",
+    "if s == 1 \{ x = s } else \{ x = 2 }",
+    "x = 0 while x < s \{ x = x + 1 }",
+    "if 1 > 2 \{ x = s }",
+  )
+  var bench = Bench(parser.parse("cycles 3 sensor s in 0..2 output x = 3 {body}"))
+  build = each(Build.all)
+  for mutant in mutants(bench.program(build)) {
+    if build is :plain { bench.plain = mutant } else { bench.coded = mutant }
+    if Plan.of(bench) is some(plan) { _ = expect_same_under(bench, plan, 0, 1) }
   }
 }
 

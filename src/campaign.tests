@@ -1,3 +1,6 @@
+import runtime
+import sim
+import tasks
 import ./fault { Kind }
 import ./outcome { Outcome }
 import ./parser
@@ -67,4 +70,66 @@ test "a campaign stops at the first ride on which the controller itself fails" {
   }
 
   panic("the campaign should have failed")
+}
+
+fn braking_above(limit: Int, applied: Int = 1) -> Bench {
+  body = "if s > {limit} \{ brake = {applied} } else \{ brake = 0 }"
+  Bench(parser.parse("cycles 40 sensor s in 0..999 output brake = 1 {body}"))
+}
+
+// What a faulty compiler might do.
+type Slip = wrong_value | wrong_limit | short_ride | extra_output | no_sensors
+
+fn miscompiled(build: Build, slip: Slip) -> Bench {
+  var bench = braking_above(600)
+  edit program = if build is :plain { bench.plain } else { bench.coded }
+  match slip {
+    :wrong_value => program = braking_above(600, applied: 2).program(build)
+    :wrong_limit => program = braking_above(601).program(build)
+    :short_ride => program.cycles -= 1
+    :extra_output => program.wiring = match program.wiring {
+      :plain(outputs) => :plain(outputs + [0])
+      :coded(sensors, outputs, flow) => :coded(sensors, outputs + [7], flow)
+    }
+    :no_sensors => program.sensor_count = 0
+  }
+
+  bench
+}
+
+// Returns whether the campaign panics because a build is wrong. It mustn't for any other reason.
+fn is_refused(bench: Bench, first_seed: Seed, trials: Size) -> Bool {
+  sim.allow_panics(1)
+  _ = tasks.isolated(() => run(bench, first_seed, trials, 3)) catch tasks.StopReport(_) {
+    expect runtime.last_stop()?.message
+      == "a build disagrees with the interpreter, without any fault"
+    return true
+  }
+
+  false
+}
+
+test "a campaign refuses a miscompiled build, whether or not it's large enough to be planned" {
+  (trials, is_planned) = each((7, false), (200, true))
+  sound = braking_above(600)
+  expect is_worth_planning(sound, trials) == is_planned and Plan.of(sound) is not none
+  expect not is_refused(sound, 0, trials)
+  expect is_refused(miscompiled(each(Build.all), each(Slip.all)), 0, trials)
+}
+
+test "a build that fails its audit is counted only on the rides that it gets right" {
+  bench = miscompiled(each(Build.all), :wrong_limit)
+  var first_seed: Seed = 0, right = 0
+  while right < 64 or not ride.draw(bench.controller, first_seed + right).has(601) {
+    is_wrong = ride.draw(bench.controller, first_seed + right).has(601)
+    (first_seed, right) = if is_wrong {
+      (first_seed + right + 1, 0)
+    } else {
+      (first_seed, right + 1)
+    }
+  }
+
+  expect is_worth_planning(bench, right)
+  expect not is_refused(bench, first_seed, right)
+  expect is_refused(bench, first_seed, right + 1)
 }
