@@ -47,10 +47,33 @@ pub fn first_difference(expected: [Value], released: [Int]) -> Size? {
   none
 }
 
-// Returns the first cycle in which the brake was released while it should have been holding the
-// car. Each cycle has `width` outputs, of which the brake is number `brake`.
+// The brake let go while it should have been holding the car. Both ways of running a trial are
+// proved against this.
+pub spec fn is_brake_release(expected: Int, released: Int) -> Bool {
+  released == 0 and expected != 0
+}
+
+// Each cycle has `width` outputs, of which the brake is number `brake`.
+pub spec fn releases_brake_in(
+  expected: [Value],
+  released: [Int],
+  width: Int,
+  brake: Int,
+  cycle: Int,
+) -> Bool {
+  at = cycle * width + brake
+  0 <= at < min(expected.size, released.size) and is_brake_release(expected[at], released[at])
+}
+
 pub fn first_brake_release(expected: [Value], released: [Int], width: Size, brake: Size) -> Size? {
   require brake < width, released.size <= expected.size
+  claim if result is some(cycle) {
+    cycle < released.size / width and releases_brake_in(expected, released, width, brake, cycle)
+  }
+
+  claim every cycle in 0..(result else (released.size / width)) {
+    not releases_brake_in(expected, released, width, brake, cycle)
+  }
 
   for cycle in 0..released.size / width {
     at = cycle * width + brake
@@ -58,6 +81,18 @@ pub fn first_brake_release(expected: [Value], released: [Int], width: Size, brak
   }
 
   none
+}
+
+// So a trial can be ended at its first wrong output, as far as its outcome goes.
+pub proof fn a_wrong_output_settles_the_outcome(
+  expected: [Value],
+  so_far: [Int],
+  whole: [Int],
+  ending: Ending?,
+) {
+  require so_far.is_prefix_of(whole), not is_right_so_far(expected, so_far)
+
+  claim judge(expected, whole, ending) is :wrong
 }
 
 expect judge([1, 0], [1, 0], :finished) == :harmless

@@ -24,6 +24,12 @@ pub data Bench {
 }
 
 pub fn Bench.new(controller: Controller) -> Bench {
+  claim if result.brake is some(index) {
+    controller.variables[controller.outputs[index]].name == "brake"
+  } else {
+    every each in controller.outputs { controller.variables[each].name != "brake" }
+  }
+
   Bench {
     controller,
     plain: plain.compile(controller),
@@ -73,6 +79,10 @@ pub inline fn fault_stream(seed: Seed) -> (Kind, Rng) {
 
 // Returns the trial, and the outputs that reached the car.
 pub fn Bench.run(self, build: Build, scenario: Scenario) -> (Trial, List<Int>) {
+  claim result.0.outcome == outcome.judge(scenario.expected, result.1, result.0.ending)
+  claim (result.0.brake_release is not none) == @releases_brake(scenario, result.1)
+  claim if result.0.brake_release is not none { result.0.outcome is :wrong }
+
   program = @program(build)
   healthy_steps = ride_without_faults(program, scenario)
   (kind, stream) = fault_stream(scenario.seed)
@@ -114,7 +124,16 @@ pub inline fn place_of(program: Program, glitch: Fault, address: Int) -> Place {
 // All that a campaign needs to know about a trial.
 pub data Verdict { site: Site, outcome: Outcome, released_brake: Bool, healthy_steps: Int }
 
+// A brake release is also counted as silently wrong.
+pub spec fn Verdict.is_consistent(self) -> Bool { not @released_brake or @outcome is :wrong }
+
 pub fn Bench.verdict(self, build: Build, scenario: Scenario) -> Verdict {
+  claim result.is_consistent()
+
+  // It's the trial that `replay` explains.
+  claim result.outcome == @run(build, scenario).0.outcome
+  claim result.released_brake == @releases_brake(scenario, @run(build, scenario).1)
+
   result = @run(build, scenario).0
   place = place_of(@program(build), result.fault, result.strike.address)
   Verdict {
@@ -134,6 +153,13 @@ pub fn ride_without_faults(program: Program, scenario: Scenario) -> Int {
   }
 
   cpu.steps
+}
+
+spec fn Bench.releases_brake(self, scenario: Scenario, released: [Int]) -> Bool {
+  width = @controller.outputs.size
+  @brake is some(brake) and brake < width and any cycle in 0..released.size / width {
+    outcome.releases_brake_in(scenario.expected, released, width, brake, cycle)
+  }
 }
 
 fn Bench.brake_release(self, scenario: Scenario, released: [Int]) -> Size? {
