@@ -198,10 +198,11 @@ fn Convoy.step(edit self, course: Course, code: Code, lane: Lane, address: Int, 
 }
 
 fn Convoy.commit(edit self, course: Course, code: Code, arrived: Mask) {
-  passed = if course.checkpoints.program.wiring is :coded(_, signatures, flow) {
-    lanes.select(arrived, lane => @check(code, lane, signatures, flow))
-  } else {
-    arrived
+  var passed = arrived
+  if course.checkpoints.program.wiring is :coded(_, signatures, flow) {
+    each_lane(arrived, lane => {
+      passed ^= u64(not @check(code, lane, signatures, flow)) << lane
+    })
   }
 
   (rows, due, strike_steps) = (@machine.rows[..], @machine.due, @pursuits.strike_steps)
