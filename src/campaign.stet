@@ -19,18 +19,43 @@ spec fn Campaign.counts(self, trials: Int, seed_limit: Size) -> Bool {
     and @coded.seed_limit == seed_limit
 }
 
+pub spec fn Campaign.has_seeds(self, first_seed: Int, trials: Int) -> Bool {
+  @plain.has_seeds(first_seed, trials) and @coded.has_seeds(first_seed, trials)
+}
+
+spec fn Campaign.is_up_to(self, next_seed: Int) -> Bool {
+  @has_seeds(next_seed - @plain.total.trials, @plain.total.trials)
+}
+
+pub spec fn Campaign.keeps_every_escape(self) -> Bool {
+  @plain.keeps_every_escape() and @coded.keeps_every_escape()
+}
+
 // Fails with the BadRide of the lowest seed, if there is one. `seed_limit` is the most seeds to
 // keep in each of a site's lists.
 pub fn run(bench: Bench, first_seed: Seed, trials: Size, seed_limit: Size) -> Campaign {
-  claim if succeeds { result.counts(trials, seed_limit) }
+  claim if succeeds {
+    result.counts(trials, seed_limit) and result.has_seeds(first_seed, trials)
+  }
+
+  claim if succeeds and seed_limit >= trials { result.keeps_every_escape() }
 
   plan = if is_worth_planning(bench, trials) { Plan.of(bench) } else { none }
   var whole = Campaign(seed_limit), done = 0
   while done < trials {
+    invariant done <= trials
+      and whole.counts(done, seed_limit)
+      and whole.has_seeds(first_seed, done)
+
     // Rounds start small, so that a controller with an endless loop is refused quickly.
     size = min(min(8 * done + lanes.count, parts_in_round * max_part_size), trials - done)
     whole.add_round(bench, plan, first_seed + done, size)
     done += size
+  }
+
+  prove if seed_limit >= trials { whole.keeps_every_escape() } by {
+    summary.a_limit_of_every_trial_loses_no_seed(whole.plain)
+    summary.a_limit_of_every_trial_loses_no_seed(whole.coded)
   }
 
   whole
@@ -41,8 +66,10 @@ type Part = counted(Campaign) | refused(BadRide)
 
 fn Campaign.add_round(edit self, bench: Bench, plan: Plan?, first_seed: Seed, trials: Size) {
   proved require trials > 0, @counts(@plain.total.trials, @plain.seed_limit)
+  proved require @is_up_to(first_seed)
   claim if succeeds {
     @counts(old @plain.total.trials + trials, old @plain.seed_limit)
+      and @is_up_to(first_seed + trials)
   }
 
   (done, seed_limit) = (@plain.total.trials, @plain.seed_limit)
@@ -54,7 +81,7 @@ fn Campaign.add_round(edit self, bench: Bench, plan: Plan?, first_seed: Seed, tr
   })
 
   for index, part in parts {
-    invariant @counts(done + bounds[index], seed_limit)
+    invariant @counts(done + bounds[index], seed_limit) and @is_up_to(first_seed + bounds[index])
 
     match part {
       :counted(counted) => {
@@ -67,7 +94,9 @@ fn Campaign.add_round(edit self, bench: Bench, plan: Plan?, first_seed: Seed, tr
 }
 
 fn try_part(bench: Bench, plan: Plan?, first_seed: Seed, trials: Size, seed_limit: Size) -> Part {
-  claim if result is :counted(part) { part.counts(trials, seed_limit) }
+  claim if result is :counted(part) {
+    part.counts(trials, seed_limit) and part.has_seeds(first_seed, trials)
+  }
 
   part = run_part(bench, plan, first_seed, trials, seed_limit) catch bad { return :refused(bad) }
   :counted(part)
@@ -91,7 +120,9 @@ fn run_part(
   trials: Size,
   seed_limit: Size,
 ) -> Campaign {
-  claim if succeeds { result.counts(trials, seed_limit) }
+  claim if succeeds {
+    result.counts(trials, seed_limit) and result.has_seeds(first_seed, trials)
+  }
 
   var part = Campaign(seed_limit)
   some(planned) = plan else {
@@ -101,10 +132,12 @@ fn run_part(
 
   var batch = Batch(bench, planned), done = 0
   while done < trials {
+    invariant done <= trials and part.counts(done, seed_limit) and part.has_seeds(first_seed, done)
+
     (seed, count) = (first_seed + done, min(lanes.count, trials - done))
     if batch.run(bench, planned, seed, count) {
       for lane in 0..count {
-        invariant part.counts(done + lane, seed_limit)
+        invariant part.counts(done + lane, seed_limit) and part.has_seeds(first_seed, done + lane)
 
         part.plain.add(seed + lane, batch.verdict(:plain, lane))
         part.coded.add(seed + lane, batch.verdict(:coded, lane))
@@ -121,6 +154,8 @@ fn run_part(
 
 // Runs every ride in full, as `replay` does. Any idle cores help, since these rides may be long.
 fn Campaign.add_one_by_one(edit self, bench: Bench, first_seed: Seed, trials: Size) {
+  proved require @is_up_to(first_seed)
+  claim if succeeds { @is_up_to(first_seed + trials) }
   claim if succeeds {
     @plain.total.trials == old @plain.total.trials + trials
       and @coded.total.trials == old @coded.total.trials + trials
@@ -128,6 +163,8 @@ fn Campaign.add_one_by_one(edit self, bench: Bench, first_seed: Seed, trials: Si
 
   var done = 0
   while done < trials {
+    invariant @is_up_to(first_seed + done)
+
     size = min(min(done + 1, lanes.count), trials - done)
     pairs = parallel.filled_by(size, index => {
       scenario = bench.scenario(first_seed + done + index)
@@ -135,6 +172,8 @@ fn Campaign.add_one_by_one(edit self, bench: Bench, first_seed: Seed, trials: Si
     })
 
     for index, pair in pairs {
+      invariant @is_up_to(first_seed + done + index)
+
       @plain.add(first_seed + done + index, pair.0)
       @coded.add(first_seed + done + index, pair.1)
     }

@@ -89,6 +89,11 @@ fn compile(file: cli.File, is_plain: Bool) {
 }
 
 fn inject(file: cli.File, options: InjectOptions) {
+  claim before report.text(_, results, shows_all) {
+    results.has_seeds(options.seed, options.trials)
+      and if options.all { shows_all and results.keeps_every_escape() }
+  }
+
   bench = Bench(load(file))
   seed_limit = if options.all { options.trials } else { report.seeds_shown }
   results = campaign.run(bench, options.seed, options.trials, seed_limit) catch bad {

@@ -262,6 +262,36 @@ test "--all lists just the seeds that replay as silently wrong" with scenarios {
   })
 }
 
+// The brake isn't the first output, and a wrong total may only release it some cycles later.
+const late_release = """
+  cycles 20
+  sensor step in 0..3
+  output total = 0
+  output brake = 5
+  total = total + step
+  if total > 25 \{ brake = 0 } else \{ brake = 5 }
+  """
+
+test "a planned campaign prints the brake releases and the escapes that replay finds"
+    with scenarios {
+  with_tool(() => {
+    write_file("late", late_release)
+    var wrong = List<Int>(), releases = 0
+    for seed in 1..=150 {
+      stories = run_command("replay late {seed}").stdout
+      wrong.grow_by(stories.count("silently wrong"), seed)
+      releases += stories.cut_text("coded build").0.count("the brake was wrongly released")
+    }
+
+    printed = run_command("inject late --trials 150 --all").stdout
+    expect 0 < releases < wrong.size
+    expect printed.contains(
+      "The brake was released unnoticed\n  plain: in {releases} of 150 trials"
+    )
+    expect listed_seeds(printed).sorted() == wrong
+  })
+}
+
 test "a controller with no brake has no brake columns" with scenarios {
   with_tool(() => {
     write_file("lamp", "cycles 1 output lamp = 0 lamp = 1")

@@ -296,15 +296,14 @@ pub inline fn Pursuits.verdict(self, lane: Lane) -> Verdict {
   }
 
   claim result.released_brake == has(@released_brake, lane)
-  claim result.is_consistent()
 
   if not has(@ended, lane) { panic("every trial is followed to its end") }
-  Verdict {
+  Verdict(
     site: Site { kind: @kinds[lane], place: @places[lane] },
     outcome: outcome_of(has(@wrong, lane), has(@stopped, lane), has(@hung, lane)),
     released_brake: has(@released_brake, lane),
     healthy_steps: @healthy_steps[lane],
-  }
+  )
 }
 
 // This looks the answer up, since branches on it would be hard to predict.

@@ -5,6 +5,7 @@ import ./fault { Kind }
 import ./listing
 import ./machine_code { Program }
 import ./outcome { Outcome }
+import ./ride { Seed }
 import ./summary { Escapes, Summary }
 import ./tally { Tally }
 import ./trial { Bench, Site }
@@ -58,12 +59,9 @@ fn count_row(label: Str, counts: Tally, has_brake: Bool) -> List<Text> {
   row
 }
 
-// The sites that released the brake most often come first.
 fn escape_table(program: Program, summary: Summary, has_brake: Bool, shows_all: Bool) -> Text {
   if summary.escapes.is_empty() { return "  No fault escaped.\n" }
-  var sites = summary.escapes.entry_list()
-  sites.sort_by(site => (-site.value.brake_releases, -site.value.count))
-  shown = if shows_all { sites[..] } else { sites.first_items(sites_shown) }
+  shown = listed_sites(summary, shows_all)
 
   var rows: List<List<Text>> = [["  What escaped", "where", "wrong", "brake", "seeds to replay"]]
   for site in shown {
@@ -77,12 +75,30 @@ fn escape_table(program: Program, summary: Summary, has_brake: Bool, shows_all: 
   }
 
   var out = unicode.format_table(rows, alignments)
-  if shown.size < sites.size {
-    hidden = sites[shown.size..].sum(site => site.value.count)
+  if shown.size < summary.escapes.size {
+    hidden = summary.total.count(:wrong) - shown.sum(site => site.value.count)
     out.add("  and {hidden.with_commas()} more, which --all lists\n")
   }
 
   out
+}
+
+// The sites that released the brake most often come first.
+fn listed_sites(summary: Summary, shows_all: Bool) -> List<MapEntry<Site, Escapes>> {
+  claim if shows_all { is_permutation(result, summary.escapes.entry_list()) }
+
+  var sites = summary.escapes.entry_list()
+  sites.sort_by(site => (-site.value.brake_releases, -site.value.count))
+  if not shows_all { sites.truncate(sites_shown) }
+  sites
+}
+
+fn listed_seeds(escapes: Escapes, shows_all: Bool) -> List<Seed> {
+  claim if shows_all { result == escapes.releasing + escapes.others }
+
+  var worst_first = escapes.releasing + escapes.others
+  if not shows_all { worst_first.truncate(seeds_shown) }
+  worst_first
 }
 
 fn escape_row(program: Program, site: Site, escapes: Escapes, shows_all: Bool) -> List<Text> {
@@ -91,8 +107,7 @@ fn escape_row(program: Program, site: Site, escapes: Escapes, shows_all: Bool) -
     :line(line) => listing.source_text(line)
   }
 
-  worst_first = escapes.releasing + escapes.others
-  shown = if shows_all { worst_first[..] } else { worst_first.first_items(seeds_shown) }
+  shown = listed_seeds(escapes, shows_all)
   var seeds = shown.map(seed => "{seed}").join(" ")
   if shown.size < escapes.count { seeds.add(" ...") }
   releases = escapes.brake_releases.with_commas()

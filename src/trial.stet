@@ -122,26 +122,39 @@ pub inline fn place_of(program: Program, glitch: Fault, address: Int) -> Place {
 }
 
 // All that a campaign needs to know about a trial.
-pub data Verdict { site: Site, outcome: Outcome, released_brake: Bool, healthy_steps: Int }
+pub type Verdict {
+  pub readonly site: Site,
+  pub readonly outcome: Outcome,
+  pub readonly released_brake: Bool,
+  pub readonly healthy_steps: Int,
+}
+  // A brake release is also counted as silently wrong.
+  claim not @released_brake or @outcome is :wrong
 
-// A brake release is also counted as silently wrong.
-pub spec fn Verdict.is_consistent(self) -> Bool { not @released_brake or @outcome is :wrong }
+pub inline fn Verdict.new(
+  site: Site,
+  outcome: Outcome,
+  released_brake: Bool,
+  healthy_steps: Int,
+) -> Verdict {
+  proved require not released_brake or outcome is :wrong
+
+  Verdict { site, outcome, released_brake, healthy_steps }
+}
 
 pub fn Bench.verdict(self, build: Build, scenario: Scenario) -> Verdict {
-  claim result.is_consistent()
-
   // It's the trial that `replay` explains.
   claim result.outcome == @run(build, scenario).0.outcome
   claim result.released_brake == @releases_brake(scenario, @run(build, scenario).1)
 
   result = @run(build, scenario).0
   place = place_of(@program(build), result.fault, result.strike.address)
-  Verdict {
+  Verdict(
     site: Site { kind: result.kind, place },
     outcome: result.outcome,
     released_brake: result.brake_release is not none,
     healthy_steps: result.healthy_steps,
-  }
+  )
 }
 
 // Returns the number of steps. No trial counts unless its build is right without the fault.
