@@ -1,5 +1,7 @@
 import ./miscompiling { mutants }
+import ./outcome { Outcome }
 import ./parser
+import ./processor { Processor }
 import ./samples
 
 // Expects the verdicts of running each seed alone, and returns them.
@@ -90,8 +92,71 @@ test "so can a fault in a loop that too few rides take for the lanes" {
   _ = expect_same_verdicts("cycles 9 sensor s in 0..99 var n = 0 output x = 1 {rare}", 0, 40)
 }
 
-// Reading m for n makes the loop last nearly as long as the watchdog allows.
+// Reading m for n makes this ride end `late_by` steps after the watchdog's limit. No variable that
+// the controller reads is carried on, so a ride has rejoined the healthy one once a cycle ends.
+fn near_the_watchdog(late_by: Int) -> Text {
+  (m, padding) = if late_by == 0 { (37, 1) } else { (48, 4) }
+  body = "n = 1 while n > 0 \{ n = n - 1 n = n }" + " x = 0".repeat(padding)
+  "cycles 2 var n = 0 var m = {m} output x = 0 {body}"
+}
+
+// Returns a seed whose fault is in this cycle, and whose plain build would then end with the right
+// outputs, exactly `late_by` steps after the limit.
+fn close_call(bench: Bench, cycle: Int, late_by: Int) -> Seed {
+  for seed in 0..5000 {
+    result = bench.run(:plain, bench.scenario(seed)).0
+    end = 10 * result.healthy_steps + late_by
+    var cpu = Processor(bench.plain)
+    ending = cpu.run(bench.plain, [], result.strike.step)
+      else fault.inject(result.fault, edit cpu, bench.plain, [])
+      else cpu.run(bench.plain, [], end)
+    is_right = ending == :finished and cpu.released == [0, 0]
+    if is_right and cpu.steps == end and result.strike.cycle == cycle { return seed }
+  }
+
+  panic("some seed reads m for n")
+}
+
+// Runs copies of one seed's plain trial in the first `count` lanes.
+fn pursue_copies(bench: Bench, seed: Seed, count: Size) -> pursuits.Pursuits {
+  plan = Plan.of(bench) else panic("the controller passes its audit")
+  var batch = Batch(bench, plan)
+  expect batch.run(bench, plan, seed, 1)
+  course = Course { bench, build: :plain, checkpoints: plan.plain.checkpoints, rides: batch.rides }
+  batch.plain.pursuits.start(course, batch.streams)
+  batch.plain.run(course, plan.plain.code, lanes.all >> (lanes.count - count))
+  batch.plain.pursuits
+}
+
+// Fewer than five rides are run one at a time, and more are handed over as the limit nears.
+const convoy_sizes: List<Size> = [1, 4, 5, 64]
+
 test "a ride can hang after it has rejoined the healthy one" {
+  (late_by, expected) = each((0, Outcome.harmless), (1, Outcome.hung))
+  bench = Bench(parser.parse(near_the_watchdog(late_by)))
+  seed = close_call(bench, 0, late_by)
+  expect bench.verdict(:plain, bench.scenario(seed)).outcome == expected
+
+  count = each(convoy_sizes)
+  pursued = pursue_copies(bench, seed, count)
+  for lane in 0..count {
+    expect pursued.verdict(lane).outcome == expected
+    expect pursued.cycles[lane] == 1  // It ended its fault's cycle, and not the next.
+  }
+}
+
+test "a ride may end on the watchdog's last step, and no later" {
+  (late_by, expected) = each((0, Outcome.harmless), (1, Outcome.hung))
+  bench = Bench(parser.parse(near_the_watchdog(late_by)))
+  seed = close_call(bench, 1, late_by)
+  expect bench.verdict(:plain, bench.scenario(seed)).outcome == expected
+
+  count = each(convoy_sizes)
+  pursued = pursue_copies(bench, seed, count)
+  for lane in 0..count { expect pursued.verdict(lane).outcome == expected }
+}
+
+test "whole batches near the watchdog's limit have the verdicts of their seeds run alone" {
   declarations = "cycles 2 var n = 0 var m = {each(35..40)} output x = 0"
   _ = expect_same_verdicts("{declarations} n = 1 while n > 0 \{ n = n - 1 }", 0, 20)
 }
@@ -108,6 +173,15 @@ test "a very long ride has no plan" {
 test "nor has a controller with more scratch registers than a mask has bits" {
   nested = "(x + 1) + (".repeat(70) + "1" + ")".repeat(70)
   expect Plan.of(Bench(parser.parse("cycles 1 output x = 0 x = {nested}"))) is none
+}
+
+test "the last scratch register that fits in the mask is followed too" {
+  (depth, fits) = each((64, true), (65, false))
+  nested = "(x + 1) - (".repeat(depth) + "1" + ")".repeat(depth)
+  source = "cycles 3 output x = 0 x = {nested}"
+  bench = Bench(parser.parse(source))
+  expect (Plan.of(bench) is not none) == fits
+  if fits { _ = expect_same_verdicts(source, 0, 20) }
 }
 
 test "the lanes give up on an endless loop" {

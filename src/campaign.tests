@@ -1,6 +1,8 @@
 import runtime
 import sim
 import tasks
+import ./audit
+import ./flowchart
 import ./fault { Kind }
 import ./outcome { Outcome }
 import ./parser
@@ -14,6 +16,7 @@ fn expect_same_as_replays(bench: Bench, first_seed: Seed, count: Size) {
     summary = if build is :plain { whole.plain } else { whole.coded }
     replays = List.filled_by(count, index => bench.run(build, bench.scenario(first_seed + index)).0)
     expect summary.total.brake_releases == replays.count(each => each.brake_release is not none)
+    expect summary.healthy_steps == replays.sum(each => each.healthy_steps)
     for outcome in Outcome.all {
       expect summary.total.count(outcome) == replays.count(each => each.outcome == outcome)
       for kind in Kind.all {
@@ -70,6 +73,49 @@ test "a campaign stops at the first ride on which the controller itself fails" {
   }
 
   panic("the campaign should have failed")
+}
+
+fn takes_the_fast_way(bench: Bench, trials: Size) -> Bool {
+  plan = Plan.of(bench) else return false
+  var batch = Batch(bench, plan)
+  is_worth_planning(bench, trials) and batch.run(bench, plan, 0, trials)
+}
+
+// Expects a campaign of 8 seeds to go the given way, and to count what their replays give.
+fn expect_way(source: Str, is_fast: Bool) {
+  bench = Bench(parser.parse(source))
+  expect takes_the_fast_way(bench, 8) == is_fast
+  expect_same_as_replays(bench, 0, 8)
+}
+
+// With two variables a frame has four rows, and there's one more frame than there are cycles.
+test "a campaign is right on both sides of the limit on recorded rows" {
+  (cycles, is_fast) = each((16_383, true), (16_384, false))
+  expect_way("cycles {cycles} sensor s in 0..9 output brake = 1 brake = (brake + s) % 3", is_fast)
+}
+
+// The lanes allow for 2^30 steps, as if each cycle and each pass ran the whole controller.
+test "a campaign is right on both sides of the limit on steps" {
+  (cycles, passes, is_fast) = each(
+    (250, sweeps_allowed() - 250, true),
+    (250, sweeps_allowed() - 249, false),
+    (sweeps_allowed(), 0, true),
+    (sweeps_allowed() + 1, 0, false),
+  )
+
+  expect_way(long_but_quick(cycles, passes), is_fast)
+}
+
+fn long_but_quick(cycles: Int, passes: Int) -> Text {
+  unused = "if n < 0 \{ {"n = n / 3 ".repeat(3000)} }"
+  "cycles {cycles} output n = 0 while n < {passes} \{ n = n + 1 } {unused}"
+}
+
+fn sweeps_allowed() -> Int {
+  bench = Bench(parser.parse(long_but_quick(1, 1)))
+  nodes = flowchart.draw(bench.controller.body)
+  found = audit.check(bench.controller, nodes, bench.coded) else panic("the build is right")
+  (1 << 30) / (found.fixed_steps + found.node_steps.sum(steps => steps.max() else 0))
 }
 
 fn braking_above(limit: Int, applied: Int = 1) -> Bench {

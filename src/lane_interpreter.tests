@@ -85,3 +85,29 @@ test "lanes skip a long branch that none of them takes" {
   long = "x = x + a ".repeat(100)
   expect_same_rides("cycles 9 sensor a in 0..99 output x = 0 if a == 0 \{ {long} } x = x % 50")
 }
+
+// Returns whether the lanes take a ride whose loops make this many passes in its one cycle, and
+// expects the interpreter's output if so.
+fn takes_passes(passes: Int, body: Str) -> Bool {
+  bench = Bench(parser.parse("cycles 1 const passes = {passes} output n = 0 {body}"))
+  controller = bench.controller
+  nodes = flowchart.draw(controller.body)
+  plain = audit.check(controller, nodes, bench.plain) else panic("the build is right")
+  coded = audit.check(controller, nodes, bench.coded) else panic("the build is right")
+  code = lane_code.compile(controller, nodes, plain, coded)
+  var rides = Rides(controller, code)
+  if not rides.run(controller, code, [0; lanes.count]) { return false }
+  expect bench.scenario(0).expected == [rides.values(1, 0)[0]]
+  true
+}
+
+test "the lanes hand over just before a cycle's passes could be a mistake" {
+  set_time_limit(120s)
+  body = each(
+    "while n < passes \{ n = n + 1 }",
+    "while n < passes \{ n = n + 1 while n % 2 == 1 and n < passes \{ n = n + 1 } }",
+  )
+
+  (passes, is_taken) = each((999_999, true), (1_000_000, false), (1_000_001, false))
+  expect takes_passes(passes, body) == is_taken
+}
