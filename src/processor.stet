@@ -2,6 +2,7 @@
 import ./checker
 import ./encoding { Value }
 import ./machine_code { Instruction, Program }
+import ./meaning
 
 pub table Ending   | description: Str {
   finished         | "the ride finished"
@@ -47,6 +48,19 @@ pub inline fn Processor.execute(
   readings: [Value],
   instruction: Instruction,
 ) -> Ending? {
+  spec opcode = instruction.opcode
+  spec a = (old @cells).get(instruction.left) else 0
+  spec b = (old @cells).get(instruction.right) else 0
+  claim if meaning.is_internal(opcode) { (result is not none) == meaning.traps(opcode, a, b) }
+  claim if meaning.is_internal(opcode) and result is none {
+    @address == (if meaning.jumps(opcode, a, b) { instruction.target } else { old @address + 1 })
+      and @cells.size == (old @cells).size
+      and every cell in 0..@cells.size {
+        is_target = opcode.target is :register and cell == instruction.target
+        @cells[cell] == if is_target { meaning.word(opcode, a, b) } else { (old @cells)[cell] }
+      }
+  }
+
   target = instruction.target
   left = @cells[instruction.left]
   right = @cells[instruction.right]
@@ -110,6 +124,7 @@ pub fn quotient(left: Int, right: Int) -> Int? {
   require right != 0
   claim (result is none) == (left == Int.min_value() and right == -1)
   claim if result is some(whole) { 0 <= left - whole * right < max(right, -right) }
+  claim if result is some(whole) { whole == meaning.quotient(left, right) }
 
   whole = try left.checked_div(right)
   if left % right >= 0 { whole } else { whole - right.sign() }
@@ -118,6 +133,7 @@ pub fn quotient(left: Int, right: Int) -> Int? {
 pub fn remainder(left: Int, right: Int) -> Int {
   require right != 0
   claim 0 <= result < max(right, -right)
+  claim result == meaning.word(:rem, left, right)
 
   if right == -1 { return 0 }
   rest = left % right
@@ -126,6 +142,7 @@ pub fn remainder(left: Int, right: Int) -> Int {
 
 pub fn unsigned_remainder(left: Int, right: Int) -> Int {
   require right != 0
+  claim result == meaning.word(:remu, left, right)
 
   Int.wrap(u64.wrap(left) % u64.wrap(right))
 }
