@@ -3,10 +3,15 @@ import ./encoding { Signature }
 import ./machine_code {
   CellId, Instruction, Layout, Opcode, Origin, Program, Register, Wiring, zero,
 }
+import ./meaning
 import ./syntax { Controller }
 
 // Labels are numbered from 0, in the order that they're made.
 pub type Label = u32
+
+// For the proofs, each instruction is rehearsed as it's emitted. A function's claims have to hold
+// wherever the rehearsal has got to, so they say what its instructions do to any registers.
+pub type Progress = running | jumping_to(Label) | trapped | unknown
 
 pub type Assembler {
   pub line: Int = 0,  // where the next instructions come from
@@ -18,11 +23,85 @@ pub type Assembler {
   temporaries: Map<Size, CellId> = Map(),
   addresses: List<u32?> = [],  // for each label that has been placed
   starts: List<u32> = [],
+  words: ProofOnly<SpecMap<CellId, Int>> = proof_only(SpecMap<CellId, Int>()),
+  pub readonly progress: ProofOnly<Progress> = proof_only(Progress.running),
+}
+  claim every word, cell in @constants { @cells.get(cell) == word }
+
+  // No instruction gets round the rehearsal.
+  claim every method except [emit, emit_with] { @code == old @code }
+  claim every pub method {
+    if old @progress == :trapped { @progress == :trapped }
+  }
+
+pub spec fn Assembler.has_cell(self, cell: CellId) -> Bool { cell < @cells.size }
+
+pub spec fn Assembler.is_register(self, cell: CellId) -> Bool {
+  opaque
+
+  claim if result { @has_cell(cell) }
+
+  @cells.get(cell) is some(word) and @constants.get(word) != cell
+}
+
+// What a cell holds in the rehearsal.
+pub spec fn Assembler.word(self, cell: CellId) -> Int {
+  opaque
+
+  claim meaning.fits(result)
+
+  initial = @cells.get(cell) else 0
+  if @is_register(cell) { @words.get(cell) else initial } else { initial }
+}
+
+// Whether the earlier cells are as they were, but for the words in `changed`.
+pub spec fn Assembler.keeps(self, earlier: Assembler, changed: [CellId]) -> Bool {
+  every cell: CellId {
+    if earlier.has_cell(cell) {
+      @has_cell(cell)
+        and @is_register(cell) == earlier.is_register(cell)
+        and (changed.has(cell) or @word(cell) == earlier.word(cell))
+    }
+  }
+}
+
+// Whether the rehearsal has gone on by one instruction, whose operands held these words.
+spec fn Assembler.follows(
+  self,
+  earlier: Assembler,
+  opcode: Opcode,
+  target: u32,
+  left: Int,
+  right: Int,
+) -> Bool {
+  @progress == earlier.progress_after(opcode, target, left, right)
+    and if @progress == :running and opcode.target is :register {
+      @word(target) == meaning.word(opcode, left, right) and @keeps(earlier, [target])
+    } else {
+      @keeps(earlier, [])
+    }
+}
+
+spec fn Assembler.progress_after(
+  self,
+  opcode: Opcode,
+  target: u32,
+  left: Int,
+  right: Int,
+) -> Progress {
+  if @progress != :running { return @progress }
+  if not meaning.is_internal(opcode) { return :unknown }
+  if opcode.target is :register and not @is_register(target) { return :unknown }
+  if meaning.traps(opcode, left, right) { return :trapped }
+  if meaning.jumps(opcode, left, right) { :jumping_to(target) } else { :running }
 }
 
 pub fn Assembler.new() -> Assembler { Assembler { constants: Map.of_pairs([(0, zero)]) } }
 
 pub fn Assembler.constant(edit self, word: Int) -> CellId {
+  claim @has_cell(result) and not @is_register(result) and @word(result) == word
+  claim @keeps(old self, [])
+
   if @constants.get(word) is some(cell) { return cell }
   cell = @new_cell(word)
   @constants[word] = cell
@@ -54,7 +133,12 @@ pub fn Assembler.new_label(edit self) -> Label {
   u32(@addresses.size - 1)
 }
 
-pub fn Assembler.place(edit self, label: Label) { @addresses[label] = u32(@code.size) }
+pub fn Assembler.place(edit self, label: Label) {
+  claim @keeps(old self, [])
+
+  @addresses[label] = u32(@code.size)
+  @progress = proof_only(if @progress == :jumping_to(label) { Progress.running } else { @progress })
+}
 
 // The next instructions are those of the flowchart's next node.
 pub fn Assembler.start_node(edit self) { @starts.push(u32(@code.size)) }
@@ -68,12 +152,30 @@ pub fn Assembler.emit(
   right: CellId = zero,
   result_signature: Signature? = none,
 ) {
+  claim @code == old @code + [Instruction { opcode, target, left, right }]
+  claim @follows(old self, opcode, target, (old self).word(left), (old self).word(right))
+
+  spec a = @word(left)
+  spec b = @word(right)
+  @progress = proof_only(@progress_after(opcode, target, a, b))
+  @words = proof_only(
+    if @progress == :running and opcode.target is :register {
+      @words.with_entry(target, meaning.word(opcode, a, b))
+    } else {
+      @words
+    }
+  )
+
   @code.push(Instruction { opcode, target, left, right })
   @origins.push(Origin { line: @line, result_signature })
 }
 
 // Emits an instruction whose right operand is a constant.
 pub fn Assembler.emit_with(edit self, opcode: Opcode, target: u32, left: CellId, word: Int) {
+  claim if (old self).has_cell(left) {
+    @follows(old self, opcode, target, (old self).word(left), word)
+  }
+
   @emit(opcode, target, left, @constant(word))
 }
 

@@ -9,9 +9,11 @@
 // corrected in place. If one instruction did both, skipping it would leave the register's old code
 // word, which is valid.
 import ./assembler { Assembler, Label }
-import ./encoding { Signature, encode, multiplier, word_limit }
+import ./encoding { Signature, encode, is_legal, multiplier, word_limit }
 import ./flow
 import ./headroom
+import ./interpreter
+import ./meaning { fits }
 import ./lowering { Backend, Place }
 import ./machine_code { CellId, Opcode, Program }
 import ./syntax { Controller, Operator, Relation }
@@ -30,6 +32,66 @@ type Compiler {
   a: CellId,                          // These three are scratch, within one operation.
   b: CellId,
   c: CellId,
+}
+
+// These are about the assembler's rehearsal.
+
+// It's running, and the flow and the scratch each have a register of their own.
+spec fn Compiler.is_running(self) -> Bool {
+  @out.progress == :running
+    and @out.is_register(@flow)
+    and @out.is_register(@a)
+    and @out.is_register(@b)
+    and @out.is_register(@c)
+    and @a != @b
+    and @a != @c
+    and @b != @c
+    and @flow != @a
+    and @flow != @b
+    and @flow != @c
+}
+
+spec fn Compiler.has_run_from(self, was: Compiler, changed: [CellId]) -> Bool {
+  @is_running() and @out.keeps(was.out, changed)
+}
+
+// All that has happened is that a register was given this word, if it fits.
+spec fn Compiler.has_written(self, was: Compiler, cell: CellId, word: Int) -> Bool {
+  if was.out.progress != :running {
+    return @out.progress == was.out.progress and @out.keeps(was.out, [])
+  }
+
+  if not @out.keeps(was.out, [cell]) { return false }
+  if not was.out.is_register(cell) { return true }
+  if fits(word) {
+    @out.progress == :running and @out.word(cell) == word
+  } else {
+    @out.progress == :trapped
+  }
+}
+
+spec fn Compiler.flow_error(self) -> Int { @out.word(@flow) - (@expected_flow else 0) }
+
+spec fn Compiler.is_on_track(self) -> Bool { @is_running() and @flow_error() == 0 }
+
+spec fn Compiler.is_operand(self, word: Word) -> Bool {
+  cell = word.cell
+  @out.has_cell(cell) and cell != @flow and cell != @a and cell != @b and cell != @c
+}
+
+spec fn Compiler.value(self, word: Word) -> Int { @out.word(word.cell).floor_div(multiplier) }
+
+spec fn Compiler.holds(self, word: Word, value: Int) -> Bool {
+  @out.word(word.cell) == multiplier * value + word.signature
+}
+
+spec fn Compiler.is_sound(self, word: Word) -> Bool {
+  @is_operand(word) and @holds(word, @value(word)) and is_legal(@value(word))
+}
+
+// The result's cell may be either operand's.
+spec fn Compiler.can_operate(self, to: Word, x: Word, y: Word) -> Bool {
+  @is_on_track() and @is_sound(x) and @is_sound(y) and @is_operand(to) and @out.is_register(to.cell)
 }
 
 const starting_flow: Signature = 20_011
@@ -108,18 +170,7 @@ Compiler is Backend {
 
   fn calculate(edit self, to: Place, operator: Operator, left: Place, right: Place) {
     (x, y) = (@operand(left), @operand(right))
-    result = @destination(to)
-    match operator {
-      :add => {
-        @out.emit(:add, result.cell, x.cell, y.cell)
-        @correct(result, x.signature + y.signature)
-      }
-      :subtract => @subtract(result, x, y)
-      :multiply => @multiply(result, x, y)
-      :divide | :remainder => @divide(result, x, y, wants_remainder: operator is :remainder)
-    }
-
-    if operator is not :remainder { @out.emit_with(:bound, 0, result.cell, word_limit) }
+    @operate(@destination(to), operator, x, y)
   }
 
   fn new_label(edit self) -> Label {
@@ -182,12 +233,42 @@ fn Compiler.destination(edit self, place: Place) -> Word {
   @operand(place)
 }
 
+fn Compiler.operate(edit self, to: Word, operator: Operator, x: Word, y: Word) {
+  // The instructions leave the interpreter's answer and the right flow, and trap just if it finds a
+  // mistake.
+  claim if (old self).can_operate(to, x, y) {
+    if interpreter.answer(operator, (old self).value(x), (old self).value(y)) is some(value) {
+      @is_on_track() and @holds(to, value) and @out.keeps(old @out, [to.cell, @flow, @a, @b, @c])
+    } else {
+      @out.progress == :trapped
+    }
+  }
+
+  match operator {
+    :add => {
+      @out.emit(:add, to.cell, x.cell, y.cell)
+      @correct(to, x.signature + y.signature)
+    }
+    :subtract => @subtract(to, x, y)
+    :multiply => @multiply(to, x, y)
+    :divide | :remainder => @divide(to, x, y, wants_remainder: operator is :remainder)
+  }
+
+  if operator is not :remainder { @out.emit_with(:bound, 0, to.cell, word_limit) }
+}
+
 // Gives a word its signature, when its cell holds A * value + offset.
 fn Compiler.correct(edit self, word: Word, offset: Int) {
+  claim @has_written(old self, word.cell, (old @out).word(word.cell) + word.signature - offset)
+
   @out.emit(:add, word.cell, word.cell, @out.constant(word.signature - offset), word.signature)
 }
 
 fn Compiler.copy_word(edit self, to: Word, from: Word) {
+  claim if (old @out).has_cell(from.cell) {
+    @has_written(old self, to.cell, (old @out).word(from.cell) + to.signature - from.signature)
+  }
+
   @out.emit(:move, to.cell, from.cell)
   @correct(to, from.signature)
 }
@@ -195,6 +276,10 @@ fn Compiler.copy_word(edit self, to: Word, from: Word) {
 // Leaves A * value in the register. It adds, because a swapped `sub` would leave -A * value, which
 // looks just as valid.
 fn Compiler.strip(edit self, register: CellId, word: Word) {
+  claim if (old @out).has_cell(word.cell) {
+    @has_written(old self, register, (old @out).word(word.cell) - word.signature)
+  }
+
   @out.emit(:move, register, word.cell)
   @out.emit_with(:add, register, register, -word.signature)
 }
@@ -202,55 +287,150 @@ fn Compiler.strip(edit self, register: CellId, word: Word) {
 // x is first copied to a, with a new signature, in two cases. If it has the result's signature, the
 // correction would be y's signature, and y could stand in for that. If it has y's, the difference
 // would be a bare 0, and any bare multiple of A could stand in for that.
-fn Compiler.subtract(edit self, result: Word, x: Word, y: Word) {
+fn Compiler.subtract(edit self, to: Word, x: Word, y: Word) {
+  spec was = old self
+  claim if was.is_running()
+      and was.is_operand(x)
+      and was.is_operand(y)
+      and was.out.is_register(to.cell) {
+    difference = (was.out.word(x.cell) - x.signature) - (was.out.word(y.cell) - y.signature)
+    @out.keeps(was.out, [to.cell, @a])
+      and if @out.progress == :trapped {
+        not (was.is_sound(x) and was.is_sound(y))
+      } else {
+        @is_running() and @out.word(to.cell) == difference + to.signature
+      }
+  }
+
   var left = x
-  if x.signature == result.signature or x.signature == y.signature {
+  if x.signature == to.signature or x.signature == y.signature {
     left = Word { cell: @a, signature: @new_signature() }
     @copy_word(left, x)
   }
 
-  @out.emit(:sub, result.cell, left.cell, y.cell)
-  @correct(result, left.signature - y.signature)
+  @out.emit(:sub, to.cell, left.cell, y.cell)
+  @correct(to, left.signature - y.signature)
 }
 
 // The bare product AAxy is never in a register, because a 0 or any other bare word could stand in
 // for it. So x keeps its signature, and one addition both takes out that signature's share and puts
 // in a new one.
-fn Compiler.multiply(edit self, result: Word, x: Word, y: Word) {
+fn Compiler.multiply(edit self, to: Word, x: Word, y: Word) {
+  spec was = old self
+  spec is_ready = was.can_operate(to, x, y)
+  spec product = was.value(x) * was.value(y)
+  claim if is_ready and @out.progress == :trapped { not is_legal(product) }
+  claim if is_ready and @out.progress != :trapped {
+    @has_run_from(was, [to.cell, @a, @b]) and @holds(to, product)
+  }
+
   signature = @new_signature()
-  @strip(@b, y)                    // Ay
+  proof headroom.a_product_fits_or_is_illegal(was.value(x), x.signature, was.value(y), signature)
+  @strip(@b, y)  // Ay
+  @scale_product(x, signature)
+  @out.emit_with(:div, to.cell, @a, multiplier)  // Axy + B
+  @correct(to, signature)
+}
+
+// Leaves AAxy + AB in a, given Ay in b.
+fn Compiler.scale_product(edit self, x: Word, signature: Signature) {
+  spec was = old self
+  spec first = was.out.word(x.cell) * was.out.word(was.b)
+  spec share = was.out.word(was.b) * -x.signature
+  spec sum = first + share + multiplier * signature
+  claim if was.is_running() and was.is_operand(x) {
+    if fits(first) and fits(share) and fits(sum - first) and fits(sum) {
+      @has_run_from(was, [@a, @b]) and @out.word(@a) == sum
+    } else {
+      @out.progress == :trapped
+    }
+  }
+
   @out.emit(:mul, @a, x.cell, @b)  // (Ax + Bx)Ay
   @out.emit_with(:mul, @b, @b, -x.signature)
   @out.emit_with(:add, @b, @b, multiplier * signature)  // AB - BxAy
-  @out.emit(:add, @a, @a, @b)                           // AAxy + AB
-  @out.emit_with(:div, result.cell, @a, multiplier)     // Axy + B
-  @correct(result, signature)
+  @out.emit(:add, @a, @a, @b)
 }
 
 // Division doesn't preserve the code, so the processor's quotient is only taken as a guess. It's
 // encoded, the remainder is worked out from that word, and the flow records that
 // 0 <= remainder < |y|. No other quotient passes.
-fn Compiler.divide(edit self, result: Word, x: Word, y: Word, wants_remainder: Bool) {
+fn Compiler.divide(edit self, to: Word, x: Word, y: Word, wants_remainder: Bool) {
+  spec was = old self
+  spec whole = meaning.quotient(was.value(x), was.value(y))
+  spec rest = was.value(x) - whole * was.value(y)
+  claim if was.can_operate(to, x, y) and was.value(y) == 0 { @out.progress == :trapped }
+  claim if was.can_operate(to, x, y) and was.value(y) != 0 {
+    @is_on_track()
+      and @holds(to, if wants_remainder { rest } else { whole })
+      and @out.keeps(was.out, [to.cell, @flow, @a, @b, @c])
+  }
+
   quotient = Word { cell: @a, signature: @new_signature() }
   remainder = Word { cell: @c, signature: @new_signature() }
   margin = Word { cell: @b, signature: @new_signature() }
+  @guess_quotient(quotient, x, y)
+  prove meaning.quotient(multiplier * whole + quotient.signature, multiplier) == whole
+  prove whole * (multiplier * was.value(y)) == multiplier * (was.value(x) - rest)
+  @find_remainder(remainder, x, quotient)
+  @find_margin(margin, remainder)
+
+  // This comes first, because a fold leaves the remainder's signature in b, where it reads as a 0.
+  @copy_word(to, if wants_remainder { remainder } else { quotient })
+  proof flow.any_remainder_shows_the_sign(rest - meaning.magnitude(was.value(y)), margin.signature)
+  proof flow.any_remainder_shows_the_sign(rest, remainder.signature)
+  _ = @fold(margin, is_negative: true)
+  _ = @fold(remainder, is_negative: false)
+}
+
+// This leaves Ay in b, for the next two.
+fn Compiler.guess_quotient(edit self, quotient: Word, x: Word, y: Word) {
+  proved require quotient.cell == @a
+  spec was = old self
+  spec is_ready = was.is_running() and was.is_sound(x) and was.is_sound(y)
+  spec whole = meaning.quotient(was.value(x), was.value(y))
+  claim if is_ready and was.value(y) == 0 { @out.progress == :trapped }
+  claim if is_ready and was.value(y) != 0 {
+    @has_run_from(was, [@a, @b])
+      and @holds(quotient, whole)
+      and @out.word(@b) == multiplier * was.value(y)
+  }
+
+  proof headroom.a_quotient_is_nearly_legal(was.value(x), was.value(y))
   @strip(@b, y)                                  // Ay
   @out.emit_with(:sub, @a, x.cell, x.signature)  // Ax
   @out.emit(:div, @a, @a, @b)                    // q
   @out.emit_with(:mul, @a, @a, multiplier)
-  @correct(quotient, 0)                     // Aq + B
-  @out.emit_with(:div, @c, @a, multiplier)  // q again
+  @correct(quotient, 0)  // Aq + B
+}
+
+fn Compiler.find_remainder(edit self, remainder: Word, x: Word, quotient: Word) {
+  proved require remainder.cell == @c, quotient.cell == @a
+  spec was = old self
+  spec rest = multiplier * was.value(x)
+    - meaning.quotient(was.out.word(was.a), multiplier) * was.out.word(was.b)
+  claim if was.is_running() and was.is_sound(x) and 0 <= rest < word_limit {
+    @has_run_from(was, [@c]) and @out.word(@c) == rest + remainder.signature
+  }
+
+  @out.emit_with(:div, @c, quotient.cell, multiplier)  // q again
   @out.emit(:mul, @c, @c, @b)
   @out.emit(:sub, @c, x.cell, @c)
   @correct(remainder, x.signature)  // Ar + B
+}
+
+fn Compiler.find_margin(edit self, margin: Word, remainder: Word) {
+  proved require margin.cell == @b, remainder.cell == @c
+  spec was = old self
+  spec size = meaning.magnitude(was.out.word(was.b))
+  claim if was.is_running() and size <= word_limit and 0 <= was.out.word(@c) < word_limit {
+    @has_run_from(was, [@b])
+      and @out.word(@b) == was.out.word(@c) - remainder.signature - size + margin.signature
+  }
+
   @out.emit(:abs, @b, @b)
   @out.emit(:sub, @b, @c, @b)
   @correct(margin, remainder.signature)  // A(r - |y|) + B
-
-  // This comes first, because a fold leaves the remainder's signature in b, where it reads as a 0.
-  @copy_word(result, if wants_remainder { remainder } else { quotient })
-  _ = @fold(margin, is_negative: true)
-  _ = @fold(remainder, is_negative: false)
 }
 
 // Jumps if `x < y` has the given answer.
@@ -272,6 +452,24 @@ fn Compiler.jump_on_order(edit self, x: Word, y: Word, is_less: Bool, label: Lab
 // Folds a word's signature and sign into the flow, and expects the given sign. Returns the flow
 // that the other sign would leave. This overwrites b.
 fn Compiler.fold(edit self, word: Word, is_negative: Bool) -> Int {
+  spec was = old self
+  claim if was.out.progress != :running {
+    @out.progress == was.out.progress and @out.keeps(was.out, [])
+  }
+
+  claim if was.is_running() and was.out.has_cell(word.cell) and word.cell != @flow {
+    folded =
+      flow.factor * was.flow_error() + meaning.word(:remu, was.out.word(word.cell), multiplier)
+    @out.keeps(was.out, [@flow, @b])
+      and if @out.progress == :trapped {
+        was.flow_error() != 0
+      } else {
+        @is_running()
+          and @flow_error() == folded - flow.residue(word.signature, is_negative)
+          and @out.word(@flow) - result == folded - flow.residue(word.signature, not is_negative)
+      }
+  }
+
   before = @new_signature()
   @steer_flow(before)  // This keeps a right flow small.
   @out.emit_with(:remu, @b, word.cell, multiplier)

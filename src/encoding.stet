@@ -5,6 +5,8 @@ pub const value_limit = 1 << 31
 // The legal values of the control language.
 pub type Value = Int where -value_limit <= it < value_limit
 
+pub spec fn is_legal(value: Int) -> Bool { -value_limit <= value < value_limit }
+
 // This is A. It's prime, so multiplying by a smaller number can't hide an error. No flip of up to
 // three bits changes a word by a multiple of it. And it's just small enough that the product of two
 // code words fits in a word whenever the product of their values is legal.

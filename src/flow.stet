@@ -4,9 +4,10 @@
 // difference's remainder modulo A shows both its signature and its sign. The coded build folds that
 // remainder into its flow register, and the compiler works out here what each path should hold.
 import ./encoding { Signature, Value, multiplier }
+import ./meaning
 import ./processor
 
-type Residue = Int where 0 <= it < multiplier
+pub type Residue = Int where 0 <= it < multiplier
 
 // The flow is multiplied by this at each decision, and is never reduced modulo A. The factor is
 // over twice any remainder, so an error in the flow can only grow. Within a few decisions it
@@ -24,13 +25,20 @@ pub fn after_decision(flow: Signature, signature: Signature, is_negative: Bool) 
 // What the coded build does to its flow at each decision, whatever the remainder is.
 fn fold(flow: Int, remainder: Residue) -> i128 { i128(flow) * factor + remainder }
 
-fn residue(signature: Signature, is_negative: Bool) -> Residue {
+pub fn residue(signature: Signature, is_negative: Bool) -> Residue {
   if is_negative { (signature + sign_residue) % multiplier } else { signature }
 }
 
 pub proof fn the_remainder_shows_the_sign(left: Value, right: Value, signature: Signature) {
   claim processor.unsigned_remainder(multiplier * (left - right) + signature, multiplier)
     == residue(signature, left < right)
+}
+
+pub proof fn any_remainder_shows_the_sign(value: Int, signature: Signature) {
+  spec word = multiplier * value + signature
+  claim if meaning.fits(word) {
+    meaning.word(:remu, word, multiplier) == residue(signature, value < 0)
+  }
 }
 
 pub proof fn the_wrong_branch_changes_the_flow(flow: Signature, signature: Signature) {

@@ -1,5 +1,6 @@
 // Says what a controller means, by walking its tree. The builds are judged against this.
-import ./encoding { Value }
+import ./encoding { Value, is_legal }
+import ./meaning
 import ./syntax { Condition, Controller, Expression, Operator, Relation, Statement }
 
 pub const max_passes = 1_000_000
@@ -99,8 +100,28 @@ fn compare(relation: Relation, left: Value, right: Value) -> Bool {
   }
 }
 
+// What an operator gives, or none if that's a mistake.
+pub spec fn answer(operator: Operator, left: Int, right: Int) -> Int? {
+  if operator is :divide | :remainder and right == 0 { return none }
+  exact = match operator {
+    :add => left + right
+    :subtract => left - right
+    :multiply => left * right
+    :divide => meaning.quotient(left, right)
+    :remainder => left - meaning.quotient(left, right) * right
+  }
+
+  if is_legal(exact) { exact } else { none }
+}
+
 // Division is Euclidean: the remainder is never negative.
 fn calculate(operator: Operator, left: Value, right: Value) -> Value {
+  claim if succeeds {
+    answer(operator, left, right) == result
+  } else {
+    answer(operator, left, right) is none
+  }
+
   if operator is :divide | :remainder and right == 0 { fail Problem.division_by_zero }
   exact = match operator {
     :add => left + right
