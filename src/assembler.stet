@@ -27,6 +27,7 @@ pub type Assembler {
   pub readonly progress: ProofOnly<Progress> = proof_only(Progress.running),
 }
   claim every word, cell in @constants { @cells.get(cell) == word }
+  claim @constants.get(0) == zero
 
   // No instruction gets round the rehearsal.
   claim every method except [emit, emit_with] { @code == old @code }
@@ -35,6 +36,8 @@ pub type Assembler {
   }
 
 pub spec fn Assembler.has_cell(self, cell: CellId) -> Bool { cell < @cells.size }
+
+pub spec fn Assembler.has_label(self, label: Label) -> Bool { label < @addresses.size }
 
 pub spec fn Assembler.is_register(self, cell: CellId) -> Bool {
   opaque
@@ -48,7 +51,7 @@ pub spec fn Assembler.is_register(self, cell: CellId) -> Bool {
 pub spec fn Assembler.word(self, cell: CellId) -> Int {
   opaque
 
-  claim meaning.fits(result)
+  claim meaning.fits(result) and (cell != zero or result == 0)
 
   initial = @cells.get(cell) else 0
   if @is_register(cell) { @words.get(cell) else initial } else { initial }
@@ -129,6 +132,8 @@ fn Assembler.new_cell(edit self, word: Int) -> CellId {
 }
 
 pub fn Assembler.new_label(edit self) -> Label {
+  claim @has_label(result) and not (old self).has_label(result) and @keeps(old self, [])
+
   @addresses.push(none)
   u32(@addresses.size - 1)
 }

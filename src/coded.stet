@@ -8,6 +8,8 @@
 // Each result is written in two steps: first with whatever offset the operation leaves, and then
 // corrected in place. If one instruction did both, skipping it would leave the register's old code
 // word, which is valid.
+part coded_terms
+
 import ./assembler { Assembler, Label }
 import ./encoding { Signature, encode, is_legal, multiplier, word_limit }
 import ./flow
@@ -32,66 +34,6 @@ type Compiler {
   a: CellId,                          // These three are scratch, within one operation.
   b: CellId,
   c: CellId,
-}
-
-// These are about the assembler's rehearsal.
-
-// It's running, and the flow and the scratch each have a register of their own.
-spec fn Compiler.is_running(self) -> Bool {
-  @out.progress == :running
-    and @out.is_register(@flow)
-    and @out.is_register(@a)
-    and @out.is_register(@b)
-    and @out.is_register(@c)
-    and @a != @b
-    and @a != @c
-    and @b != @c
-    and @flow != @a
-    and @flow != @b
-    and @flow != @c
-}
-
-spec fn Compiler.has_run_from(self, was: Compiler, changed: [CellId]) -> Bool {
-  @is_running() and @out.keeps(was.out, changed)
-}
-
-// All that has happened is that a register was given this word, if it fits.
-spec fn Compiler.has_written(self, was: Compiler, cell: CellId, word: Int) -> Bool {
-  if was.out.progress != :running {
-    return @out.progress == was.out.progress and @out.keeps(was.out, [])
-  }
-
-  if not @out.keeps(was.out, [cell]) { return false }
-  if not was.out.is_register(cell) { return true }
-  if fits(word) {
-    @out.progress == :running and @out.word(cell) == word
-  } else {
-    @out.progress == :trapped
-  }
-}
-
-spec fn Compiler.flow_error(self) -> Int { @out.word(@flow) - (@expected_flow else 0) }
-
-spec fn Compiler.is_on_track(self) -> Bool { @is_running() and @flow_error() == 0 }
-
-spec fn Compiler.is_operand(self, word: Word) -> Bool {
-  cell = word.cell
-  @out.has_cell(cell) and cell != @flow and cell != @a and cell != @b and cell != @c
-}
-
-spec fn Compiler.value(self, word: Word) -> Int { @out.word(word.cell).floor_div(multiplier) }
-
-spec fn Compiler.holds(self, word: Word, value: Int) -> Bool {
-  @out.word(word.cell) == multiplier * value + word.signature
-}
-
-spec fn Compiler.is_sound(self, word: Word) -> Bool {
-  @is_operand(word) and @holds(word, @value(word)) and is_legal(@value(word))
-}
-
-// The result's cell may be either operand's.
-spec fn Compiler.can_operate(self, to: Word, x: Word, y: Word) -> Bool {
-  @is_on_track() and @is_sound(x) and @is_sound(y) and @is_operand(to) and @out.is_register(to.cell)
 }
 
 const starting_flow: Signature = 20_011
@@ -180,12 +122,32 @@ Compiler is Backend {
 
   // There's no correction after a jump. It would make the flow right if that jump were skipped.
   fn place(edit self, label: Label) {
+    spec was = old self
+    claim @out.keeps(was.out, [@flow]) and @expected_flow == @label_flows.get(label)
+    claim if was.is_running() and was.expected_flow is not none {
+      @carries_error_from(was, label) and @out.progress is not :jumping_to(_)
+    }
+
+    claim if was.out.progress != :running {
+      @out.keeps(was.out, [])
+        and @out.progress
+          == if was.out.progress == :jumping_to(label) { :running } else { was.out.progress }
+    }
+
     if @expected_flow is not none { @steer_flow(@label_flows[label]) }
     @out.place(label)
     @expected_flow = @label_flows[label]
   }
 
   fn jump(edit self, label: Label) {
+    spec was = old self
+    claim @out.keeps(was.out, [@flow])
+    claim if was.is_running() {
+      @carries_error_from(was, label) and @out.progress != :running
+    }
+
+    claim if was.out.progress != :running { @has_passed_over(was) }
+
     @steer_flow(@label_flows[label])
     @out.emit(:jump, label)
     @expected_flow = none
@@ -193,22 +155,7 @@ Compiler is Backend {
 
   fn jump_if(edit self, relation: Relation, left: Place, right: Place, label: Label) {
     (x, y) = (@operand(left), @operand(right))
-    match relation {
-      :less => @jump_on_order(x, y, true, label)
-      :at_least => @jump_on_order(x, y, false, label)
-      :greater => @jump_on_order(y, x, true, label)
-      :at_most => @jump_on_order(y, x, false, label)
-      :not_equal => {
-        @jump_on_order(x, y, true, label)
-        @jump_on_order(y, x, true, label)
-      }
-      :equal => {
-        unequal = @new_label()
-        @jump_on_order(x, y, true, unequal)
-        @jump_on_order(y, x, false, label)
-        @place(unequal)
-      }
-    }
+    @decide(relation, x, y, label)
   }
 }
 
@@ -289,6 +236,7 @@ fn Compiler.strip(edit self, register: CellId, word: Word) {
 // would be a bare 0, and any bare multiple of A could stand in for that.
 fn Compiler.subtract(edit self, to: Word, x: Word, y: Word) {
   spec was = old self
+  claim if was.out.progress != :running { @has_passed_over(was) }
   claim if was.is_running()
       and was.is_operand(x)
       and was.is_operand(y)
@@ -433,16 +381,95 @@ fn Compiler.find_margin(edit self, margin: Word, remainder: Word) {
   @correct(margin, remainder.signature)  // A(r - |y|) + B
 }
 
+fn Compiler.decide(edit self, relation: Relation, x: Word, y: Word, label: Label) {
+  spec was = old self
+
+  // Without a fault, the instructions jump just if the relation holds, and leave the right flow.
+  claim if was.can_compare(x, y, label)
+      and was.is_on_track()
+      and was.is_sound(x)
+      and was.is_sound(y) {
+    @has_decided(interpreter.compare(relation, was.value(x), was.value(y)), label)
+  }
+
+  // Comparing a corrupted word leaves it as it was, and spoils the flow too, whichever way that
+  // goes.
+  claim if was.can_compare(x, y, label) { @out.keeps(was.out, [@flow, @a, @b]) }
+  claim if was.can_compare(x, y, label) and was.is_damaged(x, y) { @shows_damage(label) }
+
+  match relation {
+    :less => @jump_on_order(x, y, true, label)
+    :at_least => @jump_on_order(x, y, false, label)
+    :greater => @jump_on_order(y, x, true, label)
+    :at_most => @jump_on_order(y, x, false, label)
+    :not_equal => {
+      @jump_on_order(x, y, true, label)
+      @jump_on_order(y, x, true, label)
+    }
+    :equal => {
+      unequal = @new_label()
+      @jump_on_order(x, y, true, unequal)
+      @jump_on_order(y, x, false, label)
+      @place(unequal)
+    }
+  }
+}
+
 // Jumps if `x < y` has the given answer.
 //
 // Each way out expects its own flow, and only the one that jumps is steered to the label's. If that
 // were done before the branch, all the tests that share a label would leave the same flow, and a
 // wild jump could pass over one of them unnoticed.
 fn Compiler.jump_on_order(edit self, x: Word, y: Word, is_less: Bool, label: Label) {
+  spec was = old self
+  claim if was.can_compare(x, y, label) { @out.keeps(was.out, [@flow, @a, @b]) }
+  claim if was.can_compare(x, y, label)
+      and was.is_on_track()
+      and was.is_sound(x)
+      and was.is_sound(y) {
+    @has_decided((was.value(x) < was.value(y)) == is_less, label)
+  }
+
+  claim if was.can_compare(x, y, label) and was.is_damaged(x, y) { @shows_damage(label) }
+  claim if was.out.progress == :trapped
+      or (was.out.progress is :jumping_to(other) and was.out.has_label(other)) {
+    @has_passed_over(was)
+  }
+
+  claim was.label_flows.is_prefix_of(@label_flows) and @expected_flow is not none
+  claim every other: Label { @out.has_label(other) or not was.out.has_label(other) }
+
   difference = Word { cell: @a, signature: @new_signature() }
   stay = @new_label()
   @subtract(difference, x, y)
+  proof flow.any_remainder_shows_the_sign(was.value(x) - was.value(y), difference.signature)
+  proof flow.a_corrupted_word_has_another_remainder(@out.word(@a), difference.signature)
   flow_if_staying = @fold(difference, is_negative: is_less)
+  @branch(difference, is_less, label, stay, flow_if_staying)
+}
+
+fn Compiler.branch(
+  edit self,
+  difference: Word,
+  is_less: Bool,
+  label: Label,
+  stay: Label,
+  flow_if_staying: Int,
+) {
+  spec was = old self
+  claim @out.keeps(was.out, [@flow]) and @expected_flow == flow_if_staying
+  claim if was.out.progress != :running and was.out.progress != :jumping_to(stay) {
+    @has_passed_over(was)
+  }
+
+  claim if was.is_running() and label != stay {
+    if (was.out.word(difference.cell) < 0) == is_less {
+      @carries_error_from(was, label) and @out.progress != :running
+    } else {
+      @has_passed_over(was)
+    }
+  }
+
   @out.emit(if is_less { :jge } else { :jlt }, stay, difference.cell)
   @jump(label)
   @out.place(stay)
@@ -453,9 +480,7 @@ fn Compiler.jump_on_order(edit self, x: Word, y: Word, is_less: Bool, label: Lab
 // that the other sign would leave. This overwrites b.
 fn Compiler.fold(edit self, word: Word, is_negative: Bool) -> Int {
   spec was = old self
-  claim if was.out.progress != :running {
-    @out.progress == was.out.progress and @out.keeps(was.out, [])
-  }
+  claim if was.out.progress != :running { @has_passed_over(was) }
 
   claim if was.is_running() and was.out.has_cell(word.cell) and word.cell != @flow {
     folded =
@@ -481,6 +506,9 @@ fn Compiler.fold(edit self, word: Word, is_negative: Bool) -> Int {
 
 // Brings the flow to a signature. It adds and never sets, so a wrong flow stays wrong.
 fn Compiler.steer_flow(edit self, signature: Signature) {
+  claim @expected_flow == signature
+  claim @has_written(old self, @flow, signature + (old self).flow_error())
+
   @correct(Word { cell: @flow, signature }, @current_flow())
   @expected_flow = signature
 }

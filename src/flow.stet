@@ -41,6 +41,12 @@ pub proof fn any_remainder_shows_the_sign(value: Int, signature: Signature) {
   }
 }
 
+pub proof fn a_corrupted_word_has_another_remainder(word: Int, signature: Signature) {
+  claim if meaning.fits(word) and (word - signature) % multiplier != 0 {
+    meaning.word(:remu, word, multiplier) != residue(signature, word < 0)
+  }
+}
+
 pub proof fn the_wrong_branch_changes_the_flow(flow: Signature, signature: Signature) {
   claim after_decision(flow, signature, true) != after_decision(flow, signature, false)
 }

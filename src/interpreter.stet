@@ -89,7 +89,7 @@ fn State.evaluate(self, expression: Expression) -> Value {
   }
 }
 
-fn compare(relation: Relation, left: Value, right: Value) -> Bool {
+pub fn compare(relation: Relation, left: Value, right: Value) -> Bool {
   match relation {
     :equal => left == right
     :not_equal => left != right
