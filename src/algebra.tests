@@ -1,16 +1,16 @@
 import ./processor
 
-fn Algebra.value(self, form: Form, inputs: [Int]) -> Int {
+fn Algebra.evaluate(self, form: Form, inputs: [Int]) -> Int {
   form.constant + form.terms.sum(term => term.factor * @atom_value(term.atom, inputs))
 }
 
 fn Algebra.atom_value(self, atom: Size, inputs: [Int]) -> Int {
   match @atoms.keys()[atom] {
     :input(id) => inputs[id]
-    :product(x, y) => @value(Form { terms: x }, inputs) * @value(Form { terms: y }, inputs)
-    :quotient(x, y) =>
-      processor.quotient(@value(x, inputs), @value(y, inputs)) else panic("the numbers are small")
-    :magnitude(x) => @value(x, inputs).abs()
+    :product(x, y) => @evaluate(Form { terms: x }, inputs) * @evaluate(Form { terms: y }, inputs)
+    :quotient(x, y) => processor.quotient(@evaluate(x, inputs), @evaluate(y, inputs))
+      else panic("the numbers are small")
+    :magnitude(x) => @evaluate(x, inputs).abs()
   }
 }
 
@@ -32,7 +32,7 @@ test "a form has the value of the arithmetic that made it" (a: Sum, b: Sum, x: i
     cases.push((algebra.quotient(left, right), whole))
   }
 
-  for (form, expected) in cases { expect algebra.value(form, [x, y]) == expected }
+  for (form, expected) in cases { expect algebra.evaluate(form, [x, y]) == expected }
 }
 
 test "a range holds every value that meets the assumptions" (a: Sum, b: Sum, times: Small) {
@@ -50,8 +50,9 @@ test "a range holds every value that meets the assumptions" (a: Sum, b: Sum, tim
 
   for x in -12..=12 {
     for y in -12..=12 {
-      if -7 <= algebra.value(first, [x, y]) <= 3 and -2 <= algebra.value(second, [x, y]) <= 9 {
-        expect range is some(found) and found.low <= algebra.value(asked, [x, y]) <= found.high
+      if -7 <= algebra.evaluate(first, [x, y]) <= 3
+          and -2 <= algebra.evaluate(second, [x, y]) <= 9 {
+        expect range is some(found) and found.low <= algebra.evaluate(asked, [x, y]) <= found.high
       }
     }
   }
