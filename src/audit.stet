@@ -4,10 +4,13 @@
 // machine code. If they always agree, then on any ride where the controller makes no mistake, the
 // build finishes with the right outputs and no alarm. It then takes a known number of steps at each
 // node, and has known words in its variables, so a campaign needn't run it up to the fault.
+part audit_terms
+
 import ./algebra { Algebra, Doubt, Form, number }
-import ./encoding { multiplier, value_limit }
+import ./encoding { is_legal, multiplier, value_limit }
 import ./flowchart { Node, NodeId, Order }
-import ./machine_code { CellId, Instruction, Program, zero }
+import ./machine_code { CellId, Instruction, Opcode, Program, zero }
+import ./meaning
 import ./processor
 import ./syntax { Controller, Expression, Operator }
 
@@ -72,6 +75,10 @@ type Stretch {
   address: Int,
   steps: Int = 0,
 }
+  claim every method {
+    @algebra.world == old @algebra.world
+      and if @algebra.atoms_hold() { (old @algebra).atoms_hold() }
+  }
 
 fn Auditor.new(controller: Controller, program: Program) -> Auditor {
   scale = if program.wiring is :plain(_) { 1 } else { multiplier }
@@ -216,6 +223,14 @@ fn Stretch.evaluate(edit self, expression: Expression) -> Form {
 }
 
 fn Stretch.legal_input(edit self, id: Size) -> Form {
+  claim if @is_real_since(old self) {
+    if succeeds {
+      @algebra.facts_hold() and @value(result) == @algebra.world.input(id)
+    } else {
+      fails :unclear
+    }
+  }
+
   value = @algebra.input(id)
   @algebra.assume(value, -value_limit, value_limit - 1)
   value
@@ -253,6 +268,25 @@ fn Auditor.next_instruction(self, stretch: Stretch) -> Instruction {
 }
 
 fn Auditor.step(self, edit stretch: Stretch) {
+  // An instruction that passes does what the processor would, and can't trap.
+  claim if succeeds
+      and stretch.is_real_since(old stretch)
+      and @program.code.get(old stretch.address) is some(ran)
+      and meaning.is_internal(ran.opcode) {
+    (a, b) = (@word(old stretch, ran.left), @word(old stretch, ran.right))
+    stretch.algebra.facts_hold()
+      and not meaning.traps(ran.opcode, a, b)
+      and stretch.address
+        == (if meaning.jumps(ran.opcode, a, b) { ran.target } else { old stretch.address + 1 })
+      and every cell: CellId {
+        is_target = ran.opcode.target is :register and cell == ran.target
+        @word(stretch, cell)
+          == if is_target { meaning.word(ran.opcode, a, b) } else { @word(old stretch, cell) }
+      }
+  }
+
+  claim if succeeds { stretch.steps == old stretch.steps + 1 }
+
   next = @next_instruction(stretch)
   left = @read(edit stretch, next.left)
   right = @read(edit stretch, next.right)
@@ -269,7 +303,12 @@ fn Auditor.step(self, edit stretch: Stretch) {
     :send => stretch.sent[next.target] = left
     :send_flow => stretch.sent_flow = left
     else => {
-      word = @result(edit stretch, next, left, right)
+      word = if next.opcode is :sense {
+        @sensed(edit stretch, left)
+      } else {
+        stretch.compute(next.opcode, left, right)
+      }
+
       _ = stretch.algebra.range(word)  // This fails unless it fits.
       confirm(@registers.has(next.target))
       stretch.written[next.target] = word
@@ -278,6 +317,10 @@ fn Auditor.step(self, edit stretch: Stretch) {
 }
 
 fn Auditor.read(self, edit stretch: Stretch, cell: CellId) -> Form {
+  claim if succeeds and stretch.is_real_since(old stretch) {
+    stretch.algebra.facts_hold() and stretch.value(result) == @word(old stretch, cell)
+  }
+
   if stretch.written.get(cell) is some(word) { return word }
   if @variable_in.get(cell) is some(variable) {
     return number(@offsets[variable]).plus(stretch.legal_input(variable), @scale)
@@ -292,44 +335,67 @@ fn Auditor.reading(self, edit stretch: Stretch, sensor: Size) -> Form {
   stretch.legal_input(@offsets.size + sensor)
 }
 
-fn Auditor.result(self, edit stretch: Stretch, next: Instruction, left: Form, right: Form) -> Form {
-  match next.opcode {
+fn Auditor.sensed(self, edit stretch: Stretch, operand: Form) -> Form {
+  sensor = operand.as_number() else fail Doubt.unclear
+  confirm(0 <= sensor < @program.sensor_count)
+  value = @reading(edit stretch, sensor)
+  if @program.wiring is :coded(signatures, _, _) {
+    number(signatures[sensor]).plus(value, multiplier)
+  } else {
+    value
+  }
+}
+
+fn Stretch.compute(edit self, opcode: Opcode, left: Form, right: Form) -> Form {
+  claim if succeeds and @is_real_since(old self) {
+    @algebra.facts_hold()
+      and @value(result) == meaning.word(opcode, @value(left), @value(right))
+      and (opcode is not :div | :rem | :remu or @value(right) != 0)
+  }
+
+  match opcode {
     :move => left
-    :abs => stretch.algebra.magnitude(left)
+    :abs => @algebra.magnitude(left)
     :add => left.plus(right)
     :sub => left.minus(right)
-    :mul => stretch.algebra.product(left, right)
-    :div => stretch.algebra.quotient(left, right)
-    :rem => {
-      quotient = stretch.algebra.quotient(left, right)
-      left.minus(stretch.algebra.product(quotient, right))
+    :mul => @algebra.product(left, right)
+    :div | :rem => {
+      size = @algebra.magnitude(right)
+      confirm(@algebra.range(size).low > 0)
+      quotient = @algebra.quotient(left, right)
+      if opcode is :div { quotient } else { left.minus(@algebra.product(quotient, right)) }
     }
-    :remu => {
-      divisor = right.as_number() else fail Doubt.unclear
-      range = stretch.algebra.range(left)
-      confirm(divisor > 0 and (range.low >= 0 or range.high < 0))
-
-      // Words of one sign that differ by multiples of the divisor have the same remainder.
-      rest = left.fixed_remainder(divisor) else fail Doubt.unclear
-      number(
-        processor.unsigned_remainder(if range.low < 0 { rest - divisor } else { rest }, divisor)
-      )
-    }
-    :sense => {
-      sensor = left.as_number() else fail Doubt.unclear
-      confirm(0 <= sensor < @program.sensor_count)
-      value = @reading(edit stretch, sensor)
-      if @program.wiring is :coded(signatures, _, _) {
-        number(signatures[sensor]).plus(value, multiplier)
-      } else {
-        value
-      }
-    }
+    :remu => number(@unsigned_remainder(left, right))
     else => fail Doubt.unclear
   }
 }
 
+fn Stretch.unsigned_remainder(self, left: Form, right: Form) -> Int {
+  claim if succeeds and @algebra.facts_hold() {
+    @value(right) != 0 and result == meaning.word(:remu, @value(left), @value(right))
+  }
+
+  divisor = right.as_number() else fail Doubt.unclear
+  range = @algebra.range(left)
+  confirm(divisor > 0 and (range.low >= 0 or range.high < 0))
+
+  // Words of one sign that differ by multiples of the divisor have the same remainder.
+  rest = left.fixed_remainder(divisor) else fail Doubt.unclear
+  nearest = if range.low < 0 { rest - divisor } else { rest }
+  prove if @algebra.facts_hold() {
+    meaning.word(:remu, @value(left), divisor) == meaning.word(:remu, nearest, divisor)
+  } by {
+    same_unsigned_remainder(@value(left), nearest, divisor)
+  }
+
+  processor.unsigned_remainder(nearest, divisor)
+}
+
 fn Stretch.jumps(self, next: Instruction, difference: Form) -> Bool {
+  claim if succeeds and @algebra.facts_hold() and next.opcode.target is :address {
+    result == meaning.jumps(next.opcode, @value(difference), 0)
+  }
+
   if next.opcode is :jump { return true }
   range = @algebra.range(difference)
   if next.opcode is :jlt | :jge {
