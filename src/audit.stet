@@ -10,6 +10,8 @@ import ./algebra { Algebra, Doubt, Form, number }
 import ./encoding { is_legal, multiplier, value_limit }
 import ./flowchart { Node, NodeId, Order }
 import ./machine_code { CellId, Instruction, Opcode, Program, zero }
+import ./headroom
+import ./interpreter
 import ./meaning
 import ./processor
 import ./syntax { Controller, Expression, Operator }
@@ -191,9 +193,25 @@ fn Auditor.arrive(edit self, edit stretch: Stretch, from: NodeId?, to: NodeId) -
 
 // Confirms that each variable that either side has changed is right, and returns the flow.
 fn Auditor.check_registers(self, edit stretch: Stretch) -> Int {
+  claim if succeeds and stretch.is_real_since(old stretch) {
+    every variable, cell in @program.layout.variables {
+      @variable_in.get(cell) != variable or @agrees_on(old stretch, variable)
+    }
+  }
+
   changed =
     stretch.assigned.keys() + stretch.written.filter_map((cell, _) => @variable_in.get(cell))
-  for variable in changed {
+  prove every variable, cell in @program.layout.variables {
+    @variable_in.get(cell) != variable or changed.has(variable) or @agrees_on(stretch, variable)
+  }
+
+  for done, variable in changed {
+    invariant stretch.algebra.world == old stretch.algebra.world
+    invariant if stretch.algebra.atoms_hold() { (old stretch.algebra).atoms_hold() }
+    invariant if stretch.is_real_since(old stretch) {
+      stretch.algebra.facts_hold() and every i in 0..done { @agrees_on(old stretch, changed[i]) }
+    }
+
     value: Form = stretch.assigned.get(variable) else stretch.legal_input(variable)
     word = @read(edit stretch, @program.layout.variables[variable])
     confirm(word == number(@offsets[variable]).plus(value, @scale))
@@ -206,15 +224,29 @@ fn Auditor.check_registers(self, edit stretch: Stretch) -> Int {
 // The source's side. It assumes that the controller makes no mistake.
 
 fn Stretch.evaluate(edit self, expression: Expression) -> Form {
+  // Unless the interpreter finds a mistake, this has its answer, and assumes nothing that's false.
+  spec inputs = (old @algebra).world.inputs
+  claim if @is_real_since(old self) and interpreter.worth(expression, inputs) is some(answer) {
+    if succeeds { @algebra.facts_hold() and @value(result) == answer } else { fails :unclear }
+  }
+
   match expression {
     :number(value) => number(value)
     :variable(variable) => @legal_input(variable)
     :chain(first, steps) => {
       var value = @evaluate(first)
-      for step in steps {
+      for done, step in steps {
+        invariant @algebra.world == old @algebra.world
+        invariant if @algebra.atoms_hold() { (old @algebra).atoms_hold() }
+        invariant if @is_real_since(old self)
+            and interpreter.worth(expression, inputs) is some(answer) {
+          @algebra.facts_hold()
+            and is_legal(@value(value))
+            and interpreter.worth_after(@value(value), steps[done..], inputs) == answer
+        }
+
         operand = @evaluate(step.operand)
         value = @calculate(step.operator, value, operand)
-        @algebra.assume(value, -value_limit, value_limit - 1)
       }
 
       value
@@ -237,17 +269,40 @@ fn Stretch.legal_input(edit self, id: Size) -> Form {
 }
 
 fn Stretch.calculate(edit self, operator: Operator, left: Form, right: Form) -> Form {
-  match operator {
+  claim if @is_real_since(old self)
+      and is_legal(@value(left))
+      and is_legal(@value(right))
+      and interpreter.answer(operator, @value(left), @value(right)) is some(answer) {
+    if succeeds { @algebra.facts_hold() and @value(result) == answer } else { fails :unclear }
+  }
+
+  value = match operator {
     :add => left.plus(right)
     :subtract => left.minus(right)
     :multiply => @algebra.product(left, right)
     :divide => @divide(left, right).0
     :remainder => @divide(left, right).1
   }
+
+  @algebra.assume(value, -value_limit, value_limit - 1)
+  value
 }
 
 // Returns the quotient and the remainder, and notes what's true of any division of legal values.
 fn Stretch.divide(edit self, left: Form, right: Form) -> (Form, Form) {
+  spec x = (old self).value(left)
+  spec y = (old self).value(right)
+  claim if @is_real_since(old self) and is_legal(x) and is_legal(y) and y != 0 {
+    if succeeds {
+      @algebra.facts_hold()
+        and @value(result.0) == meaning.quotient(x, y)
+        and @value(result.1) == x - meaning.quotient(x, y) * y
+    } else {
+      fails :unclear
+    }
+  }
+
+  proof headroom.a_quotient_is_nearly_legal(x, y)
   size = @algebra.magnitude(right)
   @algebra.assume(size, 1, value_limit)
   quotient = @algebra.quotient(left, right)
@@ -285,6 +340,7 @@ fn Auditor.step(self, edit stretch: Stretch) {
       }
   }
 
+  claim if fails :impossible { not stretch.is_real_since(old stretch) }
   claim if succeeds { stretch.steps == old stretch.steps + 1 }
 
   next = @next_instruction(stretch)

@@ -24,6 +24,18 @@ spec fn Auditor.encoded(self, variable: Size, value: Int) -> Int {
   (@offsets.get(variable) else 0) + @scale * value
 }
 
+// The variable's register holds the word for the value that the source has left in it.
+spec fn Auditor.agrees_on(self, stretch: Stretch, variable: Size) -> Bool {
+  value = if stretch.assigned.get(variable) is some(form) {
+    stretch.value(form)
+  } else {
+    stretch.algebra.world.input(variable)
+  }
+
+  @program.layout.variables.get(variable) is some(cell)
+    and @word(stretch, cell) == @encoded(variable, value)
+}
+
 // Words of one sign that differ by a multiple of the divisor have the same unsigned remainder.
 proof fn same_unsigned_remainder(word: Int, other: Int, divisor: Int) {
   require divisor > 0, (word - other) % divisor == 0, (word < 0) == (other < 0)

@@ -1,7 +1,7 @@
 // Says what a controller means, by walking its tree. The builds are judged against this.
 import ./encoding { Value, is_legal }
 import ./meaning
-import ./syntax { Condition, Controller, Expression, Operator, Relation, Statement }
+import ./syntax { Condition, Controller, Expression, Operator, Relation, Statement, Step }
 
 pub const max_passes = 1_000_000
 
@@ -74,13 +74,43 @@ fn State.holds(self, condition: Condition) -> Bool {
   }
 }
 
+// What an expression comes to when the variables have these values, or none if it makes a mistake.
+pub spec fn worth(expression: Expression, values: [Int]) -> Int? {
+  claim if result is some(value) and every each in values { is_legal(each) } { is_legal(value) }
+
+  match expression {
+    :number(value) => value
+    :variable(variable) => values.get(variable) else 0
+    :chain(first, steps) => worth_after(worth(first, values), steps, values)
+  }
+}
+
+pub spec fn worth_after(so_far: Int?, steps: [Step], values: [Int]) -> Int? {
+  claim if result is some(value) {
+    so_far is some(start) and (is_legal(value) or value == start)
+  }
+
+  if steps.size == 0 { return so_far }
+  left = so_far else return none
+  right = worth(steps[0].operand, values) else return none
+  worth_after(answer(steps[0].operator, left, right), steps[1..], values)
+}
+
 fn State.evaluate(self, expression: Expression) -> Value {
+  claim if succeeds {
+    worth(expression, @values) == result
+  } else {
+    worth(expression, @values) is none
+  }
+
   match expression {
     :number(value) => value
     :variable(variable) => @values[variable]
     :chain(first, steps) => {
       var value = @evaluate(first)
-      for step in steps {
+      for done, step in steps {
+        invariant worth(expression, @values) == worth_after(value, steps[done..], @values)
+
         value = calculate(step.operator, value, @evaluate(step.operand))
       }
 
