@@ -29,6 +29,9 @@ const max_recorded_rows = 1 << 16
 
 // Returns none if the controller's trials have to be run one by one.
 pub fn Plan.of(bench: Bench) -> Plan? {
+  // There's no other way to get a Plan, and no batch runs without one.
+  claim if result is not none { passes_audit(bench, :plain) and passes_audit(bench, :coded) }
+
   controller = bench.controller
   if (controller.cycles + 1) * lane_interpreter.stride_for(controller) > max_recorded_rows {
     return none
@@ -42,6 +45,11 @@ pub fn Plan.of(bench: Bench) -> Plan? {
     plain: try BuildPlan.of(controller, bench.plain, plain),
     coded: try BuildPlan.of(controller, bench.coded, coded),
   }
+}
+
+fn passes_audit(bench: Bench, build: Build) -> Bool {
+  nodes = flowchart.draw(bench.controller.body)
+  audit.check(bench.controller, nodes, bench.program(build)) is not none
 }
 
 fn BuildPlan.of(controller: Controller, program: Program, findings: Findings) -> BuildPlan? {

@@ -4,7 +4,7 @@ import ./batch { Batch, Plan }
 import ./lanes
 import ./ride { Seed }
 import ./summary { Summary }
-import ./trial { BadRide, Bench }
+import ./trial { BadRide, Bench, Build }
 
 // The cores share out a round's parts, and each part adds up its own seeds.
 const parts_in_round = 16
@@ -136,6 +136,7 @@ fn run_part(
 
     (seed, count) = (first_seed + done, min(lanes.count, trials - done))
     if batch.run(bench, planned, seed, count) {
+      spot_check(bench, batch, seed, count)
       for lane in 0..count {
         invariant part.counts(done + lane, seed_limit) and part.has_seeds(first_seed, done + lane)
 
@@ -150,6 +151,22 @@ fn run_part(
   }
 
   part
+}
+
+// A seed costs some 50 times as much in the plain way, so this adds under 1%.
+const spot_check_interval = 8192
+
+// Runs the last seed of each interval in the plain way too, which checks its ride without the
+// fault.
+fn spot_check(bench: Bench, batch: Batch, first_seed: Seed, count: Size) {
+  lane = spot_check_interval - 1 - first_seed % spot_check_interval
+  if lane >= count { return }
+  scenario = bench.scenario(first_seed + lane)
+  for build in Build.all {
+    if batch.verdict(build, lane) != bench.verdict(build, scenario) {
+      panic("the fast way disagrees with replay")
+    }
+  }
 }
 
 // Runs every ride in full, as `replay` does. Any idle cores help, since these rides may be long.

@@ -7,7 +7,6 @@ import ./fault { Kind }
 import ./outcome { Outcome }
 import ./parser
 import ./samples
-import ./trial { Build }
 
 // Expects the summary to be what running each seed alone gives.
 fn expect_same_as_replays(bench: Bench, first_seed: Seed, count: Size) {
@@ -178,4 +177,23 @@ test "a build that fails its audit is counted only on the rides that it gets rig
   expect is_worth_planning(bench, right)
   expect not is_refused(bench, first_seed, right)
   expect is_refused(bench, first_seed, right + 1)
+}
+
+// Returns the message if these seeds panic under a plan that was made for another bench.
+fn panic_under(plan: Plan, bench: Bench, first_seed: Seed, trials: Size) -> Text? {
+  sim.allow_panics(1)
+  _ = tasks.isolated(() => run_part(bench, plan, first_seed, trials, 3)) catch tasks.StopReport(_) {
+    return runtime.last_stop()?.message
+  }
+
+  none
+}
+
+test "a spot check stops a fast way that has gone wrong, on one seed in 8,192" {
+  plan = Plan.of(braking_above(100)) else panic("the controller passes its audit")
+  (seed, before) = (each(8191, 16_383), each(0, 1, 63, 64))
+  expect panic_under(plan, braking_above(100), seed - before, before + 1) is none
+  expect panic_under(plan, braking_above(900), seed - 64, 64) is none
+  expect panic_under(plan, braking_above(900), seed - before, before + 1)
+    == "the fast way disagrees with replay"
 }

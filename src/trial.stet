@@ -79,6 +79,7 @@ pub inline fn fault_stream(seed: Seed) -> (Kind, Rng) {
 
 // Returns the trial, and the outputs that reached the car.
 pub fn Bench.run(self, build: Build, scenario: Scenario) -> (Trial, List<Int>) {
+  claim result.0.healthy_steps == ride_without_faults(@program(build), scenario)
   claim result.0.outcome == outcome.judge(scenario.expected, result.1, result.0.ending)
   claim (result.0.brake_release is not none) == @releases_brake(scenario, result.1)
   claim if result.0.brake_release is not none { result.0.outcome is :wrong }
