@@ -92,8 +92,9 @@ million seeds a second, on four cores with AVX-512, in under 5 MB.
    (src/convoy.stet), until its verdict can't change or it's back in step with the healthy ride.
 
 Seeds are run in the plain way, some 50 times slower, if there are only a few, if the audit can't
-follow a controller's arithmetic, if a ride makes about a million loop passes, or if cycles times
-variables comes to more than about 60,000. Below that size, each core records up to 16 MiB of rides.
+follow a controller's arithmetic, if a ride makes about a million loop passes or might take a billion
+steps, or if cycles times variables comes to more than about 60,000. Below that size, each core
+records up to 16 MiB of rides.
 
 ## What still escapes the coded build
 
@@ -107,29 +108,63 @@ variables comes to more than about 60,000. Below that size, each core records up
 
 ## How sure this is
 
-Proved:
+### Proved, and where each proof stops
+
+The code and the compiler:
 - Every legal value, with any signature, fits in a word and passes its check. With one bit flipped,
   or with another signature, it fails.
 - The checker passes on exactly the values in its latches, or nothing at all if any of them fails or
   the flow is wrong.
-- The formulas of coded arithmetic fit in 64 bits whenever their result is legal. The flow's formula
-  gives a different flow for the wrong branch, and for a compared word with a wrong signature. Each
-  later decision makes that error at least 65,536 times as large, whatever it compares. That the
-  compiler's instructions follow these formulas is only tested.
-- When a seed is run in the plain way, a ride in which any output differs from the interpreter's is
-  judged silently wrong, and the other three outcomes are judged as the table says. That `inject`'s
-  fast way gives the same verdicts is only tested.
-- A campaign counts as many trials as were asked for, each under exactly one outcome. The places
-  that it keeps escapes under add up to its silently wrong trials, and each has as many seeds as
-  escapes, up to a limit. That they're the right seeds, that `--all` lifts the limit, and printing
-  them are only tested.
+- The processor's arithmetic, traps and jumps are as src/meaning.stet says. Its sensors and latches
+  are only tested.
+- The instructions that the coded compiler emits for one operator leave the interpreter's answer and
+  the right flow, for all legal operands, and trap just if the interpreter finds a mistake.
+- Those for one comparison jump just if it holds, and leave the right flow. If the flow was wrong, or
+  the operands' errors differ by anything but a multiple of 46309, they trap or leave a wrong flow.
+  They never change the words that they compare.
+- The flow's formula makes an error at least 65,536 times as large at each decision.
+- These suppose that an operation starts with its operands outside the scratch registers. Joining
+  operations into a whole build, and all of the plain compiler, are checked at run time and tested.
 
-Checked whenever `run`, `inject` or `replay` is used: without its fault, each build finishes with
-the right outputs and no alarm. The plain way checks that on each ride, and panics if it isn't so.
-The fast way is only taken once the audit has checked it for all rides. The audit itself is only
-tested.
+The audit:
+- Its algebra's forms have the values of the arithmetic that made them, and its ranges hold those
+  values, as long as each product, quotient and magnitude stands for its own value.
+- It gives an expression the interpreter's value, and assumes nothing false on the way.
+- An arithmetic instruction or a jump that it passes can't trap, and does what the processor does.
+- When it compares the source with the machine code, each variable's register has the right word.
+- How it joins those pieces is only tested: the flowchart, the walk over its paths, and the checks of
+  the flow, the sensors and the outputs. So it isn't proved that an audited build is right.
 
-Only tested:
+Verdicts:
+- In the plain way, a ride in which any output differs from the interpreter's is silently wrong, and
+  the other outcomes are as the table says. It counts as a brake release just if, in some cycle,
+  `brake` is 0 and the interpreter's isn't.
+- The fast way judges each cycle that it's shown by the same two rules, never excuses either later,
+  and gives outcomes by the same table. At the end of a cycle, it only cuts a trial short if its
+  verdict can't get worse, or its flow and carried variables are the healthy ride's. In that case
+  it has hung just if the healthy ride's remaining steps would take it past the limit.
+- What the fast way is shown is only tested and spot-checked: the healthy rides, the faulty outputs,
+  when a ride has trapped or run out of steps, and which variables are carried.
+- In both ways, a brake release is also silently wrong.
+
+Counts:
+- `inject` counts each seed that was asked for exactly once for each build, under one outcome. Its
+  totals of outcomes and of brake releases are those of the verdicts that it was given.
+- Each silently wrong trial is counted at its verdict's site. With `--all`, each site keeps exactly
+  the seeds of its escapes, and the report picks every site and seed to list.
+- That a seed is given its own verdict, each kind of fault's row, and the printed text are only tested.
+
+### Checked at run time
+
+The program panics, and prints no counts, if either of these fails.
+- `run`, `replay` and the plain way run each build without its fault on each ride, and check that it
+  finishes with the right outputs and no alarm. The fast way is only taken once both builds have
+  passed the audit, which checks that for all rides.
+- One seed in 8,192 that's run in the fast way is also run in the plain way, and has to get the same
+  verdicts. Those are seeds 8,191, 16,383 and so on, so a small campaign may have none.
+
+### Only tested
+
 - Both builds agree with the interpreter on the ends of the range, and on 500 random controllers.
 - On small controllers with each operator, each comparison, a loop and limits on an output, no
   single fault but a flipped address bit gets past the coded build, at any step of a short ride.
@@ -139,6 +174,9 @@ Only tested:
 - A campaign's counts are those of its seeds replayed one by one, on the samples and on random
   controllers. Rides and instructions that are run side by side agree with the interpreter and the
   processor, and so do the loops whose passes are skipped.
-- The audit refuses a build with one wrong instruction or constant, on small controllers, unless
-  that build is still right on the ends of the range.
-- The parser, the processor, and the count of brake releases.
+- The two ways agree on both sides of the limits on loop passes, steps and recorded rows, and at the
+  watchdog's last step. slow/most_steps.sh, which `stet test` doesn't run, tries a billion steps.
+- A campaign refuses a miscompiled build, in either way. The audit refuses a build with one wrong
+  instruction or constant, on small controllers, unless that build is still right on the ends of the
+  range. The two ways give the same verdicts for such a build that it passes.
+- The parser, and the interpreter's statements.
