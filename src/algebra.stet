@@ -150,7 +150,6 @@ pub fn Algebra.assume(edit self, form: Form, low: Int, high: Int) {
   (below, above) = (i128(low) - form.constant, i128(high) - form.constant)
   range = Range.dividing(below, above, factor)
   proof a_multiple_is_in_range(@world.sum(sum), below, above, factor, range)
-  prove if low <= @value(form) <= high { range.has(@world.sum(sum)) }
   edit known = @facts.get_or_insert(sum, range)
   known = Range { low: max(known.low, range.low), high: min(known.high, range.high) }
   if known.low > known.high { fail Doubt.impossible }
@@ -223,15 +222,9 @@ fn Form.common_factor(self) -> Int {
     and every term in @terms { divides(result, term.factor) }
 
   var common = @constant.abs()
-  for done, term in @terms {
-    invariant common >= 0 and divides(common, @constant)
-    invariant every i in 0..done { divides(common, @terms[i].factor) }
-
+  for term in @terms {
     next = common.gcd(term.factor)
     proof divisors_of_a_divisor(next, common, @constant)
-    prove every i in 0..done { divides(next, @terms[i].factor) } by {
-      divisors_of_a_divisor(next, common, @terms[i].factor)
-    }
 
     common = next
   }

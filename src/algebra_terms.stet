@@ -52,10 +52,6 @@ proof fn a_common_factor_cancels(left: Int, right: Int, common: Int) {
   require common > 0
 
   claim meaning.quotient(common * left, common * right) == meaning.quotient(left, right)
-
-  if right != 0 {
-    meaning.only_one_quotient(common * left, common * right, meaning.quotient(left, right))
-  }
 }
 
 spec fn divides(factor: Int, number: Int) -> Bool {

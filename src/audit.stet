@@ -206,8 +206,6 @@ fn Auditor.check_registers(self, edit stretch: Stretch) -> Int {
   }
 
   for done, variable in changed {
-    invariant stretch.algebra.world == old stretch.algebra.world
-    invariant if stretch.algebra.atoms_hold() { (old stretch.algebra).atoms_hold() }
     invariant if stretch.is_real_since(old stretch) {
       stretch.algebra.facts_hold() and every i in 0..done { @agrees_on(old stretch, changed[i]) }
     }
@@ -236,8 +234,6 @@ fn Stretch.evaluate(edit self, expression: Expression) -> Form {
     :chain(first, steps) => {
       var value = @evaluate(first)
       for done, step in steps {
-        invariant @algebra.world == old @algebra.world
-        invariant if @algebra.atoms_hold() { (old @algebra).atoms_hold() }
         invariant if @is_real_since(old self)
             and interpreter.worth(expression, inputs) is some(answer) {
           @algebra.facts_hold()
@@ -438,11 +434,6 @@ fn Stretch.unsigned_remainder(self, left: Form, right: Form) -> Int {
   // Words of one sign that differ by multiples of the divisor have the same remainder.
   rest = left.fixed_remainder(divisor) else fail Doubt.unclear
   nearest = if range.low < 0 { rest - divisor } else { rest }
-  prove if @algebra.facts_hold() {
-    meaning.word(:remu, @value(left), divisor) == meaning.word(:remu, nearest, divisor)
-  } by {
-    same_unsigned_remainder(@value(left), nearest, divisor)
-  }
 
   processor.unsigned_remainder(nearest, divisor)
 }

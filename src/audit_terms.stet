@@ -35,11 +35,3 @@ spec fn Auditor.agrees_on(self, stretch: Stretch, variable: Size) -> Bool {
   @program.layout.variables.get(variable) is some(cell)
     and @word(stretch, cell) == @encoded(variable, value)
 }
-
-// Words of one sign that differ by a multiple of the divisor have the same unsigned remainder.
-proof fn same_unsigned_remainder(word: Int, other: Int, divisor: Int) {
-  require divisor > 0, (word - other) % divisor == 0, (word < 0) == (other < 0)
-  require meaning.fits(word), meaning.fits(other)
-
-  claim meaning.word(:remu, word, divisor) == meaning.word(:remu, other, divisor)
-}

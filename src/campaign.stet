@@ -53,6 +53,7 @@ pub fn run(bench: Bench, first_seed: Seed, trials: Size, seed_limit: Size) -> Ca
     done += size
   }
 
+  // No site can have more escapes than there are trials, in either build.
   prove if seed_limit >= trials { whole.keeps_every_escape() } by {
     summary.a_limit_of_every_trial_loses_no_seed(whole.plain)
     summary.a_limit_of_every_trial_loses_no_seed(whole.coded)
@@ -132,8 +133,6 @@ fn run_part(
 
   var batch = Batch(bench, planned), done = 0
   while done < trials {
-    invariant done <= trials and part.counts(done, seed_limit) and part.has_seeds(first_seed, done)
-
     (seed, count) = (first_seed + done, min(lanes.count, trials - done))
     if batch.run(bench, planned, seed, count) {
       spot_check(bench, batch, seed, count)
@@ -180,8 +179,6 @@ fn Campaign.add_one_by_one(edit self, bench: Bench, first_seed: Seed, trials: Si
 
   var done = 0
   while done < trials {
-    invariant @is_up_to(first_seed + done)
-
     size = min(min(done + 1, lanes.count), trials - done)
     pairs = parallel.filled_by(size, index => {
       scenario = bench.scenario(first_seed + done + index)

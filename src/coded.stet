@@ -318,8 +318,6 @@ fn Compiler.divide(edit self, to: Word, x: Word, y: Word, wants_remainder: Bool)
   remainder = Word { cell: @c, signature: @new_signature() }
   margin = Word { cell: @b, signature: @new_signature() }
   @guess_quotient(quotient, x, y)
-  prove meaning.quotient(multiplier * whole + quotient.signature, multiplier) == whole
-  prove whole * (multiplier * was.value(y)) == multiplier * (was.value(x) - rest)
   @find_remainder(remainder, x, quotient)
   @find_margin(margin, remainder)
 

@@ -33,10 +33,6 @@ pub proof fn a_quotient_is_nearly_legal(x: Int, y: Int) {
   spec whole = meaning.quotient(x, y)
   claim if y != 0 { meaning.quotient(multiplier * x, multiplier * y) == whole }
   claim if y != 0 and is_legal(x) { meaning.magnitude(whole) <= encoding.value_limit }
-
-  if y != 0 {
-    meaning.only_one_quotient(multiplier * x, multiplier * y, whole)
-  }
 }
 
 pub proof fn divisions_fit(x: Value, y: Value, quotient: Int, signature: Signature) {

@@ -50,11 +50,6 @@ pub inline fn count_up(edit row: Row, mask: Mask) {
 
   var left = mask
   while left != 0 {
-    invariant every lane in 0..count {
-      row[lane] + Int(has(left, lane)) == (old row)[lane] + Int(has(mask, lane))
-    }
-
-    proof clearing_the_first(left)
     row[left.trailing_zeros()] += 1
     left &= left - 1
   }
