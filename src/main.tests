@@ -320,3 +320,10 @@ test "a file from a Windows editor is read" with scenarios {
     expect run_command("run windows").stdout.starts_with("cycle  x\n    1  4\n")
   })
 }
+
+test "a comment ends at a carriage return" with scenarios {
+  with_tool(() => {
+    write_file("returns", "cycles 1\routput brake = 0  # released\rbrake = 1\r")
+    expect run_command("run returns").stdout.starts_with("cycle  brake\n    1      1\n")
+  })
+}
