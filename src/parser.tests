@@ -1,3 +1,5 @@
+import ./samples
+
 const header = "cycles 3 const limit = 9 sensor speed in -limit..limit output brake = 1\n"
 
 fn complaint(source: Str) -> Text {
@@ -64,4 +66,27 @@ test "damaged source is parsed or refused" (position: u8, new_byte: u8?) {
   at = Int(position) % source.size
   if new_byte is some(byte) { source[at] = byte } else { source.truncate(at) }
   _ = complaint(source.utf8_lossy())
+}
+
+table LineEnd | text: Str {
+  lf          | "\n"
+  cr_lf       | "\r\n"
+  cr          | "\r"
+}
+
+type LineStyle { has_comment: Bool, end: LineEnd }
+type LineStyles = List<LineStyle> where it.size > 0
+
+test "comments and line ends change neither a controller nor its line numbers" (
+  seed: u16,
+  styles: LineStyles,
+) {
+  source = samples.random_source(seed)
+  var restyled = ""
+  for index, line in source.lines() {
+    style = styles[index % styles.size]
+    restyled.add("{line} {if style.has_comment { "# x = 0" } else { "" }}{style.end.text}")
+  }
+
+  expect parse(restyled) == parse(source)
 }
