@@ -31,5 +31,6 @@
   names the lowest such seed.
 - A flipped register bit is reported under its register, and any other fault under the source line
   of the instruction that it struck.
+- A line, and so a comment, ends at an LF, a CR LF or a lone CR.
 - Blocks, and expressions, nest up to 99 deep.
 - Each variable has its own signature, unless there are more than 46,308 of them.

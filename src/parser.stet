@@ -22,9 +22,11 @@ type Parser { input: scan.Scanner, lines: scan.LineIndex, names: Map<Text, Meani
 
 // Fails with a scan.ParseError.
 pub fn parse(source: Str) -> Controller {
+  // The scanner only ends a line, and so a comment, at an LF.
+  text = source.replace("\r\n", "\n").replace("\r", "\n")
   var parser = Parser {
-    input: scan.new(source, scan.Comments { line: "#" }),
-    lines: scan.LineIndex.new(source),
+    input: scan.new(text, scan.Comments { line: "#" }),
+    lines: scan.LineIndex.new(text),
   }
 
   parser.controller() catch TooDeep(_) { fail parser.input.error("this is nested too deeply") }
