@@ -21,11 +21,16 @@ type Atom = input(Size) | product(List<Term>, List<Term>) | quotient(Form, Form)
 // This includes both of its ends.
 pub data Range { low: Int, high: Int }
 
+// Each partial result of an expression leaves a fact, which may have a term for each earlier one.
+// So the cost grows with the square of their number. This is enough for some hundreds of operators.
+const max_facts = 2048
+
 pub type Algebra {
   atoms: Map<Atom, Size> = Map(),
   facts: Map<List<Term>, Range> = Map(),  // about sums in their lowest terms
   pub readonly world: ProofOnly<World> = proof_only(World {}),
 }
+  claim @facts.size <= max_facts
   claim every method {
     @world == old @world and if @atoms_hold() { (old self).atoms_hold() }
   }

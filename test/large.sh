@@ -16,3 +16,9 @@ check() {
 }
 
 check remainders "x = s $(repeat 12000 ' %% 7')"
+check quotients "x = s $(repeat 20000 ' + s / %d')"
+check products "x = s $(repeat 80000 ' + t') $(repeat 80000 ' + s * t')"
+check conditions "if s > 0 $(repeat 20000 ' and s != t') { }"
+check arms "if s > 0 { } $(repeat 20000 ' else if s == %d { x = 1 }')"
+check loops "$(repeat 20000 ' while s < t { x = 1 }')"
+check variables "$(repeat 32000 ' v%d = s / 3')" "$(repeat 32000 ' var v%d = 0')"
