@@ -92,9 +92,9 @@ million seeds a second, on four cores with AVX-512, in under 5 MB.
    (src/convoy.stet), until its verdict can't change or it's back in step with the healthy ride.
 
 Seeds are run in the plain way, some 50 times slower, if there are only a few, if the audit can't
-follow a controller's arithmetic, if a ride makes about a million loop passes or might take a billion
-steps, or if cycles times variables comes to more than about 60,000. Below that size, each core
-records up to 16 MiB of rides.
+follow a controller's arithmetic, as in an expression with many hundreds of operators, if a ride
+makes about a million loop passes or might take a billion steps, or if cycles times variables comes
+to more than about 60,000. Below that size, each core records up to 16 MiB of rides.
 
 ## What still escapes the coded build
 

@@ -151,6 +151,7 @@ pub fn Algebra.assume(edit self, form: Form, low: Int, high: Int) {
     return
   }
 
+  if @facts.size == max_facts { fail Doubt.unclear }
   (factor, sum) = lowest_terms(form.terms)
   (below, above) = (i128(low) - form.constant, i128(high) - form.constant)
   range = Range.dividing(below, above, factor)

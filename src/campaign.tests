@@ -93,6 +93,12 @@ test "a campaign is right on both sides of the limit on recorded rows" {
   expect_way("cycles {cycles} sensor s in 0..9 output brake = 1 brake = (brake + s) % 3", is_fast)
 }
 
+test "a campaign is right on both sides of the limit on an expression's length" {
+  (terms, is_fast) = each((650, true), (700, false))
+  sum = List.filled_by(terms, index => "s / {index + 2}").join(" + ")
+  expect_way("cycles 250 sensor s in 0..99 output x = 1 if s == 99 \{ x = {sum} }", is_fast)
+}
+
 // The lanes allow for 2^30 steps, as if each cycle and each pass ran the whole controller.
 test "a campaign is right on both sides of the limit on steps" {
   (cycles, passes, is_fast) = each(

@@ -12,6 +12,10 @@ import ./machine_code { CellId, Program }
 // The audit shows that a healthy ride never has this word.
 pub const unknown = Int.min_value()
 
+// Tracing each 64 variables takes a walk over the whole build. Any after this many are taken to be
+// carried, which can only make a ride rejoin later.
+const max_traced = 1024
+
 // A variable's register holds its value times the build's scale, plus the offset.
 pub data Holder { variable: Size, cell: CellId, offset: Int }
 
@@ -32,8 +36,9 @@ pub fn Checkpoints.of(program: Program, findings: Findings) -> Checkpoints? {
     Holder { variable, cell: cells[variable], offset: findings.offsets[variable] }
   })
 
-  var carried = List<Holder>()
-  for some_holders in holders.chunks(64) {
+  traced = holders.first_items(max_traced)
+  var carried = copy holders[traced.size..]
+  for some_holders in traced.chunks(64) {
     live = liveness.live_masks(program.code, some_holders.map(holder => holder.cell))[0]
     for bit, holder in some_holders {
       if (live >> bit) & 1 == 1 { carried.push(holder) }

@@ -21,6 +21,16 @@ test "a variable is carried if any path reads it first" {
   expect carried_by("while s > b \{ b = b + 1 x = 1 }") == ["b", "x"]
 }
 
+test "no carried variable is missed, however many there are" {
+  count = each(60, 61, max_traced - 4, max_traced - 3, max_traced + 70)
+  declarations = List.filled_by(count, index => "output v{index} = 0").join(" ")
+  resets = List.filled_by(count / 2, index => "v{2 * index + 1} = 1").join(" ")
+  carried = Set.of(checkpoints_of("{declarations} {resets}").carried.map(each => each.variable))
+
+  // The first four variables are those that `checkpoints_of` declares.
+  for index in 0..count by 2 { expect carried.has(4 + index) }
+}
+
 test "only the registers that are written are scratch" {
   found = checkpoints_of("x = a * b + 1")
   expect found.scratch.map(cell => listing.cell_text(found.program, cell)) == ["$b", "$a", "$t0"]
