@@ -78,6 +78,13 @@ test "a miscompiled build that gets a plan has the verdicts of its seeds run alo
   }
 }
 
+test "so has one that reads a missing sensor, where only a fault can get to" {
+  var bench = Bench(parser.parse("cycles 3 sensor s in 0..2 output x = 3 if 1 > 2 \{ x = 1 }"))
+  address = bench.plain.code.find_where(each => each.opcode is :move) else panic("x is assigned")
+  bench.plain.code[address].opcode = :sense
+  if Plan.of(bench) is some(plan) { _ = expect_same_under(bench, plan, 0, 4) }
+}
+
 test "a batch needn't be full" {
   _ = expect_same_verdicts(samples.station, (1 << 56) - 200, 2, each(1, 2, 63))
 }
