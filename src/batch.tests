@@ -69,6 +69,7 @@ test "a miscompiled build that gets a plan has the verdicts of its seeds run alo
     "if s == 1 \{ x = s } else \{ x = 2 }",
     "x = 0 while x < s \{ x = x + 1 }",
     "if 1 > 2 \{ x = s }",
+    "if 1 > 2 \{ x = 1 x = -1 x = x * 7 }",
   )
   var bench = Bench(parser.parse("cycles 3 sensor s in 0..2 output x = 3 {body}"))
   build = each(Build.all)

@@ -2,8 +2,14 @@
 import ./encoding { multiplier }
 import ./machine_code { Instruction, Opcode, Program }
 
-// Every program that differs from this one in one instruction or one constant.
+// Programs that differ from this one in one instruction or one constant.
 pub fn mutants(program: Program) -> List<Program> {
+  // These are the registers, the first and last constants, and a cell that isn't there.
+  var cells = program.registers.map(register => register.cell)
+  constants =
+    List.filled_by(program.cells.size, cell => u32(cell)).filter(cell => not cells.has(cell))
+  cells.extend([constants[0], constants[constants.size - 1], u32(program.cells.size)])
+
   var found = List<Program>()
   for address, right in program.code {
     var wrong: List<Instruction> = [
@@ -15,12 +21,15 @@ pub fn mutants(program: Program) -> List<Program> {
       if opcode.target == right.opcode.target { wrong.push(Instruction { ..right, opcode }) }
     }
 
-    for register in program.registers {
-      wrong.push(Instruction { ..right, left: register.cell })
-      wrong.push(Instruction { ..right, right: register.cell })
-      if right.opcode.target is :register {
-        wrong.push(Instruction { ..right, target: register.cell })
-      }
+    for cell in cells {
+      wrong.push(Instruction { ..right, left: cell })
+      wrong.push(Instruction { ..right, right: cell })
+      if right.opcode.target is :register { wrong.push(Instruction { ..right, target: cell }) }
+    }
+
+    // The last of these latches isn't there.
+    for latch in 0..=program.code.count(each => each.opcode is :send) {
+      wrong.push(Instruction { opcode: :send, target: u32(latch), left: right.left })
     }
 
     if right.opcode.target is :address {
