@@ -28,7 +28,10 @@ pub data Findings {
 
 // Returns none if the build is wrong, or if the audit can't tell.
 pub fn check(controller: Controller, nodes: [Node], program: Program) -> Findings? {
-  if not is_wired_for(controller, program) or not is_well_formed(program) { return none }
+  if not is_wired_for(controller, program) or not is_well_formed(controller, program) {
+    return none
+  }
+
   walk(Auditor(controller, program), nodes) catch _ { none }
 }
 
@@ -44,16 +47,33 @@ fn is_wired_for(controller: Controller, program: Program) -> Bool {
 }
 
 // The lanes rely on all of this, even in code that only a fault can reach.
-fn is_well_formed(program: Program) -> Bool {
+fn is_well_formed(controller: Controller, program: Program) -> Bool {
+  registers = registers_of(program)
   for address, instruction in program.code {
     opcode = instruction.opcode
     if opcode.operands < 1 and instruction.left != zero { return false }
     if opcode.operands < 2 and instruction.right != zero { return false }
-    if opcode.target is :address and instruction.target >= program.code.size { return false }
+    if max(instruction.left, instruction.right) >= program.cells.size { return false }
     if (opcode is :commit) != (address == program.code.size - 1) { return false }
+    if opcode is :sense and not (0 <= program.cells[instruction.left] < program.sensor_count) {
+      return false
+    }
+
+    has_target = match opcode.target {
+      :register => registers.has(instruction.target)
+      :address => instruction.target < program.code.size
+      :output => instruction.target < controller.outputs.size
+      :unused => true
+    }
+
+    if not has_target { return false }
   }
 
   program.cells.get(zero) == 0
+}
+
+fn registers_of(program: Program) -> Set<CellId> {
+  Set.of(program.registers.map(register => register.cell))
 }
 
 type Auditor {
@@ -90,7 +110,7 @@ fn Auditor.new(controller: Controller, program: Program) -> Auditor {
     variable_in[cell] = variable
   }
 
-  registers = Set.of(program.registers.map(register => register.cell))
+  registers = registers_of(program)
   flows = List<Int?>.filled(program.layout.starts.size, none)
   Auditor { controller, program, scale, offsets, variable_in, registers, flows }
 }
@@ -175,7 +195,6 @@ fn Auditor.check_sending(edit self) -> Int {
     confirm(stretch.sent.get(u32(index)) == expected)
   }
 
-  confirm(stretch.sent.size == @controller.outputs.size)
   stretch.steps + 1
 }
 
@@ -362,7 +381,6 @@ fn Auditor.step(self, edit stretch: Stretch) {
       }
 
       _ = stretch.algebra.range(word)  // This fails unless it fits.
-      confirm(@registers.has(next.target))
       stretch.written[next.target] = word
     }
   }

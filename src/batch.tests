@@ -79,11 +79,11 @@ test "a miscompiled build that gets a plan has the verdicts of its seeds run alo
   }
 }
 
-test "so has one that reads a missing sensor, where only a fault can get to" {
+test "one that reads a missing sensor gets no plan, even if only a fault can lead there" {
   var bench = Bench(parser.parse("cycles 3 sensor s in 0..2 output x = 3 if 1 > 2 \{ x = 1 }"))
   address = bench.plain.code.find_where(each => each.opcode is :move) else panic("x is assigned")
   bench.plain.code[address].opcode = :sense
-  if Plan.of(bench) is some(plan) { _ = expect_same_under(bench, plan, 0, 4) }
+  expect Plan.of(bench) is none
 }
 
 test "a batch needn't be full" {
