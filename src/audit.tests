@@ -73,6 +73,7 @@ test "a miscompiled build doesn't pass, unless it's still right on the edge valu
     "x = a * b",
     "x = a / b",
     "x = a % 7",
+    "output y = 0 output z = 1 x = a y = b z = z + 1",
     "if a == b \{ x = 1 } else if a < b \{ x = 2 }",
     "x = 0 while x < 2 and x <= a \{ x = x + 1 }",
   )
