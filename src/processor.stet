@@ -61,6 +61,24 @@ pub inline fn Processor.execute(
       }
   }
 
+  // Only a `commit` reaches the car. In a coded build it raises the alarm just if a check fails,
+  // and then sends nothing. Otherwise the car gets the values in the latches.
+  claim if opcode is not :commit or result == :alarm { @released == old @released }
+  claim if opcode is :commit and program.wiring is :coded(_, signatures, flow) {
+    (sent, start) = (old @latches, (old @released).size)
+    if old @flow_latch == flow
+        and every i in 0..sent.size { encoding.decode(sent[i], signatures[i]) is not none } {
+      result != :alarm
+        and (old @released).is_prefix_of(@released)
+        and @released.size == start + sent.size
+        and every i in 0..sent.size {
+          encoding.multiplier * @released[start + i] + signatures[i] == sent[i]
+        }
+    } else {
+      result == :alarm
+    }
+  }
+
   target = instruction.target
   left = @cells[instruction.left]
   right = @cells[instruction.right]

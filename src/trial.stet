@@ -49,6 +49,12 @@ pub data Scenario { seed: Seed, readings: List<Value>, expected: List<Value> }
 pub data BadRide { seed: Seed, mistake: interpreter.Mistake }
 
 pub fn Bench.scenario(self, seed: Seed) -> Scenario {
+  // Trials are judged against the whole of the interpreter's ride, on their own readings.
+  claim if succeeds {
+    interpreter.run(@controller, result.readings)
+      == interpreter.Run { outputs: result.expected, mistake: none }
+  }
+
   readings = ride.draw(@controller, seed)
   reference = interpreter.run(@controller, readings)
   if reference.mistake is some(mistake) { fail BadRide { seed, mistake } }
