@@ -1,5 +1,18 @@
 # Notes
 
+## Open questions
+1. Should a hang count as a brake release, if the brake was off and a later cycle would have applied
+   it? Today it's only counted as hung, though the watchdog waits for ten times the whole ride. A
+   deadline for each cycle would also turn some late rides from harmless into hung.
+2. Should assignments be folded into the flow, as decisions are? Today a flipped address bit can jump
+   over one unnoticed. On `brake = 0 if s > 300 { brake = 1 }`, address faults release the coded
+   build's brake in 0.36% of all trials. Folding would lengthen the coded ride.
+3. Should a product check its operands? Today a factor that's a multiple of 46309 hides any error in
+   the other. Braking on `s * 46309` is released in 0.78% of trials, and on `s * 46308` in 0.18%. A
+   check would about double a product's steps. This change or the last would alter every seed's trial.
+4. Is a tested audit enough for `inject`? Today only one seed in 8,192 is also run plainly, so a small
+   campaign may have none. An option to run every seed plainly would be some 50 times slower.
+
 ## Rules that must always hold
 1. Without faults, the plain and coded builds give the same outputs as the interpreter.
 2. Without faults, a coded build never raises an alarm: every legal value has room in the encoding.

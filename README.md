@@ -27,7 +27,8 @@ fault, lists what escaped with seeds to replay (`--all` lists every one), and en
 These are rates per fault. The coded ride is longer, so in service it would meet more faults.
 
 The exit code is 1 for a mistake in the controller, 2 for a wrong option or an unreadable file, and
-3 if output was lost. Faults that escape don't change it.
+3 if results couldn't be written. A closed pipe, as with `| head`, ends it quietly with 141. Faults
+that escape don't change it.
 
 ## The language
 
@@ -46,6 +47,7 @@ samples.
 
 - Values are 32-bit signed integers, with `+ - * / %`. A remainder is never negative, so `-7 / 2` is
   -4 and `-7 % 2` is 1.
+- A sensor's range includes both of its ends.
 - Conditions use `== != < <= > >=`, `not`, `and` and `or`. The last two stop once they know the answer.
 - An overflow, a division by zero, or more than 1,000,000 loop passes in one cycle is a mistake in
   the controller.
@@ -114,11 +116,13 @@ The code and the compiler:
 - Every legal value, with any signature, fits in a word and passes its check. With one bit flipped,
   or with another signature, it fails.
 - The checker passes on exactly the values in its latches, or nothing at all if any of them fails or
-  the flow is wrong.
+  the flow is wrong. No instruction but `commit` reaches the car, and in a coded build that one
+  raises the alarm just if the checker refuses. That the ride ends at an alarm is only tested.
 - The processor's arithmetic, traps and jumps are as src/meaning.stet says. Its sensors and latches
   are only tested.
 - The instructions that the coded compiler emits for one operator leave the interpreter's answer and
-  the right flow, for all legal operands, and trap just if the interpreter finds a mistake.
+  the right flow, for all legal operands, and trap just if the interpreter finds a mistake. What
+  they do with a corrupted operand is only tested.
 - Those for one comparison jump just if it holds, and leave the right flow. If the flow was wrong, or
   the operands' errors differ by anything but a multiple of 46309, they trap or leave a wrong flow.
   They never change the words that they compare.
@@ -138,7 +142,8 @@ The audit:
 Verdicts:
 - In the plain way, a ride in which any output differs from the interpreter's is silently wrong, and
   the other outcomes are as the table says. It counts as a brake release just if, in some cycle,
-  `brake` is 0 and the interpreter's isn't.
+  `brake` is 0 and the interpreter's isn't. Drawing and injecting the fault, and ending the ride at
+  ten times its usual steps, are only tested.
 - The fast way judges each cycle that it's shown by the same two rules, never excuses either later,
   and gives outcomes by the same table. At the end of a cycle, it only cuts a trial short if its
   verdict can't get worse, or its flow and carried variables are the healthy ride's. In that case
@@ -174,8 +179,9 @@ The program panics, and prints no counts, if either of these fails.
 - A campaign's counts are those of its seeds replayed one by one, on the samples and on random
   controllers. Rides and instructions that are run side by side agree with the interpreter and the
   processor, and so do the loops whose passes are skipped.
-- The two ways agree on both sides of the limits on loop passes, steps and recorded rows, and at the
-  watchdog's last step. slow/most_steps.sh, which `stet test` doesn't run, tries a billion steps.
+- The two ways agree on both sides of the limits on loop passes, steps, recorded rows and an
+  expression's length, and at the watchdog's last step. slow/most_steps.sh, which `stet test`
+  doesn't run, tries a billion steps.
 - A campaign refuses a miscompiled build, in either way. The audit refuses a build with one wrong
   instruction or constant, on small controllers, unless that build is still right on the ends of the
   range. The two ways give the same verdicts for such a build that it passes.
