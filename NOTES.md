@@ -1,17 +1,9 @@
 # Notes
 
 ## Open questions
-1. Should a hang count as a brake release, if the brake was off and a later cycle would have applied
-   it? Today it's only counted as hung, though the watchdog waits for ten times the whole ride. A
-   deadline for each cycle would also turn some late rides from harmless into hung.
-2. Should assignments be folded into the flow, as decisions are? Today a flipped address bit can jump
-   over one unnoticed. On `brake = 0 if s > 300 { brake = 1 }`, address faults release the coded
-   build's brake in 0.36% of all trials. Folding would lengthen the coded ride.
-3. Should a product check its operands? Today a factor that's a multiple of 46309 hides any error in
-   the other. Braking on `s * 46309` is released in 0.78% of trials, and on `s * 46308` in 0.18%. A
-   check would about double a product's steps. This change or the last would alter every seed's trial.
-4. Is a tested audit enough for `inject`? Today only one seed in 8,192 is also run plainly, so a small
-   campaign may have none. An option to run every seed plainly would be some 50 times slower.
+1. In a log with one column, is an empty line a cycle that repeats the last reading? The rules for
+   blank lines and for empty fields both fit it. Today it's skipped as blank, so a logger that writes
+   only changes needs a second column, such as the time.
 
 ## Rules that must always hold
 1. Without faults, the plain and coded builds give the same outputs as the interpreter.
@@ -24,15 +16,24 @@
 7. A corrupted value is no less likely to stop the car because the controller also compared it.
 8. No trial is counted unless its build has been checked against the controller, on that ride or by
    the audit.
+9. With a log, a trial sees exactly its own ride's readings. If they're the ones that its seed draws
+   without a log, it's the same trial.
+10. The rides' rows add up to the campaign's totals, and replaying a seed with the same log gives the
+    fault and the outcome that were counted.
+11. Without `--rides`, every answer is as it was before there were logs, and no slower.
 
 ## Other rules
 - A fault that swaps an instruction's two operands is reported apart from one that reads an operand
   from another register.
 - A brake release is counted when `brake` is 0 in a cycle in which the interpreter's isn't. Such a
   trial is also counted as silently wrong. A controller with no `brake` has no such count.
+- A hang isn't a brake release, even if the brake was off and a later cycle would have applied it.
+- Assignments aren't folded into the flow, and a product doesn't check its operands.
+- A tested audit is enough for `inject`, so a small campaign may run no seed in the plain way.
 - `--trials N` tries N seeds in a row, and each seed is one trial of each build. The two share their
   readings and their kind of fault. The five kinds are equally likely, and so are a ride's steps.
-- A seed only names the same trial for the same controller and the same version of the compiler.
+- A seed only names the same trial for the same controller, the same log if there is one, and the
+  same version of the compiler.
 - Faults don't reach the program's code or constants, the sensors, the latches or the checker.
 - An operand that an instruction doesn't use is 0. So a swap makes `move` read 0, and neither a swap
   nor a wrong operand affects `jump` or `commit`.
@@ -47,3 +48,11 @@
 - A line, and so a comment, ends at an LF, a CR LF or a lone CR.
 - Blocks, and expressions, nest up to 99 deep.
 - Each variable has its own signature, unless there are more than 46,308 of them.
+- A log's column names are compared exactly, so `Speed` isn't the sensor `speed`.
+- A line of a log is blank if it has only spaces and tabs. One with a comma is a row.
+- A reading may have leading zeros, and `-0` is 0. A plus sign is refused.
+- An ignored column may hold any bytes, but a ride's name has to be UTF-8. A control character in a
+  name is printed as U+FFFD, or as an escape in a message.
+- If several sensors' columns or readings are wrong on a log's first bad line, the message names each.
+- A ride with too many rows is refused at its 1,000,001st, and one that's split at the row where it
+  comes back.
