@@ -202,7 +202,6 @@ pub fn Assembler.finish(
     cells: @cells,
     wiring,
     sensor_count: controller.sensors.size,
-    cycles: controller.cycles,
     registers: @registers,
     origins: @origins,
     layout: Layout { variables, flow, starts: @starts },

@@ -37,7 +37,6 @@ pub fn check(controller: Controller, nodes: [Node], program: Program) -> Finding
 
 // The walk only looks at one cycle's instructions, and not at the hardware around them.
 fn is_wired_for(controller: Controller, program: Program) -> Bool {
-  if program.cycles != controller.cycles { return false }
   if program.sensor_count != controller.sensors.size { return false }
   match program.wiring {
     :plain(latches) => latches == controller.outputs.map(each => controller.variables[each].initial)

@@ -42,7 +42,11 @@ test "random controllers pass, if they can finish a ride" {
   var doubted = List<Int>()
   for seed in 0..200 {
     controller = parser.parse(samples.random_source(seed))
-    if interpreter.run(controller, ride.draw(controller, 1)).mistake is not none { continue }
+    if interpreter.run(controller, controller.cycles, ride.draw(controller, 1)).mistake
+        is not none {
+      continue
+    }
+
     programs = [plain.compile(controller), coded.compile(controller)]
     if programs.any(program => findings_of(controller, program) is none) { doubted.push(seed) }
   }
@@ -60,7 +64,7 @@ test "the steps are those that the build takes" {
   program = each(plain.compile(controller), coded.compile(controller))
   found = findings_of(controller, program) else panic("the build is right")
   for order in Order.all {
-    var cpu = Processor(program)
+    var cpu = Processor(program, controller.cycles)
     expect cpu.run(program, [Int(order), 1], 1000) == :finished
     body = if order is :equal { found.node_steps[1][0] } else { 0 }
     expect cpu.steps == found.fixed_steps + found.node_steps[0][Int(order)] + body
@@ -86,8 +90,8 @@ test "a miscompiled build doesn't pass, unless it's still right on the edge valu
     for a in edges {
       for b in edges {
         readings = [a, b, b, a]
-        reference = interpreter.run(controller, readings)
-        var cpu = Processor(mutant)
+        reference = interpreter.run(controller, controller.cycles, readings)
+        var cpu = Processor(mutant, controller.cycles)
         ending = cpu.run(mutant, readings, 1000)
         expect reference.mistake is not none
           or outcome.judge(reference.outputs, cpu.released, ending) is :harmless

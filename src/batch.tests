@@ -114,7 +114,7 @@ fn close_call(bench: Bench, cycle: Int, late_by: Int) -> Seed {
   for seed in 0..5000 {
     result = bench.run(:plain, bench.scenario(seed)).0
     end = 10 * result.healthy_steps + late_by
-    var cpu = Processor(bench.plain)
+    var cpu = Processor(bench.plain, bench.controller.cycles)
     ending = cpu.run(bench.plain, [], result.strike.step)
       else fault.inject(result.fault, edit cpu, bench.plain, [])
       else cpu.run(bench.plain, [], end)

@@ -129,7 +129,7 @@ fn braking_above(limit: Int, applied: Int = 1) -> Bench {
 }
 
 // What a faulty compiler might do.
-type Slip = wrong_value | wrong_limit | short_ride | extra_output | no_sensors
+type Slip = wrong_value | wrong_limit | extra_output | no_sensors
 
 fn miscompiled(build: Build, slip: Slip) -> Bench {
   var bench = braking_above(600)
@@ -137,7 +137,6 @@ fn miscompiled(build: Build, slip: Slip) -> Bench {
   match slip {
     :wrong_value => program = braking_above(600, applied: 2).program(build)
     :wrong_limit => program = braking_above(601).program(build)
-    :short_ride => program.cycles -= 1
     :extra_output => program.wiring = match program.wiring {
       :plain(outputs) => :plain(outputs + [0])
       :coded(sensors, outputs, flow) => :coded(sensors, outputs + [7], flow)

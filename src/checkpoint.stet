@@ -20,7 +20,7 @@ const max_traced = 1024
 pub data Holder { variable: Size, cell: CellId, offset: Int }
 
 pub data Checkpoints {
-  program: Program,  // This has one cycle, so that a processor stops after each.
+  program: Program,
   scale: Int,
   holders: List<Holder>,
   carried: List<Holder>,  // the variables that a cycle may read before it writes to them
@@ -52,14 +52,7 @@ pub fn Checkpoints.of(program: Program, findings: Findings) -> Checkpoints? {
   if scratch.size > 64 { return none }
   live_scratch = liveness.live_masks(program.code, scratch)
   if live_scratch[0] != 0 { return none }
-  Checkpoints {
-    program: Program { ..program, cycles: 1 },
-    scale: findings.scale,
-    holders,
-    carried,
-    scratch,
-    live_scratch,
-  }
+  Checkpoints { program, scale: findings.scale, holders, carried, scratch, live_scratch }
 }
 
 // Returns a register whose unknown word a ride might read, after a fault at this address.

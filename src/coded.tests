@@ -46,7 +46,7 @@ test "every result carries the signature that the compiler worked out" {
   controller = parser.parse(each(samples.overspeed, samples.station, samples.boarding))
   program = compile(controller)
   readings = ride.draw(controller, 1)
-  var cpu = Processor(program)
+  var cpu = Processor(program, controller.cycles)
   loop {
     address = cpu.address
     if cpu.run(program, readings, cpu.steps + 1) is not none { break }
@@ -61,7 +61,7 @@ test "tests that jump to the same label still leave different flows" {
   program = compile(controller)
   flow_cell =
     program.registers.first_where(each => each.name == "$flow")?.cell else panic("no flow")
-  var cpu = Processor(program), flows = List<Int>()
+  var cpu = Processor(program, controller.cycles), flows = List<Int>()
   while cpu.run(program, [], cpu.steps + 1) is none {
     if program.code[cpu.address].opcode is :jlt | :jge { flows.push(cpu.cells[flow_cell]) }
   }

@@ -31,7 +31,7 @@ fn Use.source(self) -> Text {
 fn expect_stop(initial: Int, damage: Damage, body: Str) {
   program = coded.compile(parser.parse("cycles 1 var count = 0 output x = {initial}\n{body}"))
   x = program.registers.first_where(each => each.name == "x")?.cell else panic("no x")
-  var cpu = Processor(program)
+  var cpu = Processor(program, 1)
   cpu.cells[x] += damage
   expect cpu.run(program, [], 100_000) is some(:alarm | :overflow)
   expect cpu.released == []

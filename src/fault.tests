@@ -5,7 +5,7 @@ import ./parser
 import ./plain
 import ./ride
 import ./samples
-import ./syntax { Controller, Operator, Relation }
+import ./syntax { Controller, Cycles, Operator, Relation }
 
 // Every fault of one kind that could strike an instruction.
 fn every_fault(kind: Kind, program: Program) -> List<Fault> {
@@ -25,17 +25,19 @@ fn escapes(body: Str, kind: Kind, is_coded: Bool = true) -> List<Text> {
   controller = parser.parse("cycles 3 sensor a in 0..0 sensor b in 0..0 output x = 0 {body}")
   program = if is_coded { coded.compile(controller) } else { plain.compile(controller) }
   readings: List<Value> = [100, 10, -7, 3, -5, -5]
-  escapes_on_ride(program, readings, interpreter.run(controller, readings).outputs, kind)
+  expected = interpreter.run(controller, controller.cycles, readings).outputs
+  escapes_on_ride(program, controller.cycles, readings, expected, kind)
 }
 
 // Tries every fault of one kind at each step, and describes the ones that let a wrong output out.
 fn escapes_on_ride(
   program: Program,
+  cycles: Cycles,
   readings: [Value],
   expected: [Value],
   kind: Kind,
 ) -> List<Text> {
-  var found = List<Text>(), healthy = Processor(program)
+  var found = List<Text>(), healthy = Processor(program, cycles)
   loop {
     for fault in every_fault(kind, program) {
       var cpu = copy healthy
@@ -108,10 +110,10 @@ test "no faulty instruction gets past random controllers" {
   controller = Controller { ..parser.parse(source), cycles: 2 }
   program = coded.compile(controller)
   readings = ride.draw(controller, 1)
-  reference = interpreter.run(controller, readings)
+  reference = interpreter.run(controller, controller.cycles, readings)
   if reference.mistake is none {
     for kind in instruction_faults {
-      expect escapes_on_ride(program, readings, reference.outputs, kind) == []
+      expect escapes_on_ride(program, controller.cycles, readings, reference.outputs, kind) == []
     }
   }
 }
@@ -139,7 +141,7 @@ test "each fault does what its name says" {
     (Fault.skip, 5),
   )
 
-  var cpu = Processor(program)
+  var cpu = Processor(program, 1)
   expect inject(fault, edit cpu, program, []) is none
   expect cpu.run(program, [], 9) == :finished
   expect cpu.released == [expected]

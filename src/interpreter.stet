@@ -1,7 +1,7 @@
 // Says what a controller means, by walking its tree. The builds are judged against this.
 import ./encoding { Value, is_legal }
 import ./meaning
-import ./syntax { Condition, Controller, Expression, Operator, Relation, Statement, Step }
+import ./syntax { Condition, Controller, Cycles, Expression, Operator, Relation, Statement, Step }
 
 pub const max_passes = 1_000_000
 
@@ -19,12 +19,12 @@ pub data Run { outputs: List<Value>, mistake: Mistake? }
 
 type State { values: List<Value>, line: Int = 0, passes: Int = 0 }
 
-pub fn run(controller: Controller, readings: [Value]) -> Run {
-  require readings.size == controller.cycles * controller.sensors.size
+pub fn run(controller: Controller, cycles: Cycles, readings: [Value]) -> Run {
+  require readings.size == cycles * controller.sensors.size
 
   var state = State { values: controller.variables.map(variable => variable.initial) }
   var outputs = List<Value>()
-  for cycle in 0..controller.cycles {
+  for cycle in 0..cycles {
     for index, sensor in controller.sensors {
       state.values[sensor.variable] = readings[cycle * controller.sensors.size + index]
     }

@@ -1,6 +1,9 @@
 import ./parser
 
-fn run_source(source: Str, readings: [Value] = []) -> Run { run(parser.parse(source), readings) }
+fn run_source(source: Str, readings: [Value] = []) -> Run {
+  controller = parser.parse(source)
+  run(controller, controller.cycles, readings)
+}
 
 fn value_of(expression: Str) -> Value {
   run_source("cycles 1 output x = 0 x = {expression}").outputs[0]

@@ -34,7 +34,6 @@ fn expect_same_step(
     cells: [0, 0, 5, right],
     wiring: :plain([]),
     sensor_count: 0,
-    cycles: 1,
     registers: cells.map(cell => Register { cell, name: "r" }),
     origins: [],
   }
@@ -53,7 +52,7 @@ fn expect_same_step(
   }
 
   for lane in 0..lanes.count {
-    var cpu = Processor(program)
+    var cpu = Processor(program, 1)
     if has(active & ~hard, lane) {
       cpu.cells[1] = lefts[lane % lefts.size]
       expect cpu.run(program, [], 1) is none

@@ -1,7 +1,6 @@
 // The simulated processor's programs. It has 64-bit cells, some of which are registers and the rest
 // read-only constants, and every instruction has the form `opcode target, left, right`.
 import ./encoding { Signature, Value }
-import ./syntax { Cycles }
 
 // A position in a program's cells.
 pub type CellId = u32
@@ -61,7 +60,6 @@ pub data Program {
   cells: List<Int>,  // as they are at power-on
   wiring: Wiring,
   sensor_count: Size,
-  cycles: Cycles,
   registers: List<Register>,  // in the order of their cells
   origins: List<Origin>,      // one for each instruction
   layout: Layout = Layout {},

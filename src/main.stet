@@ -70,12 +70,12 @@ fn bad_ride(file: cli.File, bad: BadRide) -> Failure {
 
 fn run(file: cli.File, seed: Seed) {
   controller = load(file)
-  readings = ride.draw(controller, seed)
-  reference = interpreter.run(controller, readings)
+  (cycles, readings) = (controller.cycles, ride.draw(controller, seed))
+  reference = interpreter.run(controller, cycles, readings)
   print(ride_report.text(controller, readings, reference.outputs))
   if reference.mistake is some(mistake) { fail bad_ride(file, BadRide { seed, mistake }) }
 
-  scenario = Scenario { seed, readings, expected: reference.outputs }
+  scenario = Scenario { seed, cycles, readings, expected: reference.outputs }
   plain_steps = trial.ride_without_faults(plain.compile(controller), scenario).with_commas()
   coded_steps = trial.ride_without_faults(coded.compile(controller), scenario).with_commas()
   print(

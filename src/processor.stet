@@ -3,6 +3,7 @@ import ./checker
 import ./encoding { Value }
 import ./machine_code { Instruction, Program }
 import ./meaning
+import ./syntax { Cycles }
 
 pub table Ending   | description: Str {
   finished         | "the ride finished"
@@ -13,6 +14,7 @@ pub table Ending   | description: Str {
 }
 
 pub data Processor {
+  cycles: Cycles,  // how long the ride lasts
   cells: List<Int>,
   latches: List<Int>,
   flow_latch: Int? = none,
@@ -22,13 +24,13 @@ pub data Processor {
   released: List<Int> = [],  // every output that has reached the car, cycle by cycle
 }
 
-pub fn Processor.new(program: Program) -> Processor {
+pub fn Processor.new(program: Program, cycles: Cycles) -> Processor {
   latches: List<Int> = match program.wiring {
     :plain(initial_outputs) => initial_outputs.map(value => Int(value))
     :coded(_, outputs, _) => List.filled(outputs.size, 0)
   }
 
-  Processor { cells: program.cells, latches }
+  Processor { cycles, cells: program.cells, latches }
 }
 
 // Runs until the ride ends. Returns none if it's still going when `steps` reaches the limit.
@@ -130,7 +132,7 @@ fn Processor.commit(edit self, program: Program) -> Ending? {
 
   @address = 0
   @cycle += 1
-  if @cycle == program.cycles { :finished } else { none }
+  if @cycle == @cycles { :finished } else { none }
 }
 
 fn magnitude(word: Int) -> Int? {

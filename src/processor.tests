@@ -5,11 +5,11 @@ fn program_of(
   take cells: List<Int>,
   take wiring: Wiring = :plain([0]),
 ) -> Program {
-  Program { code, cells, wiring, sensor_count: 1, cycles: 2, registers: [], origins: [] }
+  Program { code, cells, wiring, sensor_count: 1, registers: [], origins: [] }
 }
 
 fn ride(program: Program) -> (Ending?, List<Int>) {
-  var processor = Processor(program)
+  var processor = Processor(program, 2)
   ending = processor.run(program, [5, -6], 100)
   (ending, processor.released)
 }
@@ -17,7 +17,7 @@ fn ride(program: Program) -> (Ending?, List<Int>) {
 // Returns the result of one instruction, or the name of its trap.
 fn result_of(opcode: Opcode, left: Int, right: Int) -> Text {
   program = program_of([Instruction { opcode, target: 3, left: 1, right: 2 }], [0, left, right, 0])
-  var processor = Processor(program)
+  var processor = Processor(program, 2)
   if processor.run(program, [], 1) is some(trap) { trap.name } else { "{processor.cells[3]}" }
 }
 
@@ -43,7 +43,7 @@ test "every instruction takes the most extreme words" {
     for left in words {
       for right in words {
         program = program_of([Instruction { opcode, left: 1, right: 2 }], [0, left, right])
-        var processor = Processor(program)
+        var processor = Processor(program, 2)
         _ = processor.run(program, [5, -6], 1)
         expect processor.steps == 1
       }

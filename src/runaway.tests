@@ -39,7 +39,7 @@ test "a generated loop ends as it does on the processor" (start: i16, lines: Lin
   body = lines.map(line => line.source()).join("\n")
   controller = parser.parse(source(start, "while n != 0 \{ n = n - 1\n{body} }"))
   program = plain.compile(controller)
-  expect_same_run(program, Processor(program), limit)
+  expect_same_run(program, Processor(program, 2), limit)
 }
 
 test "a loop stops just where its path changes or it overflows" {
@@ -59,12 +59,12 @@ test "a loop stops just where its path changes or it overflows" {
 
   controller = parser.parse(source(900, "while n > 0 \{ n = n - 1 {body} }"))
   program = each(plain.compile(controller), coded.compile(controller))
-  expect_same_run(program, Processor(program), each(0, 257, 2001, 2002, 2003, 100_000))
+  expect_same_run(program, Processor(program, 2), each(0, 257, 2001, 2002, 2003, 100_000))
 }
 
 test "so does a loop on a flipped bit" {
   program = plain.compile(parser.parse(source(9, "while n > m \{ x = n n = n - 1 }")))
-  var cpu = Processor(program)
+  var cpu = Processor(program, 2)
   cell = program.layout.variables[each(0, 1)]
   cpu.cells[cell] = flip_bit(cpu.cells[cell], each(0..64))
   expect_same_run(program, cpu, 5000)
@@ -73,7 +73,7 @@ test "so does a loop on a flipped bit" {
 test "a steady loop's passes are skipped" {
   program =
     plain.compile(parser.parse(source(2_000_000_000, "while n > 0 \{ n = n - 1 x = x + 1 }")))
-  var cpu = Processor(program)
+  var cpu = Processor(program, 2)
   expect run(edit cpu, program, [], 1 << 50) == :finished
   expect cpu.released == [2_000_000_000, 2_000_000_000]
 }

@@ -20,7 +20,7 @@ pub const edge_values: List<Value> = [
 
 // Expects the same outputs as the interpreter's, and a trap just where it finds a mistake.
 pub fn expect_agreement(controller: Controller, program: Program, readings: [Value]) {
-  reference = interpreter.run(controller, readings)
+  reference = interpreter.run(controller, controller.cycles, readings)
   expected: Ending = match reference.mistake?.problem {
     none => :finished
     some(:overflow) => :overflow
@@ -28,7 +28,7 @@ pub fn expect_agreement(controller: Controller, program: Program, readings: [Val
     some(:endless_loop) => panic("the tests' loops are short")
   }
 
-  var processor = Processor(program)
+  var processor = Processor(program, controller.cycles)
   expect processor.run(program, readings, 10_000_000) == expected
   expect processor.released == reference.outputs.map(value => Int(value))
 }

@@ -9,12 +9,12 @@ import ./processor { Ending, Processor }
 import ./pursuits { Course, Pursuits }
 import ./runaway
 
-// The readings are those of the cycle that's running.
+// The processor stops after each cycle, and the readings are those of the one that's running.
 pub type Solo { pub cpu: Processor, pub readonly readings: List<Value> }
 
 pub fn Solo.new(checkpoints: Checkpoints) -> Solo {
   program = checkpoints.program
-  Solo { cpu: Processor(program), readings: List<Value>.filled(program.sensor_count, 0) }
+  Solo { cpu: Processor(program, 1), readings: List<Value>.filled(program.sensor_count, 0) }
 }
 
 // Returns what a scratch register holds at the start of a healthy cycle, by running the cycles

@@ -9,7 +9,7 @@ import ./outcome { Outcome }
 import ./plain
 import ./processor { Ending, Processor }
 import ./ride { Seed }
-import ./syntax { Controller }
+import ./syntax { Controller, Cycles }
 
 // A ride has hung once it has taken this many times as many steps as it does without the fault.
 pub const watchdog_factor = 10
@@ -43,7 +43,7 @@ pub fn Bench.program(self, build: Build) -> read Program {
 }
 
 // What both builds' trials of a seed have in common.
-pub data Scenario { seed: Seed, readings: List<Value>, expected: List<Value> }
+pub data Scenario { seed: Seed, cycles: Cycles, readings: List<Value>, expected: List<Value> }
 
 // The controller makes a mistake of its own on this seed's ride, so there's no right answer.
 pub data BadRide { seed: Seed, mistake: interpreter.Mistake }
@@ -51,14 +51,14 @@ pub data BadRide { seed: Seed, mistake: interpreter.Mistake }
 pub fn Bench.scenario(self, seed: Seed) -> Scenario {
   // Trials are judged against the whole of the interpreter's ride, on their own readings.
   claim if succeeds {
-    interpreter.run(@controller, result.readings)
+    interpreter.run(@controller, result.cycles, result.readings)
       == interpreter.Run { outputs: result.expected, mistake: none }
   }
 
-  readings = ride.draw(@controller, seed)
-  reference = interpreter.run(@controller, readings)
+  (cycles, readings) = (@controller.cycles, ride.draw(@controller, seed))
+  reference = interpreter.run(@controller, cycles, readings)
   if reference.mistake is some(mistake) { fail BadRide { seed, mistake } }
-  Scenario { seed, readings, expected: reference.outputs }
+  Scenario { seed, cycles, readings, expected: reference.outputs }
 }
 
 // When and where a fault struck. Steps and cycles count from 0.
@@ -93,7 +93,7 @@ pub fn Bench.run(self, build: Build, scenario: Scenario) -> (Trial, List<Int>) {
   program = @program(build)
   healthy_steps = ride_without_faults(program, scenario)
   (kind, stream) = fault_stream(scenario.seed)
-  var cpu = Processor(program), rng = copy stream
+  var cpu = Processor(program, scenario.cycles), rng = copy stream
   if cpu.run(program, scenario.readings, rng.below(healthy_steps)) is not none {
     panic("a fault strikes before the ride ends")
   }
@@ -166,7 +166,7 @@ pub fn Bench.verdict(self, build: Build, scenario: Scenario) -> Verdict {
 
 // Returns the number of steps. No trial counts unless its build is right without the fault.
 pub fn ride_without_faults(program: Program, scenario: Scenario) -> Int {
-  var cpu = Processor(program)
+  var cpu = Processor(program, scenario.cycles)
   ending = cpu.run(program, scenario.readings, Int.max_value())
   if outcome.judge(scenario.expected, cpu.released, ending) is not :harmless {
     panic("a build disagrees with the interpreter, without any fault")

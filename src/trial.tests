@@ -39,3 +39,14 @@ test "faults in random controllers never crash the simulator" {
     }
   }
 }
+
+test "a ride lasts as long as its scenario says, whatever the controller's `cycles`" {
+  bench = Bench(parser.parse("cycles 3 output x = 0 x = x + 1"))
+  (cycles, build) = (each(1, 5), each(Build.all))
+  expected = interpreter.run(bench.controller, cycles, []).outputs
+  expect expected == List.filled_by(cycles, cycle => cycle + 1)
+
+  steps =
+    ride_without_faults(bench.program(build), Scenario { seed: 0, cycles, readings: [], expected })
+  expect 3 * steps == cycles * ride_without_faults(bench.program(build), bench.scenario(0))
+}
