@@ -1,7 +1,8 @@
-// The command line. It exits with 1 for a mistake in the controller, 2 for a wrong option or a file
-// that can't be read, and 3 if output was lost.
+// The command line. It exits with 1 for a mistake in the controller, 2 for a wrong option, a bad
+// log or a file that can't be read, and 3 if output was lost.
 import cli
 import io
+import printf
 import system
 import ./campaign
 import ./coded
@@ -12,6 +13,7 @@ import ./plain
 import ./replay
 import ./report
 import ./ride { Seed }
+import ./ride_log
 import ./ride_report
 import ./syntax { Controller }
 import ./trial { BadRide, Bench, Scenario }
@@ -21,10 +23,12 @@ type Command =
   | run(file: cli.File, RunOptions)  // print a ride without faults
   | compile(file: cli.File, CompileOptions)  // print the coded build's machine code
   | inject(file: cli.File, InjectOptions)  // inject faults into both builds, and count the outcomes
-  | replay(file: cli.File, seed: Seed)  // run one seed's trials again, and explain them
+  // run one seed's trials again, and explain them
+  | replay(file: cli.File, seed: Seed, ReplayOptions)
 
 data RunOptions {
-  seed: Seed = 1,  // chooses the sensors' readings
+  seed: Seed = 1,    // chooses the sensors' readings, or the log's ride
+  rides: cli.File?,  // take the readings from this log
 }
 
 data CompileOptions {
@@ -37,12 +41,17 @@ data InjectOptions {
   all: Bool,                // list the seed of every fault that escaped
 } where seed + trials - 1 <= 1 << 56, "the last seed is past 2^56"
 
+data ReplayOptions {
+  rides: cli.File?,  // take the readings from this log
+}
+
 type Trials = Int where 1 <= it <= 1 << 56
 
 Command is cli.Cli
 InjectOptions is cli.Cli
 CompileOptions is cli.Cli
-RunOptions is cli.Cli
+RunOptions is cli.Cli { rides as "--rides LOG" }
+ReplayOptions is cli.Cli { rides as "--rides LOG" }
 
 const byte_order_mark = "\u{feff}"
 
@@ -55,29 +64,53 @@ fn load(file: cli.File) -> Controller {
   }
 }
 
+fn load_bench(file: cli.File, rides: cli.File?) -> Bench {
+  controller = load(file)
+  some(log_file) = rides else return Bench(controller)
+  contents = io.read(log_file.path()) catch e {
+    fail Failure { exit_code: 2, message: e.unquoted() }
+  }
+
+  log = ride_log.parse(controller, contents) catch bad {
+    at_line = if bad.line is some(line) { ":{line}" } else { "" }
+    fail Failure { exit_code: 2, message: "{log_file.text()}{at_line}: {bad.message}" }
+  }
+
+  Bench(controller, log)
+}
+
+// This is empty without a log.
+fn ride_heading(bench: Bench, rides: cli.File?, seed: Seed) -> Text {
+  (some(log), some(log_file)) = (bench.log, rides) else return ""
+  "Ride {printf.replace_control_chars(log.ride_of(seed).name)} of {log_file.text()}\n\n"
+}
+
 fn print(text: Str) {
   io.with_stdout(add => add(text)) catch e {
     fail Failure { exit_code: 3, message: "the output is incomplete: {e}" }
   }
 }
 
-fn bad_ride(file: cli.File, bad: BadRide) -> Failure {
+fn bad_ride(file: cli.File, bench: Bench, bad: BadRide) -> Failure {
   mistake = bad.mistake
   place = "{file.text()}:{mistake.line}"
-  when = "in cycle {mistake.cycle + 1} of seed {bad.seed}"
+  var when = "in cycle {mistake.cycle + 1} of seed {bad.seed}"
+  if bench.log is some(log) { when.add(", on ride {log.ride_of(bad.seed).name}") }
   Failure { exit_code: 1, message: "{place}: {mistake.problem.message}, {when}" }
 }
 
-fn run(file: cli.File, seed: Seed) {
-  controller = load(file)
-  (cycles, readings) = (controller.cycles, ride.draw(controller, seed))
+fn run(file: cli.File, seed: Seed, rides: cli.File?) {
+  bench = load_bench(file, rides)
+  controller = bench.controller
+  (cycles, readings) = bench.ride_of(seed)
   reference = interpreter.run(controller, cycles, readings)
+  print(ride_heading(bench, rides, seed))
   print(ride_report.text(controller, readings, reference.outputs))
-  if reference.mistake is some(mistake) { fail bad_ride(file, BadRide { seed, mistake }) }
+  if reference.mistake is some(mistake) { fail bad_ride(file, bench, BadRide { seed, mistake }) }
 
   scenario = Scenario { seed, cycles, readings, expected: reference.outputs }
-  plain_steps = trial.ride_without_faults(plain.compile(controller), scenario).with_commas()
-  coded_steps = trial.ride_without_faults(coded.compile(controller), scenario).with_commas()
+  plain_steps = trial.ride_without_faults(bench.plain, scenario).with_commas()
+  coded_steps = trial.ride_without_faults(bench.coded, scenario).with_commas()
   print(
     "\nBoth builds agree: the plain one in {plain_steps} steps, the coded one in {coded_steps}.\n"
   )
@@ -97,7 +130,7 @@ fn inject(file: cli.File, options: InjectOptions) {
   bench = Bench(load(file))
   seed_limit = if options.all { options.trials } else { report.seeds_shown }
   results = campaign.run(bench, options.seed, options.trials, seed_limit) catch bad {
-    fail bad_ride(file, bad)
+    fail bad_ride(file, bench, bad)
   }
 
   last_seed = options.seed + options.trials - 1
@@ -105,18 +138,18 @@ fn inject(file: cli.File, options: InjectOptions) {
   print(report.text(bench, results, options.all))
 }
 
-fn replay_seed(file: cli.File, seed: Seed) {
-  bench = Bench(load(file))
-  story = replay.text(bench, seed) catch bad { fail bad_ride(file, bad) }
-  print(story)
+fn replay_seed(file: cli.File, seed: Seed, rides: cli.File?) {
+  bench = load_bench(file, rides)
+  story = replay.text(bench, seed) catch bad { fail bad_ride(file, bench, bad) }
+  print(ride_heading(bench, rides, seed) + story)
 }
 
 fn perform(command: Command) {
   match command {
-    :run(file, options) => run(file, options.seed)
+    :run(file, options) => run(file, options.seed, options.rides)
     :compile(file, options) => compile(file, options.plain)
     :inject(file, options) => inject(file, options)
-    :replay(file, seed) => replay_seed(file, seed)
+    :replay(file, seed, options) => replay_seed(file, seed, options.rides)
   }
 }
 

@@ -327,3 +327,167 @@ test "a comment ends at a carriage return" with scenarios {
     expect run_command("run returns").stdout.starts_with("cycle  brake\n    1      1\n")
   })
 }
+
+const guard = """
+  cycles 4
+  sensor speed in -50..700
+  sensor wind in 0..25
+  var strikes = 0
+  output brake = 1
+  if speed > 600 or wind > 18 \{ strikes = strikes + 1 } else \{ strikes = 0 }
+  if strikes >= 2 \{ brake = 1 } else \{ brake = 0 }
+  """
+
+const day = """
+  time,wind,ride,speed
+  08:00:00,5,calm,-50
+  08:00:01,,calm,300
+  08:00:02,,calm,610
+  09:30:00,12,gale,620
+  09:30:01,,gale,500
+  09:30:02,25,gale,480
+  09:30:03,,gale,
+  09:30:04,,gale,200
+  09:30:05,18,gale,0
+  11:10:00,3,runaway,650
+  11:10:01,,runaway,700
+  """
+
+const doors = """
+  cycles 50
+  sensor doors in 0..4
+  var left = 0
+  output share = 0
+  left = doors
+  while left != 0 \{ left = left - 1 }
+  share = 100 / doors
+  """
+
+fn with_logs(scene: fn()) {
+  with_tool(() => {
+    write_file("guard.cable", guard)
+    write_file("day.csv", day)
+    write_file("doors.cable", doors)
+    write_file("doors.csv", "ride,doors\n7,4\n7,3\n07,1\nshut,2\nshut,0\nshut,1\n")
+    scene()
+  })
+}
+
+test "run takes its seed's ride from a log" with scenarios {
+  with_logs(() => {
+    expect run_command("run guard.cable --rides day.csv --seed 5") == CommandResult {
+      stdout: """
+        Ride gale of day.csv
+
+        cycle  speed  wind  brake
+            1    620    12      0
+            2    500    12      0
+            3    480    25      0
+            4    480    25      1
+            5    200    25      1
+            6      0    18      0
+
+        Both builds agree: the plain one in 63 steps, the coded one in 230.
+
+        """,
+    }
+
+    for (seed, name) in [(0, "runaway"), (1, "calm"), (3, "runaway"), (1 << 56, "calm")] {
+      printed = run_command("run guard.cable --rides day.csv --seed {seed}").stdout
+      expect printed.starts_with("Ride {name} of day.csv\n\n")
+    }
+  })
+}
+
+test "so does replay" with scenarios {
+  with_logs(() => {
+    expect run_command("replay guard.cable 3 --rides day.csv") == CommandResult {
+      stdout: """
+        Ride runaway of day.csv
+
+        Seed 3, plain build: silently wrong
+          when     step 14 of 21, in cycle 2
+          where    line 6, @4: add strikes, strikes, 1
+          fault    the left operand was read from 0
+          output   brake was 0 instead of 1 in cycle 2
+          danger   the brake was wrongly released in cycle 2
+          ending   the ride finished
+
+        Seed 3, coded build: detected
+          when     step 43 of 67, in cycle 2
+          where    line 6, @8: mul $flow, $flow, 131072
+          fault    the left operand was read from wind
+          ending   an output failed its check, and the car was stopped
+
+        """,
+    }
+  })
+}
+
+test "a log of the readings that a seed draws gives the same trial" with scenarios {
+  with_logs(() => {
+    rows = " 401,\t19 ,ok,\r\n 27,\t10 ,ok,\r\n 500,\t25 ,ok,\r\n 267,\t13 ,ok,\r\n"
+    write_file("one.csv", "\u{feff}speed , wind,note,note\r\n\r\n{rows}")
+    stories = """
+      Seed 0, plain build: harmless
+        when     step 36 of 40, in cycle 4
+        where    line 6, @7: move strikes, 0
+        fault    bit 2 of the program counter flipped, making it @3
+        ending   the ride finished
+
+      Seed 0, coded build: harmless
+        when     step 141 of 158, in cycle 4
+        where    line 6, @29: add strikes, strikes, -17501
+        fault    bit 3 of the program counter flipped, making it @21
+        ending   the ride finished
+
+      """
+    expect run_command("replay guard.cable 0") == CommandResult { stdout: stories }
+    expect run_command("replay guard.cable 0 --rides one.csv")
+      == CommandResult { stdout: "Ride 1 of one.csv\n\n{stories}" }
+  })
+}
+
+test "a mistake on a recorded ride names the ride" with scenarios {
+  with_logs(() => {
+    stderr = "cablecar: doors.cable:7: division by zero, in cycle 2 of seed 6, on ride shut\n"
+    expect run_command("run doors.cable --rides doors.csv --seed 6") == CommandResult {
+      exit_code: 1,
+      stdout: "Ride shut of doors.csv\n\ncycle  doors  share\n    1      2     50\n",
+      stderr,
+    }
+
+    expect run_command("replay doors.cable 6 --rides doors.csv")
+      == CommandResult { exit_code: 1, stderr }
+    expect run_command("replay doors.cable 5 --rides doors.csv").exit_code == 0
+  })
+}
+
+test "a bad log exits with 2, even if the seed's own ride is sound" with scenarios {
+  command = each("run guard.cable", "replay guard.cable 1")
+  with_logs(() => {
+    write_file("fast.csv", "ride,speed,wind\nup,100,5\n\ndown,200,5\ndown,701,5\nup,100,5\n")
+    write_file("gap.csv", "ride,speed,wind\nup,100,5\nup,120,\ndown,200,\n")
+    write_file("empty.csv", "speed,wind\n")
+    for (log, message) in [
+      ("fast.csv", ":5: sensor `speed` reads `701`, which is outside -50..700"),
+      ("gap.csv", ":4: sensor `wind` has an empty field on its ride's first row"),
+      ("empty.csv", ": the log has no cycles"),
+      ("missing.csv", ": no such file or folder"),
+    ] {
+      expect run_command("{command} --rides {log}")
+        == CommandResult { exit_code: 2, stderr: "cablecar: {log}{message}\n" }
+    }
+
+    expect run_command("run typo --rides missing.csv") == run_command("run typo")
+  })
+}
+
+test "a ride's name can't control the terminal" with scenarios {
+  with_logs(() => {
+    write_file("odd.csv", "ride,doors\na\u{1b}[2Jb,0")
+    printed = run_command("run doors.cable --rides odd.csv")
+    expect printed.stdout.starts_with("Ride a\u{fffd}[2Jb of odd.csv\n")
+    expect printed.exit_code == 1 and not printed.stderr.contains("\u{1b}")
+  })
+}

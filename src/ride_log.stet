@@ -2,6 +2,7 @@
 //
 // It's read as bytes, since the columns that are ignored may hold anything.
 import ./encoding { Value }
+import ./ride { Seed }
 import ./syntax { Controller, Cycles, Sensor }
 
 // `readings` has one for each sensor in the first cycle, then for each in the second, and so on.
@@ -9,6 +10,15 @@ pub data Ride { name: Text, cycles: Cycles, readings: List<Value> }
 
 pub type Log { pub readonly rides: List<Ride> }
   claim @rides.size > 0
+
+// Seeds take the rides in turn, from seed 1, and so seed 0 takes the last.
+pub inline fn turn_of(seed: Seed, ride_count: Size) -> Size {
+  require ride_count > 0
+
+  (seed - 1).floor_mod(ride_count)
+}
+
+pub fn Log.ride_of(self, seed: Seed) -> read Ride { @rides[turn_of(seed, @rides.size)] }
 
 // Lines count from 1.
 pub data BadLog { line: Int?, message: Text }

@@ -148,3 +148,5 @@ test "any rows are either refused, or give each cycle a reading in each sensor's
     expect ride.readings.chunks(2).all(cycle => -50 <= cycle[0] <= 700 and 0 <= cycle[1] <= 25)
   }
 }
+
+expect List.filled_by(8, seed => turn_of(seed, 3)) == [2, 0, 1, 2, 0, 1, 2, 0]

@@ -5,7 +5,9 @@ import ./interpreter
 import ./machine_code { Program }
 import ./parser
 import ./processor { Ending, Processor }
-import ./syntax { Controller, Operator, Relation }
+import ./ride
+import ./ride_log { Log }
+import ./syntax { Controller, Cycles, Operator, Relation }
 
 pub const overspeed: Str = embed "../controllers/overspeed.cable"
 pub const station: Str = embed "../controllers/station.cable"
@@ -40,6 +42,22 @@ pub fn expect_agreement_on_edges(body: Str, compile: fn(Controller) -> Program) 
   for a in edge_values {
     for b in edge_values { expect_agreement(controller, program, [a, b]) }
   }
+}
+
+// Returns a log with a ride of each of these lengths. The nth has the readings that seed n would
+// draw, if that were the controller's `cycles`.
+pub fn drawn_log(controller: Controller, lengths: [Cycles]) -> Log {
+  names = controller.sensors.map(sensor => ",{controller.variables[sensor.variable].name}")
+  var text = "ride{names.join("")}\n"
+  for index, cycles in lengths {
+    readings = ride.draw(Controller { ..controller, cycles }, index + 1)
+    for cycle in 0..cycles {
+      fields = readings[cycle * names.size..][..names.size].map(reading => ",{reading}")
+      text.add("r{index + 1}{fields.join("")}\n")
+    }
+  }
+
+  ride_log.parse(controller, text)
 }
 
 // Writes a controller that uses all of the language, with these operators. Its loops always end.

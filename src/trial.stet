@@ -9,6 +9,7 @@ import ./outcome { Outcome }
 import ./plain
 import ./processor { Ending, Processor }
 import ./ride { Seed }
+import ./ride_log { Log }
 import ./syntax { Controller, Cycles }
 
 // A ride has hung once it has taken this many times as many steps as it does without the fault.
@@ -21,9 +22,10 @@ pub data Bench {
   plain: Program,
   coded: Program,
   brake: Size?,  // which output is the brake
+  log: Log?,     // Without one, each seed draws its own ride.
 }
 
-pub fn Bench.new(controller: Controller) -> Bench {
+pub fn Bench.new(controller: Controller, take log: Log? = none) -> Bench {
   claim if result.brake is some(index) {
     controller.variables[controller.outputs[index]].name == "brake"
   } else {
@@ -35,11 +37,19 @@ pub fn Bench.new(controller: Controller) -> Bench {
     plain: plain.compile(controller),
     coded: coded.compile(controller),
     brake: controller.outputs.find_where(each => controller.variables[each].name == "brake"),
+    log,
   }
 }
 
 pub fn Bench.program(self, build: Build) -> read Program {
   if build is :plain { @plain } else { @coded }
+}
+
+// Returns the length of a seed's ride, and its readings.
+pub fn Bench.ride_of(self, seed: Seed) -> (Cycles, List<Value>) {
+  some(log) = @log else return (@controller.cycles, ride.draw(@controller, seed))
+  recorded = log.ride_of(seed)
+  (recorded.cycles, recorded.readings)
 }
 
 // What both builds' trials of a seed have in common.
@@ -55,7 +65,7 @@ pub fn Bench.scenario(self, seed: Seed) -> Scenario {
       == interpreter.Run { outputs: result.expected, mistake: none }
   }
 
-  (cycles, readings) = (@controller.cycles, ride.draw(@controller, seed))
+  (cycles, readings) = @ride_of(seed)
   reference = interpreter.run(@controller, cycles, readings)
   if reference.mistake is some(mistake) { fail BadRide { seed, mistake } }
   Scenario { seed, cycles, readings, expected: reference.outputs }

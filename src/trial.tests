@@ -50,3 +50,16 @@ test "a ride lasts as long as its scenario says, whatever the controller's `cycl
     ride_without_faults(bench.program(build), Scenario { seed: 0, cycles, readings: [], expected })
   expect 3 * steps == cycles * ride_without_faults(bench.program(build), bench.scenario(0))
 }
+
+test "a recorded ride with a seed's own readings is the same trial, whatever `cycles` says" {
+  controller = parser.parse(each(samples.overspeed, samples.station, samples.boarding))
+  lengths = List<Cycles>.filled_by(30, index => 1 + index * 7 % 100)
+  recorded = Bench(controller, samples.drawn_log(controller, lengths))
+  for index, cycles in lengths {
+    drawn = Bench(Controller { ..controller, cycles })
+    for build in Build.all {
+      expect recorded.run(build, recorded.scenario(index + 1))
+        == drawn.run(build, drawn.scenario(index + 1))
+    }
+  }
+}
