@@ -32,6 +32,7 @@ pub fn Plan.of(bench: Bench) -> Plan? {
   // There's no other way to get a Plan, and no batch runs without one.
   claim if result is not none { passes_audit(bench, :plain) and passes_audit(bench, :coded) }
 
+  if bench.log is not none { return none }  // The lanes only draw their readings.
   controller = bench.controller
   if (controller.cycles + 1) * lane_interpreter.stride_for(controller) > max_recorded_rows {
     return none

@@ -41,7 +41,7 @@ pub fn run(bench: Bench, first_seed: Seed, trials: Size, seed_limit: Size) -> Ca
   claim if succeeds and seed_limit >= trials { result.keeps_every_escape() }
 
   plan = if is_worth_planning(bench, trials) { Plan.of(bench) } else { none }
-  var whole = Campaign(seed_limit), done = 0
+  var whole = Campaign(seed_limit, bench.ride_count()), done = 0
   while done < trials {
     invariant done <= trials
       and whole.counts(done, seed_limit)
@@ -110,8 +110,8 @@ fn is_worth_planning(bench: Bench, trials: Size) -> Bool {
   trials >= 8 and trials >= audit_cost / bench.controller.cycles
 }
 
-fn Campaign.new(seed_limit: Size) -> Campaign {
-  Campaign { plain: Summary(seed_limit), coded: Summary(seed_limit) }
+fn Campaign.new(seed_limit: Size, ride_count: Size) -> Campaign {
+  Campaign { plain: Summary(seed_limit, ride_count), coded: Summary(seed_limit, ride_count) }
 }
 
 fn run_part(
@@ -125,7 +125,7 @@ fn run_part(
     result.counts(trials, seed_limit) and result.has_seeds(first_seed, trials)
   }
 
-  var part = Campaign(seed_limit)
+  var part = Campaign(seed_limit, bench.ride_count())
   some(planned) = plan else {
     part.add_one_by_one(bench, first_seed, trials)
     return part

@@ -7,6 +7,7 @@ import ./fault { Kind }
 import ./outcome { Outcome }
 import ./parser
 import ./samples
+import ./syntax { Cycles }
 
 // Expects the summary to be what running each seed alone gives.
 fn expect_same_as_replays(bench: Bench, first_seed: Seed, count: Size) {
@@ -26,6 +27,16 @@ fn expect_same_as_replays(bench: Bench, first_seed: Seed, count: Size) {
 
     expect summary.escapes.values().flat_map(each => each.releasing + each.others).sorted()
       == replays.filter(each => each.outcome is :wrong).map(each => each.seed)
+
+    rides = bench.ride_count()
+    for ride in 0..rides {
+      own = replays.filter(each => each.seed % rides == (ride + 1) % rides)
+      counts = summary.of_ride(ride)
+      expect counts.brake_releases == own.count(each => each.brake_release is not none)
+      for outcome in Outcome.all {
+        expect counts.count(outcome) == own.count(each => each.outcome == outcome)
+      }
+    }
   }
 }
 
@@ -40,6 +51,13 @@ test "so does a campaign whose seeds have to be run one by one" {
   // One of these seeds has to draw a reading again.
   redrawn = "cycles 12 sensor s in 0..5000 output brake = 1 brake = s % 2"
   expect_same_as_replays(Bench(parser.parse(redrawn)), 28_740_371_084_739_700, 200)
+}
+
+test "so does a campaign on a log, with more rides than seeds or fewer" {
+  controller = parser.parse(samples.overspeed)
+  lengths = List<Cycles>.filled_by(each(1, 3, 64, 100, 400), index => 1 + index * 7 % 30)
+  bench = Bench(controller, samples.drawn_log(controller, lengths))
+  expect_same_as_replays(bench, each(0, (1 << 56) - 299), 300)
 }
 
 test "a campaign with a limit keeps each site's lowest seeds" {

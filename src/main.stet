@@ -39,6 +39,7 @@ data InjectOptions {
   trials: Trials = 20_000,  // how many seeds to try, each on both builds
   seed: Seed = 1,           // the first seed
   all: Bool,                // list the seed of every fault that escaped
+  rides: cli.File?,         // take the readings from this log, each seed from its next ride
 } where seed + trials - 1 <= 1 << 56, "the last seed is past 2^56"
 
 data ReplayOptions {
@@ -48,7 +49,7 @@ data ReplayOptions {
 type Trials = Int where 1 <= it <= 1 << 56
 
 Command is cli.Cli
-InjectOptions is cli.Cli
+InjectOptions is cli.Cli { rides as "--rides LOG" }
 CompileOptions is cli.Cli
 RunOptions is cli.Cli { rides as "--rides LOG" }
 ReplayOptions is cli.Cli { rides as "--rides LOG" }
@@ -127,14 +128,15 @@ fn inject(file: cli.File, options: InjectOptions) {
       and if options.all { shows_all and results.keeps_every_escape() }
   }
 
-  bench = Bench(load(file))
+  bench = load_bench(file, options.rides)
   seed_limit = if options.all { options.trials } else { report.seeds_shown }
   results = campaign.run(bench, options.seed, options.trials, seed_limit) catch bad {
     fail bad_ride(file, bench, bad)
   }
 
   last_seed = options.seed + options.trials - 1
-  print("{file.text()}, seeds {options.seed} to {last_seed}, one fault in each ride\n\n")
+  on_log = if options.rides is some(log_file) { " on {log_file.text()}" } else { "" }
+  print("{file.text()}{on_log}, seeds {options.seed} to {last_seed}, one fault in each ride\n\n")
   print(report.text(bench, results, options.all))
 }
 

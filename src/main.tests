@@ -464,7 +464,7 @@ test "a mistake on a recorded ride names the ride" with scenarios {
 }
 
 test "a bad log exits with 2, even if the seed's own ride is sound" with scenarios {
-  command = each("run guard.cable", "replay guard.cable 1")
+  command = each("run guard.cable", "replay guard.cable 1", "inject guard.cable --trials 1")
   with_logs(() => {
     write_file("fast.csv", "ride,speed,wind\nup,100,5\n\ndown,200,5\ndown,701,5\nup,100,5\n")
     write_file("gap.csv", "ride,speed,wind\nup,100,5\nup,120,\ndown,200,\n")
@@ -489,5 +489,113 @@ test "a ride's name can't control the terminal" with scenarios {
     printed = run_command("run doors.cable --rides odd.csv")
     expect printed.stdout.starts_with("Ride a\u{fffd}[2Jb of odd.csv\n")
     expect printed.exit_code == 1 and not printed.stderr.contains("\u{1b}")
+  })
+}
+
+test "inject counts each ride's trials" with scenarios {
+  with_logs(() => {
+    expect run_command("inject guard.cable --rides day.csv --trials 10000") == CommandResult {
+      stdout: """
+        guard.cable on day.csv, seeds 1 to 10000, one fault in each ride
+
+        Plain build             trials  harmless  detected  hung  silently wrong  brake released
+          flipped register bit   1,964     1,602       121     0             241               7
+          flipped address bit    2,056     1,045       216     0             795             342
+          swapped operands       2,020     1,404       140     0             476             219
+          wrong operand          1,942     1,152       163     0             627             149
+          skipped instruction    2,018     1,016       198     0             804             430
+          all faults            10,000     6,219       838     0           2,943           1,147
+
+          What escaped         where                wrong  brake  seeds to replay
+          skipped instruction  line 6                 321    259  53 104 135 ...
+          flipped address bit  line 6                 324    191  57 107 189 ...
+          flipped address bit  sensors and outputs    259    106  81 201 270 ...
+          swapped operands     line 6                 190    103  60 84 158 ...
+          skipped instruction  line 7                 296     86  80 111 296 ...
+          skipped instruction  sensors and outputs    187     85  24 120 171 ...
+          wrong operand        line 6                 198     82  3 203 342 ...
+          swapped operands     sensors and outputs     88     60  90 309 500 ...
+          and 1,080 more, which --all lists
+
+        Coded build             trials  harmless  detected  hung  silently wrong  brake released
+          flipped register bit   1,964     1,432       532     0               0               0
+          flipped address bit    2,056       177     1,866     0              13               5
+          swapped operands       2,020     1,354       666     0               0               0
+          wrong operand          1,942       354     1,588     0               0               0
+          skipped instruction    2,018       212     1,806     0               0               0
+          all faults            10,000     3,529     6,458     0              13               5
+
+          What escaped         where                wrong  brake  seeds to replay
+          flipped address bit  sensors and outputs      6      4  1002 3591 5187 ...
+          flipped address bit  line 7                   5      1  7518 3562 6546 ...
+          flipped address bit  line 6                   2      0  842 6608
+
+        Ride       cycles  trials  plain wrong  plain brake  coded wrong  coded brake
+          calm          3   3,334          725            0            3            0
+          gale          6   3,333          954          323            4            0
+          runaway       2   3,333        1,264          824            6            5
+
+        Without its fault, the average ride took
+          plain: 37 steps
+          coded: 136 steps
+        A wrong output went unnoticed
+          plain: in 2,943 of 10,000 trials, or 29.4%
+          coded: in 13 of 10,000 trials, or 0.130%
+        The brake was released unnoticed
+          plain: in 1,147 of 10,000 trials, or 11.5%
+          coded: in 5 of 10,000 trials, or 0.0500%
+
+        """,
+    }
+  })
+}
+
+test "a ride that no seed takes is listed, and its mistake doesn't count" with scenarios {
+  with_logs(() => {
+    expect run_command("inject doors.cable --rides doors.csv --seed 4 --trials 2 --all")
+      == CommandResult {
+        stdout: """
+          doors.cable on doors.csv, seeds 4 to 5, one fault in each ride
+
+          Plain build             trials  harmless  detected  hung  silently wrong
+            flipped register bit       0         0         0     0               0
+            flipped address bit        1         0         1     0               0
+            swapped operands           1         0         1     0               0
+            wrong operand              0         0         0     0               0
+            skipped instruction        0         0         0     0               0
+            all faults                 2         0         2     0               0
+
+            No fault escaped.
+
+          Coded build             trials  harmless  detected  hung  silently wrong
+            flipped register bit       0         0         0     0               0
+            flipped address bit        1         0         1     0               0
+            swapped operands           1         1         0     0               0
+            wrong operand              0         0         0     0               0
+            skipped instruction        0         0         0     0               0
+            all faults                 2         1         1     0               0
+
+            No fault escaped.
+
+          Ride    cycles  trials  plain wrong  coded wrong
+            7          2       1            0            0
+            07         1       1            0            0
+            shut       3       0            0            0
+
+          Without its fault, the average ride took
+            plain: 26 steps
+            coded: 161 steps
+          A wrong output went unnoticed
+            plain: in 0 of 2 trials
+            coded: in 0 of 2 trials
+
+          """,
+      }
+
+    expect run_command("inject doors.cable --rides doors.csv --seed 4 --trials 100")
+      == CommandResult {
+        exit_code: 1,
+        stderr: "cablecar: doors.cable:7: division by zero, in cycle 2 of seed 6, on ride shut\n",
+      }
   })
 }

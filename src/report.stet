@@ -1,4 +1,5 @@
-// Prints a campaign: the counts for each build, the faults that escaped, and the answer.
+// Prints a campaign: the counts for each build, the faults that escaped, the counts for any
+// recorded rides, and the answer.
 import unicode
 import ./campaign { Campaign }
 import ./fault { Kind }
@@ -6,9 +7,10 @@ import ./listing
 import ./machine_code { Program }
 import ./outcome { Outcome }
 import ./ride { Seed }
+import ./ride_log { Log }
 import ./summary { Escapes, Summary }
 import ./tally { Tally }
-import ./trial { Bench, Site }
+import ./trial { Bench, Build, Site }
 
 // How much of the list of escapes is shown, unless all of it is asked for.
 const sites_shown = 8
@@ -19,6 +21,7 @@ pub fn text(bench: Bench, results: Campaign, shows_all: Bool) -> Text {
   var out = ""
   out.add(build_section("Plain", bench.plain, results.plain, has_brake, shows_all))
   out.add(build_section("Coded", bench.coded, results.coded, has_brake, shows_all))
+  if bench.log is some(log) { out.add(ride_table(log, results, has_brake)) }
   out.add(ride_lengths(results))
   out.add(answer("A wrong output went unnoticed", results, total => total.count(:wrong)))
   if has_brake {
@@ -112,6 +115,30 @@ fn escape_row(program: Program, site: Site, escapes: Escapes, shows_all: Bool) -
   if shown.size < escapes.count { seeds.add(" ...") }
   releases = escapes.brake_releases.with_commas()
   ["  {site.kind.label}", place, escapes.count.with_commas(), releases, seeds]
+}
+
+fn ride_table(log: Log, results: Campaign, has_brake: Bool) -> Text {
+  var heading: List<Text> = ["Ride", "cycles", "trials"]
+  for build in Build.all {
+    heading.push("{build.name} wrong")
+    if has_brake { heading.push("{build.name} brake") }
+  }
+
+  var rows: List<List<Text>> = [heading]
+  for index, ride in log.rides {
+    (plain, coded) = (results.plain.of_ride(index), results.coded.of_ride(index))
+    var row: List<Text> = ["  {ride.name}", ride.cycles.with_commas(), plain.trials.with_commas()]
+    for counts in [plain, coded] {
+      row.push(counts.count(:wrong).with_commas())
+      if has_brake { row.push(counts.brake_releases.with_commas()) }
+    }
+
+    rows.push(row)
+  }
+
+  var alignments = List.filled(heading.size, unicode.Align.right)
+  alignments[0] = :left
+  "{unicode.format_table(rows, alignments)}\n"
 }
 
 // Each trial has one fault, but a longer ride would meet more of them, so the reader needs this

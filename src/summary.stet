@@ -2,6 +2,7 @@
 import ./fault { Kind }
 import ./outcome { Outcome }
 import ./ride { Seed }
+import ./ride_log { turn_of }
 import ./tally { Tally }
 import ./trial { Site, Verdict }
 
@@ -25,10 +26,12 @@ pub type Escapes {
 
 pub type Summary {
   pub readonly seed_limit: Size,
+  pub readonly ride_count: Size,  // in the log, or 0 without one
   pub readonly total: Tally,
   pub readonly by_kind: [Tally; Kind.all.size],
+  by_ride: Map<Size, Tally> = Map(),  // only those that were tried, since a log may have millions
   pub readonly escapes: Map<Site, Escapes>,  // in the order of their lowest seeds
-  pub readonly healthy_steps: Int = 0,       // in all the rides, without their faults
+  pub readonly healthy_steps: Int = 0,  // in all the rides, without their faults
   pub readonly counted: ProofOnly<List<Counted>> = proof_only([]),
 }
   // The totals are those of the trials that were added.
@@ -87,9 +90,18 @@ pub proof fn a_limit_of_every_trial_loses_no_seed(summary: Summary) {
   claim summary.keeps_every_escape()
 }
 
-pub fn Summary.new(seed_limit: Size) -> Summary {
-  Summary { seed_limit, total: Tally(), by_kind: [Tally(); Kind.all.size], escapes: Map() }
+pub fn Summary.new(seed_limit: Size, ride_count: Size) -> Summary {
+  Summary {
+    seed_limit,
+    ride_count,
+    total: Tally(),
+    by_kind: [Tally(); Kind.all.size],
+    escapes: Map(),
+  }
 }
+
+// `ride` is a position in the log.
+pub fn Summary.of_ride(self, ride: Size) -> Tally { @by_ride.get(ride) else Tally() }
 
 // Seeds have to come in order.
 pub inline fn Summary.add(edit self, seed: Seed, verdict: Verdict) {
@@ -101,6 +113,11 @@ pub inline fn Summary.add(edit self, seed: Seed, verdict: Verdict) {
   @healthy_steps += verdict.healthy_steps
   @total.add(verdict.outcome, verdict.released_brake)
   @by_kind[Int(verdict.site.kind)].add(verdict.outcome, verdict.released_brake)
+  if @ride_count > 0 {
+    edit tally = @by_ride.get_or_insert(turn_of(seed, @ride_count), Tally())
+    tally.add(verdict.outcome, verdict.released_brake)
+  }
+
   if verdict.outcome is :wrong {
     edit escapes = @escapes.get_or_insert(verdict.site, Escapes { limit: @seed_limit })
     escapes.add(seed, verdict.released_brake)
@@ -109,7 +126,7 @@ pub inline fn Summary.add(edit self, seed: Seed, verdict: Verdict) {
 
 // Adds the trials of later seeds.
 pub fn Summary.join(edit self, later: Summary) {
-  require later.seed_limit == @seed_limit
+  require later.seed_limit == @seed_limit, later.ride_count == @ride_count
   claim @total.trials == old @total.trials + later.total.trials
   claim @counted == old @counted + later.counted
 
@@ -117,6 +134,7 @@ pub fn Summary.join(edit self, later: Summary) {
   @healthy_steps += later.healthy_steps
   @total.join(later.total)
   for index, counts in later.by_kind { @by_kind[index].join(counts) }
+  for ride, counts in later.by_ride { @by_ride.get_or_insert(ride, Tally()).join(counts) }
   join_escapes(edit @escapes, later.escapes, @seed_limit)
 }
 
