@@ -84,7 +84,7 @@ pub fn Batch.run(edit self, bench: Bench, plan: Plan, first_seed: Seed, count: S
   for build in Build.all {
     planned = if build is :plain { plan.plain } else { plan.coded }
     edit convoy = if build is :plain { @plain } else { @coded }
-    course = Course { bench, build, checkpoints: planned.checkpoints, rides: @rides }
+    course = Course { bench, build, checkpoints: planned.checkpoints, rides: :drawn(@rides) }
     convoy.pursuits.start(course, @streams)
     convoy.run(course, planned.code, lanes.all >> (lanes.count - count))
   }

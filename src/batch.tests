@@ -130,7 +130,13 @@ fn pursue_copies(bench: Bench, seed: Seed, count: Size) -> pursuits.Pursuits {
   plan = Plan.of(bench) else panic("the controller passes its audit")
   var batch = Batch(bench, plan)
   expect batch.run(bench, plan, seed, 1)
-  course = Course { bench, build: :plain, checkpoints: plan.plain.checkpoints, rides: batch.rides }
+  course = Course {
+    bench,
+    build: :plain,
+    checkpoints: plan.plain.checkpoints,
+    rides: :drawn(batch.rides),
+  }
+
   batch.plain.pursuits.start(course, batch.streams)
   batch.plain.run(course, plan.plain.code, lanes.all >> (lanes.count - count))
   batch.plain.pursuits

@@ -93,9 +93,11 @@ inline fn Convoy.start_cycle(edit self, course: Course, code: Code, starting: Ma
     signature = if wiring is :coded(signatures, _, _) { signatures[index] } else { 0 }
     edit row = @machine.rows[code.readings + index]
     each_lane(starting, lane => {
-      row[lane] = course.checkpoints.scale
-          * course.rides.values(cycles[lane] + 1, sensor.variable)[lane]
-        + signature
+      row[lane] = course.checkpoints.scale * course.rides.value(
+        cycles[lane] + 1,
+        sensor.variable,
+        lane,
+      ) + signature
     })
   }
 

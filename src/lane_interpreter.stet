@@ -4,19 +4,24 @@ import ./lane_code { Code, Exit, Operation }
 import ./lane_readings
 import ./lanes { Row }
 import ./ride { Seed }
-import ./syntax { Controller }
+import ./syntax { Controller, Cycles }
 import ./trial { Build }
 
 // Frame n is the state after n cycles. It has a row for each variable, and then one for the steps
 // that each build has taken. So a cycle's readings and outputs are in the frame after it.
-pub type Rides { pub readonly frames: List<Row>, pub readonly stride: Size, rows: List<Row> }
+pub type Rides {
+  pub readonly cycles: Cycles,
+  pub readonly frames: List<Row>,
+  pub readonly stride: Size,
+  rows: List<Row>,
+}
 
 pub fn Rides.new(controller: Controller, code: Code) -> Rides {
   rows = code.initial.map(value => [i32(value); lanes.count])
   stride = stride_for(controller)
   var frames = List.filled((controller.cycles + 1) * stride, [i32(0); lanes.count])
   frames[..controller.variables.size].copy_from(rows[..controller.variables.size])
-  Rides { frames, stride, rows }
+  Rides { cycles: controller.cycles, frames, stride, rows }
 }
 
 pub fn stride_for(controller: Controller) -> Size { controller.variables.size + Build.all.size }

@@ -2,23 +2,18 @@
 import random { Rng }
 import ./checkpoint { Checkpoints, Holder }
 import ./fault { Fault, Kind }
-import ./lane_interpreter { Rides }
+import ./healthy { Healthy }
 import ./lanes { Lane, Mask, Row, each_lane, has, only, select }
 import ./machine_code { CellId, Program }
 import ./outcome { Outcome }
 import ./trial { Bench, Build, Place, Site, Verdict, watchdog_factor }
 
 // One build, and the healthy rides that its faulty ones are judged against.
-pub data Course {
-  bench: read Bench,
-  build: Build,
-  checkpoints: read Checkpoints,
-  rides: read Rides,
-}
+pub data Course { bench: read Bench, build: Build, checkpoints: read Checkpoints, rides: Healthy }
 
 // What the healthy ride sent to the car as its nth cycle ended.
 spec fn Course.expected(self, index: Size, n: Int, lane: Lane) -> Int {
-  @rides.values(n, @bench.controller.outputs[index])[lane]
+  @rides.value(n, @bench.controller.outputs[index], lane)
 }
 
 spec fn Course.releases_brake(self, n: Int, lane: Lane, output: fn(Size, Lane) -> Int) -> Bool {
@@ -44,7 +39,7 @@ spec fn Course.is_healthy(
   lane: Lane,
   word_in: fn(CellId, Lane) -> Int,
 ) -> Bool {
-  value = @rides.values(n, holder.variable)[lane]
+  value = @rides.value(n, holder.variable, lane)
   word_in(holder.cell, lane) == @checkpoints.scale * value + holder.offset
 }
 
@@ -85,7 +80,7 @@ pub fn Pursuits.start(edit self, course: Course, streams: [(Kind, Rng)]) {
   require streams.size == lanes.count
   claim @ended == 0 and @stopped == 0 and @hung == 0 and @wrong == 0 and @released_brake == 0
 
-  @healthy_steps = course.rides.steps(course.bench.controller.cycles, course.build)
+  @healthy_steps = course.rides.all_steps(course.build)
   for lane, (kind, stream) in streams {
     var rng = copy stream
     @strike_steps[lane] = i32(rng.below(@healthy_steps[lane]))
@@ -159,19 +154,19 @@ pub inline fn Pursuits.end_cycle(
           and steps(lane) + @steps_left(course, lane) > watchdog_factor * @healthy_steps[lane]))
   }
 
-  (controller, rides) = (course.bench.controller, course.rides)
+  rides = course.rides
   lanes.count_up(edit @cycles, arrived)
   @judge_outputs(course, arrived, output)
 
   at_worst = if course.bench.brake is none { @wrong } else { @released_brake }
-  open = select(arrived & ~at_worst, lane => @cycles[lane] < controller.cycles)
+  open = select(arrived & ~at_worst, lane => @cycles[lane] < rides.cycles(lane))
   rejoined = @rejoined(course, open, word_in)
 
   // The rest of a ride that has rejoined the healthy one takes the same steps, but may be too late.
   @hung |= select(rejoined, lane => {
     latest_end = steps(lane) + @healthy_steps[lane]
     limit = @step_limit(lane)
-    latest_end > limit and latest_end - rides.steps(@cycles[lane], course.build)[lane] > limit
+    latest_end > limit and latest_end - rides.steps(@cycles[lane], course.build, lane) > limit
   })
 
   going_on = open & ~rejoined
@@ -182,11 +177,11 @@ pub inline fn Pursuits.end_cycle(
 // Whether more cycles could change a lane's verdict.
 spec fn Pursuits.is_open(self, course: Course, lane: Lane) -> Bool {
   is_at_worst = has(@wrong, lane) and (course.bench.brake is none or has(@released_brake, lane))
-  not is_at_worst and @cycles[lane] < course.bench.controller.cycles
+  not is_at_worst and @cycles[lane] < course.rides.cycles(lane)
 }
 
 spec fn Pursuits.steps_left(self, course: Course, lane: Lane) -> Int {
-  @healthy_steps[lane] - max(course.rides.steps(@cycles[lane], course.build)[lane], 0)
+  @healthy_steps[lane] - max(course.rides.steps(@cycles[lane], course.build, lane), 0)
 }
 
 inline fn Pursuits.judge_outputs(
@@ -228,7 +223,7 @@ inline fn Pursuits.judge_outputs(
     }
 
     differing =
-      select(arrived, lane => output(index, lane) != rides.values(@cycles[lane], variable)[lane])
+      select(arrived, lane => output(index, lane) != rides.value(@cycles[lane], variable, lane))
     @wrong |= differing
     if course.bench.brake == index {
       @released_brake |= select(differing, lane => output(index, lane) == 0)
@@ -263,7 +258,7 @@ inline fn Pursuits.rejoined(
     }
 
     same = select(same, lane => {
-      value = course.rides.values(@cycles[lane], holder.variable)[lane]
+      value = course.rides.value(@cycles[lane], holder.variable, lane)
       word_in(holder.cell, lane) == checkpoints.scale * value + holder.offset
     })
   }

@@ -88,7 +88,7 @@ fn Solo.restore(edit self, course: Course, lane: Lane, cycle: Int) {
   if program.layout.flow is some(cell) { @cpu.cells[cell] = program.cells[cell] }
   for cell in checkpoints.scratch { @cpu.cells[cell] = checkpoint.unknown }
   for holder in checkpoints.holders {
-    value = course.rides.values(cycle, holder.variable)[lane]
+    value = course.rides.value(cycle, holder.variable, lane)
     @cpu.cells[holder.cell] = checkpoints.scale * value + holder.offset
   }
 
@@ -98,7 +98,7 @@ fn Solo.restore(edit self, course: Course, lane: Lane, cycle: Int) {
 
 pub fn Solo.start_cycle(edit self, course: Course, lane: Lane, cycle: Int) {
   for index, sensor in course.bench.controller.sensors {
-    @readings[index] = course.rides.values(cycle + 1, sensor.variable)[lane]
+    @readings[index] = course.rides.value(cycle + 1, sensor.variable, lane)
   }
 
   @cpu.cycle = 0
