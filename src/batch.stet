@@ -1,14 +1,15 @@
 // Runs the trials of a row of seeds together. They get the verdicts that `Bench.verdict` gives.
 //
-// The healthy rides are interpreted side by side. A build then only runs from the cycle of its
-// fault until it stops or rejoins the healthy ride, since the audit vouches for all the other
-// cycles.
+// The healthy rides are interpreted side by side, or traced beforehand if they come from a log. A
+// build then only runs from the cycle of its fault until it stops or rejoins the healthy ride,
+// since the audit vouches for all the other cycles.
 import random { Rng }
 import ./audit { Findings }
 import ./checkpoint { Checkpoints }
 import ./convoy { Convoy }
 import ./fault { Kind }
 import ./flowchart
+import ./healthy { Healthy }
 import ./lane_code { Code }
 import ./lane_interpreter { Rides }
 import ./lane_machine_code
@@ -17,34 +18,43 @@ import ./machine_code { Program }
 import ./pursuits { Course }
 import ./ride { Seed }
 import ./syntax { Controller }
+import ./trace { Trace, Traces }
 import ./trial { Bench, Build, Verdict }
 
 // What all of a controller's batches have in common.
-pub type Plan { code: Code, plain: BuildPlan, coded: BuildPlan }
+pub type Plan { source: Source, plain: BuildPlan, coded: BuildPlan }
+
+// Where the healthy rides come from.
+type Source = drawn(Code) | recorded(Traces)
 
 type BuildPlan { checkpoints: Checkpoints, code: lane_machine_code.Code }
 
 // Each core records this many rows at most, which is 16 MiB.
 const max_recorded_rows = 1 << 16
 
-// Returns none if the controller's trials have to be run one by one.
-pub fn Plan.of(bench: Bench) -> Plan? {
+// Returns none if the controller's trials have to be run one by one. With a log, the plan is only
+// for these seeds, and it may fail with the BadRide of the lowest.
+pub fn Plan.of(bench: Bench, first_seed: Seed = 0, trials: Size = 1 << 56) -> Plan? {
   // There's no other way to get a Plan, and no batch runs without one.
-  claim if result is not none { passes_audit(bench, :plain) and passes_audit(bench, :coded) }
-
-  if bench.log is not none { return none }  // The lanes only draw their readings.
-  controller = bench.controller
-  if (controller.cycles + 1) * lane_interpreter.stride_for(controller) > max_recorded_rows {
-    return none
+  claim if succeeds and result is not none {
+    passes_audit(bench, :plain) and passes_audit(bench, :coded)
   }
+
+  controller = bench.controller
+  rows = (controller.cycles + 1) * lane_interpreter.stride_for(controller)
+  if bench.log is none and rows > max_recorded_rows { return none }
 
   nodes = flowchart.draw(controller.body)
   plain = try audit.check(controller, nodes, bench.plain)
   coded = try audit.check(controller, nodes, bench.coded)
   Plan {
-    code: lane_code.compile(controller, nodes, plain, coded),
     plain: try BuildPlan.of(controller, bench.plain, plain),
     coded: try BuildPlan.of(controller, bench.coded, coded),
+    source: if bench.log is none {
+      :drawn(lane_code.compile(controller, nodes, plain, coded))
+    } else {
+      :recorded(try Traces.of(bench, first_seed, trials))
+    },
   }
 }
 
@@ -61,11 +71,16 @@ fn BuildPlan.of(controller: Controller, program: Program, findings: Findings) ->
 }
 
 // This is used again for one row of seeds after another.
-pub type Batch { rides: Rides, plain: Convoy, coded: Convoy, streams: List<(Kind, Rng)> = [] }
+pub type Batch {
+  rides: Rides?,  // if they're drawn
+  plain: Convoy,
+  coded: Convoy,
+  streams: List<(Kind, Rng)> = [],
+}
 
 pub fn Batch.new(bench: Bench, plan: Plan) -> Batch {
   Batch {
-    rides: Rides(bench.controller, plan.code),
+    rides: if plan.source is :drawn(code) { Rides(bench.controller, code) } else { none },
     plain: Convoy(plan.plain.checkpoints, plan.plain.code),
     coded: Convoy(plan.coded.checkpoints, plan.coded.code),
   }
@@ -78,13 +93,25 @@ pub fn Batch.run(edit self, bench: Bench, plan: Plan, first_seed: Seed, count: S
   // Spare lanes repeat the last seed's healthy ride, and have no faulty one.
   var seeds: [Seed; lanes.count] = [first_seed; lanes.count]
   for lane in 0..lanes.count { seeds[lane] = first_seed + min(lane, count - 1) }
-  if not @rides.run(bench.controller, plan.code, seeds) { return false }
+  var traces = List<read Trace>()
+  rides: Healthy = match plan.source {
+    :drawn(code) => {
+      edit drawn = @rides else panic("a batch is made for its plan")
+      if not drawn.run(bench.controller, code, seeds) { return false }
+      :drawn(drawn)
+    }
+    :recorded(traced) => {
+      for seed in seeds { traces.push(traced.of_seed(seed)) }
+      :recorded(traces)
+    }
+  }
+
   @streams.clear()
   for seed in seeds { @streams.push(trial.fault_stream(seed)) }
   for build in Build.all {
     planned = if build is :plain { plan.plain } else { plan.coded }
     edit convoy = if build is :plain { @plain } else { @coded }
-    course = Course { bench, build, checkpoints: planned.checkpoints, rides: :drawn(@rides) }
+    course = Course { bench, build, checkpoints: planned.checkpoints, rides }
     convoy.pursuits.start(course, @streams)
     convoy.run(course, planned.code, lanes.all >> (lanes.count - count))
   }

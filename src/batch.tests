@@ -3,6 +3,7 @@ import ./outcome { Outcome }
 import ./parser
 import ./processor { Processor }
 import ./samples
+import ./syntax { Cycles }
 
 // Expects the verdicts of running each seed alone, and returns them.
 fn expect_same_verdicts(
@@ -60,6 +61,50 @@ test "random controllers' verdicts are those of their seeds run alone" {
     var batch = Batch(bench, plan)
     expect not batch.run(bench, plan, 0, lanes.count)
   }
+}
+
+// Some of these rides are shorter than the controller's `cycles`, and some are longer.
+fn on_a_log(source: Str, lengths: [Cycles] = [1, 70, 2, 33, 5]) -> Bench {
+  controller = parser.parse(source)
+  Bench(controller, samples.drawn_log(controller, lengths))
+}
+
+fn expect_same_on(bench: Bench, first_seed: Seed, batches: Size) -> List<Verdict> {
+  plan = Plan.of(bench, first_seed) else panic("the controller passes its audit")
+  expect_same_under(bench, plan, first_seed, batches)
+}
+
+test "on a log, the samples' verdicts are those of their seeds run alone" (seed: u32) {
+  _ = expect_same_on(on_a_log(each(samples.overspeed, samples.station, samples.boarding)), seed, 1)
+}
+
+test "on a log, so are random controllers'" {
+  bench = on_a_log(samples.random_source(each(0..150)), [1, 9, 2])
+  plan = Plan.of(bench) catch bad {
+    expect bench.scenario(bad.seed) fails trial.BadRide { .. }
+    return
+  }
+
+  if plan is some(planned) { _ = expect_same_under(bench, planned, 0, 1) }
+}
+
+test "on a log, each ride has its own limit for hanging" {
+  declarations = "cycles 2 var n = 0 var m = {each(20, 38, 90)} output x = 0"
+  bench = on_a_log("{declarations} n = 1 while n > 0 \{ n = n - 1 }", [1, 2, 3, 8])
+  expect expect_same_on(bench, 0, 20).any(verdict => verdict.outcome is :hung)
+}
+
+test "a log's rides get a plan, however long they are and whatever `cycles` says" {
+  (cycles, length) = each((1_000_000, 3), (1, 30_000))
+  bench = on_a_log("cycles {cycles} output x = 0 x = 1 - x", [length, 2])
+  plan = Plan.of(bench) else panic("the controller passes its audit")
+  _ = expect_same_under(bench, plan, 0, 1, 8)
+}
+
+test "unless there's no room for the traces of those that are taken" {
+  variables = List.filled_by(2000, index => "var v{index} = 0").join(" ")
+  bench = on_a_log("cycles 1 {variables} output x = 0", [2, 70_000])
+  expect Plan.of(bench, 1, 1) is not none and Plan.of(bench, 1, 2) is none
 }
 
 // A build can be right without a fault, and still break something that the lanes take for granted.
@@ -134,7 +179,7 @@ fn pursue_copies(bench: Bench, seed: Seed, count: Size) -> pursuits.Pursuits {
     bench,
     build: :plain,
     checkpoints: plan.plain.checkpoints,
-    rides: :drawn(batch.rides),
+    rides: :drawn(batch.rides else panic("there's no log")),
   }
 
   batch.plain.pursuits.start(course, batch.streams)

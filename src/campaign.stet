@@ -40,7 +40,7 @@ pub fn run(bench: Bench, first_seed: Seed, trials: Size, seed_limit: Size) -> Ca
 
   claim if succeeds and seed_limit >= trials { result.keeps_every_escape() }
 
-  plan = if is_worth_planning(bench, trials) { Plan.of(bench) } else { none }
+  plan = if is_worth_planning(bench, trials) { Plan.of(bench, first_seed, trials) } else { none }
   var whole = Campaign(seed_limit, bench.ride_count()), done = 0
   while done < trials {
     invariant done <= trials
@@ -107,7 +107,13 @@ fn try_part(bench: Bench, plan: Plan?, first_seed: Seed, trials: Size, seed_limi
 const audit_cost = 2000
 
 fn is_worth_planning(bench: Bench, trials: Size) -> Bool {
-  trials >= 8 and trials >= audit_cost / bench.controller.cycles
+  cycles = if bench.log is some(log) {
+    log.rides.sum(each => each.cycles) / log.rides.size
+  } else {
+    bench.controller.cycles
+  }
+
+  trials >= 8 and trials >= audit_cost / cycles
 }
 
 fn Campaign.new(seed_limit: Size, ride_count: Size) -> Campaign {

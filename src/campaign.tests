@@ -6,6 +6,7 @@ import ./flowchart
 import ./fault { Kind }
 import ./outcome { Outcome }
 import ./parser
+import ./ride_log
 import ./samples
 import ./syntax { Cycles }
 
@@ -90,6 +91,19 @@ test "a campaign stops at the first ride on which the controller itself fails" {
   }
 
   panic("the campaign should have failed")
+}
+
+test "on a log, that's the lowest seed that takes such a ride, in either way" {
+  // The audit can't follow the second of these.
+  body = each("x = 1 / s", "x = 1 / s n = 5 * n * 1073741824")
+  controller = parser.parse("cycles 1 sensor s in 0..9 var n = 0 output x = 0 {body}")
+  rows = List.filled_by(3000, index => "{index + 1},{Int(index + 1 != 40 and index + 1 != 2500)}")
+  bench = Bench(controller, ride_log.parse(controller, "ride,s\n{rows.join("\n")}"))
+  expect is_worth_planning(bench, 2459)
+  expect run(bench, 41, 2459, 3).plain.total.trials == 2459
+  expect run(bench, 41, 2460, 3) fails BadRide { seed: 2500, .. }
+  expect run(bench, 41, 9000, 3) fails BadRide { seed: 2500, .. }
+  expect run(bench, 2501, 9000, 3) fails BadRide { seed: 3040, .. }
 }
 
 fn takes_the_fast_way(bench: Bench, trials: Size) -> Bool {
@@ -183,6 +197,12 @@ test "a campaign refuses a miscompiled build, whether or not it's large enough t
   expect is_worth_planning(sound, trials) == is_planned and Plan.of(sound) is not none
   expect not is_refused(sound, 0, trials)
   expect is_refused(miscompiled(each(Build.all), each(Slip.all)), 0, trials)
+}
+
+test "so does a campaign on a log" {
+  var bench = miscompiled(each(Build.all), each(Slip.all))
+  bench.log = ride_log.parse(bench.controller, "s\n{"0\n601\n999\n".repeat(10)}")
+  expect is_refused(bench, 0, each(7, 200))
 }
 
 test "a build that fails its audit is counted only on the rides that it gets right" {

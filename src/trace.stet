@@ -1,0 +1,100 @@
+// Runs each of a log's rides once without faults, so that all the seeds that take it can share
+// that.
+import parallel
+import ./encoding { Value }
+import ./interpreter
+import ./processor { Processor }
+import ./ride { Seed }
+import ./syntax { Controller, Cycles }
+import ./trial { BadRide, Bench, Build }
+
+// A campaign keeps this many values at most, which is 1 GiB.
+const max_traced_values = 1 << 27
+
+// The lanes count steps in 32 bits.
+const max_steps = 1 << 30
+
+// Frame n is the state after n cycles.
+pub type Trace {
+  pub readonly cycles: Cycles,
+  width: Size,
+  values: List<Value>,  // each frame's variables
+  builds: List<BuildTrace>,
+}
+
+type BuildTrace {
+  steps: List<i32> = [0],  // for each frame
+}
+
+pub inline fn Trace.value(self, frame: Int, variable: Size) -> i32 {
+  i32(@values[frame * @width + variable])
+}
+
+pub inline fn Trace.steps(self, frame: Int, build: Build) -> i32 {
+  @builds[Int(build)].steps[frame]
+}
+
+// Returns the cycle in which a build takes the given step.
+pub fn Trace.cycle_at(self, build: Build, step: Int) -> Int {
+  @builds[Int(build)].steps.partition_point(taken => taken <= step) - 1
+}
+
+// The rides that a row of seeds takes, in the order that it first takes them.
+pub type Traces { first_seed: Seed, in_turn: List<Trace> }
+
+// Returns none if the rides are too large for the lanes, and otherwise fails with the BadRide of
+// the lowest seed, if there is one. Both builds have to have passed the audit.
+pub fn Traces.of(bench: Bench, first_seed: Seed, trials: Size) -> Traces? {
+  log = bench.log else panic("only a log's rides are traced")
+  count = min(trials, log.rides.size)
+  var frames = 0
+  for index in 0..count { frames += log.ride_of(first_seed + index).cycles + 1 }
+  if frames > max_traced_values / (bench.controller.variables.size + Build.all.size) { return none }
+
+  // The interpreter only reports outputs, so this makes an output of every variable.
+  outputs = List<Size>.filled_by(bench.controller.variables.size, variable => variable)
+  watched = Controller { ..bench.controller, outputs }
+  traces = parallel.filled_by(count, index => Trace.of(bench, watched, first_seed + index))
+  var in_turn = List<Trace>()
+  for each in take traces { in_turn.push(try each) }
+  Traces { first_seed, in_turn }
+}
+
+pub fn Traces.of_seed(self, seed: Seed) -> read Trace {
+  @in_turn[(seed - @first_seed) % @in_turn.size]
+}
+
+fn Trace.of(bench: Bench, watched: Controller, seed: Seed) -> Trace? {
+  (cycles, readings) = bench.ride_of(seed)
+  reference = interpreter.run(watched, cycles, readings)
+  if reference.mistake is some(mistake) { fail BadRide { seed, mistake } }
+
+  values = watched.variables.map(variable => variable.initial) + reference.outputs
+  var traced = Trace { cycles, width: watched.variables.size, values, builds: [] }
+  for build in Build.all {
+    counted = try traced.run_build(bench, build, readings)
+    traced.builds.push(counted)
+  }
+
+  traced
+}
+
+// Returns none if the ride takes too many steps.
+fn Trace.run_build(self, bench: Bench, build: Build, readings: [Value]) -> BuildTrace? {
+  program = bench.program(build)
+  var cpu = Processor(program, 1), found = BuildTrace {}
+  for cycle in 0..@cycles {
+    cpu.cycle = 0
+    cpu.released.clear()
+    ending = try cpu.run(program, readings[cycle * program.sensor_count..], max_steps)
+    var is_right = ending is :finished
+    for index, variable in bench.controller.outputs {
+      is_right = is_right and cpu.released[index] == @value(cycle + 1, variable)
+    }
+
+    if not is_right { panic("a build disagrees with its audit") }
+    found.steps.push(i32(cpu.steps))
+  }
+
+  found
+}
