@@ -45,17 +45,18 @@ pub fn Plan.of(bench: Bench, first_seed: Seed = 0, trials: Size = 1 << 56) -> Pl
   if bench.log is none and rows > max_recorded_rows { return none }
 
   nodes = flowchart.draw(controller.body)
-  plain = try audit.check(controller, nodes, bench.plain)
-  coded = try audit.check(controller, nodes, bench.coded)
-  Plan {
-    plain: try BuildPlan.of(controller, bench.plain, plain),
-    coded: try BuildPlan.of(controller, bench.coded, coded),
-    source: if bench.log is none {
-      :drawn(lane_code.compile(controller, nodes, plain, coded))
-    } else {
-      :recorded(try Traces.of(bench, first_seed, trials))
-    },
+  plain_findings = try audit.check(controller, nodes, bench.plain)
+  coded_findings = try audit.check(controller, nodes, bench.coded)
+  plain = try BuildPlan.of(controller, bench.plain, plain_findings)
+  coded = try BuildPlan.of(controller, bench.coded, coded_findings)
+  source: Source = if bench.log is none {
+    :drawn(lane_code.compile(controller, nodes, plain_findings, coded_findings))
+  } else {
+    scratch = [plain.checkpoints.scratch, coded.checkpoints.scratch]
+    :recorded(try Traces.of(bench, scratch, first_seed, trials))
   }
+
+  Plan { source, plain, coded }
 }
 
 fn passes_audit(bench: Bench, build: Build) -> Bool {

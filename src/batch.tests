@@ -88,6 +88,12 @@ test "on a log, so are random controllers'" {
   if plan is some(planned) { _ = expect_same_under(bench, planned, 0, 1) }
 }
 
+test "on a log, a fault can expose scratch from either side of a snapshot" {
+  rare = "if s == 0 \{ n = n + 1 x = (n + 1) * (n + 2) - 1 }"
+  source = "cycles 1 sensor s in 0..{each(3, 40)} var n = 0 output brake = 1 output x = 1 {rare}"
+  _ = expect_same_on(on_a_log(source, [31, 32, 33, 64, 65, 150]), 0, 20)
+}
+
 test "on a log, each ride has its own limit for hanging" {
   declarations = "cycles 2 var n = 0 var m = {each(20, 38, 90)} output x = 0"
   bench = on_a_log("{declarations} n = 1 while n > 0 \{ n = n - 1 }", [1, 2, 3, 8])

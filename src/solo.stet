@@ -18,10 +18,16 @@ pub fn Solo.new(checkpoints: Checkpoints) -> Solo {
 }
 
 // Returns what a scratch register holds at the start of a healthy cycle, by running the cycles
-// before it, from the last to the first, until one of them writes to it.
+// before it, from the last to the first, until one of them writes to it or its word is known.
 pub fn Solo.leftover(edit self, course: Course, lane: Lane, cycle: Int, cell: CellId) -> Int {
   program = course.checkpoints.program
-  for earlier in reverse 0..cycle {
+  (known_at, known_word) = match course.rides {
+    :drawn(_) => (0, program.cells[cell])
+    :recorded(traces) =>
+      traces[lane].snapshot(cycle, course.build, course.checkpoints.scratch, cell)
+  }
+
+  for earlier in reverse known_at..cycle {
     @restore(course, lane, earlier)
     if @cpu.run(program, @readings, Int.max_value()) != :finished {
       panic("a build disagrees with its audit")
@@ -30,7 +36,7 @@ pub fn Solo.leftover(edit self, course: Course, lane: Lane, cycle: Int, cell: Ce
     if @cpu.cells[cell] != checkpoint.unknown { return @cpu.cells[cell] }
   }
 
-  program.cells[cell]
+  known_word
 }
 
 // Runs the rest of a trial, from a healthy state in its fault's cycle.

@@ -3,6 +3,7 @@
 import parallel
 import ./encoding { Value }
 import ./interpreter
+import ./machine_code { CellId }
 import ./processor { Processor }
 import ./ride { Seed }
 import ./syntax { Controller, Cycles }
@@ -14,6 +15,10 @@ const max_traced_values = 1 << 27
 // The lanes count steps in 32 bits.
 const max_steps = 1 << 30
 
+// A real ride may not take a branch for thousands of cycles, and so leave a scratch register alone.
+// A snapshot of them every so many cycles ends the search for what one holds.
+const snapshot_interval = 32
+
 // Frame n is the state after n cycles.
 pub type Trace {
   pub readonly cycles: Cycles,
@@ -23,7 +28,8 @@ pub type Trace {
 }
 
 type BuildTrace {
-  steps: List<i32> = [0],  // for each frame
+  steps: List<i32> = [0],     // for each frame
+  snapshots: List<Int> = [],  // the words in each snapshot's scratch registers
 }
 
 pub inline fn Trace.value(self, frame: Int, variable: Size) -> i32 {
@@ -39,12 +45,26 @@ pub fn Trace.cycle_at(self, build: Build, step: Int) -> Int {
   @builds[Int(build)].steps.partition_point(taken => taken <= step) - 1
 }
 
+// Returns the last frame, up to this one, that has a snapshot, and a scratch register's word there.
+pub fn Trace.snapshot(
+  self,
+  frame: Int,
+  build: Build,
+  scratch: [CellId],
+  cell: CellId,
+) -> (Int, Int) {
+  number = frame / snapshot_interval
+  index = scratch.find(cell) else panic("only a scratch register is unknown")
+  (number * snapshot_interval, @builds[Int(build)].snapshots[number * scratch.size + index])
+}
+
 // The rides that a row of seeds takes, in the order that it first takes them.
 pub type Traces { first_seed: Seed, in_turn: List<Trace> }
 
 // Returns none if the rides are too large for the lanes, and otherwise fails with the BadRide of
-// the lowest seed, if there is one. Both builds have to have passed the audit.
-pub fn Traces.of(bench: Bench, first_seed: Seed, trials: Size) -> Traces? {
+// the lowest seed, if there is one. Both builds have to have passed the audit. `scratch` has the
+// scratch registers of each.
+pub fn Traces.of(bench: Bench, scratch: [List<CellId>], first_seed: Seed, trials: Size) -> Traces? {
   log = bench.log else panic("only a log's rides are traced")
   count = min(trials, log.rides.size)
   var frames = 0
@@ -54,7 +74,7 @@ pub fn Traces.of(bench: Bench, first_seed: Seed, trials: Size) -> Traces? {
   // The interpreter only reports outputs, so this makes an output of every variable.
   outputs = List<Size>.filled_by(bench.controller.variables.size, variable => variable)
   watched = Controller { ..bench.controller, outputs }
-  traces = parallel.filled_by(count, index => Trace.of(bench, watched, first_seed + index))
+  traces = parallel.filled_by(count, index => Trace.of(bench, scratch, watched, first_seed + index))
   var in_turn = List<Trace>()
   for each in take traces { in_turn.push(try each) }
   Traces { first_seed, in_turn }
@@ -64,7 +84,7 @@ pub fn Traces.of_seed(self, seed: Seed) -> read Trace {
   @in_turn[(seed - @first_seed) % @in_turn.size]
 }
 
-fn Trace.of(bench: Bench, watched: Controller, seed: Seed) -> Trace? {
+fn Trace.of(bench: Bench, scratch: [List<CellId>], watched: Controller, seed: Seed) -> Trace? {
   (cycles, readings) = bench.ride_of(seed)
   reference = interpreter.run(watched, cycles, readings)
   if reference.mistake is some(mistake) { fail BadRide { seed, mistake } }
@@ -72,7 +92,7 @@ fn Trace.of(bench: Bench, watched: Controller, seed: Seed) -> Trace? {
   values = watched.variables.map(variable => variable.initial) + reference.outputs
   var traced = Trace { cycles, width: watched.variables.size, values, builds: [] }
   for build in Build.all {
-    counted = try traced.run_build(bench, build, readings)
+    counted = try traced.run_build(bench, build, scratch[Int(build)], readings)
     traced.builds.push(counted)
   }
 
@@ -80,10 +100,20 @@ fn Trace.of(bench: Bench, watched: Controller, seed: Seed) -> Trace? {
 }
 
 // Returns none if the ride takes too many steps.
-fn Trace.run_build(self, bench: Bench, build: Build, readings: [Value]) -> BuildTrace? {
+fn Trace.run_build(
+  self,
+  bench: Bench,
+  build: Build,
+  scratch: [CellId],
+  readings: [Value],
+) -> BuildTrace? {
   program = bench.program(build)
   var cpu = Processor(program, 1), found = BuildTrace {}
   for cycle in 0..@cycles {
+    if cycle % snapshot_interval == 0 {
+      for cell in scratch { found.snapshots.push(cpu.cells[cell]) }
+    }
+
     cpu.cycle = 0
     cpu.released.clear()
     ending = try cpu.run(program, readings[cycle * program.sensor_count..], max_steps)
