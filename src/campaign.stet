@@ -23,6 +23,10 @@ pub spec fn Campaign.has_seeds(self, first_seed: Int, trials: Int) -> Bool {
   @plain.has_seeds(first_seed, trials) and @coded.has_seeds(first_seed, trials)
 }
 
+pub spec fn Campaign.has_rides(self, ride_count: Int) -> Bool {
+  @plain.ride_count == ride_count and @coded.ride_count == ride_count
+}
+
 spec fn Campaign.is_up_to(self, next_seed: Int) -> Bool {
   @has_seeds(next_seed - @plain.total.trials, @plain.total.trials)
 }
@@ -38,6 +42,7 @@ pub fn run(bench: Bench, first_seed: Seed, trials: Size, seed_limit: Size) -> Ca
     result.counts(trials, seed_limit) and result.has_seeds(first_seed, trials)
   }
 
+  claim if succeeds { result.has_rides(bench.ride_count()) }
   claim if succeeds and seed_limit >= trials { result.keeps_every_escape() }
 
   plan = if is_worth_planning(bench, trials) { Plan.of(bench, first_seed, trials) } else { none }

@@ -123,8 +123,9 @@ fn compile(file: cli.File, is_plain: Bool) {
 }
 
 fn inject(file: cli.File, options: InjectOptions) {
-  claim before report.text(_, results, shows_all) {
+  claim before report.text(reported, results, shows_all) {
     results.has_seeds(options.seed, options.trials)
+      and results.has_rides(reported.ride_count())
       and if options.all { shows_all and results.keeps_every_escape() }
   }
 

@@ -14,8 +14,14 @@ pub type Log { pub readonly rides: List<Ride> }
 // Seeds take the rides in turn, from seed 1, and so seed 0 takes the last.
 pub inline fn turn_of(seed: Seed, ride_count: Size) -> Size {
   require ride_count > 0
+  claim result < ride_count and is_turn_of(seed, result, ride_count)
 
   (seed - 1).floor_mod(ride_count)
+}
+
+// Rides count from 0 here.
+pub spec fn is_turn_of(seed: Int, ride: Int, ride_count: Int) -> Bool {
+  ride_count > 0 and ride == if seed == 0 { ride_count - 1 } else { (seed - 1) % ride_count }
 }
 
 pub fn Log.ride_of(self, seed: Seed) -> read Ride { @rides[turn_of(seed, @rides.size)] }
@@ -134,6 +140,12 @@ fn Reader.start_cycle(edit self, name: [u8]) {
 
 // `previous` is none on a ride's first row. A failure's message goes after the sensor's name.
 fn read_field(sensor: Sensor, field: [u8], previous: Value?) -> Value {
+  // The audit only vouches for readings in their sensors' ranges.
+  claim if succeeds and not field.is_empty() { sensor.low <= result <= sensor.high }
+  claim if field.is_empty() {
+    if succeeds { previous == result } else { previous is none }
+  }
+
   if field.is_empty() {
     return previous else fail BadRow { message: "has an empty field on its ride's first row" }
   }

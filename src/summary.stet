@@ -2,7 +2,7 @@
 import ./fault { Kind }
 import ./outcome { Outcome }
 import ./ride { Seed }
-import ./ride_log { turn_of }
+import ./ride_log { is_turn_of, turn_of }
 import ./tally { Tally }
 import ./trial { Site, Verdict }
 
@@ -49,6 +49,44 @@ pub type Summary {
 
   // And that's the site that it struck.
   claim every list: SeedList { all_seeds(@escapes, list) == escaped(@counted, list) }
+
+  // Each ride's counts are those of the seeds that took it.
+  claim every ride: Size, measure: Measure {
+    measure.of_ride(@by_ride, ride) == @counted.count(
+      each => is_turn_of(each.seed, ride, @ride_count) and measure.counts(each.verdict)
+    )
+  }
+
+  // With a log, the rides add up to the totals.
+  claim every measure: Measure {
+    if @ride_count > 0 { measure.of_all(@by_ride.values()) == measure.of(@total) }
+  }
+  claim every ride, _ in @by_ride { ride < @ride_count }
+
+// What the table of rides shows of a Tally.
+type Measure = trials | wrong | brake_releases
+
+spec fn Measure.counts(self, verdict: Verdict) -> Bool {
+  match self {
+    :trials => true
+    :wrong => verdict.outcome is :wrong
+    :brake_releases => verdict.released_brake
+  }
+}
+
+spec fn Measure.of(self, tally: Tally) -> Int {
+  match self {
+    :trials => tally.trials
+    :wrong => tally.count(:wrong)
+    :brake_releases => tally.brake_releases
+  }
+}
+
+spec fn Measure.of_ride(self, rides: Map<Size, Tally>, ride: Size) -> Int {
+  if rides.get(ride) is some(tally) { @of(tally) } else { 0 }
+}
+
+spec fn Measure.of_all(self, tallies: [Tally]) -> Int { tallies.sum(each => @of(each)) }
 
 // Names one of a site's two lists.
 pub data SeedList { site: Site, released_brake: Bool }
@@ -101,7 +139,11 @@ pub fn Summary.new(seed_limit: Size, ride_count: Size) -> Summary {
 }
 
 // `ride` is a position in the log.
-pub fn Summary.of_ride(self, ride: Size) -> Tally { @by_ride.get(ride) else Tally() }
+pub fn Summary.of_ride(self, ride: Size) -> Tally {
+  claim every measure: Measure { measure.of(result) == measure.of_ride(@by_ride, ride) }
+
+  @by_ride.get(ride) else Tally()
+}
 
 // Seeds have to come in order.
 pub inline fn Summary.add(edit self, seed: Seed, verdict: Verdict) {
@@ -134,8 +176,37 @@ pub fn Summary.join(edit self, later: Summary) {
   @healthy_steps += later.healthy_steps
   @total.join(later.total)
   for index, counts in later.by_kind { @by_kind[index].join(counts) }
-  for ride, counts in later.by_ride { @by_ride.get_or_insert(ride, Tally()).join(counts) }
+  join_rides(edit @by_ride, later.by_ride)
   join_escapes(edit @escapes, later.escapes, @seed_limit)
+}
+
+fn join_rides(edit rides: Map<Size, Tally>, later: Map<Size, Tally>) {
+  claim every ride, _ in rides { (old rides).has(ride) or later.has(ride) }
+  claim every ride: Size, measure: Measure {
+    measure.of_ride(rides, ride) == measure.of_ride(old rides, ride) + measure.of_ride(later, ride)
+  }
+
+  claim every measure: Measure {
+    measure.of_all(rides.values())
+      == measure.of_all((old rides).values()) + measure.of_all(later.values())
+  }
+
+  entries = later.entry_list()
+  for at, entry in entries {
+    invariant every ride, _ in rides { (old rides).has(ride) or later.has(ride) }
+    invariant every ride: Size, measure: Measure {
+      is_done = any i in 0..at { entries[i].key == ride }
+      measure.of_ride(rides, ride)
+        == measure.of_ride(old rides, ride) + if is_done { measure.of_ride(later, ride) } else { 0 }
+    }
+
+    invariant every measure: Measure {
+      measure.of_all(rides.values())
+        == measure.of_all((old rides).values()) + measure.of_all(later.values()[..at])
+    }
+
+    rides.get_or_insert(entry.key, Tally()).join(entry.value)
+  }
 }
 
 fn join_escapes(edit sites: Map<Site, Escapes>, later: Map<Site, Escapes>, limit: Size) {

@@ -70,6 +70,20 @@ pub fn Bench.scenario(self, seed: Seed) -> Scenario {
       == interpreter.Run { outputs: result.expected, mistake: none }
   }
 
+  // Those are the recorded ride's whose turn it is, or else the ones that the seed draws.
+  claim if succeeds {
+    result.seed == seed
+      and if @log is some(log) {
+        every index, recorded in log.rides {
+          if ride_log.is_turn_of(seed, index, log.rides.size) {
+            result.cycles == recorded.cycles and result.readings == recorded.readings
+          }
+        }
+      } else {
+        result.cycles == @controller.cycles and result.readings == ride.draw(@controller, seed)
+      }
+  }
+
   (cycles, readings) = @ride_of(seed)
   reference = interpreter.run(@controller, cycles, readings)
   if reference.mistake is some(mistake) { fail BadRide { seed, mistake } }
