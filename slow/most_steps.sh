@@ -13,3 +13,10 @@ same_as_replays loop.cable
 looping 446000 "$divisions"
 same_as_replays loop.cable
 [ "$(tail -n 1 counted)" -gt 1073741824 ]
+
+# A log's rides are traced up to the same limit.
+{ echo time; seq 250; } > loop.csv
+for passes in 440000 446000; do
+  looping "$passes" "$divisions"
+  same_as_replays loop.cable --rides loop.csv
+done
