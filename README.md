@@ -26,13 +26,48 @@ fault, lists what escaped with seeds to replay (`--all` lists every one), and en
 
 These are rates per fault. The coded ride is longer, so in service it would meet more faults.
 
-The exit code is 1 for a mistake in the controller, 2 for a wrong option or an unreadable file, and
-3 if results couldn't be written. A closed pipe, as with `| head`, ends it quietly with 141. Faults
-that escape don't change it.
+The exit code is 1 for a mistake in the controller, 2 for a wrong option, a bad log or an unreadable
+file, and 3 if results couldn't be written. A closed pipe, as with `| head`, ends it quietly with
+141. Faults that escape don't change it.
+
+## Recorded rides
+
+By itself, a sensor reads noise, and the answer depends on the ride. To use your own rides, give
+`run`, `inject` or `replay` a log. logs/overspeed.csv is a made-up sample, with three:
+
+    tmp/cablecar run controllers/overspeed.cable --rides logs/overspeed.csv --seed 2   # the gale
+    tmp/cablecar inject controllers/overspeed.cable --rides logs/overspeed.csv --trials 50000
+    tmp/cablecar replay controllers/overspeed.cable 36467 --rides logs/overspeed.csv
+
+Seeds take the rides in turn: seed 1 the first, seed 2 the second, and round again, so seed 0 takes
+the last. The report gains a row for each ride, with its silently wrong trials and brake releases:
+
+    Ride       cycles  trials  plain wrong  plain brake  coded wrong  coded brake
+      calm         60  16,667        2,289            0            0            0
+      gale         60  16,667        2,267          489            2            2
+      runaway      50  16,666        1,868          924            3            3
+
+A log is comma-separated text, without quoting. Its first row names the columns, and each later row
+is a cycle, with as many fields. Spaces and tabs around fields are dropped, and blank lines skipped.
+
+    time,ride,speed,wind
+    08:00:00,calm,0,4
+    08:00:01,calm,39,
+
+- Each sensor needs exactly one column of its name, in any order. Other columns are ignored.
+- A column named `ride` gives each row's ride, whose rows have to be consecutive. Without one, or if
+  `ride` is a sensor, the log is one ride, named `1`.
+- A reading is a whole number in its sensor's range. An empty field repeats the previous one, and is
+  refused on a ride's first row.
+- Each ride starts from power-on, and lasts as many cycles as it has rows, up to 1,000,000, whatever
+  `cycles` says.
+
+A log that breaks a rule anywhere is refused, with its first bad line. A controller's own mistake
+only counts on a ride that a requested seed takes.
 
 ## The language
 
-    cycles 40                 # how long a ride lasts, from 1 to 1,000,000
+    cycles 40                 # how long a ride lasts without a log, from 1 to 1,000,000
     const limit = 600
     sensor speed in 0..700    # read before each cycle: a random value, which the seed decides
     var strikes = 0           # keeps its value from one cycle to the next
@@ -64,7 +99,8 @@ soon ends in an overflow trap. src/coded.stet has the details.
 
 ## Trials
 
-A seed decides the sensors' readings and one fault, which strikes at a random step of the ride.
+A seed decides the sensors' readings, or the log's ride, and one fault, which strikes at a random
+step of the ride.
 
 | Fault | What happens |
 |-|-|
@@ -97,6 +133,14 @@ Seeds are run in the plain way, some 50 times slower, if there are only a few, i
 follow a controller's arithmetic, as in an expression with many hundreds of operators, if a ride
 makes about a million loop passes or might take a billion steps, or if cycles times variables comes
 to more than about 60,000. Below that size, each core records up to 16 MiB of rides.
+
+With a log, step 2 is replaced: each ride that's taken is run once without faults, and its seeds share
+that trace (src/trace.stet). 50,000 trials of overspeed on a hundred rides of 2,000 to 4,000 cycles
+take 0.1 to 0.25 s. The limits on loop passes and on one ride's size don't apply, but all seeds are
+run in the plain way if a ride takes a billion steps, or if the traces would pass 1 GiB, which is
+some 17 million cycles of overspeed. A fault that's never washed out has to be followed to its
+ride's end. So those trials take about a second on a million cycles of noise, but 90 s on a million
+in which the rope runs away and `strikes` is never reset.
 
 ## What still escapes the coded build
 
@@ -152,6 +196,14 @@ Verdicts:
   when a ride has trapped or run out of steps, and which variables are carried.
 - In both ways, a brake release is also silently wrong.
 
+Recorded rides:
+- In the plain way, and so in `replay`, a seed's trials are judged on the length and the readings of
+  the ride whose turn it is. That the fast way uses that ride too is only tested and spot-checked.
+- A field that isn't empty only gives a reading in its sensor's range. The rest of reading a log is
+  only tested.
+- Each ride's trials, silently wrong trials and brake releases are those of the seeds whose turn it
+  was, and the rides' counts add up to each build's totals. Printing them is only tested.
+
 Counts:
 - `inject` counts each seed that was asked for exactly once for each build, under one outcome. Its
   totals of outcomes and of brake releases are those of the verdicts that it was given.
@@ -161,10 +213,10 @@ Counts:
 
 ### Checked at run time
 
-The program panics, and prints no counts, if either of these fails.
+The program panics, and prints no counts, if any of these checks fails.
 - `run`, `replay` and the plain way run each build without its fault on each ride, and check that it
   finishes with the right outputs and no alarm. The fast way is only taken once both builds have
-  passed the audit, which checks that for all rides.
+  passed the audit, which checks that for all rides. Tracing a log's ride also checks both builds on it.
 - One seed in 8,192 that's run in the fast way is also run in the plain way, and has to get the same
   verdicts. Those are seeds 8,191, 16,383 and so on, so a small campaign may have none.
 
@@ -179,6 +231,8 @@ The program panics, and prints no counts, if either of these fails.
 - A campaign's counts are those of its seeds replayed one by one, on the samples and on random
   controllers. Rides and instructions that are run side by side agree with the interpreter and the
   processor, and so do the loops whose passes are skipped.
+- So are those of a campaign on a log, for each ride. A recorded ride with the readings that a seed
+  draws gives that seed the same trial.
 - The two ways agree on both sides of the limits on loop passes, steps, recorded rows and an
   expression's length, and at the watchdog's last step. slow/most_steps.sh, which `stet test`
   doesn't run, tries a billion steps.
