@@ -139,7 +139,7 @@ that trace (src/trace.stet). 50,000 trials of overspeed on a hundred rides of 2,
 take 0.1 to 0.25 s. The limits on loop passes and on one ride's size don't apply, but all seeds are
 run in the plain way if a ride takes a billion steps, or if the traces would pass 1 GiB, which is
 some 17 million cycles of overspeed. A fault that's never washed out has to be followed to its
-ride's end. So those trials take about a second on a million cycles of noise, but 90 s on a million
+ride's end. So those trials take about 2 s on a million cycles of noise, but 90 s on a million
 in which the rope runs away and `strikes` is never reset.
 
 ## What still escapes the coded build
