@@ -1,9 +1,7 @@
 # Notes
 
 ## Open questions
-1. In a log with one column, is an empty line a cycle that repeats the last reading? The rules for
-   blank lines and for empty fields both fit it. Today it's skipped as blank, so a logger that writes
-   only changes needs a second column, such as the time.
+None.
 
 ## Rules that must always hold
 1. Without faults, the plain and coded builds give the same outputs as the interpreter.
@@ -21,6 +19,8 @@
 10. The rides' rows add up to the campaign's totals, and replaying a seed with the same log gives the
     fault and the outcome that were counted.
 11. Without `--rides`, every answer is as it was before there were logs, and no slower.
+12. With `--only`, every trial is on the named ride, and there are exactly as many as were asked for.
+13. Without `--only`, every answer is as it was before there was that option, and no slower.
 
 ## Other rules
 - A fault that swaps an instruction's two operands is reported apart from one that reads an operand
@@ -30,8 +30,15 @@
 - A hang isn't a brake release, even if the brake was off and a later cycle would have applied it.
 - Assignments aren't folded into the flow, and a product doesn't check its operands.
 - A tested audit is enough for `inject`, so a small campaign may run no seed in the plain way.
-- `--trials N` tries N seeds in a row, and each seed is one trial of each build. The two share their
+- `--trials N` tries N seeds, and each seed is one trial of each build. The two share their
   readings and their kind of fault. The five kinds are equally likely, and so are a ride's steps.
+- Those seeds are in a row. With `--only`, they're the first N from `--seed` on that take the named
+  ride, since `replay` has no `--only`, and rules 6 and 10 still have to hold.
+- If fewer than N such seeds are left up to 2^56, `inject` exits with 2. A bad controller, a bad log
+  or an unknown name is reported first.
+- A mistake in `run --only` names the first seed from `--seed` on that takes the ride, or the last
+  that does if there's none.
+- `--only` without `--rides` is refused like any wrong option, before the controller is read.
 - A seed only names the same trial for the same controller, the same log if there is one, and the
   same version of the compiler.
 - Faults don't reach the program's code or constants, the sensors, the latches or the checker.
@@ -49,7 +56,8 @@
 - Blocks, and expressions, nest up to 99 deep.
 - Each variable has its own signature, unless there are more than 46,308 of them.
 - A log's column names are compared exactly, so `Speed` isn't the sensor `speed`.
-- A line of a log is blank if it has only spaces and tabs. One with a comma is a row.
+- A line of a log is blank if it has only spaces and tabs. One with a comma is a row. So in a log
+  with one column, an empty line is skipped, and doesn't repeat a reading.
 - A reading may have leading zeros, and `-0` is 0. A plus sign is refused.
 - An ignored column may hold any bytes, but a ride's name has to be UTF-8. A control character in a
   name is printed as U+FFFD, or as an escape in a message.
