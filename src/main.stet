@@ -12,7 +12,7 @@ import ./parser
 import ./plain
 import ./replay
 import ./report
-import ./ride { Seed }
+import ./ride { Seed, max_seed }
 import ./ride_log
 import ./ride_report
 import ./syntax { Controller }
@@ -29,7 +29,8 @@ type Command =
 data RunOptions {
   seed: Seed = 1,    // chooses the sensors' readings, or the log's ride
   rides: cli.File?,  // take the readings from this log
-}
+  only: Text?,       // show the log's ride of this name, whatever the seed
+} where only is none or rides is not none, "--only needs --rides"
 
 data CompileOptions {
   plain: Bool,  // print the plain build's instead
@@ -40,7 +41,7 @@ data InjectOptions {
   seed: Seed = 1,           // the first seed
   all: Bool,                // list the seed of every fault that escaped
   rides: cli.File?,         // take the readings from this log, each seed from its next ride
-} where seed + trials - 1 <= 1 << 56, "the last seed is past 2^56"
+} where seed + trials - 1 <= max_seed, "the last seed is past 2^56"
 
 data ReplayOptions {
   rides: cli.File?,  // take the readings from this log
@@ -51,7 +52,7 @@ type Trials = Int where 1 <= it <= 1 << 56
 Command is cli.Cli
 InjectOptions is cli.Cli { rides as "--rides LOG" }
 CompileOptions is cli.Cli
-RunOptions is cli.Cli { rides as "--rides LOG" }
+RunOptions is cli.Cli { rides as "--rides LOG", only as "--only NAME" }
 ReplayOptions is cli.Cli { rides as "--rides LOG" }
 
 const byte_order_mark = "\u{feff}"
@@ -80,6 +81,13 @@ fn load_bench(file: cli.File, rides: cli.File?) -> Bench {
   Bench(controller, log)
 }
 
+// Returns the first seed from `start` on that takes the named ride, which may be past `max_seed`.
+fn next_seed_on(bench: Bench, rides: cli.File?, name: Str, start: Seed) -> Int {
+  (some(log), some(log_file)) = (bench.log, rides) else panic("--only comes with --rides")
+  log.next_seed_on(name, start)
+    else fail Failure { exit_code: 2, message: "{log_file.text()}: no ride is named `{name}`" }
+}
+
 // This is empty without a log.
 fn ride_heading(bench: Bench, rides: cli.File?, seed: Seed) -> Text {
   (some(log), some(log_file)) = (bench.log, rides) else return ""
@@ -100,12 +108,20 @@ fn bad_ride(file: cli.File, bench: Bench, bad: BadRide) -> Failure {
   Failure { exit_code: 1, message: "{place}: {mistake.problem.message}, {when}" }
 }
 
-fn run(file: cli.File, seed: Seed, rides: cli.File?) {
-  bench = load_bench(file, rides)
+// With `--only`, it's a seed that takes that ride, so that a message names one that replays there.
+fn seed_to_run(bench: Bench, options: RunOptions) -> Seed {
+  some(name) = options.only else return options.seed
+  next = next_seed_on(bench, options.rides, name, options.seed)
+  if next <= max_seed { next } else { next - bench.ride_count() }
+}
+
+fn run(file: cli.File, options: RunOptions) {
+  bench = load_bench(file, options.rides)
+  seed = seed_to_run(bench, options)
   controller = bench.controller
   (cycles, readings) = bench.ride_of(seed)
   reference = interpreter.run(controller, cycles, readings)
-  print(ride_heading(bench, rides, seed))
+  print(ride_heading(bench, options.rides, seed))
   print(ride_report.text(controller, readings, reference.outputs))
   if reference.mistake is some(mistake) { fail bad_ride(file, bench, BadRide { seed, mistake }) }
 
@@ -149,7 +165,7 @@ fn replay_seed(file: cli.File, seed: Seed, rides: cli.File?) {
 
 fn perform(command: Command) {
   match command {
-    :run(file, options) => run(file, options.seed, options.rides)
+    :run(file, options) => run(file, options)
     :compile(file, options) => compile(file, options.plain)
     :inject(file, options) => inject(file, options)
     :replay(file, seed, options) => replay_seed(file, seed, options.rides)

@@ -599,3 +599,81 @@ test "a ride that no seed takes is listed, and its mistake doesn't count" with s
       }
   })
 }
+
+test "run --only shows the named ride, whatever the seed" with scenarios {
+  seed = each("", " --seed 0", " --seed 2", " --seed 3", " --seed {1 << 56}")
+  with_logs(() => {
+    expect run_command("run guard.cable --rides day.csv --only gale{seed}") == CommandResult {
+      stdout: """
+        Ride gale of day.csv
+
+        cycle  speed  wind  brake
+            1    620    12      0
+            2    500    12      0
+            3    480    25      0
+            4    480    25      1
+            5    200    25      1
+            6      0    18      0
+
+        Both builds agree: the plain one in 63 steps, the coded one in 230.
+
+        """,
+    }
+  })
+}
+
+test "--only compares names as text, and other rides' mistakes don't count" with scenarios {
+  with_logs(() => {
+    expect run_command("run doors.cable --rides doors.csv --only 07") == CommandResult {
+      stdout: """
+        Ride 07 of doors.csv
+
+        cycle  doors  share
+            1      1    100
+
+        Both builds agree: the plain one in 11 steps, the coded one in 71.
+
+        """,
+    }
+
+    expect run_command("run doors.cable --rides doors.csv --only 7 --seed 3")
+      == run_command("run doors.cable --rides doors.csv --seed 1")
+  })
+}
+
+test "a mistake in run --only names a seed that takes the ride" with scenarios {
+  (given, named) = each((1, 3), (3, 3), (4, 6), (1 << 56, (1 << 56) - 1))
+  with_logs(() => {
+    expect run_command("run doors.cable --rides doors.csv --only shut --seed {given}")
+      == CommandResult {
+        exit_code: 1,
+        stdout: "Ride shut of doors.csv\n\ncycle  doors  share\n    1      2     50\n",
+        stderr: "cablecar: doors.cable:7: division by zero, "
+          + "in cycle 2 of seed {named}, on ride shut\n",
+      }
+  })
+}
+
+test "--only needs a sound controller, then a sound log, and then a ride of that name"
+    with scenarios {
+  command = "run"
+  with_logs(() => {
+    expect run_command("{command} typo --rides missing.csv --only Gale") == run_command("run typo")
+
+    write_file("bad.csv", "ride,speed,wind\nup,100,5\nup,120,\ndown,200,26\n")
+    for name in ["up", "Gale"] {
+      expect run_command("{command} guard.cable --rides bad.csv --only {name}") == CommandResult {
+        exit_code: 2,
+        stderr: "cablecar: bad.csv:4: sensor `wind` reads `26`, which is outside 0..25\n",
+      }
+    }
+
+    for name in ["Gale", "gal", "1", ""] {
+      expect run_command("{command} guard.cable --rides day.csv --only={name}")
+        == CommandResult { exit_code: 2, stderr: "cablecar: day.csv: no ride is named `{name}`\n" }
+    }
+
+    expect run_command("{command} guard.cable --only gale")
+      == CommandResult { exit_code: 2, stderr: "cablecar: --only needs --rides (see --help)\n" }
+  })
+}

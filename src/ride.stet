@@ -5,6 +5,8 @@ import ./syntax { Controller }
 
 pub type Seed = Size
 
+pub const max_seed = 1 << 56
+
 // Returns a reading for each sensor in the first cycle, then for each in the second, and so on.
 pub fn draw(controller: Controller, seed: Seed) -> List<Value> {
   var rng = random.stream(seed, 0), readings = List<Value>()

@@ -26,6 +26,13 @@ pub spec fn is_turn_of(seed: Int, ride: Int, ride_count: Int) -> Bool {
 
 pub fn Log.ride_of(self, seed: Seed) -> read Ride { @rides[turn_of(seed, @rides.size)] }
 
+// Returns the first seed from `start` on that takes the named ride, which may be past `max_seed`.
+// It's none if no ride has that name.
+pub fn Log.next_seed_on(self, name: Str, start: Seed) -> Int? {
+  position = try @rides.find_where(each => each.name == name)
+  start + (position - turn_of(start, @rides.size)).floor_mod(@rides.size)
+}
+
 // Lines count from 1.
 pub data BadLog { line: Int?, message: Text }
 
