@@ -16,7 +16,7 @@ import ./lane_machine_code
 import ./lanes { Lane }
 import ./machine_code { Program }
 import ./pursuits { Course }
-import ./ride { Seed }
+import ./ride { Seed, Seeds, max_seed }
 import ./syntax { Controller }
 import ./trace { Trace, Traces }
 import ./trial { Bench, Build, Verdict }
@@ -34,7 +34,7 @@ const max_recorded_rows = 1 << 16
 
 // Returns none if the controller's trials have to be run one by one. With a log, the plan is only
 // for these seeds, and it may fail with the BadRide of the lowest.
-pub fn Plan.of(bench: Bench, first_seed: Seed = 0, trials: Size = 1 << 56) -> Plan? {
+pub fn Plan.of(bench: Bench, seeds: Seeds = Seeds { first: 0, count: max_seed }) -> Plan? {
   // There's no other way to get a Plan, and no batch runs without one.
   claim if succeeds and result is not none {
     passes_audit(bench, :plain) and passes_audit(bench, :coded)
@@ -53,7 +53,7 @@ pub fn Plan.of(bench: Bench, first_seed: Seed = 0, trials: Size = 1 << 56) -> Pl
     :drawn(lane_code.compile(controller, nodes, plain_findings, coded_findings))
   } else {
     scratch = [plain.checkpoints.scratch, coded.checkpoints.scratch]
-    :recorded(try Traces.of(bench, scratch, first_seed, trials))
+    :recorded(try Traces.of(bench, scratch, seeds))
   }
 
   Plan { source, plain, coded }
@@ -88,12 +88,12 @@ pub fn Batch.new(bench: Bench, plan: Plan) -> Batch {
 }
 
 // Returns false if these seeds have to be run one by one, as when one of their rides has a mistake.
-pub fn Batch.run(edit self, bench: Bench, plan: Plan, first_seed: Seed, count: Size) -> Bool {
-  require 1 <= count <= lanes.count
+pub fn Batch.run(edit self, bench: Bench, plan: Plan, row: Seeds) -> Bool {
+  require 1 <= row.count <= lanes.count
 
   // Spare lanes repeat the last seed's healthy ride, and have no faulty one.
-  var seeds: [Seed; lanes.count] = [first_seed; lanes.count]
-  for lane in 0..lanes.count { seeds[lane] = first_seed + min(lane, count - 1) }
+  var seeds: [Seed; lanes.count] = [row.first; lanes.count]
+  for lane in 0..lanes.count { seeds[lane] = row.at(min(lane, row.count - 1)) }
   var traces = List<read Trace>()
   rides: Healthy = match plan.source {
     :drawn(code) => {
@@ -114,7 +114,7 @@ pub fn Batch.run(edit self, bench: Bench, plan: Plan, first_seed: Seed, count: S
     edit convoy = if build is :plain { @plain } else { @coded }
     course = Course { bench, build, checkpoints: planned.checkpoints, rides }
     convoy.pursuits.start(course, @streams)
-    convoy.run(course, planned.code, lanes.all >> (lanes.count - count))
+    convoy.run(course, planned.code, lanes.all >> (lanes.count - row.count))
   }
 
   true

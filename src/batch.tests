@@ -26,7 +26,7 @@ fn expect_same_under(
 ) -> List<Verdict> {
   var batch = Batch(bench, plan), verdicts = List<Verdict>()
   for start in first_seed..first_seed + batches * count by count {
-    expect batch.run(bench, plan, start, count)
+    expect batch.run(bench, plan, Seeds { first: start, count })
     for lane in 0..count {
       scenario = bench.scenario(start + lane)
       for build in Build.all {
@@ -59,7 +59,7 @@ test "random controllers' verdicts are those of their seeds run alone" {
     _ = expect_same_verdicts(source, 0, 1)
   } else if Plan.of(bench) is some(plan) {
     var batch = Batch(bench, plan)
-    expect not batch.run(bench, plan, 0, lanes.count)
+    expect not batch.run(bench, plan, Seeds { first: 0, count: lanes.count })
   }
 }
 
@@ -70,7 +70,8 @@ fn on_a_log(source: Str, lengths: [Cycles] = [1, 70, 2, 33, 5]) -> Bench {
 }
 
 fn expect_same_on(bench: Bench, first_seed: Seed, batches: Size) -> List<Verdict> {
-  plan = Plan.of(bench, first_seed) else panic("the controller passes its audit")
+  plan = Plan.of(bench, Seeds { first: first_seed, count: max_seed })
+    else panic("the controller passes its audit")
   expect_same_under(bench, plan, first_seed, batches)
 }
 
@@ -110,7 +111,9 @@ test "a log's rides get a plan, however long they are and whatever `cycles` says
 test "unless there's no room for the traces of those that are taken" {
   variables = List.filled_by(2000, index => "var v{index} = 0").join(" ")
   bench = on_a_log("cycles 1 {variables} output x = 0", [2, 70_000])
-  expect Plan.of(bench, 1, 1) is not none and Plan.of(bench, 1, 2) is none
+  expect Plan.of(bench, Seeds { first: 1, count: 1 }) is not none
+    and Plan.of(bench, Seeds { first: 1, count: 2 }) is none
+  expect Plan.of(bench, Seeds { first: 1, count: 1000, step: 2 }) is not none
 }
 
 // A build can be right without a fault, and still break something that the lanes take for granted.
@@ -180,7 +183,7 @@ fn close_call(bench: Bench, cycle: Int, late_by: Int) -> Seed {
 fn pursue_copies(bench: Bench, seed: Seed, count: Size) -> pursuits.Pursuits {
   plan = Plan.of(bench) else panic("the controller passes its audit")
   var batch = Batch(bench, plan)
-  expect batch.run(bench, plan, seed, 1)
+  expect batch.run(bench, plan, Seeds { first: seed, count: 1 })
   course = Course {
     bench,
     build: :plain,
@@ -254,5 +257,5 @@ test "the lanes give up on an endless loop" {
   bench = Bench(parser.parse("cycles 1 output x = 0 while x == 0 \{ }"))
   plan = Plan.of(bench) else panic("the controller passes its audit")
   var batch = Batch(bench, plan)
-  expect not batch.run(bench, plan, 0, 1)
+  expect not batch.run(bench, plan, Seeds { first: 0, count: 1 })
 }

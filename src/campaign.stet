@@ -2,7 +2,7 @@
 import parallel
 import ./batch { Batch, Plan }
 import ./lanes
-import ./ride { Seed }
+import ./ride { Seeds }
 import ./summary { Summary }
 import ./trial { BadRide, Bench, Build }
 
@@ -19,16 +19,22 @@ spec fn Campaign.counts(self, trials: Int, seed_limit: Size) -> Bool {
     and @coded.seed_limit == seed_limit
 }
 
-pub spec fn Campaign.has_seeds(self, first_seed: Int, trials: Int) -> Bool {
-  @plain.has_seeds(first_seed, trials) and @coded.has_seeds(first_seed, trials)
+// It has counted the first `trials` of these seeds.
+pub spec fn Campaign.has_seeds(self, seeds: Seeds, trials: Int) -> Bool {
+  @plain.has_seeds(seeds.first, seeds.step, trials)
+    and @coded.has_seeds(seeds.first, seeds.step, trials)
 }
 
 pub spec fn Campaign.has_rides(self, ride_count: Int) -> Bool {
   @plain.ride_count == ride_count and @coded.ride_count == ride_count
 }
 
-spec fn Campaign.is_up_to(self, next_seed: Int) -> Bool {
-  @has_seeds(next_seed - @plain.total.trials, @plain.total.trials)
+// It has counted the seeds that lead up to these, and then the first `done` of them.
+spec fn Campaign.is_up_to(self, seeds: Seeds, done: Int) -> Bool {
+  trials = @plain.total.trials
+  first_seed = seeds.first + (done - trials) * seeds.step
+  @plain.has_seeds(first_seed, seeds.step, trials)
+    and @coded.has_seeds(first_seed, seeds.step, trials)
 }
 
 pub spec fn Campaign.keeps_every_escape(self) -> Bool {
@@ -37,24 +43,23 @@ pub spec fn Campaign.keeps_every_escape(self) -> Bool {
 
 // Fails with the BadRide of the lowest seed, if there is one. `seed_limit` is the most seeds to
 // keep in each of a site's lists.
-pub fn run(bench: Bench, first_seed: Seed, trials: Size, seed_limit: Size) -> Campaign {
+pub fn run(bench: Bench, seeds: Seeds, seed_limit: Size) -> Campaign {
   claim if succeeds {
-    result.counts(trials, seed_limit) and result.has_seeds(first_seed, trials)
+    result.counts(seeds.count, seed_limit) and result.has_seeds(seeds, seeds.count)
   }
 
   claim if succeeds { result.has_rides(bench.ride_count()) }
-  claim if succeeds and seed_limit >= trials { result.keeps_every_escape() }
+  claim if succeeds and seed_limit >= seeds.count { result.keeps_every_escape() }
 
-  plan = if is_worth_planning(bench, trials) { Plan.of(bench, first_seed, trials) } else { none }
+  plan = if is_worth_planning(bench, seeds) { Plan.of(bench, seeds) } else { none }
+  trials = seeds.count
   var whole = Campaign(seed_limit, bench.ride_count()), done = 0
   while done < trials {
-    invariant done <= trials
-      and whole.counts(done, seed_limit)
-      and whole.has_seeds(first_seed, done)
+    invariant done <= trials and whole.counts(done, seed_limit) and whole.has_seeds(seeds, done)
 
     // Rounds start small, so that a controller with an endless loop is refused quickly.
     size = min(min(8 * done + lanes.count, parts_in_round * max_part_size), trials - done)
-    whole.add_round(bench, plan, first_seed + done, size)
+    whole.add_round(bench, plan, seeds.part(done, size))
     done += size
   }
 
@@ -70,24 +75,24 @@ pub fn run(bench: Bench, first_seed: Seed, trials: Size, seed_limit: Size) -> Ca
 // A part's failure is a value, since proofs only follow a parallel loop that can't fail.
 type Part = counted(Campaign) | refused(BadRide)
 
-fn Campaign.add_round(edit self, bench: Bench, plan: Plan?, first_seed: Seed, trials: Size) {
-  proved require trials > 0, @counts(@plain.total.trials, @plain.seed_limit)
-  proved require @is_up_to(first_seed)
+fn Campaign.add_round(edit self, bench: Bench, plan: Plan?, seeds: Seeds) {
+  proved require seeds.count > 0, @counts(@plain.total.trials, @plain.seed_limit)
+  proved require @is_up_to(seeds, 0)
   claim if succeeds {
-    @counts(old @plain.total.trials + trials, old @plain.seed_limit)
-      and @is_up_to(first_seed + trials)
+    @counts(old @plain.total.trials + seeds.count, old @plain.seed_limit)
+      and @is_up_to(seeds, seeds.count)
   }
 
-  (done, seed_limit) = (@plain.total.trials, @plain.seed_limit)
+  (done, seed_limit, trials) = (@plain.total.trials, @plain.seed_limit, seeds.count)
   size = trials.ceil_div(parts_in_round).round_up(lanes.count)
   count = trials.ceil_div(size)
   bounds = List.filled_by(count + 1, index => min(index * size, trials))
   parts = parallel.filled_by(count, index => {
-    try_part(bench, plan, first_seed + bounds[index], bounds[index + 1] - bounds[index], seed_limit)
+    try_part(bench, plan, seeds.part(bounds[index], bounds[index + 1] - bounds[index]), seed_limit)
   })
 
   for index, part in parts {
-    invariant @counts(done + bounds[index], seed_limit) and @is_up_to(first_seed + bounds[index])
+    invariant @counts(done + bounds[index], seed_limit) and @is_up_to(seeds, bounds[index])
 
     match part {
       :counted(counted) => {
@@ -99,65 +104,60 @@ fn Campaign.add_round(edit self, bench: Bench, plan: Plan?, first_seed: Seed, tr
   }
 }
 
-fn try_part(bench: Bench, plan: Plan?, first_seed: Seed, trials: Size, seed_limit: Size) -> Part {
+fn try_part(bench: Bench, plan: Plan?, seeds: Seeds, seed_limit: Size) -> Part {
   claim if result is :counted(part) {
-    part.counts(trials, seed_limit) and part.has_seeds(first_seed, trials)
+    part.counts(seeds.count, seed_limit) and part.has_seeds(seeds, seeds.count)
   }
 
-  part = run_part(bench, plan, first_seed, trials, seed_limit) catch bad { return :refused(bad) }
+  part = run_part(bench, plan, seeds, seed_limit) catch bad { return :refused(bad) }
   :counted(part)
 }
 
 // An audit takes about as long as running this many cycles one by one.
 const audit_cost = 2000
 
-fn is_worth_planning(bench: Bench, trials: Size) -> Bool {
-  cycles = if bench.log is some(log) {
-    log.rides.sum(each => each.cycles) / log.rides.size
-  } else {
-    bench.controller.cycles
+fn is_worth_planning(bench: Bench, seeds: Seeds) -> Bool {
+  cycles = match bench.log {
+    some(log) if log.rides_in_turn(seeds.step) == 1 => log.ride_of(seeds.first).cycles
+    some(log) => log.rides.sum(each => each.cycles) / log.rides.size
+    none => bench.controller.cycles
   }
 
-  trials >= 8 and trials >= audit_cost / cycles
+  seeds.count >= 8 and seeds.count >= audit_cost / cycles
 }
 
 fn Campaign.new(seed_limit: Size, ride_count: Size) -> Campaign {
   Campaign { plain: Summary(seed_limit, ride_count), coded: Summary(seed_limit, ride_count) }
 }
 
-fn run_part(
-  bench: Bench,
-  plan: Plan?,
-  first_seed: Seed,
-  trials: Size,
-  seed_limit: Size,
-) -> Campaign {
+fn run_part(bench: Bench, plan: Plan?, seeds: Seeds, seed_limit: Size) -> Campaign {
   claim if succeeds {
-    result.counts(trials, seed_limit) and result.has_seeds(first_seed, trials)
+    result.counts(seeds.count, seed_limit) and result.has_seeds(seeds, seeds.count)
   }
 
   var part = Campaign(seed_limit, bench.ride_count())
   some(planned) = plan else {
-    part.add_one_by_one(bench, first_seed, trials)
+    part.add_one_by_one(bench, seeds)
     return part
   }
 
   var batch = Batch(bench, planned), done = 0
-  while done < trials {
-    (seed, count) = (first_seed + done, min(lanes.count, trials - done))
-    if batch.run(bench, planned, seed, count) {
-      spot_check(bench, batch, seed, count)
-      for lane in 0..count {
-        invariant part.counts(done + lane, seed_limit) and part.has_seeds(first_seed, done + lane)
+  while done < seeds.count {
+    row = seeds.part(done, min(lanes.count, seeds.count - done))
+    if batch.run(bench, planned, row) {
+      spot_check(bench, batch, row)
+      for lane in 0..row.count {
+        invariant part.counts(done + lane, seed_limit) and part.has_seeds(seeds, done + lane)
 
-        part.plain.add(seed + lane, batch.verdict(:plain, lane))
-        part.coded.add(seed + lane, batch.verdict(:coded, lane))
+        seed = row.at(lane)
+        part.plain.add(seed, batch.verdict(:plain, lane))
+        part.coded.add(seed, batch.verdict(:coded, lane))
       }
     } else {
-      part.add_one_by_one(bench, seed, count)
+      part.add_one_by_one(bench, row)
     }
 
-    done += count
+    done += row.count
   }
 
   part
@@ -167,11 +167,12 @@ fn run_part(
 const spot_check_interval = 8192
 
 // Runs the last seed of each interval in the plain way too, which checks its ride without the
-// fault.
-fn spot_check(bench: Bench, batch: Batch, first_seed: Seed, count: Size) {
-  lane = spot_check_interval - 1 - first_seed % spot_check_interval
-  if lane >= count { return }
-  scenario = bench.scenario(first_seed + lane)
+// fault. An interval is counted in steps, or seeds that are far apart might all miss its end, or
+// all hit it.
+fn spot_check(bench: Bench, batch: Batch, row: Seeds) {
+  lane = spot_check_interval - 1 - row.first / row.step % spot_check_interval
+  if lane >= row.count { return }
+  scenario = bench.scenario(row.at(lane))
   for build in Build.all {
     if batch.verdict(build, lane) != bench.verdict(build, scenario) {
       panic("the fast way disagrees with replay")
@@ -180,27 +181,27 @@ fn spot_check(bench: Bench, batch: Batch, first_seed: Seed, count: Size) {
 }
 
 // Runs every ride in full, as `replay` does. Any idle cores help, since these rides may be long.
-fn Campaign.add_one_by_one(edit self, bench: Bench, first_seed: Seed, trials: Size) {
-  proved require @is_up_to(first_seed)
-  claim if succeeds { @is_up_to(first_seed + trials) }
+fn Campaign.add_one_by_one(edit self, bench: Bench, seeds: Seeds) {
+  proved require @is_up_to(seeds, 0)
+  claim if succeeds { @is_up_to(seeds, seeds.count) }
   claim if succeeds {
-    @plain.total.trials == old @plain.total.trials + trials
-      and @coded.total.trials == old @coded.total.trials + trials
+    @plain.total.trials == old @plain.total.trials + seeds.count
+      and @coded.total.trials == old @coded.total.trials + seeds.count
   }
 
   var done = 0
-  while done < trials {
-    size = min(min(done + 1, lanes.count), trials - done)
+  while done < seeds.count {
+    size = min(min(done + 1, lanes.count), seeds.count - done)
     pairs = parallel.filled_by(size, index => {
-      scenario = bench.scenario(first_seed + done + index)
+      scenario = bench.scenario(seeds.at(done + index))
       (bench.verdict(:plain, scenario), bench.verdict(:coded, scenario))
     })
 
     for index, pair in pairs {
-      invariant @is_up_to(first_seed + done + index)
+      invariant @is_up_to(seeds, done + index)
 
-      @plain.add(first_seed + done + index, pair.0)
-      @coded.add(first_seed + done + index, pair.1)
+      @plain.add(seeds.at(done + index), pair.0)
+      @coded.add(seeds.at(done + index), pair.1)
     }
 
     done += size

@@ -6,16 +6,18 @@ import ./flowchart
 import ./fault { Kind }
 import ./outcome { Outcome }
 import ./parser
+import ./ride { Seed, SeedStep }
 import ./ride_log
 import ./samples
 import ./syntax { Cycles }
 
 // Expects the summary to be what running each seed alone gives.
-fn expect_same_as_replays(bench: Bench, first_seed: Seed, count: Size) {
-  whole = run(bench, first_seed, count, count)
+fn expect_same_as_replays(bench: Bench, first_seed: Seed, count: Size, step: SeedStep = 1) {
+  whole = run(bench, Seeds { first: first_seed, count, step }, count)
   for build in Build.all {
     summary = if build is :plain { whole.plain } else { whole.coded }
-    replays = List.filled_by(count, index => bench.run(build, bench.scenario(first_seed + index)).0)
+    replays =
+      List.filled_by(count, index => bench.run(build, bench.scenario(first_seed + index * step)).0)
     expect summary.total.brake_releases == replays.count(each => each.brake_release is not none)
     expect summary.healthy_steps == replays.sum(each => each.healthy_steps)
     for outcome in Outcome.all {
@@ -61,9 +63,31 @@ test "so does a campaign on a log, with more rides than seeds or fewer" {
   expect_same_as_replays(bench, each(0, (1 << 56) - 299), 300)
 }
 
+test "so does a campaign whose seeds are some way apart, in either way" {
+  (count, is_planned) = each((7, false), (300, true))
+  controller = parser.parse(samples.overspeed)
+  bench = Bench(controller, samples.drawn_log(controller, [9, 30, 7, 12, 41, 8]))
+
+  // These keep to one ride, take three, and take all six from the last to the first.
+  step = each(6, 4, 5)
+  first = each(0, 3, (1 << 56) - (count - 1) * step)
+  expect is_worth_planning(bench, Seeds { first, count, step }) == is_planned
+  expect_same_as_replays(bench, first, count, step)
+}
+
+test "seeds that keep to one ride are planned by that ride's length" {
+  controller = parser.parse(samples.overspeed)
+  bench = Bench(controller, samples.drawn_log(controller, [1, 1, 250]))
+  expect is_worth_planning(bench, Seeds { first: 3, count: 8, step: 3 })
+  expect not is_worth_planning(bench, Seeds { first: 2, count: 1000, step: 3 })
+}
+
 test "a campaign with a limit keeps each site's lowest seeds" {
   bench = Bench(parser.parse("cycles 2 sensor s in 0..1 output brake = 1 brake = s"))
-  (all, few) = (run(bench, 7, 900, 900).plain, run(bench, 7, 900, 3).plain)
+  (all, few) = (
+    run(bench, Seeds { first: 7, count: 900 }, 900).plain,
+    run(bench, Seeds { first: 7, count: 900 }, 3).plain,
+  )
   expect few.escapes.keys() == all.escapes.keys()
   for site, escapes in all.escapes {
     kept = few.escapes.get(site) else panic("both have the same sites")
@@ -85,7 +109,7 @@ test "a campaign stops at the first ride on which the controller itself fails" {
   bench = Bench(parser.parse("cycles 1 sensor s in 0..50 output x = 0 x = 1 / s"))
   var first_bad: Seed = 0
   while ride.draw(bench.controller, first_bad) != [0] { first_bad += 1 }
-  _ = run(bench, 0, 1000, 3) catch bad {
+  _ = run(bench, Seeds { first: 0, count: 1000 }, 3) catch bad {
     expect bad.seed == first_bad
     return
   }
@@ -99,17 +123,18 @@ test "on a log, that's the lowest seed that takes such a ride, in either way" {
   controller = parser.parse("cycles 1 sensor s in 0..9 var n = 0 output x = 0 {body}")
   rows = List.filled_by(3000, index => "{index + 1},{Int(index + 1 != 40 and index + 1 != 2500)}")
   bench = Bench(controller, ride_log.parse(controller, "ride,s\n{rows.join("\n")}"))
-  expect is_worth_planning(bench, 2459)
-  expect run(bench, 41, 2459, 3).plain.total.trials == 2459
-  expect run(bench, 41, 2460, 3) fails BadRide { seed: 2500, .. }
-  expect run(bench, 41, 9000, 3) fails BadRide { seed: 2500, .. }
-  expect run(bench, 2501, 9000, 3) fails BadRide { seed: 3040, .. }
+  expect is_worth_planning(bench, Seeds { first: 41, count: 2459 })
+  expect run(bench, Seeds { first: 41, count: 2459 }, 3).plain.total.trials == 2459
+  expect run(bench, Seeds { first: 41, count: 2460 }, 3) fails BadRide { seed: 2500, .. }
+  expect run(bench, Seeds { first: 41, count: 9000 }, 3) fails BadRide { seed: 2500, .. }
+  expect run(bench, Seeds { first: 2501, count: 9000 }, 3) fails BadRide { seed: 3040, .. }
 }
 
 fn takes_the_fast_way(bench: Bench, trials: Size) -> Bool {
   plan = Plan.of(bench) else return false
   var batch = Batch(bench, plan)
-  is_worth_planning(bench, trials) and batch.run(bench, plan, 0, trials)
+  is_worth_planning(bench, Seeds { first: 0, count: trials })
+    and batch.run(bench, plan, Seeds { first: 0, count: trials })
 }
 
 // Expects a campaign of 8 seeds to go the given way, and to count what their replays give.
@@ -182,7 +207,9 @@ fn miscompiled(build: Build, slip: Slip) -> Bench {
 // Returns whether the campaign panics because a build is wrong. It mustn't for any other reason.
 fn is_refused(bench: Bench, first_seed: Seed, trials: Size) -> Bool {
   sim.allow_panics(1)
-  _ = tasks.isolated(() => run(bench, first_seed, trials, 3)) catch tasks.StopReport(_) {
+  _ = tasks.isolated(
+    () => run(bench, Seeds { first: first_seed, count: trials }, 3)
+  ) catch tasks.StopReport(_) {
     expect runtime.last_stop()?.message
       == "a build disagrees with the interpreter, without any fault"
     return true
@@ -194,7 +221,8 @@ fn is_refused(bench: Bench, first_seed: Seed, trials: Size) -> Bool {
 test "a campaign refuses a miscompiled build, whether or not it's large enough to be planned" {
   (trials, is_planned) = each((7, false), (200, true))
   sound = braking_above(600)
-  expect is_worth_planning(sound, trials) == is_planned and Plan.of(sound) is not none
+  expect is_worth_planning(sound, Seeds { first: 0, count: trials }) == is_planned
+    and Plan.of(sound) is not none
   expect not is_refused(sound, 0, trials)
   expect is_refused(miscompiled(each(Build.all), each(Slip.all)), 0, trials)
 }
@@ -217,15 +245,16 @@ test "a build that fails its audit is counted only on the rides that it gets rig
     }
   }
 
-  expect is_worth_planning(bench, right)
+  expect is_worth_planning(bench, Seeds { first: first_seed, count: right })
   expect not is_refused(bench, first_seed, right)
   expect is_refused(bench, first_seed, right + 1)
 }
 
 // Returns the message if these seeds panic under a plan that was made for another bench.
-fn panic_under(plan: Plan, bench: Bench, first_seed: Seed, trials: Size) -> Text? {
+fn panic_under(plan: Plan, bench: Bench, first: Seed, count: Size, step: SeedStep = 1) -> Text? {
+  seeds = Seeds { first, count, step }
   sim.allow_panics(1)
-  _ = tasks.isolated(() => run_part(bench, plan, first_seed, trials, 3)) catch tasks.StopReport(_) {
+  _ = tasks.isolated(() => run_part(bench, plan, seeds, 3)) catch tasks.StopReport(_) {
     return runtime.last_stop()?.message
   }
 
@@ -238,5 +267,16 @@ test "a spot check stops a fast way that has gone wrong, on one seed in 8,192" {
   expect panic_under(plan, braking_above(100), seed - before, before + 1) is none
   expect panic_under(plan, braking_above(900), seed - 64, 64) is none
   expect panic_under(plan, braking_above(900), seed - before, before + 1)
+    == "the fast way disagrees with replay"
+}
+
+test "it's still one seed in 8,192 if they're some way apart" {
+  plan = Plan.of(braking_above(100)) else panic("the controller passes its audit")
+
+  // No multiple of 100 is the last of 8,192 seeds in a row, and all of the others are.
+  (step, offset) = each((100, 0), (8192, 8191))
+  checked = 8191 * step + offset
+  expect panic_under(plan, braking_above(900), checked - 64 * step, 64, step) is none
+  expect panic_under(plan, braking_above(900), checked - 64 * step, 65, step)
     == "the fast way disagrees with replay"
 }

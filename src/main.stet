@@ -12,7 +12,7 @@ import ./parser
 import ./plain
 import ./replay
 import ./report
-import ./ride { Seed, max_seed }
+import ./ride { Seed, Seeds, max_seed }
 import ./ride_log
 import ./ride_report
 import ./syntax { Controller }
@@ -140,20 +140,19 @@ fn compile(file: cli.File, is_plain: Bool) {
 
 fn inject(file: cli.File, options: InjectOptions) {
   claim before report.text(reported, results, shows_all) {
-    results.has_seeds(options.seed, options.trials)
+    results.has_seeds(Seeds { first: options.seed, count: options.trials }, options.trials)
       and results.has_rides(reported.ride_count())
       and if options.all { shows_all and results.keeps_every_escape() }
   }
 
   bench = load_bench(file, options.rides)
+  seeds = Seeds { first: options.seed, count: options.trials }
   seed_limit = if options.all { options.trials } else { report.seeds_shown }
-  results = campaign.run(bench, options.seed, options.trials, seed_limit) catch bad {
-    fail bad_ride(file, bench, bad)
-  }
+  results = campaign.run(bench, seeds, seed_limit) catch bad { fail bad_ride(file, bench, bad) }
 
-  last_seed = options.seed + options.trials - 1
+  last_seed = seeds.at(seeds.count - 1)
   on_log = if options.rides is some(log_file) { " on {log_file.text()}" } else { "" }
-  print("{file.text()}{on_log}, seeds {options.seed} to {last_seed}, one fault in each ride\n\n")
+  print("{file.text()}{on_log}, seeds {seeds.first} to {last_seed}, one fault in each ride\n\n")
   print(report.text(bench, results, options.all))
 }
 

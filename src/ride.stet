@@ -7,6 +7,16 @@ pub type Seed = Size
 
 pub const max_seed = 1 << 56
 
+// `count` seeds, each of which comes `step` after the one before.
+pub data Seeds { first: Seed, count: Size, step: SeedStep = 1 }
+pub type SeedStep = Int where 1 <= it <= max_seed
+
+pub inline fn Seeds.at(self, index: Size) -> Seed { @first + index * @step }
+
+pub inline fn Seeds.part(self, start: Size, count: Size) -> Seeds {
+  Seeds { first: @at(start), count, step: @step }
+}
+
 // Returns a reading for each sensor in the first cycle, then for each in the second, and so on.
 pub fn draw(controller: Controller, seed: Seed) -> List<Value> {
   var rng = random.stream(seed, 0), readings = List<Value>()

@@ -2,7 +2,7 @@
 //
 // It's read as bytes, since the columns that are ignored may hold anything.
 import ./encoding { Value }
-import ./ride { Seed }
+import ./ride { Seed, SeedStep }
 import ./syntax { Controller, Cycles, Sensor }
 
 // `readings` has one for each sensor in the first cycle, then for each in the second, and so on.
@@ -25,6 +25,9 @@ pub spec fn is_turn_of(seed: Int, ride: Int, ride_count: Int) -> Bool {
 }
 
 pub fn Log.ride_of(self, seed: Seed) -> read Ride { @rides[turn_of(seed, @rides.size)] }
+
+// Returns how many rides are taken by seeds that are `step` apart, before the first comes again.
+pub fn Log.rides_in_turn(self, step: SeedStep) -> Size { @rides.size / @rides.size.gcd(step) }
 
 // Returns the first seed from `start` on that takes the named ride, which may be past `max_seed`.
 // It's none if no ride has that name.

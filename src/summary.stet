@@ -113,8 +113,9 @@ spec fn Summary.kept_seeds(self, list: SeedList) -> [Seed] {
 }
 
 // Each of these seeds has been counted exactly once, and no other has.
-pub spec fn Summary.has_seeds(self, first_seed: Int, trials: Int) -> Bool {
-  @counted.size == trials and every index, each in @counted { each.seed == first_seed + index }
+pub spec fn Summary.has_seeds(self, first_seed: Int, step: Int, trials: Int) -> Bool {
+  @counted.size == trials
+    and every index, each in @counted { each.seed == first_seed + index * step }
 }
 
 // Each list has the seeds of all of its escapes, and no others.

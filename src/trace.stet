@@ -5,7 +5,7 @@ import ./encoding { Value }
 import ./interpreter
 import ./machine_code { CellId }
 import ./processor { Processor }
-import ./ride { Seed }
+import ./ride { Seed, Seeds }
 import ./syntax { Controller, Cycles }
 import ./trial { BadRide, Bench, Build }
 
@@ -59,29 +59,29 @@ pub fn Trace.snapshot(
 }
 
 // The rides that a row of seeds takes, in the order that it first takes them.
-pub type Traces { first_seed: Seed, in_turn: List<Trace> }
+pub type Traces { seeds: Seeds, in_turn: List<Trace> }
 
 // Returns none if the rides are too large for the lanes, and otherwise fails with the BadRide of
 // the lowest seed, if there is one. Both builds have to have passed the audit. `scratch` has the
 // scratch registers of each.
-pub fn Traces.of(bench: Bench, scratch: [List<CellId>], first_seed: Seed, trials: Size) -> Traces? {
+pub fn Traces.of(bench: Bench, scratch: [List<CellId>], seeds: Seeds) -> Traces? {
   log = bench.log else panic("only a log's rides are traced")
-  count = min(trials, log.rides.size)
+  count = min(seeds.count, log.rides_in_turn(seeds.step))
   var frames = 0
-  for index in 0..count { frames += log.ride_of(first_seed + index).cycles + 1 }
+  for index in 0..count { frames += log.ride_of(seeds.at(index)).cycles + 1 }
   if frames > max_traced_values / (bench.controller.variables.size + Build.all.size) { return none }
 
   // The interpreter only reports outputs, so this makes an output of every variable.
   outputs = List<Size>.filled_by(bench.controller.variables.size, variable => variable)
   watched = Controller { ..bench.controller, outputs }
-  traces = parallel.filled_by(count, index => Trace.of(bench, scratch, watched, first_seed + index))
+  traces = parallel.filled_by(count, index => Trace.of(bench, scratch, watched, seeds.at(index)))
   var in_turn = List<Trace>()
   for each in take traces { in_turn.push(try each) }
-  Traces { first_seed, in_turn }
+  Traces { seeds, in_turn }
 }
 
 pub fn Traces.of_seed(self, seed: Seed) -> read Trace {
-  @in_turn[(seed - @first_seed) % @in_turn.size]
+  @in_turn[(seed - @seeds.first) / @seeds.step % @in_turn.size]
 }
 
 fn Trace.of(bench: Bench, scratch: [List<CellId>], watched: Controller, seed: Seed) -> Trace? {
