@@ -34,8 +34,7 @@ None.
   readings and their kind of fault. The five kinds are equally likely, and so are a ride's steps.
 - Those seeds are in a row. With `--only`, they're the first N from `--seed` on that take the named
   ride, since `replay` has no `--only`, and rules 6 and 10 still have to hold.
-- If fewer than N such seeds are left up to 2^56, `inject` exits with 2. A bad controller, a bad log
-  or an unknown name is reported first.
+- If fewer than N such seeds are left up to 2^56, `inject` exits with 2, and tries none.
 - A mistake in `run --only` names the first seed from `--seed` on that takes the ride, or the last
   that does if there's none.
 - `--only` without `--rides` is refused like any wrong option, before the controller is read.

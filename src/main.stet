@@ -41,7 +41,10 @@ data InjectOptions {
   seed: Seed = 1,           // the first seed
   all: Bool,                // list the seed of every fault that escaped
   rides: cli.File?,         // take the readings from this log, each seed from its next ride
-} where seed + trials - 1 <= max_seed, "the last seed is past 2^56"
+  only: Text?,              // try only the seeds that take the log's ride of this name
+}
+  where seed + trials - 1 <= max_seed, "the last seed is past 2^56",
+    only is none or rides is not none, "--only needs --rides"
 
 data ReplayOptions {
   rides: cli.File?,  // take the readings from this log
@@ -50,7 +53,7 @@ data ReplayOptions {
 type Trials = Int where 1 <= it <= 1 << 56
 
 Command is cli.Cli
-InjectOptions is cli.Cli { rides as "--rides LOG" }
+InjectOptions is cli.Cli { rides as "--rides LOG", only as "--only NAME" }
 CompileOptions is cli.Cli
 RunOptions is cli.Cli { rides as "--rides LOG", only as "--only NAME" }
 ReplayOptions is cli.Cli { rides as "--rides LOG" }
@@ -138,22 +141,41 @@ fn compile(file: cli.File, is_plain: Bool) {
   print(listing.text(if is_plain { plain.compile(controller) } else { coded.compile(controller) }))
 }
 
+// With `--only`, these are the seeds whose turn is that ride, so each one replays as it was
+// counted.
+fn seeds_to_try(bench: Bench, options: InjectOptions) -> Seeds {
+  some(name) = options.only else return Seeds { first: options.seed, count: options.trials }
+  (first, step) = (next_seed_on(bench, options.rides, name, options.seed), bench.ride_count())
+  if first > max_seed or options.trials - 1 > (max_seed - first) / step {
+    fail Failure { exit_code: 2, message: "the last seed on ride {name} is past 2^56" }
+  }
+
+  Seeds { first, count: options.trials, step }
+}
+
+// Says where a campaign's readings come from, and is empty without a log.
+fn on_rides(options: InjectOptions) -> Text {
+  some(log_file) = options.rides else return ""
+  some(name) = options.only else return " on {log_file.text()}"
+  " on ride {printf.replace_control_chars(name)} of {log_file.text()}"
+}
+
 fn inject(file: cli.File, options: InjectOptions) {
-  claim before report.text(reported, results, shows_all) {
-    results.has_seeds(Seeds { first: options.seed, count: options.trials }, options.trials)
+  claim before report.text(reported, results, shows_all, _) {
+    results.has_seeds(seeds_to_try(reported, options), options.trials)
       and results.has_rides(reported.ride_count())
       and if options.all { shows_all and results.keeps_every_escape() }
   }
 
   bench = load_bench(file, options.rides)
-  seeds = Seeds { first: options.seed, count: options.trials }
+  seeds = seeds_to_try(bench, options)
   seed_limit = if options.all { options.trials } else { report.seeds_shown }
   results = campaign.run(bench, seeds, seed_limit) catch bad { fail bad_ride(file, bench, bad) }
 
   last_seed = seeds.at(seeds.count - 1)
-  on_log = if options.rides is some(log_file) { " on {log_file.text()}" } else { "" }
+  on_log = on_rides(options)
   print("{file.text()}{on_log}, seeds {seeds.first} to {last_seed}, one fault in each ride\n\n")
-  print(report.text(bench, results, options.all))
+  print(report.text(bench, results, options.all, options.only))
 }
 
 fn replay_seed(file: cli.File, seed: Seed, rides: cli.File?) {

@@ -16,12 +16,13 @@ import ./trial { Bench, Build, Site }
 const sites_shown = 8
 pub const seeds_shown = 3
 
-pub fn text(bench: Bench, results: Campaign, shows_all: Bool) -> Text {
+// `only` names the ride that the campaign kept to, if it did.
+pub fn text(bench: Bench, results: Campaign, shows_all: Bool, only: Text?) -> Text {
   has_brake = bench.brake is not none
   var out = ""
   out.add(build_section("Plain", bench.plain, results.plain, has_brake, shows_all))
   out.add(build_section("Coded", bench.coded, results.coded, has_brake, shows_all))
-  if bench.log is some(log) { out.add(ride_table(log, results, has_brake)) }
+  if bench.log is some(log) { out.add(ride_table(log, results, has_brake, only)) }
   out.add(ride_lengths(results))
   out.add(answer("A wrong output went unnoticed", results, total => total.count(:wrong)))
   if has_brake {
@@ -117,7 +118,7 @@ fn escape_row(program: Program, site: Site, escapes: Escapes, shows_all: Bool) -
   ["  {site.kind.label}", place, escapes.count.with_commas(), releases, seeds]
 }
 
-fn ride_table(log: Log, results: Campaign, has_brake: Bool) -> Text {
+fn ride_table(log: Log, results: Campaign, has_brake: Bool, only: Text?) -> Text {
   var heading: List<Text> = ["Ride", "cycles", "trials"]
   for build in Build.all {
     heading.push("{build.name} wrong")
@@ -126,6 +127,7 @@ fn ride_table(log: Log, results: Campaign, has_brake: Bool) -> Text {
 
   var rows: List<List<Text>> = [heading]
   for index, ride in log.rides {
+    if only is some(name) and ride.name != name { continue }
     (plain, coded) = (results.plain.of_ride(index), results.coded.of_ride(index))
     var row: List<Text> = ["  {ride.name}", ride.cycles.with_commas(), plain.trials.with_commas()]
     for counts in [plain, coded] {
