@@ -3,6 +3,7 @@ import parallel
 import ./batch { Batch, Plan }
 import ./lanes
 import ./ride { Seeds }
+import ./ride_log { Log }
 import ./summary { Summary }
 import ./trial { BadRide, Bench, Build }
 
@@ -27,6 +28,27 @@ pub spec fn Campaign.has_seeds(self, seeds: Seeds, trials: Int) -> Bool {
 
 pub spec fn Campaign.has_rides(self, ride_count: Int) -> Bool {
   @plain.ride_count == ride_count and @coded.ride_count == ride_count
+}
+
+pub spec fn Campaign.keeps_to(self, log: Log, name: Str) -> Bool {
+  (every each in @plain.counted { log.gives(each.seed, name) })
+    and every each in @coded.counted { log.gives(each.seed, name) }
+}
+
+pub proof fn seeds_a_round_apart_keep_to_a_ride(
+  results: Campaign,
+  seeds: Seeds,
+  log: Log,
+  name: Str,
+) {
+  require results.has_seeds(seeds, seeds.count)
+  require log.gives(seeds.first, name), seeds.step == log.rides.size
+
+  claim results.keeps_to(log, name)
+
+  prove every index in 0..seeds.count { log.gives(seeds.first + index * seeds.step, name) } by {
+    ride_log.whole_rounds_later_take_the_same_ride(log, seeds.first, name, index)
+  }
 }
 
 // It has counted the seeds that lead up to these, and then the first `done` of them.

@@ -113,6 +113,14 @@ fn bad_ride(file: cli.File, bench: Bench, bad: BadRide) -> Failure {
 
 // With `--only`, it's a seed that takes that ride, so that a message names one that replays there.
 fn seed_to_run(bench: Bench, options: RunOptions) -> Seed {
+  claim if succeeds {
+    if options.only is some(name) {
+      bench.log is some(log) and log.gives(result, name)
+    } else {
+      result == options.seed
+    }
+  }
+
   some(name) = options.only else return options.seed
   next = next_seed_on(bench, options.rides, name, options.seed)
   if next <= max_seed { next } else { next - bench.ride_count() }
@@ -144,6 +152,20 @@ fn compile(file: cli.File, is_plain: Bool) {
 // With `--only`, these are the seeds whose turn is that ride, so each one replays as it was
 // counted.
 fn seeds_to_try(bench: Bench, options: InjectOptions) -> Seeds {
+  claim if succeeds { result.count == options.trials }
+
+  // No seed on the way is passed over, unless it takes another ride.
+  claim if succeeds {
+    if options.only is some(name) {
+      bench.log is some(log)
+        and log.gives(result.first, name)
+        and result.step == log.rides.size
+        and options.seed <= result.first < options.seed + result.step
+    } else {
+      result.first == options.seed and result.step == 1
+    }
+  }
+
   some(name) = options.only else return Seeds { first: options.seed, count: options.trials }
   (first, step) = (next_seed_on(bench, options.rides, name, options.seed), bench.ride_count())
   if first > max_seed or options.trials - 1 > (max_seed - first) / step {
@@ -167,10 +189,24 @@ fn inject(file: cli.File, options: InjectOptions) {
       and if options.all { shows_all and results.keeps_every_escape() }
   }
 
+  // With `--only`, no trial on another ride is reported.
+  claim before report.text(reported, results, _, only) {
+    only == options.only
+      and if only is some(name) { reported.log is some(log) and results.keeps_to(log, name) }
+  }
+
   bench = load_bench(file, options.rides)
   seeds = seeds_to_try(bench, options)
   seed_limit = if options.all { options.trials } else { report.seeds_shown }
   results = campaign.run(bench, seeds, seed_limit) catch bad { fail bad_ride(file, bench, bad) }
+
+  prove if options.only is some(name) and bench.log is some(log) {
+    results.keeps_to(log, name)
+  } by {
+    if options.only is some(name) and bench.log is some(log) {
+      campaign.seeds_a_round_apart_keep_to_a_ride(results, seeds, log, name)
+    }
+  }
 
   last_seed = seeds.at(seeds.count - 1)
   on_log = on_rides(options)

@@ -26,12 +26,26 @@ pub spec fn is_turn_of(seed: Int, ride: Int, ride_count: Int) -> Bool {
 
 pub fn Log.ride_of(self, seed: Seed) -> read Ride { @rides[turn_of(seed, @rides.size)] }
 
+// It's this seed's turn to take a ride of this name.
+pub spec fn Log.gives(self, seed: Int, name: Str) -> Bool {
+  any index, ride in @rides { is_turn_of(seed, index, @rides.size) and ride.name == name }
+}
+
+pub proof fn whole_rounds_later_take_the_same_ride(log: Log, seed: Int, name: Str, rounds: Int) {
+  require seed >= 0, rounds >= 0, log.gives(seed, name)
+
+  claim log.gives(seed + rounds * log.rides.size, name)
+}
+
 // Returns how many rides are taken by seeds that are `step` apart, before the first comes again.
 pub fn Log.rides_in_turn(self, step: SeedStep) -> Size { @rides.size / @rides.size.gcd(step) }
 
 // Returns the first seed from `start` on that takes the named ride, which may be past `max_seed`.
 // It's none if no ride has that name.
 pub fn Log.next_seed_on(self, name: Str, start: Seed) -> Int? {
+  claim (result is none) == every ride in @rides { ride.name != name }
+  claim if result is some(seed) { start <= seed < start + @rides.size and @gives(seed, name) }
+
   position = try @rides.find_where(each => each.name == name)
   start + (position - turn_of(start, @rides.size)).floor_mod(@rides.size)
 }
