@@ -45,10 +45,6 @@ pub proof fn seeds_a_round_apart_keep_to_a_ride(
   require log.gives(seeds.first, name), seeds.step == log.rides.size
 
   claim results.keeps_to(log, name)
-
-  prove every index in 0..seeds.count { log.gives(seeds.first + index * seeds.step, name) } by {
-    ride_log.whole_rounds_later_take_the_same_ride(log, seeds.first, name, index)
-  }
 }
 
 // It has counted the seeds that lead up to these, and then the first `done` of them.

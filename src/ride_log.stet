@@ -31,12 +31,6 @@ pub spec fn Log.gives(self, seed: Int, name: Str) -> Bool {
   any index, ride in @rides { is_turn_of(seed, index, @rides.size) and ride.name == name }
 }
 
-pub proof fn whole_rounds_later_take_the_same_ride(log: Log, seed: Int, name: Str, rounds: Int) {
-  require seed >= 0, rounds >= 0, log.gives(seed, name)
-
-  claim log.gives(seed + rounds * log.rides.size, name)
-}
-
 // Returns how many rides are taken by seeds that are `step` apart, before the first comes again.
 pub fn Log.rides_in_turn(self, step: SeedStep) -> Size { @rides.size / @rides.size.gcd(step) }
 
