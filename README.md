@@ -58,12 +58,29 @@ is a cycle, with as many fields. Spaces and tabs around fields are dropped, and 
 - A column named `ride` gives each row's ride, whose rows have to be consecutive. Without one, or if
   `ride` is a sensor, the log is one ride, named `1`.
 - A reading is a whole number in its sensor's range. An empty field repeats the previous one, and is
-  refused on a ride's first row.
+  refused on a ride's first row. In a log with one column, an empty line is blank, and is skipped.
+  So a logger that writes only changes needs a second column, such as the time.
 - Each ride starts from power-on, and lasts as many cycles as it has rows, up to 1,000,000, whatever
   `cycles` says.
 
 A log that breaks a rule anywhere is refused, with its first bad line. A controller's own mistake
 only counts on a ride that a requested seed takes.
+
+To look closer at one ride, give its name to `run` or `inject`, with `--only`:
+
+    tmp/cablecar run controllers/overspeed.cable --rides logs/overspeed.csv --only gale
+    tmp/cablecar inject controllers/overspeed.cable --rides logs/overspeed.csv --only gale --trials 50000
+
+`run` shows that ride, whatever the seed. `inject` makes all of its trials on it, by trying only the
+seeds whose turn it is, from `--seed` on. Here those are 2, 5, 8 and so on, up to 149999. So a seed
+in the report replays as usual, with the same log and no `--only`. The table has just that ride:
+
+    Ride    cycles  trials  plain wrong  plain brake  coded wrong  coded brake
+      gale      60  50,000        6,795        1,470           17           15
+
+Names are compared as text, so `7` isn't `07`, and one that the log doesn't have exits with 2. The
+whole log is still checked, but the other rides aren't run, so the campaign takes about as long as
+on a log of that ride alone.
 
 ## The language
 
@@ -203,6 +220,9 @@ Recorded rides:
   only tested.
 - Each ride's trials, silently wrong trials and brake releases are those of the seeds whose turn it
   was, and the rides' counts add up to each build's totals. Printing them is only tested.
+- With `--only`, `run` picks a seed whose turn is the named ride. A campaign that's reported has
+  exactly as many trials of each build as were asked for, and each one's seed has that turn. That a
+  sound request isn't refused is only tested.
 
 Counts:
 - `inject` counts each seed that was asked for exactly once for each build, under one outcome. Its
@@ -218,7 +238,8 @@ The program panics, and prints no counts, if any of these checks fails.
   finishes with the right outputs and no alarm. The fast way is only taken once both builds have
   passed the audit, which checks that for all rides. Tracing a log's ride also checks both builds on it.
 - One seed in 8,192 that's run in the fast way is also run in the plain way, and has to get the same
-  verdicts. Those are seeds 8,191, 16,383 and so on, so a small campaign may have none.
+  verdicts. Those are seeds 8,191, 16,383 and so on, so a small campaign may have none. With
+  `--only`, it's one in 8,192 of that ride's seeds.
 
 ### Only tested
 
@@ -231,8 +252,8 @@ The program panics, and prints no counts, if any of these checks fails.
 - A campaign's counts are those of its seeds replayed one by one, on the samples and on random
   controllers. Rides and instructions that are run side by side agree with the interpreter and the
   processor, and so do the loops whose passes are skipped.
-- So are those of a campaign on a log, for each ride. A recorded ride with the readings that a seed
-  draws gives that seed the same trial.
+- So are those of a campaign on a log, for each ride, and with `--only`. A recorded ride with the
+  readings that a seed draws gives that seed the same trial.
 - The two ways agree on both sides of the limits on loop passes, steps, recorded rows and an
   expression's length, and at the watchdog's last step. slow/most_steps.sh, which `stet test`
   doesn't run, tries a billion steps.

@@ -1,13 +1,14 @@
 #!/bin/sh
-# Runs campaigns on the sample log, and on a hundred rides of 2,000 to 4,000 cycles.
+# Runs campaigns on the sample log, on a hundred rides of 2,000 to 4,000 cycles, and on one ride of
+# many.
 set -eu
 
 cp "$(dirname "$0")/../controllers/overspeed.cable" "$(dirname "$0")/../logs/overspeed.csv" .
 
 # Expects the rides' rows to add up to the totals, and the coded build's escapes to replay on their
-# own rides.
+# own rides. It takes the log, and then any more options.
 check() {
-  timeout 10 "$PROGRAM" inject overspeed.cable --rides "$1" --trials 50000 --all | tr -d , > report
+  timeout 10 "$PROGRAM" inject overspeed.cable --rides "$@" --trials 50000 --all | tr -d , > report
   sed -n '/^Ride/,/^$/p' report | grep '^ ' > rides
   awk '/all faults/ { print $3, $7, $8 }' report > totals
   awk '{ for (i = 3; i <= 7; i++) sum[i] += $i }
@@ -34,3 +35,11 @@ awk 'BEGIN {
   }
 }' > hundred.csv
 check hundred.csv
+
+check hundred.csv --only 41
+[ "$(awk '{ print $1, $2, $3 }' rides)" = '41 2820 50000' ]
+
+# There's no time to try the seeds of these other rides, nor to try this one's in the plain way.
+awk 'BEGIN { for (ride = 100; ride < 131072; ride++) print ride ",1,1" }' | cat hundred.csv - > many.csv
+check many.csv --only 41
+[ "$(awk '{ print $1, $2, $3 }' rides)" = '41 2820 50000' ]
