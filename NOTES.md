@@ -32,9 +32,8 @@ None.
 - A tested audit is enough for `inject`, so a small campaign may run no seed in the plain way.
 - `--trials N` tries N seeds, and each seed is one trial of each build. The two share their
   readings and their kind of fault. The five kinds are equally likely, and so are a ride's steps.
-- Those seeds are in a row. With `--only`, they're the first N from `--seed` on that take the named
-  ride, since `replay` has no `--only`, and rules 6 and 10 still have to hold.
-- If fewer than N such seeds are left up to 2^56, `inject` exits with 2, and tries none.
+- Without `--only`, those seeds are in a row. With it, if fewer than N of the ride's seeds are left up
+  to 2^56, `inject` exits with 2, and tries none.
 - A mistake in `run --only` names the first seed from `--seed` on that takes the ride, or the last
   that does if there's none.
 - `--only` without `--rides` is refused like any wrong option, before the controller is read.
@@ -55,8 +54,7 @@ None.
 - Blocks, and expressions, nest up to 99 deep.
 - Each variable has its own signature, unless there are more than 46,308 of them.
 - A log's column names are compared exactly, so `Speed` isn't the sensor `speed`.
-- A line of a log is blank if it has only spaces and tabs. One with a comma is a row. So in a log
-  with one column, an empty line is skipped, and doesn't repeat a reading.
+- A line of a log is blank if it has only spaces and tabs. One with a comma is a row.
 - A reading may have leading zeros, and `-0` is 0. A plus sign is refused.
 - An ignored column may hold any bytes, but a ride's name has to be UTF-8. A control character in a
   name is printed as U+FFFD, or as an escape in a message.
