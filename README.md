@@ -173,63 +173,74 @@ in which the rope runs away and `strikes` is never reset.
 
 ### Proved, and where each proof stops
 
-The code and the compiler:
+The "plain way" of running a seed is `replay`'s, and the "fast way" is the one that `inject` usually
+takes. Each way runs both builds. The proofs cover pieces, and these joins between them aren't proved:
+
+- **That a whole build is right.** The plain compiler, and how the coded one puts its operations
+  together, are checked at run time and tested.
+- **That a seed gets its own trial.** Drawing and injecting its fault, running the faulty ride on that
+  seed's readings, stopping it at an alarm or at ten times its usual steps, naming the line or
+  register that was struck, and counting the result under that seed are only tested, in both ways.
+- **What's printed.** Every table, list of seeds and percentage is only tested.
+
+The code and the processor:
 - Every legal value, with any signature, fits in a word and passes its check. With one bit flipped,
   or with another signature, it fails.
-- The checker passes on exactly the values in its latches, or nothing at all if any of them fails or
-  the flow is wrong. No instruction but `commit` reaches the car, and in a coded build that one
-  raises the alarm just if the checker refuses. That the ride ends at an alarm is only tested.
-- The processor's arithmetic, traps and jumps are as src/meaning.stet says. Its sensors and latches
-  are only tested.
-- The instructions that the coded compiler emits for one operator leave the interpreter's answer and
-  the right flow, for all legal operands, and trap just if the interpreter finds a mistake. What
-  they do with a corrupted operand is only tested.
-- Those for one comparison jump just if it holds, and leave the right flow. If the flow was wrong, or
-  the operands' errors differ by anything but a multiple of 46309, they trap or leave a wrong flow.
-  They never change the words that they compare.
-- The flow's formula makes an error at least 65,536 times as large at each decision.
-- These suppose that an operation starts with its operands outside the scratch registers. Joining
-  operations into a whole build, and all of the plain compiler, are checked at run time and tested.
+- Only the `commit` instruction sends anything to the car. In a coded build, if any output fails its
+  check or the flow is wrong, it sends nothing and raises the alarm. Otherwise it sends exactly the
+  values that it checked.
+- The processor's arithmetic, traps and jumps are as src/meaning.stet says. Reading a sensor, and
+  holding an output until the `commit`, are only tested.
 
-The audit:
-- Its algebra's forms have the values of the arithmetic that made them, and its ranges hold those
-  values, as long as each product, quotient and magnitude stands for its own value.
+The coded compiler, for one operation whose operands aren't in the registers that it uses as scratch:
+- Without a fault, `+ - * / %` give the interpreter's answer and leave the right flow, for all legal
+  operands. They trap just if the interpreter finds a mistake. What they do with a corrupted operand
+  is only tested.
+- Without a fault, a comparison takes the right branch and leaves the right flow.
+- A comparison traps or leaves a wrong flow if the flow was already wrong, or if its operands' errors
+  differ by anything but a multiple of 46309. It never changes the words that it compares.
+- The flow's formula makes an error at least 65,536 times as large at each decision.
+
+The audit, on rides where the controller makes no mistake:
+- Its arithmetic on unknown values is exact, and the ranges that it works out hold those values. This
+  supposes that each symbol for a product, a quotient or a magnitude has that value.
 - It gives an expression the interpreter's value, and assumes nothing false on the way.
 - An arithmetic instruction or a jump that it passes can't trap, and does what the processor does.
-- When it compares the source with the machine code, each variable's register has the right word.
-- How it joins those pieces is only tested: the flowchart, the walk over its paths, and the checks of
-  the flow, the sensors and the outputs. So it isn't proved that an audited build is right.
+- Where it accepts that the machine code matches the source, each variable's register has the right
+  word.
+- That it follows every path, and its checks of the flow, the sensors and the outputs, are only tested.
+  So it isn't proved that an audited build is right.
 
-Verdicts:
+Judging a trial:
 - In the plain way, a ride in which any output differs from the interpreter's is silently wrong, and
-  the other outcomes are as the table says. It counts as a brake release just if, in some cycle,
-  `brake` is 0 and the interpreter's isn't. Drawing and injecting the fault, and ending the ride at
-  ten times its usual steps, are only tested.
-- The fast way judges each cycle that it's shown by the same two rules, never excuses either later,
-  and gives outcomes by the same table. At the end of a cycle, it only cuts a trial short if its
-  verdict can't get worse, or its flow and carried variables are the healthy ride's. In that case
-  it has hung just if the healthy ride's remaining steps would take it past the limit.
-- What the fast way is shown is only tested and spot-checked: the healthy rides, the faulty outputs,
-  when a ride has trapped or run out of steps, and which variables are carried.
+  the other outcomes are as the table under "Trials" says. It's a brake release just if, in some
+  cycle, `brake` is 0 and the interpreter's isn't.
+- The fast way judges each cycle by the same rules, and never takes back a wrong output or a brake
+  release. That it's given the right faulty and healthy rides to compare, and is told when one has
+  trapped or run out of steps, is only tested and spot-checked.
+- After a cycle, the fast way only ends a trial early if its verdict can't get worse, or if it's back
+  in step: its flow, and the variables that later cycles read, are the healthy ride's. It has then hung
+  just if the rest of the healthy ride would take it past the limit. Finding those variables is only
+  tested and spot-checked.
 - In both ways, a brake release is also silently wrong.
 
 Recorded rides:
-- In the plain way, and so in `replay`, a seed's trials are judged on the length and the readings of
-  the ride whose turn it is. That the fast way uses that ride too is only tested and spot-checked.
-- A field that isn't empty only gives a reading in its sensor's range. The rest of reading a log is
-  only tested.
-- Each ride's trials, silently wrong trials and brake releases are those of the seeds whose turn it
-  was, and the rides' counts add up to each build's totals. Printing them is only tested.
-- With `--only`, `run` picks a seed whose turn is the named ride. A campaign that's reported has
-  exactly as many trials of each build as were asked for, and each one's seed has that turn. That a
-  sound request isn't refused is only tested.
+- The plain way takes a seed's ride to be the one whose turn it is, and its right outputs to be the
+  interpreter's on all of that ride. That the fast way does too is only tested and spot-checked.
+- A field that isn't empty never gives a reading outside its sensor's range. That it gives the number
+  that was written, and the rest of reading a log, are only tested.
+- With `--only`, `run` picks a seed whose turn is the named ride. A campaign that's reported counts
+  exactly as many seeds as were asked for, and each has that turn. That a sound request isn't refused
+  is only tested.
 
-Counts:
+Counting:
 - `inject` counts each seed that was asked for exactly once for each build, under one outcome. Its
-  totals of outcomes and of brake releases are those of the verdicts that it was given.
-- Each silently wrong trial is counted at its verdict's site. With `--all`, each site keeps exactly
-  the seeds of its escapes, and the report picks every site and seed to list.
-- That a seed is given its own verdict, each kind of fault's row, and the printed text are only tested.
+  totals of outcomes and of brake releases add up those trials' verdicts. The row for each kind of
+  fault is only tested.
+- With a log, each ride's trials, silently wrong trials and brake releases are those of the seeds
+  whose turn it was, and the rides add up to each build's totals.
+- Each silently wrong trial is counted under the fault and the place that its verdict names. With
+  `--all`, every such seed is kept for the report, and no other is.
 
 ### Checked at run time
 
@@ -238,8 +249,9 @@ The program panics, and prints no counts, if any of these checks fails.
   finishes with the right outputs and no alarm. The fast way is only taken once both builds have
   passed the audit, which checks that for all rides. Tracing a log's ride also checks both builds on it.
 - One seed in 8,192 that's run in the fast way is also run in the plain way, and has to get the same
-  verdicts. Those are seeds 8,191, 16,383 and so on, so a small campaign may have none. With
-  `--only`, it's one in 8,192 of that ride's seeds.
+  verdicts. Those are seeds 8,191, 16,383 and so on, so a small campaign may have none. With a log
+  they may all fall on one ride, as they do if it has 2, 4 or 8. With `--only`, it's one in 8,192 of
+  that ride's seeds.
 
 ### Only tested
 
