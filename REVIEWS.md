@@ -61,8 +61,9 @@ You've already settled these four, and they're still so:
   random log. `run --only` gave the outputs and the exit codes of an interpreter that I wrote from
   README.md.
 - About 10,000 campaigns of 2,500 seeds on those: on noise, on the log, and with `--only`. I used a
-  scratch build that spot-checks every seed, and the two ways never disagreed. Whatever got past the
-  coded build on noise was of a kind that README.md describes.
+  scratch build that spot-checks every seed, and the two ways never disagreed. On noise, a fault other
+  than a flipped address bit got past the coded build of 22 controllers. 21 of them have a constant
+  that's a multiple of 46309, and the other matches by chance in a product. README.md describes both.
 - `inject --only` on each ride of the sample log, against 600 replays of each. The counts matched.
 - `--only` with `7` and `07`, names that look like options, control characters, seeds 0 and 2^56, and
   a controller's mistake on that ride or on another.
