@@ -71,3 +71,76 @@ You've already settled these four, and they're still so:
   sensor named `ride`, and 1,000,001 rows. Logs through a pipe and a link, and a full disk for output.
 - Each sample on a million cycles and on two million rides, ten million trials with `--all`, nesting
   99 and 100 deep, and 100,000 `else if` arms.
+
+## 2027-01-07, a second review, at e4f9785
+
+I found one more bug, which is a false bound on the risk. I saw no wrong count and no panic. The code
+hasn't changed since the review above, so its bug is still open too.
+
+### Bug: the report gives a bound "with 95% confidence" for a log whose later rides it never tried
+
+This log has 30,000 rides, or about a year's. The rope runs away in the last third of them:
+
+    awk 'BEGIN { print "ride,speed,wind"; for (r = 1; r <= 30000; r++) for (c = 0; c < 50; c++) print r "," (r <= 20000 ? 400 : 650) ",5" }' > year.csv
+    cablecar inject controllers/overspeed.cable --rides year.csv
+
+- **Right answer:** no such bound for this log, or one that says which rides it's about. The plain
+  build releases the brake in about 2.5% of its trials: `--trials 30000` gives 2.50%, and
+  `--trials 600000` gives 2.48%. The default 20,000 seeds take only the first 20,000 rides, which
+  aren't a random sample of the log.
+- **What it did:** it began `controllers/overspeed.cable on year.csv`, exited with 0, and ended:
+
+      The brake was released unnoticed
+        plain: in 0 of 20,000 trials, so under 0.0150% with 95% confidence
+        coded: in 0 of 20,000 trials, so under 0.0150% with 95% confidence
+
+  The true rate is some 165 times that bound, and the unprotected build looks as safe as the coded
+  one. The only sign is a 0 under `trials` in the last 10,000 rows of a 30,000-row table.
+- The owner asked for seeds to take the rides in turn, and the counts are right. It's the conclusion
+  that's false, and neither README.md nor NOTES.md mentions that sentence.
+- The percentage is skewed too, with no warning, when the trials don't go round the log evenly. The
+  same log gives 1.50% with `--trials 50000`, and 3.75% with `--seed 10001`.
+
+### For the owner to decide
+
+1. **Should a long ride count for more in the totals?** Each ride gets the same number of trials, but
+   README.md calls the totals "rates per fault", and a long ride would meet more faults. Take one
+   ride of 9,000 cycles at speed 650, and nine of 10 cycles at 400, all with a wind of 5. Overspeed's
+   plain build releases the brake in 0.658% of 50,000 trials. But the long ride is 99% of the running
+   time, and its own row comes to 6.58%.
+2. **Should README.md warn that hangs can make a campaign slow?** A hung trial may have to be run for
+   ten times its whole ride. On one ride of 100,000 cycles, with `speed` at `c * 31 % 701` in cycle c,
+   50,000 trials of this take 81 s, and 2,715 of the plain ones hang. With `n < 4`, they take 0.5 s.
+   That follows from the rule for hanging, so I don't count it as a bug.
+
+       cycles 80
+       sensor speed in 0..700
+       var n = 0
+       output brake = 1
+       n = 0  brake = 0
+       while n != 4 { if (speed + n) % 7 == 0 { brake = 1 }  n = n + 1 }
+
+3. **Should a repeated option be refused?** `--rides a.csv --rides b.csv` measures only b.csv, and
+   `--only gale --only calm` only calm. The report's first line does name the one that was used.
+4. **Should a slip in a declaration get a better message?** With `const limit = 600 - 50` or
+   `Var x = 0` above the outputs, it's "expected at least one `output`", though there is one. The line
+   and column are right.
+
+### What I tried
+
+- I wrote my own processor, checker and judge in Python, and ran `compile`'s listings with the faults
+  that `replay` describes. On about 45,000 trials of 879 random controllers, they agreed with
+  `replay` on the steps, the line, the outcome, the first wrong output, the brake and the ending.
+- 795 campaigns with `--all`, against a scratch build that only uses the plain way. The reports were
+  identical. They had up to 140 variables, nested loops, rarely taken branches, and logs of up to 70
+  rides of 1 to 700 cycles with empty fields. A third were on noise, and a third had `--only`.
+- 100,000 trials on each of 3,224 more controllers. Apart from flipped address bits, one got past a
+  coded build: a wrong operand, which README.md allows for.
+- The samples on one core, and under valgrind, which hides AVX-512. The reports were identical.
+- README.md's figures for overspeed on noise, its two replays, and a million trials of each sample.
+- The time that 13 everyday controllers take on long logs, such as a PID loop, an odometer and a
+  checksum. Only those whose faults often hang were slow.
+- A log of 16 million cycles, which takes 4 s and 1.3 GB, one with 20,000 columns, a controller with
+  100 sensors and 101 outputs, and 100 million trials.
+- Syntax from other languages, names that begin with a keyword, odd numbers in options and logs,
+  `-` or a folder as a file, a controller or `run`'s output given as the log, and a closed output.
