@@ -588,6 +588,7 @@ test "a ride that no seed takes is listed, and its mistake doesn't count" with s
           A wrong output went unnoticed
             plain: in 0 of 2 trials
             coded: in 0 of 2 trials
+          No rates are given: 1 of the log's 3 rides had no trial. Use --trials 3 or more.
 
           """,
       }
@@ -597,6 +598,60 @@ test "a ride that no seed takes is listed, and its mistake doesn't count" with s
         exit_code: 1,
         stderr: "cablecar: doors.cable:7: division by zero, in cycle 2 of seed 6, on ride shut\n",
       }
+  })
+}
+
+test "a log with a ride that had no trial gets counts, and no rate or bound" with scenarios {
+  calm = ["mon", "tue", "wed", "thu", "fri"].map(name => "{name},400,5\n".repeat(3)).join("")
+  runaway = ["sat", "sun"].map(name => "{name},650,5\n".repeat(3)).join("")
+  with_logs(() => {
+    write_file("week.csv", "ride,speed,wind\n{calm}{runaway}")
+    expect run_command("inject guard.cable --rides week.csv --trials 5") == CommandResult {
+      stdout: """
+        guard.cable on week.csv, seeds 1 to 5, one fault in each ride
+
+        Plain build             trials  harmless  detected  hung  silently wrong  brake released
+          flipped register bit       0         0         0     0               0               0
+          flipped address bit        2         1         1     0               0               0
+          swapped operands           2         2         0     0               0               0
+          wrong operand              1         1         0     0               0               0
+          skipped instruction        0         0         0     0               0               0
+          all faults                 5         4         1     0               0               0
+
+          No fault escaped.
+
+        Coded build             trials  harmless  detected  hung  silently wrong  brake released
+          flipped register bit       0         0         0     0               0               0
+          flipped address bit        2         0         2     0               0               0
+          swapped operands           2         0         2     0               0               0
+          wrong operand              1         0         1     0               0               0
+          skipped instruction        0         0         0     0               0               0
+          all faults                 5         0         5     0               0               0
+
+          No fault escaped.
+
+        Ride   cycles  trials  plain wrong  plain brake  coded wrong  coded brake
+          mon       3       1            0            0            0            0
+          tue       3       1            0            0            0            0
+          wed       3       1            0            0            0            0
+          thu       3       1            0            0            0            0
+          fri       3       1            0            0            0            0
+          sat       3       0            0            0            0            0
+          sun       3       0            0            0            0            0
+
+        Without its fault, the average ride took
+          plain: 27 steps
+          coded: 117 steps
+        A wrong output went unnoticed
+          plain: in 0 of 5 trials
+          coded: in 0 of 5 trials
+        The brake was released unnoticed
+          plain: in 0 of 5 trials
+          coded: in 0 of 5 trials
+        No rates are given: 2 of the log's 7 rides had no trial. Use --trials 7 or more.
+
+        """,
+    }
   })
 }
 
