@@ -21,6 +21,7 @@ None.
 11. Without `--rides`, every answer is as it was before there were logs, and no slower.
 12. With `--only`, every trial is on the named ride, and there are exactly as many as were asked for.
 13. Without `--only`, every answer is as it was before there was that option, and no slower.
+14. A rate or a bound is only given when every ride that it speaks for was tried.
 
 ## Other rules
 - A fault that swaps an instruction's two operands is reported apart from one that reads an operand

@@ -47,6 +47,11 @@ the last. The report gains a row for each ride, with its silently wrong trials a
       gale         60  16,667        2,267          489            2            2
       runaway      50  16,666        1,868          924            3            3
 
+If any ride has no trial, the closing lines give counts alone, the exit code is still 0, and the
+report ends with a line like this:
+
+    No rates are given: 10,000 of the log's 30,000 rides had no trial. Use --trials 30000 or more.
+
 A log is comma-separated text, without quoting. Its first row names the columns, and each later row
 is a cycle, with as many fields. Spaces and tabs around fields are dropped, and blank lines skipped.
 

@@ -24,11 +24,14 @@ pub fn text(bench: Bench, results: Campaign, shows_all: Bool, only: Text?) -> Te
   out.add(build_section("Coded", bench.coded, results.coded, has_brake, shows_all))
   if bench.log is some(log) { out.add(ride_table(log, results, has_brake, only)) }
   out.add(ride_lengths(results))
-  out.add(answer("A wrong output went unnoticed", results, total => total.count(:wrong)))
+  basis = Basis.of(bench, results.plain, only)
+  out.add(answer("A wrong output went unnoticed", results, basis, tally => tally.count(:wrong)))
   if has_brake {
-    out.add(answer("The brake was released unnoticed", results, total => total.brake_releases))
+    event = "The brake was released unnoticed"
+    out.add(answer(event, results, basis, tally => tally.brake_releases))
   }
 
+  if basis is :untried(untried) { out.add(why_no_rates(untried, bench.ride_count())) }
   out
 }
 
@@ -154,19 +157,38 @@ fn ride_lengths(results: Campaign) -> Text {
     """
 }
 
-fn answer(event: Str, results: Campaign, count: fn(Tally) -> Int) -> Text {
+// What the answer's rates are worked out from.
+type Basis =
+  | trials                // Each counts the same.
+  | untried(rides: Size)  // There are no rates, since they'd speak for these rides too.
+
+// Both builds have the same trials, so either's summary will do.
+fn Basis.of(bench: Bench, summary: Summary, only: Text?) -> Basis {
+  if only is not none { return :trials }
+  var untried = 0
+  for index in 0..bench.ride_count() { untried += Int(summary.of_ride(index).trials == 0) }
+  if untried > 0 { :untried(untried) } else { :trials }
+}
+
+fn why_no_rates(untried: Size, rides: Size) -> Text {
+  "No rates are given: {untried.with_commas()} of the log's {rides.with_commas()} rides "
+    + "had no trial. Use --trials {rides} or more.\n"
+}
+
+fn answer(event: Str, results: Campaign, basis: Basis, count: fn(Tally) -> Int) -> Text {
   (plain, coded) = (results.plain.total, results.coded.total)
   """
     {event}
-      plain: {frequency(count(plain), plain.trials)}
-      coded: {frequency(count(coded), coded.trials)}
+      plain: {frequency(count(plain), plain.trials, basis)}
+      coded: {frequency(count(coded), coded.trials, basis)}
 
     """
 }
 
 // Seeing no event doesn't mean that there are none, so that case gives the "rule of three" bound.
-fn frequency(events: Int, trials: Int) -> Text {
+fn frequency(events: Int, trials: Int, basis: Basis = :trials) -> Text {
   seen = "in {events.with_commas()} of {trials.with_commas()} trials"
+  if basis is :untried(_) { return seen }
   if events > 0 { return "{seen}, or {percent(events, trials)}" }
   if trials <= 3 { return seen }
   "{seen}, so under {percent(3, trials)} with 95% confidence"
