@@ -539,11 +539,11 @@ test "inject counts each ride's trials" with scenarios {
           plain: 37 steps
           coded: 136 steps
         A wrong output went unnoticed
-          plain: in 2,943 of 10,000 trials, or 29.4%
-          coded: in 13 of 10,000 trials, or 0.130%
+          plain: in 2,943 of 10,000 trials, or 28.4% by running time
+          coded: in 13 of 10,000 trials, or 0.123% by running time
         The brake was released unnoticed
-          plain: in 1,147 of 10,000 trials, or 11.5%
-          coded: in 5 of 10,000 trials, or 0.0500%
+          plain: in 1,147 of 10,000 trials, or 9.78% by running time
+          coded: in 5 of 10,000 trials, or 0.0273% by running time
 
         """,
     }
@@ -652,6 +652,116 @@ test "a log with a ride that had no trial gets counts, and no rate or bound" wit
 
         """,
     }
+  })
+}
+
+const mixed_rides = "ride,speed,wind\n"
+  + "short,400,5\n".repeat(2)
+  + "long,650,5\n".repeat(45)
+  + "test,400,5\n".repeat(3)
+
+test "a log's rates and bounds weigh each ride by its cycles" with scenarios {
+  with_logs(() => {
+    write_file("mixed.csv", mixed_rides)
+    expect run_command("inject guard.cable --rides mixed.csv --trials 301") == CommandResult {
+      stdout: """
+        guard.cable on mixed.csv, seeds 1 to 301, one fault in each ride
+
+        Plain build             trials  harmless  detected  hung  silently wrong  brake released
+          flipped register bit      67        63         2     0               2               0
+          flipped address bit       66        43        10     0              13               5
+          swapped operands          42        32         0     0              10               8
+          wrong operand             59        36         5     0              18               5
+          skipped instruction       67        48        10     0               9               2
+          all faults               301       222        27     0              52              20
+
+          What escaped         where                wrong  brake  seeds to replay
+          wrong operand        sensors and outputs      8      3  203 245 254 ...
+          swapped operands     line 7                   5      3  2 74 227 ...
+          flipped address bit  line 6                   4      3  17 119 188 ...
+          swapped operands     line 6                   3      3  20 116 260
+          skipped instruction  line 7                   9      2  131 161 82 ...
+          wrong operand        line 7                   6      2  224 257 26 ...
+          flipped address bit  line 7                   6      2  107 182 52 ...
+          swapped operands     sensors and outputs      2      2  92 242
+          and 9 more, which --all lists
+
+        Coded build             trials  harmless  detected  hung  silently wrong  brake released
+          flipped register bit      67        45        22     0               0               0
+          flipped address bit       66         5        61     0               0               0
+          swapped operands          42        26        16     0               0               0
+          wrong operand             59        11        48     0               0               0
+          skipped instruction       67         5        62     0               0               0
+          all faults               301        92       209     0               0               0
+
+          No fault escaped.
+
+        Ride     cycles  trials  plain wrong  plain brake  coded wrong  coded brake
+          short       2     101           17            0            0            0
+          long       45     100           23           20            0            0
+          test        3     100           12            0            0            0
+
+        Without its fault, the average ride took
+          plain: 179 steps
+          coded: 558 steps
+        A wrong output went unnoticed
+          plain: in 52 of 301 trials, or 22.1% by running time
+          coded: in 0 of 301 trials, so under 2.70% by running time, with 95% confidence
+        The brake was released unnoticed
+          plain: in 20 of 301 trials, or 18.0% by running time
+          coded: in 0 of 301 trials, so under 2.70% by running time, with 95% confidence
+
+        """,
+    }
+  })
+}
+
+test "a bound of over 100% is left out, though the log has more than three trials" with scenarios {
+  with_logs(() => {
+    write_file("mixed.csv", mixed_rides)
+    expect run_command("inject guard.cable --rides mixed.csv --seed 2 --trials 6")
+      == CommandResult {
+        stdout: """
+          guard.cable on mixed.csv, seeds 2 to 7, one fault in each ride
+
+          Plain build             trials  harmless  detected  hung  silently wrong  brake released
+            flipped register bit       0         0         0     0               0               0
+            flipped address bit        1         1         0     0               0               0
+            swapped operands           3         2         0     0               1               1
+            wrong operand              2         2         0     0               0               0
+            skipped instruction        0         0         0     0               0               0
+            all faults                 6         5         0     0               1               1
+
+            What escaped      where   wrong  brake  seeds to replay
+            swapped operands  line 7      1      1  2
+
+          Coded build             trials  harmless  detected  hung  silently wrong  brake released
+            flipped register bit       0         0         0     0               0               0
+            flipped address bit        1         0         1     0               0               0
+            swapped operands           3         3         0     0               0               0
+            wrong operand              2         0         2     0               0               0
+            skipped instruction        0         0         0     0               0               0
+            all faults                 6         3         3     0               0               0
+
+            No fault escaped.
+
+          Ride     cycles  trials  plain wrong  plain brake  coded wrong  coded brake
+            short       2       2            0            0            0            0
+            long       45       2            1            1            0            0
+            test        3       2            0            0            0            0
+
+          Without its fault, the average ride took
+            plain: 179 steps
+            coded: 560 steps
+          A wrong output went unnoticed
+            plain: in 1 of 6 trials, or 45.0% by running time
+            coded: in 0 of 6 trials
+          The brake was released unnoticed
+            plain: in 1 of 6 trials, or 45.0% by running time
+            coded: in 0 of 6 trials
+
+          """,
+      }
   })
 }
 
