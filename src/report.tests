@@ -45,3 +45,49 @@ test "with --only, the answer speaks for just that ride, so the others needn't b
   expect closing_lines(on_a_log(lengths), seeds, "r1")
     == closing_lines(on_a_log(lengths[..1]), seeds)
 }
+
+// Any count of trials up to 10 divides this.
+const common_multiple = 2520
+
+// Says how often a fault in any one of the log's cycles leads to the event. If none did, it's three
+// times the most that one event could have added to that.
+fn by_running_time(lengths: [Length], summary: Summary, count: fn(Tally) -> Int) -> Text {
+  var part = 0, whole = 0, most = 0
+  for index, cycles in lengths {
+    tally = summary.of_ride(index)
+    for _ in 0..cycles {
+      part += common_multiple * count(tally) / tally.trials
+      whole += common_multiple
+    }
+
+    most = max(most, common_multiple * cycles / tally.trials)
+  }
+
+  seen = "in {count(summary.total)} of {summary.total.trials} trials"
+  if part > 0 { return "{seen}, or {percent(part, whole)} by running time" }
+  if 3 * most >= whole { return seen }
+  "{seen}, so under {percent(3 * most, whole)} by running time, with 95% confidence"
+}
+
+type Rounds = Int where 1 <= it <= 9
+
+test "every cycle of a log counts the same, however its trials are shared out" (
+  length: Length,
+  others: Lengths,
+  first: u32,
+  rounds: Rounds,
+  extra: u8,
+) {
+  lengths = [length] + others
+  bench = on_a_log(lengths)
+  seeds = Seeds { first, count: rounds * lengths.size + Int(extra) % lengths.size }
+  results = campaign.run(bench, seeds, seeds_shown)
+  expect closing_lines(bench, seeds) == """
+      plain: {by_running_time(lengths, results.plain, tally => tally.count(:wrong))}
+      coded: {by_running_time(lengths, results.coded, tally => tally.count(:wrong))}
+    The brake was released unnoticed
+      plain: {by_running_time(lengths, results.plain, tally => tally.brake_releases)}
+      coded: {by_running_time(lengths, results.coded, tally => tally.brake_releases)}
+
+    """
+}
