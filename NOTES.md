@@ -35,6 +35,8 @@ None.
   readings and their kind of fault. The five kinds are equally likely, and so are a ride's steps.
 - Without `--only`, those seeds are in a row. With it, if fewer than N of the ride's seeds are left up
   to 2^56, `inject` exits with 2, and tries none.
+- A bound is compared with 100% before it's rounded, so one just below can print as `100.0%`.
+- The average ride's steps are averaged over the trials, and not by running time.
 - A mistake in `run --only` names the first seed from `--seed` on that takes the ride, or the last
   that does if there's none.
 - `--only` without `--rides` is refused like any wrong option, before the controller is read.

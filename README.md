@@ -47,6 +47,17 @@ the last. The report gains a row for each ride, with its silently wrong trials a
       gale         60  16,667        2,267          489            2            2
       runaway      50  16,666        1,868          924            3            3
 
+A long ride would meet more faults than a short one, so with several rides, the closing lines weigh
+each by its share of the log's cycles:
+
+    The brake was released unnoticed
+      plain: in 1,413 of 50,000 trials, or 2.67% by running time
+      coded: in 5 of 50,000 trials, or 0.00953% by running time
+
+The rate is the sum of each ride's share × its events ÷ its trials. With no events, there's a bound
+with 95% confidence, which is 3 × the greatest of any ride's share ÷ its trials. It's left out if
+it's 100% or more.
+
 If any ride has no trial, the closing lines give counts alone, the exit code is still 0, and the
 report ends with a line like this:
 

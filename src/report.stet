@@ -8,6 +8,7 @@ import ./machine_code { Program }
 import ./outcome { Outcome }
 import ./ride { Seed }
 import ./ride_log { Log }
+import ./running_time { TriedRide, Weights }
 import ./summary { Escapes, Summary }
 import ./tally { Tally }
 import ./trial { Bench, Build, Site }
@@ -159,15 +160,23 @@ fn ride_lengths(results: Campaign) -> Text {
 
 // What the answer's rates are worked out from.
 type Basis =
-  | trials                // Each counts the same.
-  | untried(rides: Size)  // There are no rates, since they'd speak for these rides too.
+  | trials                 // They're all on one ride, or on noise, so each counts the same.
+  | running_time(Weights)  // They're on all of a log's rides.
+  | untried(rides: Size)   // There are no rates, since they'd speak for these rides too.
 
 // Both builds have the same trials, so either's summary will do.
 fn Basis.of(bench: Bench, summary: Summary, only: Text?) -> Basis {
-  if only is not none { return :trials }
-  var untried = 0
-  for index in 0..bench.ride_count() { untried += Int(summary.of_ride(index).trials == 0) }
-  if untried > 0 { :untried(untried) } else { :trials }
+  some(log) = bench.log else return :trials
+  if only is not none or log.rides.size == 1 { return :trials }
+
+  var tried = List<TriedRide>()
+  for index, ride in log.rides {
+    trials = summary.of_ride(index).trials
+    if trials > 0 { tried.push(TriedRide { cycles: ride.cycles, trials }) }
+  }
+
+  untried = log.rides.size - tried.size
+  if untried > 0 { :untried(untried) } else { :running_time(Weights(tried)) }
 }
 
 fn why_no_rates(untried: Size, rides: Size) -> Text {
@@ -176,26 +185,48 @@ fn why_no_rates(untried: Size, rides: Size) -> Text {
 }
 
 fn answer(event: Str, results: Campaign, basis: Basis, count: fn(Tally) -> Int) -> Text {
-  (plain, coded) = (results.plain.total, results.coded.total)
   """
     {event}
-      plain: {frequency(count(plain), plain.trials, basis)}
-      coded: {frequency(count(coded), coded.trials, basis)}
+      plain: {how_often(results.plain, basis, count)}
+      coded: {how_often(results.coded, basis, count)}
 
     """
 }
 
+fn how_often(summary: Summary, basis: Basis, count: fn(Tally) -> Int) -> Text {
+  (events, trials) = (count(summary.total), summary.total.trials)
+  match basis {
+    :trials => frequency(events, trials)
+    :untried(_) => seen(events, trials)
+    :running_time(weights) if events > 0 => {
+      rate = weights.rate(ride => count(summary.of_ride(ride)))
+      "{seen(events, trials)}, or {percent(rate.part, rate.whole)} by running time"
+    }
+    :running_time(weights) => {
+      bound = weights.bound()
+      if bound.part >= bound.whole { return seen(events, trials) }
+      under = percent(bound.part, bound.whole)
+      "{seen(events, trials)}, so under {under} by running time, with 95% confidence"
+    }
+  }
+}
+
 // Seeing no event doesn't mean that there are none, so that case gives the "rule of three" bound.
-fn frequency(events: Int, trials: Int, basis: Basis = :trials) -> Text {
-  seen = "in {events.with_commas()} of {trials.with_commas()} trials"
-  if basis is :untried(_) { return seen }
-  if events > 0 { return "{seen}, or {percent(events, trials)}" }
-  if trials <= 3 { return seen }
-  "{seen}, so under {percent(3, trials)} with 95% confidence"
+fn frequency(events: Int, trials: Int) -> Text {
+  if events > 0 {
+    return "{seen(events, trials)}, or {percent(events, trials)}"
+  }
+
+  if trials <= 3 { return seen(events, trials) }
+  "{seen(events, trials)}, so under {percent(3, trials)} with 95% confidence"
+}
+
+fn seen(events: Int, trials: Int) -> Text {
+  "in {events.with_commas()} of {trials.with_commas()} trials"
 }
 
 // Keeps three significant digits, so that a rare event never prints as 0.
-fn percent(part: Int, whole: Int) -> Text {
+fn percent(part: i128, whole: i128) -> Text {
   share = 100.0 * F64(part) / F64(whole)
   var places = 0
   while share * F64(10).powi(places) < 100.0 { places += 1 }

@@ -91,3 +91,9 @@ test "every cycle of a log counts the same, however its trials are shared out" (
 
     """
 }
+
+test "a bound of exactly 100% is left out, and one below it isn't" {
+  expect not closing_lines(on_a_log([7, 7, 7]), Seeds { first: 1, count: 3 }).contains("under")
+  expect closing_lines(on_a_log([7, 7]), Seeds { first: 1, count: 4 })
+    .ends_with("coded: in 0 of 4 trials, so under 75.0% by running time, with 95% confidence\n")
+}
