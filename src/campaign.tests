@@ -156,6 +156,17 @@ test "a campaign is right on both sides of the limit on an expression's length" 
   expect_way("cycles 250 sensor s in 0..99 output x = 1 if s == 99 \{ x = {sum} }", is_fast)
 }
 
+test "an expression that takes off a large offset goes the fast way" {
+  (range, value) = each(
+    ("8388608..8500000", "(s - 8388608) * 1000 / 16384"),
+    ("90000..110000", "(s - 100000) * (s - 100000) / 1000"),
+    ("1700000000..1700086400", "(s - 1700000000) * 10"),
+    ("1024..3072", "(s - 2048) * (s - 2048) * (s - 2048)"),
+  )
+
+  expect_way("cycles 250 sensor s in {range} output x = 0 x = {value}", true)
+}
+
 // The lanes allow for 2^30 steps, as if each cycle and each pass ran the whole controller.
 test "a campaign is right on both sides of the limit on steps" {
   (cycles, passes, is_fast) = each(
