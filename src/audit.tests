@@ -1,3 +1,4 @@
+import random { Rng }
 import ./coded
 import ./encoding { Value }
 import ./interpreter
@@ -49,6 +50,40 @@ test "random controllers pass, if they can finish a ride" {
 
     programs = [plain.compile(controller), coded.compile(controller)]
     if programs.any(program => findings_of(controller, program) is none) { doubted.push(seed) }
+  }
+
+  expect doubted == []
+}
+
+// Its numbers are of every size, and its parts often repeat or cancel.
+fn short_expression(edit rng: Rng, operators: Size) -> Text {
+  if operators == 0 {
+    if rng.chance(0.5) { return ["a", "b", "x"][rng.below(3)] }
+    if rng.chance(0.3) {
+      return "{samples.edge_values[rng.below(samples.edge_values.size)]}"
+    }
+
+    size = 1 << rng.below(32)
+    return "{rng.between(-size, size - 1)}"
+  }
+
+  on_left = rng.below(operators)
+  left = short_expression(edit rng, on_left)
+  right = if rng.chance(0.2) { left } else { short_expression(edit rng, operators - 1 - on_left) }
+  "({left} {Operator.all[rng.below(Operator.all.size)].symbol} {right})"
+}
+
+test "any short expression passes, whether it's assigned or compared" {
+  var rng = random.new(each(0..20)), doubted = List<Text>()
+  for _ in 0..50 {
+    left = short_expression(edit rng, rng.between(1, 8))
+    right = short_expression(edit rng, rng.between(0, 3))
+    relation = Relation.all[rng.below(Relation.all.size)].symbol
+    for body in ["x = {left}", "if {left} {relation} {right} \{ x = 1 }"] {
+      controller = parser.parse("{header} if b > 0 \{ {body} }")
+      programs = [plain.compile(controller), coded.compile(controller)]
+      if programs.any(program => findings_of(controller, program) is none) { doubted.push(body) }
+    }
   }
 
   expect doubted == []
