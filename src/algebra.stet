@@ -1,7 +1,7 @@
 // Exact arithmetic on numbers that aren't known, for the audit.
 //
-// A number is a sum of multiples of atoms. An atom is an input, or a product, quotient or magnitude
-// that can't be written as such a sum. Equal forms are always equal numbers.
+// A number is a sum of multiples of atoms. An atom is an input, a product, quotient or magnitude
+// that can't be written as such a sum, or an alias for one. Equal forms are always equal numbers.
 part algebra_terms
 
 import ./meaning
@@ -16,7 +16,12 @@ data Term { atom: Size, factor: Int }
 pub type Form { terms: List<Term> = [], constant: Int = 0 }
   claim @constant > Int.min_value()
 
-type Atom = input(Size) | product(List<Term>, List<Term>) | quotient(Form, Form) | magnitude(Form)
+type Atom =
+  | input(Size)
+  | product(List<Term>, List<Term>)
+  | quotient(Form, Form)
+  | magnitude(Form)
+  | alias(Form)
 
 // This includes both of its ends.
 pub data Range { low: Int, high: Int }
@@ -138,6 +143,15 @@ pub fn Algebra.magnitude(edit self, form: Form) -> Form {
   if form.as_number() is some(value) { return number(value.abs()) }
   common = form.common_factor()
   Form {}.plus(@atom(:magnitude(form.divided(common))), common)
+}
+
+// Returns the same number as a constant or a lone atom, so that a product won't multiply it out. A
+// new alias has no range, whatever is known of the form.
+pub fn Algebra.alias(edit self, form: Form) -> Form {
+  claim if @atoms_hold() { @value(result) == @value(form) }
+
+  is_atom = form.terms.size == 1 and form.terms[0].factor == 1 and form.constant == 0
+  if is_atom or form.terms.is_empty() { form } else { @atom(:alias(form)) }
 }
 
 pub fn Algebra.assume(edit self, form: Form, low: Int, high: Int) {

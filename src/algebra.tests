@@ -11,6 +11,7 @@ fn Algebra.atom_value(self, atom: Size, inputs: [Int]) -> Int {
     :quotient(x, y) => processor.quotient(@evaluate(x, inputs), @evaluate(y, inputs))
       else panic("the numbers are small")
     :magnitude(x) => @evaluate(x, inputs).abs()
+    :alias(x) => @evaluate(x, inputs)
   }
 }
 
@@ -28,6 +29,7 @@ test "a form has the value of the arithmetic that made it" (a: Sum, b: Sum, x: i
   var cases: List<(Form, Int)> = [(left.minus(right), p - q)]
   cases.push((algebra.product(left, right), p * q))
   cases.push((algebra.magnitude(left), p.abs()))
+  cases.push((algebra.alias(left), p))
   if q != 0 and processor.quotient(p, q) is some(whole) {
     cases.push((algebra.quotient(left, right), whole))
   }

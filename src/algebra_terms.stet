@@ -18,6 +18,7 @@ spec fn World.worked_out(self, atom: Atom) -> Int {
     :product(x, y) => @sum(x) * @sum(y)
     :quotient(x, y) => meaning.quotient(@value(x), @value(y))
     :magnitude(x) => meaning.magnitude(@value(x))
+    :alias(x) => @value(x)
   }
 }
 

@@ -204,6 +204,6 @@ pub fn Assembler.finish(
     sensor_count: controller.sensors.size,
     registers: @registers,
     origins: @origins,
-    layout: Layout { variables, flow, starts: @starts },
+    layout: Layout { variables, temporaries: @temporaries.values(), flow, starts: @starts },
   }
 }

@@ -92,7 +92,8 @@ type Stretch {
   written: Map<CellId, Form> = Map(),  // the registers that the machine code has
   sent: Map<u32, Form> = Map(),
   sent_flow: Form? = none,
-  flow: Int,  // at the start
+  uses_aliases: Bool = false,  // for the result of each of the source's operations
+  flow: Int,                   // at the start
   address: Int,
   steps: Int = 0,
 }
@@ -156,7 +157,17 @@ fn Auditor.check_sensing(edit self) -> Int {
 
 fn Auditor.check_node(edit self, id: NodeId, node: Node, order: Order) -> Int {
   flow = @flows[id] else fail Doubt.impossible
-  var stretch = Stretch { flow, address: @program.layout.starts[id] }
+  start = Stretch { flow, address: @program.layout.starts[id] }
+
+  // Multiplied out, an expression like `(t - 1700000000) * 10` has numbers that don't fit in a
+  // word. With aliases, each operation is followed as if it were a statement of its own. But each
+  // alias leaves a fact, so some very long expressions only pass without them.
+  @follow(start, id, node, order) catch :unclear {
+    @follow(Stretch { ..start, uses_aliases: true }, id, node, order)
+  }
+}
+
+fn Auditor.follow(edit self, take stretch: Stretch, id: NodeId, node: Node, order: Order) -> Int {
   match node.action {
     :assign(variable, value, next) => {
       result = stretch.evaluate(value)
@@ -299,7 +310,10 @@ fn Stretch.calculate(edit self, operator: Operator, left: Form, right: Form) -> 
   }
 
   @algebra.assume(value, -value_limit, value_limit - 1)
-  value
+  if not @uses_aliases { return value }
+  alias = @algebra.alias(value)
+  @algebra.assume(alias, -value_limit, value_limit - 1)
+  alias
 }
 
 // Returns the quotient and the remainder, and notes what's true of any division of legal values.
@@ -360,6 +374,7 @@ fn Auditor.step(self, edit stretch: Stretch) {
   next = @next_instruction(stretch)
   left = @read(edit stretch, next.left)
   right = @read(edit stretch, next.right)
+  takes_alias = stretch.uses_aliases and @leaves_a_result(stretch.address)
   stretch.steps += 1
   stretch.address += 1
   match next.opcode {
@@ -380,9 +395,25 @@ fn Auditor.step(self, edit stretch: Stretch) {
       }
 
       _ = stretch.algebra.range(word)  // This fails unless it fits.
-      stretch.written[next.target] = word
+      stretch.written[next.target] = if takes_alias { stretch.aliased(word, @scale) } else { word }
     }
   }
+}
+
+// Whether an instruction finishes one of the source's operations. A wrong answer here can only make
+// the audit unclear, since an alias never changes a word.
+fn Auditor.leaves_a_result(self, address: Int) -> Bool {
+  target = @program.code[address].target
+  (@variable_in.has(target) or @program.layout.temporaries.has(target))
+    and (@program.wiring is :plain(_) or @program.origins[address].result_signature is not none)
+}
+
+// Returns the same word, in terms of the alias for the value that it holds.
+fn Stretch.aliased(edit self, word: Form, scale: Int) -> Form {
+  claim if succeeds and @algebra.atoms_hold() { @value(result) == @value(word) }
+
+  value = @algebra.quotient(word, number(scale))
+  word.plus(@algebra.alias(value).minus(value), scale)
 }
 
 fn Auditor.read(self, edit stretch: Stretch, cell: CellId) -> Form {

@@ -89,9 +89,13 @@ test "any short expression passes, whether it's assigned or compared" {
   expect doubted == []
 }
 
-test "the audit can't tell when one of its factors doesn't fit in a word" {
-  controller = parser.parse("{header} x = 5 * a * 1073741824")
-  expect findings_of(controller, coded.compile(controller)) is none
+test "so does one whose factors wouldn't fit in a word, if it were multiplied out" {
+  expect_both_pass("{header} x = 5 * a * 1073741824")
+  expect_both_pass("{header} x = 1{" * (a - 1700000000)".repeat(each(2, 4, 50))}")
+}
+
+test "so does a sum that's too long for aliases" {
+  expect_both_pass("{header} x = a{" + 100000".repeat(5000)}")
 }
 
 test "the steps are those that the build takes" {
@@ -112,6 +116,7 @@ test "a miscompiled build doesn't pass, unless it's still right on the edge valu
     "x = a * b",
     "x = a / b",
     "x = a % 7",
+    "x = (a - 2147483647) * 10 + b",
     "output y = 0 output z = 1 x = a y = b z = z + 1",
     "if a == b \{ x = 1 } else if a < b \{ x = 2 }",
     "x = 0 while x < 2 and x <= a \{ x = x + 1 }",

@@ -47,9 +47,14 @@ test "a campaign counts what replaying each seed gives" {
   expect_same_as_replays(Bench(parser.parse(samples.boarding)), 1000, 300)
 }
 
+// No ride runs this expression, which is too long for the audit.
+const unauditable = "if n > 0 \{ n = n{" % 7".repeat(2000)} }"
+
 test "so does a campaign whose seeds have to be run one by one" {
-  unaudited = "cycles 12 var n = 0 output brake = 1 brake = 5 * n * 1073741824"
-  expect_same_as_replays(Bench(parser.parse(unaudited)), 0, 200)
+  unaudited =
+    Bench(parser.parse("cycles 12 var n = 0 output brake = 1 brake = 5 * n {unauditable}"))
+  expect Plan.of(unaudited) is none
+  expect_same_as_replays(unaudited, 0, 200)
 
   // One of these seeds has to draw a reading again.
   redrawn = "cycles 12 sensor s in 0..5000 output brake = 1 brake = s % 2"
@@ -119,7 +124,7 @@ test "a campaign stops at the first ride on which the controller itself fails" {
 
 test "on a log, that's the lowest seed that takes such a ride, in either way" {
   // The audit can't follow the second of these.
-  body = each("x = 1 / s", "x = 1 / s n = 5 * n * 1073741824")
+  body = each("x = 1 / s", "x = 1 / s {unauditable}")
   controller = parser.parse("cycles 1 sensor s in 0..9 var n = 0 output x = 0 {body}")
   rows = List.filled_by(3000, index => "{index + 1},{Int(index + 1 != 40 and index + 1 != 2500)}")
   bench = Bench(controller, ride_log.parse(controller, "ride,s\n{rows.join("\n")}"))

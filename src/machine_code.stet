@@ -51,6 +51,7 @@ pub data Origin { line: Int, result_signature: Signature? = none }
 // Where the compiler says that things are. The audit takes none of it on trust.
 pub data Layout {
   variables: List<CellId> = [],
+  temporaries: List<CellId> = [],  // for an expression's partial results
   flow: CellId? = none,
   starts: List<u32> = [],  // the address of each of the flowchart's nodes, and then of its end
 }
