@@ -483,6 +483,35 @@ test "a bad log exits with 2, even if the seed's own ride is sound" with scenari
   })
 }
 
+test "a column that's nearly named ride is refused, unless another is named exactly that"
+    with scenarios {
+  with_logs(() => {
+    for heading in ["Ride", "\"ride\""] {
+      write_file("caps.csv", "\n{heading},speed,wind\nup,650,5\nup,650,5\ndown,400,5\n")
+      expect run_command("inject guard.cable --rides caps.csv") == CommandResult {
+        exit_code: 2,
+        stderr: "cablecar: caps.csv:2: column `{heading}` has to be headed exactly `ride` "
+          + "to name the rides\n",
+      }
+    }
+
+    rows = "x,650,up,5\nx,650,up,5\nx,650,down,5\ny,610,down,5\n"
+    write_file("both.csv", "\"Ride\",speed,ride,wind\n{rows}")
+    expect run_command("run guard.cable --rides both.csv --seed 2") == CommandResult {
+      stdout: """
+        Ride down of both.csv
+
+        cycle  speed  wind  brake
+            1    650     5      0
+            2    610     5      1
+
+        Both builds agree: the plain one in 21 steps, the coded one in 67.
+
+        """,
+    }
+  })
+}
+
 test "a ride's name can't control the terminal" with scenarios {
   with_logs(() => {
     write_file("odd.csv", "ride,doors\na\u{1b}[2Jb,0")
