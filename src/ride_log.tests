@@ -39,6 +39,36 @@ test "a sensor named ride makes the log one ride" {
   expect rides_in("ride\na\nb", "var ride = 0").map(ride => ride.name) == ["a", "b"]
 }
 
+test "rides never run together because of how their column's heading is spelled" {
+  word = "{each("r", "R")}{each("i", "I")}{each("d", "D")}{each("e", "E")}"
+  heading = each(word, "\"{word}\"")
+  if heading == "ride" { return }
+
+  log = "\ns, {heading} \n1,1\n1,2\n"
+  with_exact = "\ns,{heading},ride\n1,1,3\n1,2,4\n"
+  sensor = "sensor s in 0..9"
+  expect refusal(log, sensor)
+    == "2: column `{heading}` has to be headed exactly `ride` to name the rides"
+  expect rides_in(with_exact, sensor).map(ride => ride.name) == ["3", "4"]
+  expect rides_in(with_exact, "sensor ride in 0..9")
+    == [Ride { name: "1", cycles: 2, readings: [3, 4] }]
+  if heading == word {
+    expect rides_in(log, "sensor {word} in 0..9")
+      == [Ride { name: "1", cycles: 2, readings: [1, 2] }]
+  }
+}
+
+test "other headings don't name the rides, and aren't refused" {
+  heading = each("trip", "rides", "ride id", "\"ride", "ride\"", "'ride'", "\"\"ride\"\"", "\"")
+  expect rides_in("{heading}\na\nb", "") == [Ride { name: "1", cycles: 2, readings: [] }]
+}
+
+test "a sensor only excuses the heading that's exactly its name" {
+  expect refusal("Ride,RIDE,\"Ride\",RIDE\n1,1,1,1", "sensor Ride in 0..9")
+    == "1: column `RIDE` has to be headed exactly `ride` to name the rides; "
+      + "column `\"Ride\"` has to be headed exactly `ride` to name the rides"
+}
+
 test "a controller with no sensors still gets a cycle for each row" {
   expect rides_in("time,note\n1,\n,\n", "") == [Ride { name: "1", cycles: 2, readings: [] }]
 }
