@@ -57,6 +57,8 @@ None.
 - Blocks, and expressions, nest up to 99 deep.
 - Each variable has its own signature, unless there are more than 46,308 of them.
 - A log's column names are compared exactly, so `Speed` isn't the sensor `speed`.
+- So a sensor `Ride` only excuses the heading `Ride`, and not `"Ride"` or `RIDE`. If several
+  headings are refused for looking like `ride`, the message names each.
 - A line of a log is blank if it has only spaces and tabs. One with a comma is a row.
 - A reading may have leading zeros, and `-0` is 0. A plus sign is refused.
 - An ignored column may hold any bytes, but a ride's name has to be UTF-8. A control character in a

@@ -73,6 +73,9 @@ is a cycle, with as many fields. Spaces and tabs around fields are dropped, and 
 - Each sensor needs exactly one column of its name, in any order. Other columns are ignored.
 - A column named `ride` gives each row's ride, whose rows have to be consecutive. Without one, or if
   `ride` is a sensor, the log is one ride, named `1`.
+- If no column is named exactly `ride`, one that's headed `Ride`, `"ride"` or the like, in any mix of
+  capitals, is refused, unless that's a sensor's name. Other names, such as `trip`, are still
+  ignored, so such a log is one ride.
 - A reading is a whole number in its sensor's range. An empty field repeats the previous one, and is
   refused on a ride's first row. In a log with one column, an empty line is blank, and is skipped.
   So a logger that writes only changes needs a second column, such as the time.

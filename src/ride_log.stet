@@ -100,8 +100,23 @@ fn Columns.new(controller: Controller, names: [[u8]]) -> Columns {
   // If `ride` is a sensor, that has claimed the column.
   ride = unclaimed.swap_remove("ride".bytes) else []
   if ride.size > 1 { problems.push("more than one column is named `ride`") }
+
+  // If such a column were ignored, all of the rides would run together as one.
+  if not names.any(name => name == "ride".bytes) {
+    for name in names {
+      if not looks_like_ride(name) or not unclaimed.has(name) { continue }
+      problems.push_unique(
+        "column `{name.utf8_lossy()}` has to be headed exactly `ride` to name the rides"
+      )
+    }
+  }
+
   refuse_any(problems)
   Columns { count: names.size, ride: ride.first(), sensors }
+}
+
+fn looks_like_ride(name: [u8]) -> Bool {
+  name.equals_no_case_ascii("ride") or name.equals_no_case_ascii("\"ride\"")
 }
 
 fn refuse_any(problems: [Text]) {

@@ -27,7 +27,7 @@ test "columns come in any order, and an empty field repeats its sensor's reading
 }
 
 test "other columns are ignored, whatever they hold" {
-  contents = concat(["note,speed,note,,brake,Ride,wind\n\",1,", [0xff, 0], ",,x,,2"])
+  contents = concat(["note,speed,note,,brake,trip,wind\n\",1,", [0xff, 0], ",,x,,2"])
   expect rides_in(contents) == [Ride { name: "1", cycles: 1, readings: [1, 2] }]
 }
 
