@@ -46,6 +46,26 @@ test "a mistake in the controller exits with 1" with scenarios {
   })
 }
 
+const slipped_limit = """
+  cycles 4
+  const limit = 600 - 50
+  sensor speed in 0..700
+  output brake = 1
+  if speed > limit \{ brake = 1 } else \{ brake = 0 }
+  """
+
+test "a slip in a declaration isn't blamed on a missing output" with scenarios {
+  with_tool(() => {
+    write_file("limit.cable", slipped_limit)
+    write_file("capital", "cycles 4\nVar x = 0\noutput brake = 1")
+    message = "expected a declaration: `const`, `sensor`, `var` or `output`"
+    expect run_command("run limit.cable")
+      == CommandResult { exit_code: 1, stderr: "cablecar: limit.cable:2:19: {message}\n" }
+    expect run_command("run capital")
+      == CommandResult { exit_code: 1, stderr: "cablecar: capital:2:1: {message}\n" }
+  })
+}
+
 test "a missing file or a wrong option exits with 2" with scenarios {
   with_tool(() => {
     expect run_command("run x")
