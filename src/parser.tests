@@ -90,3 +90,29 @@ test "comments and line ends change neither a controller nor its line numbers" (
 
   expect parse(restyled) == parse(source)
 }
+
+// What may come after a slip. None of it runs on into the next piece.
+table Piece    | text: Str                    | has_output: Bool {
+  declaration  | "output y = 0 "              | true
+  bare         | "output\n"                   | true
+  after_symbol | "1+output("                  | true
+  after_accent | "é output#\n"                | true
+  commented    | "# output y = 0\n"           | false
+  ended_by_cr  | "#output\r"                  | false
+  longer_names | "outputs no_output output2 " | false
+  capitals     | "Output y = 0 "              | false
+  symbols      | "\{ é \" 5 } "               | false
+}
+
+test "an output is only said to be missing if there's none" (pieces: List<Piece>) {
+  slip = each("- 50", "Var x = 0", "limit = 1", "if", "; ", "é", "outputs")
+  rest = pieces.map(piece => piece.text).join("")
+  wanted = if pieces.any(piece => piece.has_output) {
+    "a declaration: `const`, `sensor`, `var` or `output`"
+  } else {
+    "at least one `output`"
+  }
+
+  expect complaint("cycles 1 const limit = 600 # output\n  {slip} {rest}")
+    == "2:3: expected {wanted}"
+}
