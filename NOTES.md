@@ -54,6 +54,9 @@ None.
 - A flipped register bit is reported under its register, and any other fault under the source line
   of the instruction that it struck.
 - A line, and so a comment, ends at an LF, a CR LF or a lone CR.
+- If the declarations stop before any output, the message is "expected a declaration" when the
+  keyword `output` comes later, outside a comment, and otherwise "expected at least one `output`".
+  After the first output, whatever isn't a declaration is read as a statement.
 - Blocks, and expressions, nest up to 99 deep.
 - Each variable has its own signature, unless there are more than 46,308 of them.
 - A log's column names are compared exactly, so `Speed` isn't the sensor `speed`.

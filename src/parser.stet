@@ -41,9 +41,24 @@ fn Parser.controller(edit self) -> Controller {
   cycles = Cycles.of(@constant()) else fail @input.error_at(at, "a ride has 1 to 1,000,000 cycles")
   var controller = Controller { cycles, variables: [], sensors: [], outputs: [], body: [] }
   while @declaration(edit controller) {}
-  if controller.outputs.is_empty() { fail @input.error("expected at least one `output`") }
+  if controller.outputs.is_empty() {
+    if not has_keyword(@input, "output") { fail @input.error("expected at least one `output`") }
+    fail @input.error("expected a declaration: `const`, `sensor`, `var` or `output`")
+  }
+
   while @input.skip_to_token() is not none { controller.body.push(@statement()) }
   controller
+}
+
+// Looks through all that's left, apart from its comments.
+fn has_keyword(take input: scan.Scanner, keyword: Str) -> Bool {
+  while input.skip_to_token() is not none {
+    word = input.eat_word(name_bytes)
+    if word == keyword { return true }
+    if word.is_empty() { _ = input.next() }
+  }
+
+  false
 }
 
 // Returns false if no declaration comes next.
