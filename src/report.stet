@@ -170,9 +170,10 @@ fn Basis.of(bench: Bench, summary: Summary, only: Text?) -> Basis {
   if only is not none or log.rides.size == 1 { return :trials }
 
   var tried = List<TriedRide>()
-  for index, ride in log.rides {
-    trials = summary.of_ride(index).trials
-    if trials > 0 { tried.push(TriedRide { cycles: ride.cycles, trials }) }
+  for ride, trials in summary.of_each_ride(tally => tally.trials) {
+    if trials > 0 {
+      tried.push(TriedRide { cycles: log.rides[ride].cycles, trials })
+    }
   }
 
   untried = log.rides.size - tried.size
@@ -199,7 +200,7 @@ fn how_often(summary: Summary, basis: Basis, count: fn(Tally) -> Int) -> Text {
     :trials => frequency(events, trials)
     :untried(_) => seen(events, trials)
     :running_time(weights) if events > 0 => {
-      rate = weights.rate(ride => count(summary.of_ride(ride)))
+      rate = weights.rate(summary.of_each_ride(count))
       "{seen(events, trials)}, or {percent(rate.part, rate.whole)} by running time"
     }
     :running_time(weights) => {

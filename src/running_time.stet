@@ -24,10 +24,10 @@ pub fn Weights.new(rides: [TriedRide]) -> Weights {
   }
 }
 
-// `events_on` takes a position in the log.
-pub fn Weights.rate(self, events_on: fn(Size) -> Int) -> Fraction {
+// `events` has a count for each ride.
+pub fn Weights.rate(self, events: [Int]) -> Fraction {
   var part: i128 = 0
-  for ride, weight in @of_trial { part += weight * events_on(ride) }
+  for ride, weight in @of_trial { part += weight * events[ride] }
   lowest_terms(part, @whole)
 }
 
@@ -51,7 +51,7 @@ test "round figures are exact, even after a million million trials of each ride"
     TriedRide { cycles: 100_000, trials: 3 * trials + 1 },
   ])
 
-  expect weights.rate(ride => 3 * trials + ride) == Fraction { part: 1, whole: 1 }
-  expect weights.rate(ride => ride * (3 * trials + 1)) == Fraction { part: 1, whole: 10 }
+  expect weights.rate([3 * trials, 3 * trials + 1]) == Fraction { part: 1, whole: 1 }
+  expect weights.rate([0, 3 * trials + 1]) == Fraction { part: 1, whole: 10 }
   expect weights.bound() == Fraction { part: 9, whole: 10 * trials }
 }

@@ -146,6 +146,13 @@ pub fn Summary.of_ride(self, ride: Size) -> Tally {
   @by_ride.get(ride) else Tally()
 }
 
+// Returns a count for each of the log's rides. It's much quicker than looking up millions of them.
+pub fn Summary.of_each_ride(self, count: fn(Tally) -> Int) -> List<Int> {
+  var counts = List.filled(@ride_count, count(Tally()))
+  for ride, tally in @by_ride { counts[ride] = count(tally) }
+  counts
+}
+
 // Seeds have to come in order.
 pub inline fn Summary.add(edit self, seed: Seed, verdict: Verdict) {
   claim @counted == old @counted + [Counted { seed, verdict }]
