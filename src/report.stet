@@ -166,6 +166,15 @@ type Basis =
 
 // Both builds have the same trials, so either's summary will do.
 fn Basis.of(bench: Bench, summary: Summary, only: Text?) -> Basis {
+  // Rates for a log of several rides are given just if each had a trial, and then by running time.
+  claim if only is none and bench.log is some(log) and log.rides.size == summary.ride_count > 1 {
+    if every ride in 0..log.rides.size { summary.of_ride(ride).trials > 0 } {
+      result is :running_time(_)
+    } else {
+      result is :untried(_)
+    }
+  }
+
   some(log) = bench.log else return :trials
   if only is not none or log.rides.size == 1 { return :trials }
 

@@ -148,8 +148,17 @@ pub fn Summary.of_ride(self, ride: Size) -> Tally {
 
 // Returns a count for each of the log's rides. It's much quicker than looking up millions of them.
 pub fn Summary.of_each_ride(self, count: fn(Tally) -> Int) -> List<Int> {
+  claim result.size == @ride_count and every ride, each in result { each == count(@of_ride(ride)) }
+
   var counts = List.filled(@ride_count, count(Tally()))
-  for ride, tally in @by_ride { counts[ride] = count(tally) }
+  for ride, tally in @by_ride {
+    invariant counts.size == @ride_count and every other, each in counts {
+      each == count(if _rest.has(other) { Tally() } else { @of_ride(other) })
+    }
+
+    counts[ride] = count(tally)
+  }
+
   counts
 }
 
