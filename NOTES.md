@@ -18,9 +18,11 @@ None.
    without a log, it's the same trial.
 10. The rides' rows add up to the campaign's totals, and replaying a seed with the same log gives the
     fault and the outcome that were counted.
-11. Without `--rides`, every answer is as it was before there were logs, and no slower.
+11. Without `--rides`, the machine code, counts, tables, rates and replays are as they were before
+    there were logs, and no slower.
 12. With `--only`, every trial is on the named ride, and there are exactly as many as were asked for.
-13. Without `--only`, every answer is as it was before there was that option, and no slower.
+13. Without `--only`, for any input that's accepted, the machine code, counts, tables and replays are
+    as they were before there was that option, and no slower.
 14. A rate or a bound is only given when every ride that it speaks for was tried.
 
 ## Other rules

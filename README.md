@@ -28,7 +28,7 @@ These are rates per fault. The coded ride is longer, so in service it would meet
 
 The exit code is 1 for a mistake in the controller, 2 for a wrong option, a bad log or an unreadable
 file, and 3 if results couldn't be written. A closed pipe, as with `| head`, ends it quietly with
-141. Faults that escape don't change it.
+141. Faults that escape don't change it. If an option is repeated, the last one wins.
 
 ## Recorded rides
 
@@ -83,7 +83,8 @@ is a cycle, with as many fields. Spaces and tabs around fields are dropped, and 
   `cycles` says.
 
 A log that breaks a rule anywhere is refused, with its first bad line. A controller's own mistake
-only counts on a ride that a requested seed takes.
+only counts on a ride that a requested seed takes. A log that's cut short in its last field is read
+as it stands, so a final `650` that's cut to `65` reads as 65.
 
 To look closer at one ride, give its name to `run` or `inject`, with `--only`:
 
@@ -165,18 +166,31 @@ million seeds a second, on four cores with AVX-512, in under 5 MB.
 3. Each build's machine code is run from the cycle of its fault, again 64 at a time
    (src/convoy.stet), until its verdict can't change or it's back in step with the healthy ride.
 
-Seeds are run in the plain way, some 50 times slower, if there are only a few, if the audit can't
-follow a controller's arithmetic, as in an expression with many hundreds of operators, if a ride
-makes about a million loop passes or might take a billion steps, or if cycles times variables comes
-to more than about 60,000. Below that size, each core records up to 16 MiB of rides.
+Seeds are run in the plain way if there are only a few, if an expression has many hundreds of
+operators or needs more than 64 scratch registers, if a ride makes about a million loop passes or
+might take a billion steps, or if cycles times variables comes to more than about 60,000. Below that
+size, each core records up to 16 MiB of rides. The size of an expression's numbers doesn't matter.
 
 With a log, step 2 is replaced: each ride that's taken is run once without faults, and its seeds share
 that trace (src/trace.stet). 50,000 trials of overspeed on a hundred rides of 2,000 to 4,000 cycles
 take 0.1 to 0.25 s. The limits on loop passes and on one ride's size don't apply, but all seeds are
 run in the plain way if a ride takes a billion steps, or if the traces would pass 1 GiB, which is
-some 17 million cycles of overspeed. A fault that's never washed out has to be followed to its
-ride's end. So those trials take about 2 s on a million cycles of noise, but 90 s on a million
-in which the rope runs away and `strikes` is never reset.
+some 17 million cycles of overspeed.
+
+### How slow it can still get
+
+A campaign can take minutes or hours, and gives no notice of that. To find out, time a few hundred
+trials first. These times are for 50,000 trials on four cores.
+
+- **Hangs.** A hung trial may have to be run for ten times its whole ride. On a recorded ride of
+  100,000 cycles, a controller that counts up in `while n != 4` takes 80 s, and with `while n < 4`
+  it takes 0.5 s. On a million cycles, the first would take about 13 minutes.
+- **A fault that's never washed out** has to be followed to its ride's end. Overspeed takes about 2 s
+  on a million recorded cycles of noise, but 90 s on a million in which the rope runs away and
+  `strikes` is never reset.
+- **The plain way** runs every ride in full. That's some 50 to 100 times slower on noise, and can be
+  thousands of times slower on a long recorded ride. Overspeed takes 0.8 s with `cycles 8191` and
+  72 s with `cycles 8192`. With `cycles 1000000`, it would take over two and a half hours.
 
 ## What still escapes the coded build
 
@@ -222,7 +236,7 @@ The coded compiler, for one operation whose operands aren't in the registers tha
 
 The audit, on rides where the controller makes no mistake:
 - Its arithmetic on unknown values is exact, and the ranges that it works out hold those values. This
-  supposes that each symbol for a product, a quotient or a magnitude has that value.
+  supposes that each symbol for a product, a quotient, a magnitude or a partial result has that value.
 - It gives an expression the interpreter's value, and assumes nothing false on the way.
 - An arithmetic instruction or a jump that it passes can't trap, and does what the processor does.
 - Where it accepts that the machine code matches the source, each variable's register has the right
@@ -258,6 +272,8 @@ Counting:
   fault is only tested.
 - With a log, each ride's trials, silently wrong trials and brake releases are those of the seeds
   whose turn it was, and the rides add up to each build's totals.
+- Without `--only`, the report chooses to give rates for a log of several rides just if each ride had
+  a trial. Working them out by running time, and printing them or leaving them out, are only tested.
 - Each silently wrong trial is counted under the fault and the place that its verdict names. With
   `--all`, every such seed is kept for the report, and no other is.
 
@@ -291,4 +307,6 @@ The program panics, and prints no counts, if any of these checks fails.
 - A campaign refuses a miscompiled build, in either way. The audit refuses a build with one wrong
   instruction or constant, on small controllers, unless that build is still right on the ends of the
   range. The two ways give the same verdicts for such a build that it passes.
+- The audit passes both builds of 2,000 random short statements, with numbers of every size.
+- On random logs, the rates and bounds are those of a model that counts each cycle the same.
 - The parser, and the interpreter's statements.

@@ -532,6 +532,14 @@ test "a column that's nearly named ride is refused, unless another is named exac
   })
 }
 
+test "the last of a repeated option wins" with scenarios {
+  with_logs(() => {
+    expect run_command(
+      "run guard.cable --rides doors.csv --rides day.csv --only gale --only calm"
+    ).stdout.starts_with("Ride calm of day.csv\n")
+  })
+}
+
 test "a ride's name can't control the terminal" with scenarios {
   with_logs(() => {
     write_file("odd.csv", "ride,doors\na\u{1b}[2Jb,0")
