@@ -7,32 +7,24 @@ None.
 1. Without faults, the plain and coded builds give the same outputs as the interpreter.
 2. Without faults, a coded build never raises an alarm: every legal value has room in the encoding.
 3. An output that fails its check never reaches the car, and the car is stopped.
-4. Each trial is counted exactly once, as harmless, detected, hung or silently wrong.
+4. Each trial is counted exactly once, as harmless, detected, hung or silently wrong. With a log, the
+   rides' rows add up to the campaign's totals.
 5. A wrong output that reached the car is always counted as silently wrong, even if the car is
    stopped afterwards, and the report shows it.
-6. Replaying a trial's seed gives the same fault and the same outcome as the report counted.
+6. Replaying a trial's seed, with the same log if there was one, gives the fault and the outcome that
+   the report counted.
 7. A corrupted value is no less likely to stop the car because the controller also compared it.
 8. No trial is counted unless its build has been checked against the controller, on that ride or by
    the audit.
 9. With a log, a trial sees exactly its own ride's readings. If they're the ones that its seed draws
    without a log, it's the same trial.
-10. The rides' rows add up to the campaign's totals, and replaying a seed with the same log gives the
-    fault and the outcome that were counted.
-11. Without `--rides`, the machine code, counts, tables, rates and replays are as they were before
-    there were logs, and no slower.
-12. With `--only`, every trial is on the named ride, and there are exactly as many as were asked for.
-13. Without `--only`, for any input that's accepted, the machine code, counts, tables and replays are
-    as they were before there was that option, and no slower.
-14. A rate or a bound is only given when every ride that it speaks for was tried.
+10. With `--only`, every trial is on the named ride, and there are exactly as many as were asked for.
+11. A rate or a bound is only given when every ride that it speaks for was tried.
 
 ## Other rules
-- A fault that swaps an instruction's two operands is reported apart from one that reads an operand
-  from another register.
-- A brake release is counted when `brake` is 0 in a cycle in which the interpreter's isn't. Such a
-  trial is also counted as silently wrong. A controller with no `brake` has no such count.
+- A controller with no `brake` has no count of brake releases.
 - A hang isn't a brake release, even if the brake was off and a later cycle would have applied it.
 - Assignments aren't folded into the flow, and a product doesn't check its operands.
-- A tested audit is enough for `inject`, so a small campaign may run no seed in the plain way.
 - `--trials N` tries N seeds, and each seed is one trial of each build. The two share their
   readings and their kind of fault. The five kinds are equally likely, and so are a ride's steps.
 - Without `--only`, those seeds are in a row. With it, if fewer than N of the ride's seeds are left up
@@ -61,13 +53,13 @@ None.
   After the first output, whatever isn't a declaration is read as a statement.
 - Blocks, and expressions, nest up to 99 deep.
 - Each variable has its own signature, unless there are more than 46,308 of them.
-- A log's column names are compared exactly, so `Speed` isn't the sensor `speed`.
-- So a sensor `Ride` only excuses the heading `Ride`, and not `"Ride"` or `RIDE`. If several
-  headings are refused for looking like `ride`, the message names each.
+- A log's column names are compared exactly, so `Speed` isn't the sensor `speed`, and a sensor `Ride`
+  only excuses the heading `Ride`, and not `"Ride"` or `RIDE`.
 - A line of a log is blank if it has only spaces and tabs. One with a comma is a row.
 - A reading may have leading zeros, and `-0` is 0. A plus sign is refused.
 - An ignored column may hold any bytes, but a ride's name has to be UTF-8. A control character in a
   name is printed as U+FFFD, or as an escape in a message.
-- If several sensors' columns or readings are wrong on a log's first bad line, the message names each.
+- If several headings, sensors' columns or readings are wrong on a log's first bad line, the message
+  names each.
 - A ride with too many rows is refused at its 1,000,001st, and one that's split at the row where it
   comes back.
