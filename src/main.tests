@@ -1080,3 +1080,307 @@ test "a name that's given to --only can't control the terminal either" with scen
     expect missing.exit_code == 2 and not missing.stderr.contains("\u{1b}")
   })
 }
+
+const tilt = """
+  cycles 6
+  const limit = 9
+  sensor tilt in -limit..limit
+  output half = 0
+  output rest = 0
+  output brake = 1
+  half = tilt / 2
+  rest = tilt % -4
+  if tilt < -5 or tilt > 5 \{ brake = 2 }
+  else if not (rest == 0) and half < 0 \{ brake = 1 } else \{ brake = 0 }
+  """
+
+const over = """
+  cycles 5
+  sensor speed in 0..700
+  output brake = 1
+  if speed > 600 \{ brake = 1 } else \{ brake = 0 }
+  """
+
+const count_up = """
+  cycles 3
+  sensor doors in 0..4
+  var n = 0
+  output brake = 1
+  n = 0
+  while n != doors \{ n = n + 1 }
+  brake = n
+  """
+
+const even_rides = "ride,speed\na,650\na,600\nb,0\nb,700\nc,601\nc,\n"
+
+test "run shows negative readings, and remainders that are never negative" with scenarios {
+  with_tool(() => {
+    write_file("tilt.cable", tilt)
+    expect run_command("run tilt.cable --seed 2") == CommandResult {
+      stdout: """
+        cycle  tilt  half  rest  brake
+            1    -8    -4     0      2
+            2     4     2     0      0
+            3    -6    -3     2      2
+            4     5     2     1      0
+            5     4     2     0      0
+            6    -5    -3     3      1
+
+        Both builds agree: the plain one in 73 steps, the coded one in 511.
+
+        """,
+    }
+  })
+}
+
+test "compile lists the coded build with its signatures and its flow" with scenarios {
+  with_tool(() => {
+    write_file("over.cable", over)
+    expect run_command("compile over.cable") == CommandResult {
+      stdout: """
+        A word is 46309 * value + signature.
+        The sensors deliver signatures [216], and the checker expects [4377].
+        It also expects a flow of 27339.
+
+        register  at power-on
+        $flow           20011
+        $a                  0
+        $b                  0
+        $c                  0
+        speed           17302
+        brake           50686
+
+        address  line  instruction                    signature
+              0        sense speed, 0
+              1        add speed, speed, 17086            17302
+              2     4  sub $a, 27808315, speed
+              3     4  add $a, $a, 24211                  29824
+              4     4  add $flow, $flow, 5285             25296
+              5     4  remu $b, $a, 46309
+              6     4  mul $flow, $flow, 131072
+              7     4  add $flow, $flow, $b
+              8     4  jlt @11, $a, 0
+              9     4  add $flow, $flow, -3315618804       8332
+             10     4  jump @15
+             11     4  move brake, 68125
+             12     4  add brake, brake, -17439            4377
+             13     4  add $flow, $flow, -3315601696      27339
+             14     4  jump @18
+             15     4  move brake, 29008
+             16     4  add brake, brake, -24631            4377
+             17     4  add $flow, $flow, 19007            27339
+             18        send_flow $flow
+             19        send out0, brake
+             20        add $flow, $flow, -7328            20011
+             21        commit
+
+        """,
+    }
+  })
+}
+
+test "--all lists every escape, with those that released the brake first" with scenarios {
+  with_tool(() => {
+    write_file("over.cable", over)
+    expect run_command("inject over.cable --trials 9 --seed 100 --all --trials 120")
+      == CommandResult {
+        stdout: """
+          over.cable, seeds 100 to 219, one fault in each ride
+
+          Plain build             trials  harmless  detected  hung  silently wrong  brake released
+            flipped register bit      16        14         0     0               2               0
+            flipped address bit       31        19         5     0               7               2
+            swapped operands          12        11         0     0               1               0
+            wrong operand             34        20         3     0              11               2
+            skipped instruction       27        12         4     0              11               4
+            all faults               120        76        12     0              32               8
+
+            What escaped          where                wrong  brake  seeds to replay
+            skipped instruction   sensors and outputs      4      4  156 170 208 217
+            wrong operand         line 4                   6      2  105 196 140 145 176 215
+            flipped address bit   sensors and outputs      4      1  198 164 184 191
+            flipped address bit   line 4                   3      1  162 142 200
+            skipped instruction   line 4                   7      0  109 111 124 131 144 149 180
+            wrong operand         sensors and outputs      5      0  106 108 113 177 214
+            swapped operands      line 4                   1      0  123
+            flipped register bit  register speed           1      0  127
+            flipped register bit  register brake           1      0  168
+
+          Coded build             trials  harmless  detected  hung  silently wrong  brake released
+            flipped register bit      16        12         4     0               0               0
+            flipped address bit       31         5        26     0               0               0
+            swapped operands          12         9         3     0               0               0
+            wrong operand             34         5        29     0               0               0
+            skipped instruction       27         4        23     0               0               0
+            all faults               120        35        85     0               0               0
+
+            No fault escaped.
+
+          Without its fault, the average ride took
+            plain: 25 steps
+            coded: 89 steps
+          A wrong output went unnoticed
+            plain: in 32 of 120 trials, or 26.7%
+            coded: in 0 of 120 trials, so under 2.50% with 95% confidence
+          The brake was released unnoticed
+            plain: in 8 of 120 trials, or 6.67%
+            coded: in 0 of 120 trials, so under 2.50% with 95% confidence
+
+          """,
+      }
+  })
+}
+
+test "replay explains a hang, and a trap on an overflow" with scenarios {
+  with_tool(() => {
+    write_file("count.cable", count_up)
+    expect run_command("replay count.cable 12") == CommandResult {
+      stdout: """
+        Seed 12, plain build: hung
+          when     step 26 of 54, in cycle 2
+          where    line 6, @3: add n, n, 1
+          fault    bit 24 of n flipped
+          ending   the ride was still running after 10 times its usual steps
+
+        Seed 12, coded build: detected
+          when     step 100 of 207, in cycle 2
+          where    line 6, @26: bound n, 99447820255232
+          fault    bit 24 of doors flipped
+          ending   the processor trapped on an overflow, and the car was stopped
+
+        """,
+    }
+  })
+}
+
+test "run stops at the cycle in which a result overflows" with scenarios {
+  with_tool(() => {
+    write_file("grow.cable", "cycles 5\noutput x = 2000\nx = x * 1000\n")
+    expect run_command("run grow.cable") == CommandResult {
+      exit_code: 1,
+      stdout: """
+        cycle           x
+            1     2000000
+            2  2000000000
+
+        """,
+      stderr: "cablecar: grow.cable:3: a result doesn't fit in 32 bits, in cycle 3 of seed 1\n",
+    }
+  })
+}
+
+test "a log whose rides are headed `trip` is one ride, so its rates aren't weighed" with scenarios {
+  with_tool(() => {
+    write_file("over.cable", over)
+    write_file("trips.csv", "trip,speed\nup,650\nup,\ndown,300\ndown,601\n")
+    expect run_command("inject over.cable --rides trips.csv --trials 600") == CommandResult {
+      stdout: """
+        over.cable on trips.csv, seeds 1 to 600, one fault in each ride
+
+        Plain build             trials  harmless  detected  hung  silently wrong  brake released
+          flipped register bit     122       102         0     0              20               0
+          flipped address bit      120        66        16     0              38              30
+          swapped operands         111        58         0     0              53              47
+          wrong operand            123        54        12     0              57              28
+          skipped instruction      124        42        21     0              61              37
+          all faults               600       322        49     0             229             142
+
+          What escaped         where                wrong  brake  seeds to replay
+          swapped operands     line 4                  34     28  6 61 84 ...
+          flipped address bit  sensors and outputs     22     21  58 68 101 ...
+          skipped instruction  line 4                  29     20  24 56 111 ...
+          swapped operands     sensors and outputs     19     19  20 90 123 ...
+          skipped instruction  sensors and outputs     32     17  53 104 120 ...
+          wrong operand        line 4                  31     14  99 108 154 ...
+          wrong operand        sensors and outputs     26     14  30 100 102 ...
+          flipped address bit  line 4                  16      9  1 5 121 ...
+          and 20 more, which --all lists
+
+        Coded build             trials  harmless  detected  hung  silently wrong  brake released
+          flipped register bit     122        81        41     0               0               0
+          flipped address bit      120         6       114     0               0               0
+          swapped operands         111        67        44     0               0               0
+          wrong operand            123        16       107     0               0               0
+          skipped instruction      124         6       118     0               0               0
+          all faults               600       176       424     0               0               0
+
+          No fault escaped.
+
+        Ride  cycles  trials  plain wrong  plain brake  coded wrong  coded brake
+          1        4     600          229          142            0            0
+
+        Without its fault, the average ride took
+          plain: 23 steps
+          coded: 69 steps
+        A wrong output went unnoticed
+          plain: in 229 of 600 trials, or 38.2%
+          coded: in 0 of 600 trials, so under 0.500% with 95% confidence
+        The brake was released unnoticed
+          plain: in 142 of 600 trials, or 23.7%
+          coded: in 0 of 600 trials, so under 0.500% with 95% confidence
+
+        """,
+    }
+  })
+}
+
+test "three trials of three equal rides give rates by running time, and no bound" with scenarios {
+  with_tool(() => {
+    write_file("over.cable", over)
+    write_file("even.csv", even_rides)
+    expect run_command("inject over.cable --rides even.csv --seed 2 --trials 3") == CommandResult {
+      stdout: """
+        over.cable on even.csv, seeds 2 to 4, one fault in each ride
+
+        Plain build             trials  harmless  detected  hung  silently wrong  brake released
+          flipped register bit       0         0         0     0               0               0
+          flipped address bit        0         0         0     0               0               0
+          swapped operands           2         0         0     0               2               1
+          wrong operand              1         1         0     0               0               0
+          skipped instruction        0         0         0     0               0               0
+          all faults                 3         1         0     0               2               1
+
+          What escaped      where                wrong  brake  seeds to replay
+          swapped operands  sensors and outputs      1      1  4
+          swapped operands  line 4                   1      0  2
+
+        Coded build             trials  harmless  detected  hung  silently wrong  brake released
+          flipped register bit       0         0         0     0               0               0
+          flipped address bit        0         0         0     0               0               0
+          swapped operands           2         0         2     0               0               0
+          wrong operand              1         0         1     0               0               0
+          skipped instruction        0         0         0     0               0               0
+          all faults                 3         0         3     0               0               0
+
+          No fault escaped.
+
+        Ride  cycles  trials  plain wrong  plain brake  coded wrong  coded brake
+          a        2       1            1            1            0            0
+          b        2       1            1            0            0            0
+          c        2       1            0            0            0            0
+
+        Without its fault, the average ride took
+          plain: 11 steps
+          coded: 34 steps
+        A wrong output went unnoticed
+          plain: in 2 of 3 trials, or 66.7% by running time
+          coded: in 0 of 3 trials
+        The brake was released unnoticed
+          plain: in 1 of 3 trials, or 33.3% by running time
+          coded: in 0 of 3 trials
+
+        """,
+    }
+  })
+}
+
+test "inject --only refuses a row of seeds whose first fits, and whose last doesn't"
+    with scenarios {
+  with_tool(() => {
+    write_file("over.cable", over)
+    write_file("even.csv", even_rides)
+    expect run_command(
+      "inject over.cable --rides even.csv --only b --seed 72057594037927934 --trials 2"
+    ) == CommandResult { exit_code: 2, stderr: "cablecar: the last seed on ride b is past 2^56\n" }
+  })
+}
