@@ -42,18 +42,18 @@ pub fn Plan.of(bench: Bench, seeds: Seeds = Seeds { first: 0, count: max_seed })
 
   controller = bench.controller
   rows = (controller.cycles + 1) * lane_interpreter.stride_for(controller)
-  if bench.log is none and rows > max_recorded_rows { return none }
+  if bench.selection is :drawn and rows > max_recorded_rows { return none }
 
   nodes = flowchart.draw(controller.body)
   plain_findings = try audit.check(controller, nodes, bench.plain)
   coded_findings = try audit.check(controller, nodes, bench.coded)
   plain = try BuildPlan.of(controller, bench.plain, plain_findings)
   coded = try BuildPlan.of(controller, bench.coded, coded_findings)
-  source: Source = if bench.log is none {
-    :drawn(lane_code.compile(controller, nodes, plain_findings, coded_findings))
-  } else {
+  source: Source = if bench.selection.recorded_rides() is some(rides) {
     scratch = [plain.checkpoints.scratch, coded.checkpoints.scratch]
-    :recorded(try Traces.of(bench, scratch, seeds))
+    :recorded(try Traces.of(bench, rides, scratch, seeds))
+  } else {
+    :drawn(lane_code.compile(controller, nodes, plain_findings, coded_findings))
   }
 
   Plan { source, plain, coded }

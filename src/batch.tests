@@ -66,7 +66,7 @@ test "random controllers' verdicts are those of their seeds run alone" {
 // Some of these rides are shorter than the controller's `cycles`, and some are longer.
 fn on_a_log(source: Str, lengths: [Cycles] = [1, 70, 2, 33, 5]) -> Bench {
   controller = parser.parse(source)
-  Bench(controller, samples.drawn_log(controller, lengths))
+  Bench(controller, :whole_log(samples.drawn_log(controller, lengths)))
 }
 
 fn expect_same_on(bench: Bench, first_seed: Seed, batches: Size) -> List<Verdict> {
@@ -110,9 +110,11 @@ test "a log's rides get a plan, however long they are and whatever `cycles` says
 
 test "unless there's no room for the traces of those that are taken" {
   variables = List.filled_by(2000, index => "var v{index} = 0").join(" ")
-  bench = on_a_log("cycles 1 {variables} output x = 0", [2, 70_000])
+  var bench = on_a_log("cycles 1 {variables} output x = 0", [2, 70_000])
   expect Plan.of(bench, Seeds { first: 1, count: 1 }) is not none
     and Plan.of(bench, Seeds { first: 1, count: 2 }) is none
+
+  bench.selection = samples.only(bench.selection, "r1")
   expect Plan.of(bench, Seeds { first: 1, count: 1000, step: 2 }) is not none
 }
 

@@ -3,7 +3,7 @@ import parallel
 import ./batch { Batch, Plan }
 import ./lanes
 import ./ride { Seeds }
-import ./ride_log { Log }
+import ./selection { Selection }
 import ./summary { Summary }
 import ./trial { BadRide, Bench, Build }
 
@@ -30,21 +30,16 @@ pub spec fn Campaign.has_rides(self, ride_count: Int) -> Bool {
   @plain.ride_count == ride_count and @coded.ride_count == ride_count
 }
 
-pub spec fn Campaign.keeps_to(self, log: Log, name: Str) -> Bool {
-  (every each in @plain.counted { log.gives(each.seed, name) })
-    and every each in @coded.counted { log.gives(each.seed, name) }
+// It has counted no trial on a ride that isn't selected.
+pub spec fn Campaign.keeps_to(self, selection: Selection) -> Bool {
+  (every each in @plain.counted { selection.has_seed(each.seed) })
+    and every each in @coded.counted { selection.has_seed(each.seed) }
 }
 
-pub proof fn seeds_a_round_apart_keep_to_a_ride(
-  results: Campaign,
-  seeds: Seeds,
-  log: Log,
-  name: Str,
-) {
-  require results.has_seeds(seeds, seeds.count)
-  require log.gives(seeds.first, name), seeds.step == log.rides.size
+proof fn seeds_a_round_apart_keep_to_a_ride(results: Campaign, seeds: Seeds, selection: Selection) {
+  require results.has_seeds(seeds, seeds.count), selection.has_seeds(seeds)
 
-  claim results.keeps_to(log, name)
+  claim results.keeps_to(selection)
 }
 
 // It has counted the seeds that lead up to these, and then the first `done` of them.
@@ -62,11 +57,15 @@ pub spec fn Campaign.keeps_every_escape(self) -> Bool {
 // Fails with the BadRide of the lowest seed, if there is one. `seed_limit` is the most seeds to
 // keep in each of a site's lists.
 pub fn run(bench: Bench, seeds: Seeds, seed_limit: Size) -> Campaign {
+  require bench.selection.has_seeds(seeds)
   claim if succeeds {
     result.counts(seeds.count, seed_limit) and result.has_seeds(seeds, seeds.count)
   }
 
-  claim if succeeds { result.has_rides(bench.ride_count()) }
+  claim if succeeds {
+    result.has_rides(bench.ride_count()) and result.keeps_to(bench.selection)
+  }
+
   claim if succeeds and seed_limit >= seeds.count { result.keeps_every_escape() }
 
   plan = if is_worth_planning(bench, seeds) { Plan.of(bench, seeds) } else { none }
@@ -87,6 +86,7 @@ pub fn run(bench: Bench, seeds: Seeds, seed_limit: Size) -> Campaign {
     summary.a_limit_of_every_trial_loses_no_seed(whole.coded)
   }
 
+  proof seeds_a_round_apart_keep_to_a_ride(whole, seeds, bench.selection)
   whole
 }
 
@@ -135,10 +135,10 @@ fn try_part(bench: Bench, plan: Plan?, seeds: Seeds, seed_limit: Size) -> Part {
 const audit_cost = 2000
 
 fn is_worth_planning(bench: Bench, seeds: Seeds) -> Bool {
-  cycles = match bench.log {
-    some(log) if log.rides_in_turn(seeds.step) == 1 => log.ride_of(seeds.first).cycles
-    some(log) => log.rides.sum(each => each.cycles) / log.rides.size
-    none => bench.controller.cycles
+  cycles = if bench.selection.recorded_rides() is some(rides) {
+    rides.sum(ride => ride.cycles) / rides.size
+  } else {
+    bench.controller.cycles
   }
 
   seeds.count >= 8 and seeds.count >= audit_cost / cycles

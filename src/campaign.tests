@@ -64,27 +64,35 @@ test "so does a campaign whose seeds have to be run one by one" {
 test "so does a campaign on a log, with more rides than seeds or fewer" {
   controller = parser.parse(samples.overspeed)
   lengths = List<Cycles>.filled_by(each(1, 3, 64, 100, 400), index => 1 + index * 7 % 30)
-  bench = Bench(controller, samples.drawn_log(controller, lengths))
+  bench = Bench(controller, :whole_log(samples.drawn_log(controller, lengths)))
   expect_same_as_replays(bench, each(0, (1 << 56) - 299), 300)
 }
 
 test "so does a campaign whose seeds are some way apart, in either way" {
   (count, is_planned) = each((7, false), (300, true))
   controller = parser.parse(samples.overspeed)
-  bench = Bench(controller, samples.drawn_log(controller, [9, 30, 7, 12, 41, 8]))
+  log = samples.drawn_log(controller, [9, 30, 7, 12, 41, 8])
 
   // These keep to one ride, take three, and take all six from the last to the first.
   step = each(6, 4, 5)
   first = each(0, 3, (1 << 56) - (count - 1) * step)
+  selection: Selection = if step == 6 {
+    :one_ride(log, ride_log.turn_of(first, 6))
+  } else {
+    :whole_log(log)
+  }
+
+  bench = Bench(controller, selection)
   expect is_worth_planning(bench, Seeds { first, count, step }) == is_planned
   expect_same_as_replays(bench, first, count, step)
 }
 
 test "seeds that keep to one ride are planned by that ride's length" {
   controller = parser.parse(samples.overspeed)
-  bench = Bench(controller, samples.drawn_log(controller, [1, 1, 250]))
-  expect is_worth_planning(bench, Seeds { first: 3, count: 8, step: 3 })
-  expect not is_worth_planning(bench, Seeds { first: 2, count: 1000, step: 3 })
+  log = samples.drawn_log(controller, [1, 1, 250])
+  (long, short) = (Bench(controller, :one_ride(log, 2)), Bench(controller, :one_ride(log, 1)))
+  expect is_worth_planning(long, Seeds { first: 3, count: 8, step: 3 })
+  expect not is_worth_planning(short, Seeds { first: 2, count: 1000, step: 3 })
 }
 
 test "a campaign with a limit keeps each site's lowest seeds" {
@@ -127,7 +135,8 @@ test "on a log, that's the lowest seed that takes such a ride, in either way" {
   body = each("x = 1 / s", "x = 1 / s {unauditable}")
   controller = parser.parse("cycles 1 sensor s in 0..9 var n = 0 output x = 0 {body}")
   rows = List.filled_by(3000, index => "{index + 1},{Int(index + 1 != 40 and index + 1 != 2500)}")
-  bench = Bench(controller, ride_log.parse(controller, "ride,s\n{rows.join("\n")}"))
+  log = ride_log.parse(controller, "log.csv", "ride,s\n{rows.join("\n")}")
+  bench = Bench(controller, :whole_log(log))
   expect is_worth_planning(bench, Seeds { first: 41, count: 2459 })
   expect run(bench, Seeds { first: 41, count: 2459 }, 3).plain.total.trials == 2459
   expect run(bench, Seeds { first: 41, count: 2460 }, 3) fails BadRide { seed: 2500, .. }
@@ -245,7 +254,8 @@ test "a campaign refuses a miscompiled build, whether or not it's large enough t
 
 test "so does a campaign on a log" {
   var bench = miscompiled(each(Build.all), each(Slip.all))
-  bench.log = ride_log.parse(bench.controller, "s\n{"0\n601\n999\n".repeat(10)}")
+  rows = "0\n601\n999\n".repeat(10)
+  bench.selection = :whole_log(ride_log.parse(bench.controller, "log.csv", "s\n{rows}"))
   expect is_refused(bench, 0, each(7, 200))
 }
 

@@ -12,9 +12,10 @@ import ./parser
 import ./plain
 import ./replay
 import ./report
-import ./ride { Seed, Seeds, max_seed }
-import ./ride_log
+import ./ride { Seed, max_seed }
+import ./ride_log { Log }
 import ./ride_report
+import ./selection { Selection }
 import ./syntax { Controller }
 import ./trial { BadRide, Bench, Scenario }
 
@@ -69,32 +70,33 @@ fn load(file: cli.File) -> Controller {
   }
 }
 
-fn load_bench(file: cli.File, rides: cli.File?) -> Bench {
-  controller = load(file)
-  some(log_file) = rides else return Bench(controller)
-  contents = io.read(log_file.path()) catch e {
-    fail Failure { exit_code: 2, message: e.unquoted() }
-  }
-
-  log = ride_log.parse(controller, contents) catch bad {
+fn load_log(controller: Controller, file: cli.File) -> Log {
+  contents = io.read(file.path()) catch e { fail Failure { exit_code: 2, message: e.unquoted() } }
+  ride_log.parse(controller, file.text(), contents) catch bad {
     at_line = if bad.line is some(line) { ":{line}" } else { "" }
-    fail Failure { exit_code: 2, message: "{log_file.text()}{at_line}: {bad.message}" }
+    fail Failure { exit_code: 2, message: "{file.text()}{at_line}: {bad.message}" }
   }
-
-  Bench(controller, log)
 }
 
-// Returns the first seed from `start` on that takes the named ride, which may be past `max_seed`.
-fn next_seed_on(bench: Bench, rides: cli.File?, name: Str, start: Seed) -> Int {
-  (some(log), some(log_file)) = (bench.log, rides) else panic("--only comes with --rides")
-  log.next_seed_on(name, start)
-    else fail Failure { exit_code: 2, message: "{log_file.text()}: no ride is named `{name}`" }
+// Nothing after this needs `--rides` or `--only`, since the bench's selection stands for both.
+fn load_bench(file: cli.File, rides: cli.File?, only: Text?) -> Bench {
+  require only is none or rides is not none
+  claim if succeeds { result.selection.is_for(only) }
+
+  controller = load(file)
+  some(log_file) = rides else return Bench(controller)
+  log = load_log(controller, log_file)
+  selection = Selection.of(log, only) catch unknown {
+    fail Failure { exit_code: 2, message: "{log_file.text()}: no ride is named `{unknown.name}`" }
+  }
+
+  Bench(controller, selection)
 }
 
 // This is empty without a log.
-fn ride_heading(bench: Bench, rides: cli.File?, seed: Seed) -> Text {
-  (some(log), some(log_file)) = (bench.log, rides) else return ""
-  "Ride {printf.replace_control_chars(log.ride_of(seed).name)} of {log_file.text()}\n\n"
+fn ride_heading(selection: Selection, seed: Seed) -> Text {
+  log = selection.log() else return ""
+  "Ride {printf.replace_control_chars(log.ride_of(seed).name)} of {log.file_name}\n\n"
 }
 
 fn print(text: Str) {
@@ -107,32 +109,24 @@ fn bad_ride(file: cli.File, bench: Bench, bad: BadRide) -> Failure {
   mistake = bad.mistake
   place = "{file.text()}:{mistake.line}"
   var when = "in cycle {mistake.cycle + 1} of seed {bad.seed}"
-  if bench.log is some(log) { when.add(", on ride {log.ride_of(bad.seed).name}") }
+  if bench.selection.log() is some(log) { when.add(", on ride {log.ride_of(bad.seed).name}") }
   Failure { exit_code: 1, message: "{place}: {mistake.problem.message}, {when}" }
 }
 
-// With `--only`, it's a seed that takes that ride, so that a message names one that replays there.
-fn seed_to_run(bench: Bench, options: RunOptions) -> Seed {
-  claim if succeeds {
-    if options.only is some(name) {
-      bench.log is some(log) and log.gives(result, name)
-    } else {
-      result == options.seed
-    }
+fn run(file: cli.File, options: RunOptions) {
+  // With `--only`, the ride that's shown is the named one. Otherwise it's the given seed's.
+  claim before Bench.ride_of(shown, seed) {
+    shown.selection.is_for(options.only)
+      and shown.selection.has_seed(seed)
+      and (options.only is not none or seed == options.seed)
   }
 
-  some(name) = options.only else return options.seed
-  next = next_seed_on(bench, options.rides, name, options.seed)
-  if next <= max_seed { next } else { next - bench.ride_count() }
-}
-
-fn run(file: cli.File, options: RunOptions) {
-  bench = load_bench(file, options.rides)
-  seed = seed_to_run(bench, options)
+  bench = load_bench(file, options.rides, options.only)
+  seed = bench.selection.seed_to_run(options.seed)
   controller = bench.controller
   (cycles, readings) = bench.ride_of(seed)
   reference = interpreter.run(controller, cycles, readings)
-  print(ride_heading(bench, options.rides, seed))
+  print(ride_heading(bench.selection, seed))
   print(ride_report.text(controller, readings, reference.outputs))
   if reference.mistake is some(mistake) { fail bad_ride(file, bench, BadRide { seed, mistake }) }
 
@@ -149,75 +143,44 @@ fn compile(file: cli.File, is_plain: Bool) {
   print(listing.text(if is_plain { plain.compile(controller) } else { coded.compile(controller) }))
 }
 
-// With `--only`, these are the seeds whose turn is that ride, so each one replays as it was
-// counted.
-fn seeds_to_try(bench: Bench, options: InjectOptions) -> Seeds {
-  claim if succeeds { result.count == options.trials }
-
-  // No seed on the way is passed over, unless it takes another ride.
-  claim if succeeds {
-    if options.only is some(name) {
-      bench.log is some(log)
-        and log.gives(result.first, name)
-        and result.step == log.rides.size
-        and options.seed <= result.first < options.seed + result.step
-    } else {
-      result.first == options.seed and result.step == 1
-    }
+// Says where a campaign's readings come from.
+fn on_rides(selection: Selection) -> Text {
+  match selection {
+    :drawn => ""
+    :whole_log(log) => " on {log.file_name}"
+    :one_ride(log, position) =>
+      " on ride {printf.replace_control_chars(log.rides[position].name)} of {log.file_name}"
   }
-
-  some(name) = options.only else return Seeds { first: options.seed, count: options.trials }
-  (first, step) = (next_seed_on(bench, options.rides, name, options.seed), bench.ride_count())
-  if first > max_seed or options.trials - 1 > (max_seed - first) / step {
-    fail Failure { exit_code: 2, message: "the last seed on ride {name} is past 2^56" }
-  }
-
-  Seeds { first, count: options.trials, step }
-}
-
-// Says where a campaign's readings come from, and is empty without a log.
-fn on_rides(options: InjectOptions) -> Text {
-  some(log_file) = options.rides else return ""
-  some(name) = options.only else return " on {log_file.text()}"
-  " on ride {printf.replace_control_chars(name)} of {log_file.text()}"
 }
 
 fn inject(file: cli.File, options: InjectOptions) {
-  claim before report.text(reported, results, shows_all, _) {
-    results.has_seeds(seeds_to_try(reported, options), options.trials)
+  claim before report.text(reported, results, shows_all) {
+    results.has_seeds(reported.selection.seeds_to_try(options.seed, options.trials), options.trials)
       and results.has_rides(reported.ride_count())
       and if options.all { shows_all and results.keeps_every_escape() }
   }
 
   // With `--only`, no trial on another ride is reported.
-  claim before report.text(reported, results, _, only) {
-    only == options.only
-      and if only is some(name) { reported.log is some(log) and results.keeps_to(log, name) }
+  claim before report.text(reported, results, _) {
+    reported.selection.is_for(options.only) and results.keeps_to(reported.selection)
   }
 
-  bench = load_bench(file, options.rides)
-  seeds = seeds_to_try(bench, options)
+  bench = load_bench(file, options.rides, options.only)
+  seeds = bench.selection.seeds_to_try(options.seed, options.trials) catch too_few {
+    fail Failure { exit_code: 2, message: "the last seed on ride {too_few.ride} is past 2^56" }
+  }
+
   seed_limit = if options.all { options.trials } else { report.seeds_shown }
   results = campaign.run(bench, seeds, seed_limit) catch bad { fail bad_ride(file, bench, bad) }
-
-  prove if options.only is some(name) and bench.log is some(log) {
-    results.keeps_to(log, name)
-  } by {
-    if options.only is some(name) and bench.log is some(log) {
-      campaign.seeds_a_round_apart_keep_to_a_ride(results, seeds, log, name)
-    }
-  }
-
-  last_seed = seeds.at(seeds.count - 1)
-  on_log = on_rides(options)
-  print("{file.text()}{on_log}, seeds {seeds.first} to {last_seed}, one fault in each ride\n\n")
-  print(report.text(bench, results, options.all, options.only))
+  on_log = on_rides(bench.selection)
+  print("{file.text()}{on_log}, seeds {seeds.first} to {seeds.last()}, one fault in each ride\n\n")
+  print(report.text(bench, results, options.all))
 }
 
 fn replay_seed(file: cli.File, seed: Seed, rides: cli.File?) {
-  bench = load_bench(file, rides)
+  bench = load_bench(file, rides, only: none)
   story = replay.text(bench, seed) catch bad { fail bad_ride(file, bench, bad) }
-  print(ride_heading(bench, rides, seed) + story)
+  print(ride_heading(bench.selection, seed) + story)
 }
 
 fn perform(command: Command) {

@@ -7,8 +7,8 @@ import ./listing
 import ./machine_code { Program }
 import ./outcome { Outcome }
 import ./ride { Seed }
-import ./ride_log { Log }
 import ./running_time { TriedRide, Weights }
+import ./selection { Selection }
 import ./summary { Escapes, Summary }
 import ./tally { Tally }
 import ./trial { Bench, Build, Site }
@@ -17,15 +17,14 @@ import ./trial { Bench, Build, Site }
 const sites_shown = 8
 pub const seeds_shown = 3
 
-// `only` names the ride that the campaign kept to, if it did.
-pub fn text(bench: Bench, results: Campaign, shows_all: Bool, only: Text?) -> Text {
+pub fn text(bench: Bench, results: Campaign, shows_all: Bool) -> Text {
   has_brake = bench.brake is not none
   var out = ""
   out.add(build_section("Plain", bench.plain, results.plain, has_brake, shows_all))
   out.add(build_section("Coded", bench.coded, results.coded, has_brake, shows_all))
-  if bench.log is some(log) { out.add(ride_table(log, results, has_brake, only)) }
+  out.add(ride_table(bench.selection, results, has_brake))
   out.add(ride_lengths(results))
-  basis = Basis.of(bench, results.plain, only)
+  basis = Basis.of(bench.selection, results.plain)
   out.add(answer("A wrong output went unnoticed", results, basis, tally => tally.count(:wrong)))
   if has_brake {
     event = "The brake was released unnoticed"
@@ -122,7 +121,9 @@ fn escape_row(program: Program, site: Site, escapes: Escapes, shows_all: Bool) -
   ["  {site.kind.label}", place, escapes.count.with_commas(), releases, seeds]
 }
 
-fn ride_table(log: Log, results: Campaign, has_brake: Bool, only: Text?) -> Text {
+// This is empty without a log.
+fn ride_table(selection: Selection, results: Campaign, has_brake: Bool) -> Text {
+  log = selection.log() else return ""
   var heading: List<Text> = ["Ride", "cycles", "trials"]
   for build in Build.all {
     heading.push("{build.name} wrong")
@@ -131,7 +132,7 @@ fn ride_table(log: Log, results: Campaign, has_brake: Bool, only: Text?) -> Text
 
   var rows: List<List<Text>> = [heading]
   for index, ride in log.rides {
-    if only is some(name) and ride.name != name { continue }
+    if selection.leaves_out(index) { continue }
     (plain, coded) = (results.plain.of_ride(index), results.coded.of_ride(index))
     var row: List<Text> = ["  {ride.name}", ride.cycles.with_commas(), plain.trials.with_commas()]
     for counts in [plain, coded] {
@@ -165,9 +166,9 @@ type Basis =
   | untried(rides: Size)   // There are no rates, since they'd speak for these rides too.
 
 // Both builds have the same trials, so either's summary will do.
-fn Basis.of(bench: Bench, summary: Summary, only: Text?) -> Basis {
+fn Basis.of(selection: Selection, summary: Summary) -> Basis {
   // Rates for a log of several rides are given just if each had a trial, and then by running time.
-  claim if only is none and bench.log is some(log) and log.rides.size == summary.ride_count > 1 {
+  claim if selection is :whole_log(log) and log.rides.size == summary.ride_count > 1 {
     if every ride in 0..log.rides.size { summary.of_ride(ride).trials > 0 } {
       result is :running_time(_)
     } else {
@@ -175,8 +176,8 @@ fn Basis.of(bench: Bench, summary: Summary, only: Text?) -> Basis {
     }
   }
 
-  some(log) = bench.log else return :trials
-  if only is not none or log.rides.size == 1 { return :trials }
+  :whole_log(log) = selection else return :trials
+  if log.rides.size == 1 { return :trials }
 
   var tried = List<TriedRide>()
   for ride, trials in summary.of_each_ride(tally => tally.trials) {

@@ -9,12 +9,15 @@ type Trials = Int where 1 <= it <= 40
 
 fn on_a_log(lengths: [Length]) -> Bench {
   controller = parser.parse("cycles 1 sensor s in 0..3 output brake = 1 brake = s")
-  Bench(controller, samples.drawn_log(controller, lengths.map(length => Cycles(length))))
+  Bench(
+    controller,
+    :whole_log(samples.drawn_log(controller, lengths.map(length => Cycles(length)))),
+  )
 }
 
 // Returns the lines that come after the rides' average steps.
-fn closing_lines(bench: Bench, seeds: Seeds, only: Text? = none) -> Text {
-  printed = text(bench, campaign.run(bench, seeds, seeds_shown), false, only)
+fn closing_lines(bench: Bench, seeds: Seeds) -> Text {
+  printed = text(bench, campaign.run(bench, seeds, seeds_shown), false)
   printed.cut_text(" steps\nA wrong output went unnoticed\n").1 else panic("it gives an answer")
 }
 
@@ -25,7 +28,8 @@ test "a log only gets a rate or a bound if every ride was tried" (
 ) {
   bench = on_a_log(lengths)
   printed = closing_lines(bench, Seeds { first, count: trials })
-  tried = Set.of(List.filled_by(trials, index => bench.log?.ride_of(first + index).name else ""))
+  log = bench.selection.log() else panic("there's a log")
+  tried = Set.of(List.filled_by(trials, index => "{log.ride_of(first + index).name}"))
   if tried.size == lengths.size {
     expect not printed.contains("No rates")
   } else {
@@ -42,8 +46,9 @@ test "with --only, the answer speaks for just that ride, so the others needn't b
   trials: Trials,
 ) {
   seeds = Seeds { first: 1, count: trials, step: lengths.size }
-  expect closing_lines(on_a_log(lengths), seeds, "r1")
-    == closing_lines(on_a_log(lengths[..1]), seeds)
+  var bench = on_a_log(lengths)
+  bench.selection = samples.only(bench.selection, "r1")
+  expect closing_lines(bench, seeds) == closing_lines(on_a_log(lengths[..1]), seeds)
 }
 
 // Any count of trials up to 10 divides this.

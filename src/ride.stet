@@ -13,6 +13,8 @@ pub type SeedStep = Int where 1 <= it <= max_seed
 
 pub inline fn Seeds.at(self, index: Size) -> Seed { @first + index * @step }
 
+pub fn Seeds.last(self) -> Seed { @at(@count - 1) }
+
 pub inline fn Seeds.part(self, start: Size, count: Size) -> Seeds {
   Seeds { first: @at(start), count, step: @step }
 }

@@ -2,13 +2,13 @@
 //
 // It's read as bytes, since the columns that are ignored may hold anything.
 import ./encoding { Value }
-import ./ride { Seed, SeedStep }
+import ./ride { Seed }
 import ./syntax { Controller, Cycles, Sensor }
 
 // `readings` has one for each sensor in the first cycle, then for each in the second, and so on.
 pub data Ride { name: Text, cycles: Cycles, readings: List<Value> }
 
-pub type Log { pub readonly rides: List<Ride> }
+pub type Log { pub readonly file_name: Text, pub readonly rides: List<Ride> }
   claim @rides.size > 0
 
 // Seeds take the rides in turn, from seed 1, and so seed 0 takes the last.
@@ -26,24 +26,6 @@ pub spec fn is_turn_of(seed: Int, ride: Int, ride_count: Int) -> Bool {
 
 pub fn Log.ride_of(self, seed: Seed) -> read Ride { @rides[turn_of(seed, @rides.size)] }
 
-// It's this seed's turn to take a ride of this name.
-pub spec fn Log.gives(self, seed: Int, name: Str) -> Bool {
-  any index, ride in @rides { is_turn_of(seed, index, @rides.size) and ride.name == name }
-}
-
-// Returns how many rides are taken by seeds that are `step` apart, before the first comes again.
-pub fn Log.rides_in_turn(self, step: SeedStep) -> Size { @rides.size / @rides.size.gcd(step) }
-
-// Returns the first seed from `start` on that takes the named ride, which may be past `max_seed`.
-// It's none if no ride has that name.
-pub fn Log.next_seed_on(self, name: Str, start: Seed) -> Int? {
-  claim (result is none) == every ride in @rides { ride.name != name }
-  claim if result is some(seed) { start <= seed < start + @rides.size and @gives(seed, name) }
-
-  position = try @rides.find_where(each => each.name == name)
-  start + (position - turn_of(start, @rides.size)).floor_mod(@rides.size)
-}
-
 // Lines count from 1.
 pub data BadLog { line: Int?, message: Text }
 
@@ -55,7 +37,7 @@ const padding = ascii_set(" \t")
 const digits = ascii_set("0123456789")
 
 // Fails with the BadLog of the first line that breaks a rule.
-pub fn parse(controller: Controller, contents: [u8]) -> Log {
+pub fn parse(controller: Controller, file_name: Str, contents: [u8]) -> Log {
   var rest = contents.strip_prefix(byte_order_mark) else contents
   var reader = Reader { controller }, columns: Columns? = none, fields = List<[u8]>(), line = 0
   while not rest.is_empty() {
@@ -77,7 +59,7 @@ pub fn parse(controller: Controller, contents: [u8]) -> Log {
   }
 
   if reader.rides.is_empty() { fail BadLog { line: none, message: "the log has no cycles" } }
-  Log { rides: reader.rides }
+  Log { file_name, rides: reader.rides }
 }
 
 // Which of a row's fields names its ride, and which has each sensor's reading.

@@ -7,7 +7,7 @@ fn controller_with(declarations: Str) -> Controller {
 }
 
 fn rides_in(contents: [u8], declarations: Str = two_sensors) -> List<Ride> {
-  parse(controller_with(declarations), contents).rides
+  parse(controller_with(declarations), "log.csv", contents).rides
 }
 
 // Returns the line, or 0 if there's none, and the message.

@@ -7,6 +7,7 @@ import ./parser
 import ./processor { Ending, Processor }
 import ./ride
 import ./ride_log { Log }
+import ./selection { Selection }
 import ./syntax { Controller, Cycles, Operator, Relation }
 
 pub const overspeed: Str = embed "../controllers/overspeed.cable"
@@ -57,7 +58,12 @@ pub fn drawn_log(controller: Controller, lengths: [Cycles]) -> Log {
     }
   }
 
-  ride_log.parse(controller, text)
+  ride_log.parse(controller, "drawn.csv", text)
+}
+
+// Keeps to one ride of a selection's log, as `--only` does.
+pub fn only(selection: Selection, name: Text) -> Selection {
+  Selection.of(selection.log() else panic("there's a log"), name)
 }
 
 // Writes a controller that uses all of the language, with these operators. Its loops always end.

@@ -6,6 +6,7 @@ import ./interpreter
 import ./machine_code { CellId }
 import ./processor { Processor }
 import ./ride { Seed, Seeds }
+import ./ride_log { Ride, turn_of }
 import ./syntax { Controller, Cycles }
 import ./trial { BadRide, Bench, Build }
 
@@ -62,13 +63,16 @@ pub fn Trace.snapshot(
 pub type Traces { seeds: Seeds, in_turn: List<Trace> }
 
 // Returns none if the rides are too large for the lanes, and otherwise fails with the BadRide of
-// the lowest seed, if there is one. Both builds have to have passed the audit. `scratch` has the
-// scratch registers of each.
-pub fn Traces.of(bench: Bench, scratch: [List<CellId>], seeds: Seeds) -> Traces? {
-  log = bench.log else panic("only a log's rides are traced")
-  count = min(seeds.count, log.rides_in_turn(seeds.step))
+// the lowest seed, if there is one. Both builds have to have passed the audit. `rides` are the
+// bench's selected ones, which the seeds take in turn, and `scratch` has each build's scratch
+// registers.
+pub fn Traces.of(bench: Bench, rides: [Ride], scratch: [List<CellId>], seeds: Seeds) -> Traces? {
+  count = min(seeds.count, rides.size)
   var frames = 0
-  for index in 0..count { frames += log.ride_of(seeds.at(index)).cycles + 1 }
+  for index in 0..count {
+    frames += rides[turn_of(seeds.at(index), rides.size)].cycles + 1
+  }
+
   if frames > max_traced_values / (bench.controller.variables.size + Build.all.size) { return none }
 
   // The interpreter only reports outputs, so this makes an output of every variable.

@@ -9,7 +9,8 @@ import ./outcome { Outcome }
 import ./plain
 import ./processor { Ending, Processor }
 import ./ride { Seed }
-import ./ride_log { Log }
+import ./ride_log
+import ./selection { Selection }
 import ./syntax { Controller, Cycles }
 
 // A ride has hung once it has taken this many times as many steps as it does without the fault.
@@ -22,10 +23,10 @@ pub data Bench {
   plain: Program,
   coded: Program,
   brake: Size?,  // which output is the brake
-  log: Log?,     // Without one, each seed draws its own ride.
+  selection: Selection,
 }
 
-pub fn Bench.new(controller: Controller, take log: Log? = none) -> Bench {
+pub fn Bench.new(controller: Controller, take selection: Selection = :drawn) -> Bench {
   claim if result.brake is some(index) {
     controller.variables[controller.outputs[index]].name == "brake"
   } else {
@@ -37,7 +38,7 @@ pub fn Bench.new(controller: Controller, take log: Log? = none) -> Bench {
     plain: plain.compile(controller),
     coded: coded.compile(controller),
     brake: controller.outputs.find_where(each => controller.variables[each].name == "brake"),
-    log,
+    selection,
   }
 }
 
@@ -47,12 +48,12 @@ pub fn Bench.program(self, build: Build) -> read Program {
 
 // This is 0 without a log.
 pub fn Bench.ride_count(self) -> Size {
-  if @log is some(log) { log.rides.size } else { 0 }
+  if @selection.log() is some(log) { log.rides.size } else { 0 }
 }
 
 // Returns the length of a seed's ride, and its readings.
 pub fn Bench.ride_of(self, seed: Seed) -> (Cycles, List<Value>) {
-  some(log) = @log else return (@controller.cycles, ride.draw(@controller, seed))
+  some(log) = @selection.log() else return (@controller.cycles, ride.draw(@controller, seed))
   recorded = log.ride_of(seed)
   (recorded.cycles, recorded.readings)
 }
@@ -73,7 +74,7 @@ pub fn Bench.scenario(self, seed: Seed) -> Scenario {
   // Those are the recorded ride's whose turn it is, or else the ones that the seed draws.
   claim if succeeds {
     result.seed == seed
-      and if @log is some(log) {
+      and if @selection.log() is some(log) {
         every index, recorded in log.rides {
           if ride_log.is_turn_of(seed, index, log.rides.size) {
             result.cycles == recorded.cycles and result.readings == recorded.readings

@@ -54,7 +54,7 @@ test "a ride lasts as long as its scenario says, whatever the controller's `cycl
 test "a recorded ride with a seed's own readings is the same trial, whatever `cycles` says" {
   controller = parser.parse(each(samples.overspeed, samples.station, samples.boarding))
   lengths = List<Cycles>.filled_by(30, index => 1 + index * 7 % 100)
-  recorded = Bench(controller, samples.drawn_log(controller, lengths))
+  recorded = Bench(controller, :whole_log(samples.drawn_log(controller, lengths)))
   for index, cycles in lengths {
     drawn = Bench(Controller { ..controller, cycles })
     for build in Build.all {
