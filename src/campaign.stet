@@ -3,6 +3,7 @@ import parallel
 import ./batch { Batch, Plan }
 import ./lanes
 import ./ride { Seeds }
+import ./ride_log { RideCount }
 import ./selection { Selection }
 import ./summary { Summary }
 import ./trial { BadRide, Bench, Build }
@@ -26,8 +27,8 @@ pub spec fn Campaign.has_seeds(self, seeds: Seeds, trials: Int) -> Bool {
     and @coded.has_seeds(seeds.first, seeds.step, trials)
 }
 
-pub spec fn Campaign.has_rides(self, ride_count: Int) -> Bool {
-  @plain.ride_count == ride_count and @coded.ride_count == ride_count
+pub spec fn Campaign.has_rides(self, log_size: RideCount?) -> Bool {
+  @plain.log_size == log_size and @coded.log_size == log_size
 }
 
 // It has counted no trial on a ride that isn't selected.
@@ -63,14 +64,14 @@ pub fn run(bench: Bench, seeds: Seeds, seed_limit: Size) -> Campaign {
   }
 
   claim if succeeds {
-    result.has_rides(bench.ride_count()) and result.keeps_to(bench.selection)
+    result.has_rides(bench.selection.log_size()) and result.keeps_to(bench.selection)
   }
 
   claim if succeeds and seed_limit >= seeds.count { result.keeps_every_escape() }
 
   plan = if is_worth_planning(bench, seeds) { Plan.of(bench, seeds) } else { none }
   trials = seeds.count
-  var whole = Campaign(seed_limit, bench.ride_count()), done = 0
+  var whole = Campaign(seed_limit, bench.selection.log_size()), done = 0
   while done < trials {
     invariant done <= trials and whole.counts(done, seed_limit) and whole.has_seeds(seeds, done)
 
@@ -144,8 +145,8 @@ fn is_worth_planning(bench: Bench, seeds: Seeds) -> Bool {
   seeds.count >= 8 and seeds.count >= audit_cost / cycles
 }
 
-fn Campaign.new(seed_limit: Size, ride_count: Size) -> Campaign {
-  Campaign { plain: Summary(seed_limit, ride_count), coded: Summary(seed_limit, ride_count) }
+fn Campaign.new(seed_limit: Size, log_size: RideCount?) -> Campaign {
+  Campaign { plain: Summary(seed_limit, log_size), coded: Summary(seed_limit, log_size) }
 }
 
 fn run_part(bench: Bench, plan: Plan?, seeds: Seeds, seed_limit: Size) -> Campaign {
@@ -153,7 +154,7 @@ fn run_part(bench: Bench, plan: Plan?, seeds: Seeds, seed_limit: Size) -> Campai
     result.counts(seeds.count, seed_limit) and result.has_seeds(seeds, seeds.count)
   }
 
-  var part = Campaign(seed_limit, bench.ride_count())
+  var part = Campaign(seed_limit, bench.selection.log_size())
   some(planned) = plan else {
     part.add_one_by_one(bench, seeds)
     return part

@@ -31,7 +31,7 @@ fn expect_same_as_replays(bench: Bench, first_seed: Seed, count: Size, step: See
     expect summary.escapes.values().flat_map(each => each.releasing + each.others).sorted()
       == replays.filter(each => each.outcome is :wrong).map(each => each.seed)
 
-    rides = bench.ride_count()
+    rides = bench.selection.log_size() else continue
     for ride in 0..rides {
       own = replays.filter(each => each.seed % rides == (ride + 1) % rides)
       counts = summary.of_ride(ride)

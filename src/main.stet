@@ -156,7 +156,7 @@ fn on_rides(selection: Selection) -> Text {
 fn inject(file: cli.File, options: InjectOptions) {
   claim before report.text(reported, results, shows_all) {
     results.has_seeds(reported.selection.seeds_to_try(options.seed, options.trials), options.trials)
-      and results.has_rides(reported.ride_count())
+      and results.has_rides(reported.selection.log_size())
       and if options.all { shows_all and results.keeps_every_escape() }
   }
 

@@ -31,7 +31,7 @@ pub fn text(bench: Bench, results: Campaign, shows_all: Bool) -> Text {
     out.add(answer(event, results, basis, tally => tally.brake_releases))
   }
 
-  if basis is :untried(untried) { out.add(why_no_rates(untried, bench.ride_count())) }
+  if basis is :untried(untried, rides) { out.add(why_no_rates(untried, rides)) }
   out
 }
 
@@ -163,16 +163,19 @@ fn ride_lengths(results: Campaign) -> Text {
 type Basis =
   | trials                 // They're all on one ride, or on noise, so each counts the same.
   | running_time(Weights)  // They're on all of a log's rides.
-  | untried(rides: Size)   // There are no rates, since they'd speak for these rides too.
+  // There are no rates, since they'd speak for these rides too.
+  | untried(rides: Size, out_of: Size)
 
 // Both builds have the same trials, so either's summary will do.
 fn Basis.of(selection: Selection, summary: Summary) -> Basis {
   // Rates for a log of several rides are given just if each had a trial, and then by running time.
-  claim if selection is :whole_log(log) and log.rides.size == summary.ride_count > 1 {
+  claim if selection is :whole_log(log)
+      and summary.log_size == log.rides.size
+      and log.rides.size > 1 {
     if every ride in 0..log.rides.size { summary.of_ride(ride).trials > 0 } {
       result is :running_time(_)
     } else {
-      result is :untried(_)
+      result is :untried(_, _)
     }
   }
 
@@ -187,7 +190,7 @@ fn Basis.of(selection: Selection, summary: Summary) -> Basis {
   }
 
   untried = log.rides.size - tried.size
-  if untried > 0 { :untried(untried) } else { :running_time(Weights(tried)) }
+  if untried > 0 { :untried(untried, log.rides.size) } else { :running_time(Weights(tried)) }
 }
 
 fn why_no_rates(untried: Size, rides: Size) -> Text {
@@ -208,7 +211,7 @@ fn how_often(summary: Summary, basis: Basis, count: fn(Tally) -> Int) -> Text {
   (events, trials) = (count(summary.total), summary.total.trials)
   match basis {
     :trials => frequency(events, trials)
-    :untried(_) => seen(events, trials)
+    :untried(_, _) => seen(events, trials)
     :running_time(weights) if events > 0 => {
       rate = weights.rate(summary.of_each_ride(count))
       "{seen(events, trials)}, or {percent(rate.part, rate.whole)} by running time"

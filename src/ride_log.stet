@@ -8,6 +8,8 @@ import ./syntax { Controller, Cycles, Sensor }
 // `readings` has one for each sensor in the first cycle, then for each in the second, and so on.
 pub data Ride { name: Text, cycles: Cycles, readings: List<Value> }
 
+pub type RideCount = Size where it > 0
+
 pub type Log { pub readonly file_name: Text, pub readonly rides: List<Ride> }
   claim @rides.size > 0
 

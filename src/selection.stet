@@ -1,6 +1,6 @@
 // Which rides a command works on, and which seeds take them.
 import ./ride { Seed, Seeds, max_seed }
-import ./ride_log { Log, Ride, is_turn_of, turn_of }
+import ./ride_log { Log, Ride, RideCount, is_turn_of, turn_of }
 
 pub type Selection =
   | drawn                          // There's no log, so each seed draws a ride of its own.
@@ -33,6 +33,12 @@ pub fn Selection.log(self) -> read Log? {
     :drawn => none
     :whole_log(log) | :one_ride(log, _) => log
   }
+}
+
+// Returns how many rides the log has, selected or not.
+pub fn Selection.log_size(self) -> RideCount? {
+  log = try @log()
+  log.rides.size
 }
 
 // Returns those of the log's rides that are selected, or none if there's no log.

@@ -2,7 +2,7 @@
 import ./fault { Kind }
 import ./outcome { Outcome }
 import ./ride { Seed }
-import ./ride_log { is_turn_of, turn_of }
+import ./ride_log { RideCount, is_turn_of, turn_of }
 import ./tally { Tally }
 import ./trial { Site, Verdict }
 
@@ -26,7 +26,7 @@ pub type Escapes {
 
 pub type Summary {
   pub readonly seed_limit: Size,
-  pub readonly ride_count: Size,  // in the log, or 0 without one
+  pub readonly log_size: RideCount?,  // none without a log
   pub readonly total: Tally,
   pub readonly by_kind: [Tally; Kind.all.size],
   by_ride: Map<Size, Tally> = Map(),  // only those that were tried, since a log may have millions
@@ -53,15 +53,19 @@ pub type Summary {
   // Each ride's counts are those of the seeds that took it.
   claim every ride: Size, measure: Measure {
     measure.of_ride(@by_ride, ride) == @counted.count(
-      each => is_turn_of(each.seed, ride, @ride_count) and measure.counts(each.verdict)
+      each => takes_ride(each.seed, ride, @log_size) and measure.counts(each.verdict)
     )
   }
 
   // With a log, the rides add up to the totals.
   claim every measure: Measure {
-    if @ride_count > 0 { measure.of_all(@by_ride.values()) == measure.of(@total) }
+    if @log_size is not none { measure.of_all(@by_ride.values()) == measure.of(@total) }
   }
-  claim every ride, _ in @by_ride { ride < @ride_count }
+  claim every ride, _ in @by_ride { @log_size is some(size) and ride < size }
+
+spec fn takes_ride(seed: Int, ride: Int, log_size: RideCount?) -> Bool {
+  log_size is some(size) and is_turn_of(seed, ride, size)
+}
 
 // What the table of rides shows of a Tally.
 type Measure = trials | wrong | brake_releases
@@ -129,10 +133,10 @@ pub proof fn a_limit_of_every_trial_loses_no_seed(summary: Summary) {
   claim summary.keeps_every_escape()
 }
 
-pub fn Summary.new(seed_limit: Size, ride_count: Size) -> Summary {
+pub fn Summary.new(seed_limit: Size, log_size: RideCount?) -> Summary {
   Summary {
     seed_limit,
-    ride_count,
+    log_size,
     total: Tally(),
     by_kind: [Tally(); Kind.all.size],
     escapes: Map(),
@@ -148,11 +152,12 @@ pub fn Summary.of_ride(self, ride: Size) -> Tally {
 
 // Returns a count for each of the log's rides. It's much quicker than looking up millions of them.
 pub fn Summary.of_each_ride(self, count: fn(Tally) -> Int) -> List<Int> {
-  claim result.size == @ride_count and every ride, each in result { each == count(@of_ride(ride)) }
+  claim @log_size == result.size and every ride, each in result { each == count(@of_ride(ride)) }
 
-  var counts = List.filled(@ride_count, count(Tally()))
+  size = @log_size else panic("only a log's rides are counted")
+  var counts = List.filled(size, count(Tally()))
   for ride, tally in @by_ride {
-    invariant counts.size == @ride_count and every other, each in counts {
+    invariant counts.size == size and every other, each in counts {
       each == count(if _rest.has(other) { Tally() } else { @of_ride(other) })
     }
 
@@ -172,8 +177,8 @@ pub inline fn Summary.add(edit self, seed: Seed, verdict: Verdict) {
   @healthy_steps += verdict.healthy_steps
   @total.add(verdict.outcome, verdict.released_brake)
   @by_kind[Int(verdict.site.kind)].add(verdict.outcome, verdict.released_brake)
-  if @ride_count > 0 {
-    edit tally = @by_ride.get_or_insert(turn_of(seed, @ride_count), Tally())
+  if @log_size is some(size) {
+    edit tally = @by_ride.get_or_insert(turn_of(seed, size), Tally())
     tally.add(verdict.outcome, verdict.released_brake)
   }
 
@@ -185,7 +190,7 @@ pub inline fn Summary.add(edit self, seed: Seed, verdict: Verdict) {
 
 // Adds the trials of later seeds.
 pub fn Summary.join(edit self, later: Summary) {
-  require later.seed_limit == @seed_limit, later.ride_count == @ride_count
+  require later.seed_limit == @seed_limit, later.log_size == @log_size
   claim @total.trials == old @total.trials + later.total.trials
   claim @counted == old @counted + later.counted
 

@@ -46,11 +46,6 @@ pub fn Bench.program(self, build: Build) -> read Program {
   if build is :plain { @plain } else { @coded }
 }
 
-// This is 0 without a log.
-pub fn Bench.ride_count(self) -> Size {
-  if @selection.log() is some(log) { log.rides.size } else { 0 }
-}
-
 // Returns the length of a seed's ride, and its readings.
 pub fn Bench.ride_of(self, seed: Seed) -> (Cycles, List<Value>) {
   some(log) = @selection.log() else return (@controller.cycles, ride.draw(@controller, seed))
