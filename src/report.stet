@@ -6,8 +6,8 @@ import ./fault { Kind }
 import ./listing
 import ./machine_code { Program }
 import ./outcome { Outcome }
+import ./rates { Basis, Estimate, Fraction }
 import ./ride { Seed }
-import ./running_time { TriedRide, Weights }
 import ./selection { Selection }
 import ./summary { Escapes, Summary }
 import ./tally { Tally }
@@ -159,40 +159,6 @@ fn ride_lengths(results: Campaign) -> Text {
     """
 }
 
-// What the answer's rates are worked out from.
-type Basis =
-  | trials                 // They're all on one ride, or on noise, so each counts the same.
-  | running_time(Weights)  // They're on all of a log's rides.
-  // There are no rates, since they'd speak for these rides too.
-  | untried(rides: Size, out_of: Size)
-
-// Both builds have the same trials, so either's summary will do.
-fn Basis.of(selection: Selection, summary: Summary) -> Basis {
-  // Rates for a log of several rides are given just if each had a trial, and then by running time.
-  claim if selection is :whole_log(log)
-      and summary.log_size == log.rides.size
-      and log.rides.size > 1 {
-    if every ride in 0..log.rides.size { summary.of_ride(ride).trials > 0 } {
-      result is :running_time(_)
-    } else {
-      result is :untried(_, _)
-    }
-  }
-
-  :whole_log(log) = selection else return :trials
-  if log.rides.size == 1 { return :trials }
-
-  var tried = List<TriedRide>()
-  for ride, trials in summary.of_each_ride(tally => tally.trials) {
-    if trials > 0 {
-      tried.push(TriedRide { cycles: log.rides[ride].cycles, trials })
-    }
-  }
-
-  untried = log.rides.size - tried.size
-  if untried > 0 { :untried(untried, log.rides.size) } else { :running_time(Weights(tried)) }
-}
-
 fn why_no_rates(untried: Size, rides: Size) -> Text {
   "No rates are given: {untried.with_commas()} of the log's {rides.with_commas()} rides "
     + "had no trial. Use --trials {rides} or more.\n"
@@ -208,47 +174,27 @@ fn answer(event: Str, results: Campaign, basis: Basis, count: fn(Tally) -> Int) 
 }
 
 fn how_often(summary: Summary, basis: Basis, count: fn(Tally) -> Int) -> Text {
-  (events, trials) = (count(summary.total), summary.total.trials)
-  match basis {
-    :trials => frequency(events, trials)
-    :untried(_, _) => seen(events, trials)
-    :running_time(weights) if events > 0 => {
-      rate = weights.rate(summary.of_each_ride(count))
-      "{seen(events, trials)}, or {percent(rate.part, rate.whole)} by running time"
-    }
-    :running_time(weights) => {
-      bound = weights.bound()
-      if bound.part >= bound.whole { return seen(events, trials) }
-      under = percent(bound.part, bound.whole)
-      "{seen(events, trials)}, so under {under} by running time, with 95% confidence"
-    }
-  }
+  frequency(count(summary.total), summary.total.trials, basis, () => summary.of_each_ride(count))
 }
 
-// Seeing no event doesn't mean that there are none, so that case gives the "rule of three" bound.
-fn frequency(events: Int, trials: Int) -> Text {
-  if events > 0 {
-    return "{seen(events, trials)}, or {percent(events, trials)}"
-  }
-
-  if trials <= 3 { return seen(events, trials) }
-  "{seen(events, trials)}, so under {percent(3, trials)} with 95% confidence"
+fn frequency(events: Int, trials: Int, basis: Basis, events_by_ride: fn() -> List<Int>) -> Text {
+  seen = "in {events.with_commas()} of {trials.with_commas()} trials"
+  :tried(weights) = basis else return seen
+  estimate = weights.estimate(events, events_by_ride) else return seen
+  "{seen}, {estimate_text(estimate, weights.is_by_running_time())}"
 }
 
-fn seen(events: Int, trials: Int) -> Text {
-  "in {events.with_commas()} of {trials.with_commas()} trials"
+table estimate_text(estimate: Estimate, is_by_running_time: Bool) -> Text {
+  :rate(rate)   | false => "or {percent(rate)}"
+  :rate(rate)   | true  => "or {percent(rate)} by running time"
+  :bound(bound) | false => "so under {percent(bound)} with 95% confidence"
+  :bound(bound) | true  => "so under {percent(bound)} by running time, with 95% confidence"
 }
 
 // Keeps three significant digits, so that a rare event never prints as 0.
-fn percent(part: i128, whole: i128) -> Text {
-  share = 100.0 * F64(part) / F64(whole)
+fn percent(fraction: Fraction) -> Text {
+  share = 100.0 * F64(fraction.part) / F64(fraction.whole)
   var places = 0
   while share * F64(10).powi(places) < 100.0 { places += 1 }
   "{share.to_fixed(places)}%"
 }
-
-expect frequency(1, 4) == "in 1 of 4 trials, or 25.0%"
-expect frequency(7, 7) == "in 7 of 7 trials, or 100%"
-expect frequency(2, 30_000_000) == "in 2 of 30,000,000 trials, or 0.00000667%"
-expect frequency(0, 30_000) == "in 0 of 30,000 trials, so under 0.0100% with 95% confidence"
-expect frequency(0, 2) == "in 0 of 2 trials"

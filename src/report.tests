@@ -1,4 +1,5 @@
 import ./parser
+import ./rates { Weights }
 import ./ride { Seeds }
 import ./samples
 import ./syntax { Cycles }
@@ -13,6 +14,18 @@ fn on_a_log(lengths: [Length]) -> Bench {
     controller,
     :whole_log(samples.drawn_log(controller, lengths.map(length => Cycles(length)))),
   )
+}
+
+fn of_equal_trials(events: Int, trials: Size) -> Text {
+  frequency(events, trials, :tried(Weights.equal(trials)), () => panic("they aren't weighed"))
+}
+
+test of_equal_trials {
+  1, 4          => "in 1 of 4 trials, or 25.0%"
+  7, 7          => "in 7 of 7 trials, or 100%"
+  2, 30_000_000 => "in 2 of 30,000,000 trials, or 0.00000667%"
+  0, 30_000     => "in 0 of 30,000 trials, so under 0.0100% with 95% confidence"
+  0, 2          => "in 0 of 2 trials"
 }
 
 // Returns the lines that come after the rides' average steps.
@@ -69,9 +82,13 @@ fn by_running_time(lengths: [Length], summary: Summary, count: fn(Tally) -> Int)
   }
 
   seen = "in {count(summary.total)} of {summary.total.trials} trials"
-  if part > 0 { return "{seen}, or {percent(part, whole)} by running time" }
+  if part > 0 {
+    return "{seen}, or {percent(Fraction { part, whole })} by running time"
+  }
+
   if 3 * most >= whole { return seen }
-  "{seen}, so under {percent(3 * most, whole)} by running time, with 95% confidence"
+  under = percent(Fraction { part: 3 * most, whole })
+  "{seen}, so under {under} by running time, with 95% confidence"
 }
 
 type Rounds = Int where 1 <= it <= 9
