@@ -1,21 +1,24 @@
 // These tests run the real main on a simulated machine.
 import server/scenarios { CommandResult, run_command, write_file }
-
-const counter = """
-  cycles 3
-  sensor step in 2..2
-  output total = 0
-  output brake = 1
-  total = total + step
-  if total > 4 \{ brake = 1 } else \{ brake = 0 }
-  """
-
-const countdown = "cycles 3 var n = 2 output x = 0\nn = n - 1\nx = 6 / n"
-const typo = "cycles 1\noutput x == 0"
+import ./end_to_end/inputs
 
 fn with_tool(scene: fn()) {
-  files: List<(Str, [u8])> = [("counter", counter), ("countdown", countdown), ("typo", typo)]
+  files: List<(Str, [u8])> = [
+    ("counter", inputs.counter),
+    ("countdown", inputs.countdown),
+    ("typo", inputs.typo),
+  ]
   scenarios.run(main, autostart: false, files: files, scene)
+}
+
+fn with_logs(scene: fn()) {
+  with_tool(() => {
+    write_file("guard.cable", inputs.guard)
+    write_file("day.csv", inputs.day)
+    write_file("doors.cable", inputs.doors)
+    write_file("doors.csv", inputs.doors_log)
+    scene()
+  })
 }
 
 test "run prints a row for each cycle" with scenarios {
@@ -46,17 +49,9 @@ test "a mistake in the controller exits with 1" with scenarios {
   })
 }
 
-const slipped_limit = """
-  cycles 4
-  const limit = 600 - 50
-  sensor speed in 0..700
-  output brake = 1
-  if speed > limit \{ brake = 1 } else \{ brake = 0 }
-  """
-
 test "a slip in a declaration isn't blamed on a missing output" with scenarios {
   with_tool(() => {
-    write_file("limit.cable", slipped_limit)
+    write_file("limit.cable", inputs.slipped_limit)
     write_file("capital", "cycles 4\nVar x = 0\noutput brake = 1")
     message = "expected a declaration: `const`, `sensor`, `var` or `output`"
     expect run_command("run limit.cable")
@@ -97,25 +92,9 @@ test "compile lists either build" with scenarios {
   })
 }
 
-const capped_brake = """
-  cycles 20
-  sensor speed in 0..700
-  output brake = 1
-  brake = speed / 6
-  if brake > 100 \{ brake = 100 }
-  """
-
-const slowed_motor = """
-  cycles 20
-  sensor demand in 0..120
-  output motor = 0
-  motor = demand
-  while motor > 100 \{ motor = motor - 10 }
-  """
-
 test "the plain build of a limit is a bare comparison" with scenarios {
   with_tool(() => {
-    write_file("cap", capped_brake)
+    write_file("cap", inputs.capped_brake)
     expect run_command("compile cap --plain") == CommandResult {
       stdout: """
         register  at power-on
@@ -134,7 +113,7 @@ test "the plain build of a limit is a bare comparison" with scenarios {
         """,
     }
 
-    write_file("loop", slowed_motor)
+    write_file("loop", inputs.slowed_motor)
     expect run_command("compile loop --plain") == CommandResult {
       stdout: """
         register  at power-on
@@ -156,22 +135,9 @@ test "the plain build of a limit is a bare comparison" with scenarios {
   })
 }
 
-const ramp = """
-  cycles 5
-  var speed = 588
-  var left = 5
-  var pace = 0
-  output brake = 1
-  left = left - 1
-  pace = 100 / left
-  speed = speed + 6
-  brake = speed / 6
-  if brake > 100 \{ brake = 100 }
-  """
-
 test "a capped output is sent until the controller makes a mistake" with scenarios {
   with_tool(() => {
-    write_file("ramp", ramp)
+    write_file("ramp", inputs.ramp)
     stderr = "cablecar: ramp:7: division by zero, in cycle 5 of seed 1\n"
     expect run_command("run ramp") == CommandResult {
       exit_code: 1,
@@ -282,20 +248,10 @@ test "--all lists just the seeds that replay as silently wrong" with scenarios {
   })
 }
 
-// The brake isn't the first output, and a wrong total may only release it some cycles later.
-const late_release = """
-  cycles 20
-  sensor step in 0..3
-  output total = 0
-  output brake = 5
-  total = total + step
-  if total > 25 \{ brake = 0 } else \{ brake = 5 }
-  """
-
 test "a planned campaign prints the brake releases and the escapes that replay finds"
     with scenarios {
   with_tool(() => {
-    write_file("late", late_release)
+    write_file("late", inputs.late_release)
     var wrong = List<Int>(), releases = 0
     for seed in 1..=150 {
       stories = run_command("replay late {seed}").stdout
@@ -348,69 +304,25 @@ test "a comment ends at a carriage return" with scenarios {
   })
 }
 
-const guard = """
-  cycles 4
-  sensor speed in -50..700
-  sensor wind in 0..25
-  var strikes = 0
-  output brake = 1
-  if speed > 600 or wind > 18 \{ strikes = strikes + 1 } else \{ strikes = 0 }
-  if strikes >= 2 \{ brake = 1 } else \{ brake = 0 }
-  """
+const gale_table = """
+  Ride gale of day.csv
 
-const day = """
-  time,wind,ride,speed
-  08:00:00,5,calm,-50
-  08:00:01,,calm,300
-  08:00:02,,calm,610
-  09:30:00,12,gale,620
-  09:30:01,,gale,500
-  09:30:02,25,gale,480
-  09:30:03,,gale,
-  09:30:04,,gale,200
-  09:30:05,18,gale,0
-  11:10:00,3,runaway,650
-  11:10:01,,runaway,700
-  """
+  cycle  speed  wind  brake
+      1    620    12      0
+      2    500    12      0
+      3    480    25      0
+      4    480    25      1
+      5    200    25      1
+      6      0    18      0
 
-const doors = """
-  cycles 50
-  sensor doors in 0..4
-  var left = 0
-  output share = 0
-  left = doors
-  while left != 0 \{ left = left - 1 }
-  share = 100 / doors
-  """
+  Both builds agree: the plain one in 63 steps, the coded one in 230.
 
-fn with_logs(scene: fn()) {
-  with_tool(() => {
-    write_file("guard.cable", guard)
-    write_file("day.csv", day)
-    write_file("doors.cable", doors)
-    write_file("doors.csv", "ride,doors\n7,4\n7,3\n07,1\nshut,2\nshut,0\nshut,1\n")
-    scene()
-  })
-}
+  """
 
 test "run takes its seed's ride from a log" with scenarios {
   with_logs(() => {
-    expect run_command("run guard.cable --rides day.csv --seed 5") == CommandResult {
-      stdout: """
-        Ride gale of day.csv
-
-        cycle  speed  wind  brake
-            1    620    12      0
-            2    500    12      0
-            3    480    25      0
-            4    480    25      1
-            5    200    25      1
-            6      0    18      0
-
-        Both builds agree: the plain one in 63 steps, the coded one in 230.
-
-        """,
-    }
+    expect run_command("run guard.cable --rides day.csv --seed 5")
+      == CommandResult { stdout: gale_table }
 
     for (seed, name) in [(0, "runaway"), (1, "calm"), (3, "runaway"), (1 << 56, "calm")] {
       printed = run_command("run guard.cable --rides day.csv --seed {seed}").stdout
@@ -712,14 +624,9 @@ test "a log with a ride that had no trial gets counts, and no rate or bound" wit
   })
 }
 
-const mixed_rides = "ride,speed,wind\n"
-  + "short,400,5\n".repeat(2)
-  + "long,650,5\n".repeat(45)
-  + "test,400,5\n".repeat(3)
-
 test "a log's rates and bounds weigh each ride by its cycles" with scenarios {
   with_logs(() => {
-    write_file("mixed.csv", mixed_rides)
+    write_file("mixed.csv", inputs.mixed_rides)
     expect run_command("inject guard.cable --rides mixed.csv --trials 301") == CommandResult {
       stdout: """
         guard.cable on mixed.csv, seeds 1 to 301, one fault in each ride
@@ -775,7 +682,7 @@ test "a log's rates and bounds weigh each ride by its cycles" with scenarios {
 
 test "a bound of over 100% is left out, though the log has more than three trials" with scenarios {
   with_logs(() => {
-    write_file("mixed.csv", mixed_rides)
+    write_file("mixed.csv", inputs.mixed_rides)
     expect run_command("inject guard.cable --rides mixed.csv --seed 2 --trials 6")
       == CommandResult {
         stdout: """
@@ -825,22 +732,8 @@ test "a bound of over 100% is left out, though the log has more than three trial
 test "run --only shows the named ride, whatever the seed" with scenarios {
   seed = each("", " --seed 0", " --seed 2", " --seed 3", " --seed {1 << 56}")
   with_logs(() => {
-    expect run_command("run guard.cable --rides day.csv --only gale{seed}") == CommandResult {
-      stdout: """
-        Ride gale of day.csv
-
-        cycle  speed  wind  brake
-            1    620    12      0
-            2    500    12      0
-            3    480    25      0
-            4    480    25      1
-            5    200    25      1
-            6      0    18      0
-
-        Both builds agree: the plain one in 63 steps, the coded one in 230.
-
-        """,
-    }
+    expect run_command("run guard.cable --rides day.csv --only gale{seed}")
+      == CommandResult { stdout: gale_table }
   })
 }
 
@@ -1081,41 +974,9 @@ test "a name that's given to --only can't control the terminal either" with scen
   })
 }
 
-const tilt = """
-  cycles 6
-  const limit = 9
-  sensor tilt in -limit..limit
-  output half = 0
-  output rest = 0
-  output brake = 1
-  half = tilt / 2
-  rest = tilt % -4
-  if tilt < -5 or tilt > 5 \{ brake = 2 }
-  else if not (rest == 0) and half < 0 \{ brake = 1 } else \{ brake = 0 }
-  """
-
-const over = """
-  cycles 5
-  sensor speed in 0..700
-  output brake = 1
-  if speed > 600 \{ brake = 1 } else \{ brake = 0 }
-  """
-
-const count_up = """
-  cycles 3
-  sensor doors in 0..4
-  var n = 0
-  output brake = 1
-  n = 0
-  while n != doors \{ n = n + 1 }
-  brake = n
-  """
-
-const even_rides = "ride,speed\na,650\na,600\nb,0\nb,700\nc,601\nc,\n"
-
 test "run shows negative readings, and remainders that are never negative" with scenarios {
   with_tool(() => {
-    write_file("tilt.cable", tilt)
+    write_file("tilt.cable", inputs.tilt)
     expect run_command("run tilt.cable --seed 2") == CommandResult {
       stdout: """
         cycle  tilt  half  rest  brake
@@ -1135,7 +996,7 @@ test "run shows negative readings, and remainders that are never negative" with 
 
 test "compile lists the coded build with its signatures and its flow" with scenarios {
   with_tool(() => {
-    write_file("over.cable", over)
+    write_file("over.cable", inputs.over)
     expect run_command("compile over.cable") == CommandResult {
       stdout: """
         A word is 46309 * value + signature.
@@ -1181,7 +1042,7 @@ test "compile lists the coded build with its signatures and its flow" with scena
 
 test "--all lists every escape, with those that released the brake first" with scenarios {
   with_tool(() => {
-    write_file("over.cable", over)
+    write_file("over.cable", inputs.over)
     expect run_command("inject over.cable --trials 9 --seed 100 --all --trials 120")
       == CommandResult {
         stdout: """
@@ -1233,7 +1094,7 @@ test "--all lists every escape, with those that released the brake first" with s
 
 test "replay explains a hang, and a trap on an overflow" with scenarios {
   with_tool(() => {
-    write_file("count.cable", count_up)
+    write_file("count.cable", inputs.count_up)
     expect run_command("replay count.cable 12") == CommandResult {
       stdout: """
         Seed 12, plain build: hung
@@ -1271,7 +1132,7 @@ test "run stops at the cycle in which a result overflows" with scenarios {
 
 test "a log whose rides are headed `trip` is one ride, so its rates aren't weighed" with scenarios {
   with_tool(() => {
-    write_file("over.cable", over)
+    write_file("over.cable", inputs.over)
     write_file("trips.csv", "trip,speed\nup,650\nup,\ndown,300\ndown,601\n")
     expect run_command("inject over.cable --rides trips.csv --trials 600") == CommandResult {
       stdout: """
@@ -1326,8 +1187,8 @@ test "a log whose rides are headed `trip` is one ride, so its rates aren't weigh
 
 test "three trials of three equal rides give rates by running time, and no bound" with scenarios {
   with_tool(() => {
-    write_file("over.cable", over)
-    write_file("even.csv", even_rides)
+    write_file("over.cable", inputs.over)
+    write_file("even.csv", inputs.even_rides)
     expect run_command("inject over.cable --rides even.csv --seed 2 --trials 3") == CommandResult {
       stdout: """
         over.cable on even.csv, seeds 2 to 4, one fault in each ride
@@ -1377,8 +1238,8 @@ test "three trials of three equal rides give rates by running time, and no bound
 test "inject --only refuses a row of seeds whose first fits, and whose last doesn't"
     with scenarios {
   with_tool(() => {
-    write_file("over.cable", over)
-    write_file("even.csv", even_rides)
+    write_file("over.cable", inputs.over)
+    write_file("even.csv", inputs.even_rides)
     expect run_command(
       "inject over.cable --rides even.csv --only b --seed 72057594037927934 --trials 2"
     ) == CommandResult { exit_code: 2, stderr: "cablecar: the last seed on ride b is past 2^56\n" }
