@@ -2,7 +2,7 @@
 import server/scenarios { CommandResult, run_command, write_file }
 import ./end_to_end/inputs
 
-fn with_tool(scene: fn()) {
+pub fn with_tool(scene: fn()) {
   files: List<(Str, [u8])> = [
     ("counter", inputs.counter),
     ("countdown", inputs.countdown),
@@ -11,7 +11,7 @@ fn with_tool(scene: fn()) {
   scenarios.run(main, autostart: false, files: files, scene)
 }
 
-fn with_logs(scene: fn()) {
+pub fn with_logs(scene: fn()) {
   with_tool(() => {
     write_file("guard.cable", inputs.guard)
     write_file("day.csv", inputs.day)
@@ -69,72 +69,6 @@ test "a missing file or a wrong option exits with 2" with scenarios {
   })
 }
 
-test "compile lists either build" with scenarios {
-  with_tool(() => {
-    expect run_command("compile counter --plain").stdout.ends_with("""
-      address  line  instruction
-            0        sense step, 0
-            1     5  add total, total, step
-            2     5  bound total, 2147483648
-            3     6  jge @6, 4, total
-            4     6  move brake, 1
-            5     6  jump @7
-            6     6  move brake, 0
-            7        send out0, total
-            8        send out1, brake
-            9        commit
-
-      """)
-
-    listed = run_command("compile counter").stdout
-    expect listed.contains("\nbrake           46525\n")  // 46309 * 1 + 216
-    expect listed.contains("\n     15     6  add brake, brake, -28792             216\n")
-  })
-}
-
-test "the plain build of a limit is a bare comparison" with scenarios {
-  with_tool(() => {
-    write_file("cap", inputs.capped_brake)
-    expect run_command("compile cap --plain") == CommandResult {
-      stdout: """
-        register  at power-on
-        speed               0
-        brake               1
-
-        address  line  instruction
-              0        sense speed, 0
-              1     4  div brake, speed, 6
-              2     4  bound brake, 2147483648
-              3     5  jge @5, 100, brake
-              4     5  move brake, 100
-              5        send out0, brake
-              6        commit
-
-        """,
-    }
-
-    write_file("loop", inputs.slowed_motor)
-    expect run_command("compile loop --plain") == CommandResult {
-      stdout: """
-        register  at power-on
-        demand              0
-        motor               0
-
-        address  line  instruction
-              0        sense demand, 0
-              1     4  move motor, demand
-              2     5  jge @6, 100, motor
-              3     5  sub motor, motor, 10
-              4     5  bound motor, 2147483648
-              5     5  jump @2
-              6        send out0, motor
-              7        commit
-
-        """,
-    }
-  })
-}
-
 test "a capped output is sent until the controller makes a mistake" with scenarios {
   with_tool(() => {
     write_file("ramp", inputs.ramp)
@@ -146,30 +80,6 @@ test "a capped output is sent until the controller makes a mistake" with scenari
     }
 
     expect run_command("inject ramp --trials 100") == CommandResult { exit_code: 1, stderr }
-  })
-}
-
-test "replay explains both of a seed's trials" with scenarios {
-  with_tool(() => {
-    expect run_command("replay counter 7") == CommandResult {
-      stdout: """
-        Seed 7, plain build: silently wrong
-          when     step 15 of 25, in cycle 2
-          where    sensors and outputs, @8: send out1, brake
-          fault    the left operand was read from total
-          output   brake was 4 instead of 0 in cycle 2
-          ending   the ride finished
-
-        Seed 7, coded build: detected
-          when     step 38 of 65, in cycle 2
-          where    line 6, @19: add brake, brake, -7754
-          fault    the left operand was read from $c
-          ending   an output failed its check, and the car was stopped
-
-        """,
-    }
-
-    expect run_command("replay countdown 7").exit_code == 1
   })
 }
 
@@ -328,55 +238,6 @@ test "run takes its seed's ride from a log" with scenarios {
       printed = run_command("run guard.cable --rides day.csv --seed {seed}").stdout
       expect printed.starts_with("Ride {name} of day.csv\n\n")
     }
-  })
-}
-
-test "so does replay" with scenarios {
-  with_logs(() => {
-    expect run_command("replay guard.cable 3 --rides day.csv") == CommandResult {
-      stdout: """
-        Ride runaway of day.csv
-
-        Seed 3, plain build: silently wrong
-          when     step 14 of 21, in cycle 2
-          where    line 6, @4: add strikes, strikes, 1
-          fault    the left operand was read from 0
-          output   brake was 0 instead of 1 in cycle 2
-          danger   the brake was wrongly released in cycle 2
-          ending   the ride finished
-
-        Seed 3, coded build: detected
-          when     step 43 of 67, in cycle 2
-          where    line 6, @8: mul $flow, $flow, 131072
-          fault    the left operand was read from wind
-          ending   an output failed its check, and the car was stopped
-
-        """,
-    }
-  })
-}
-
-test "a log of the readings that a seed draws gives the same trial" with scenarios {
-  with_logs(() => {
-    rows = " 401,\t19 ,ok,\r\n 27,\t10 ,ok,\r\n 500,\t25 ,ok,\r\n 267,\t13 ,ok,\r\n"
-    write_file("one.csv", "\u{feff}speed , wind,note,note\r\n\r\n{rows}")
-    stories = """
-      Seed 0, plain build: harmless
-        when     step 36 of 40, in cycle 4
-        where    line 6, @7: move strikes, 0
-        fault    bit 2 of the program counter flipped, making it @3
-        ending   the ride finished
-
-      Seed 0, coded build: harmless
-        when     step 141 of 158, in cycle 4
-        where    line 6, @29: add strikes, strikes, -17501
-        fault    bit 3 of the program counter flipped, making it @21
-        ending   the ride finished
-
-      """
-    expect run_command("replay guard.cable 0") == CommandResult { stdout: stories }
-    expect run_command("replay guard.cable 0 --rides one.csv")
-      == CommandResult { stdout: "Ride 1 of one.csv\n\n{stories}" }
   })
 }
 
@@ -994,52 +855,6 @@ test "run shows negative readings, and remainders that are never negative" with 
   })
 }
 
-test "compile lists the coded build with its signatures and its flow" with scenarios {
-  with_tool(() => {
-    write_file("over.cable", inputs.over)
-    expect run_command("compile over.cable") == CommandResult {
-      stdout: """
-        A word is 46309 * value + signature.
-        The sensors deliver signatures [216], and the checker expects [4377].
-        It also expects a flow of 27339.
-
-        register  at power-on
-        $flow           20011
-        $a                  0
-        $b                  0
-        $c                  0
-        speed           17302
-        brake           50686
-
-        address  line  instruction                    signature
-              0        sense speed, 0
-              1        add speed, speed, 17086            17302
-              2     4  sub $a, 27808315, speed
-              3     4  add $a, $a, 24211                  29824
-              4     4  add $flow, $flow, 5285             25296
-              5     4  remu $b, $a, 46309
-              6     4  mul $flow, $flow, 131072
-              7     4  add $flow, $flow, $b
-              8     4  jlt @11, $a, 0
-              9     4  add $flow, $flow, -3315618804       8332
-             10     4  jump @15
-             11     4  move brake, 68125
-             12     4  add brake, brake, -17439            4377
-             13     4  add $flow, $flow, -3315601696      27339
-             14     4  jump @18
-             15     4  move brake, 29008
-             16     4  add brake, brake, -24631            4377
-             17     4  add $flow, $flow, 19007            27339
-             18        send_flow $flow
-             19        send out0, brake
-             20        add $flow, $flow, -7328            20011
-             21        commit
-
-        """,
-    }
-  })
-}
-
 test "--all lists every escape, with those that released the brake first" with scenarios {
   with_tool(() => {
     write_file("over.cable", inputs.over)
@@ -1089,28 +904,6 @@ test "--all lists every escape, with those that released the brake first" with s
 
           """,
       }
-  })
-}
-
-test "replay explains a hang, and a trap on an overflow" with scenarios {
-  with_tool(() => {
-    write_file("count.cable", inputs.count_up)
-    expect run_command("replay count.cable 12") == CommandResult {
-      stdout: """
-        Seed 12, plain build: hung
-          when     step 26 of 54, in cycle 2
-          where    line 6, @3: add n, n, 1
-          fault    bit 24 of n flipped
-          ending   the ride was still running after 10 times its usual steps
-
-        Seed 12, coded build: detected
-          when     step 100 of 207, in cycle 2
-          where    line 6, @26: bound n, 99447820255232
-          fault    bit 24 of doors flipped
-          ending   the processor trapped on an overflow, and the car was stopped
-
-        """,
-    }
   })
 }
 
