@@ -89,12 +89,12 @@ test "any short expression passes, whether it's assigned or compared" {
   expect doubted == []
 }
 
-test "so does one whose factors wouldn't fit in a word, if it were multiplied out" {
+test "an expression passes even if its factors wouldn't fit in a word when multiplied out" {
   expect_both_pass("{header} x = 5 * a * 1073741824")
   expect_both_pass("{header} x = 1{" * (a - 1700000000)".repeat(each(2, 4, 50))}")
 }
 
-test "so does a sum that's too long for aliases" {
+test "a sum that's too long for aliases passes" {
   expect_both_pass("{header} x = a{" + 100000".repeat(5000)}")
 }
 

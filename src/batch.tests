@@ -40,6 +40,20 @@ fn expect_same_under(
   verdicts
 }
 
+// Some of these rides are shorter than the controller's `cycles`, and some are longer.
+fn on_a_log(source: Str, lengths: [Cycles] = [1, 70, 2, 33, 5]) -> Bench {
+  controller = parser.parse(source)
+  Bench(controller, :whole_log(samples.drawn_log(controller, lengths)))
+}
+
+fn expect_same_on(bench: Bench, first_seed: Seed, batches: Size) -> List<Verdict> {
+  plan = Plan.of(bench, Seeds { first: first_seed, count: max_seed })
+    else panic("the controller passes its audit")
+  expect_same_under(bench, plan, first_seed, batches)
+}
+
+// Ordinary batches.
+
 test "the samples' verdicts are those of their seeds run alone" (seed: u32) {
   _ = expect_same_verdicts(each(samples.overspeed, samples.station, samples.boarding), seed, 1)
 }
@@ -63,23 +77,11 @@ test "random controllers' verdicts are those of their seeds run alone" {
   }
 }
 
-// Some of these rides are shorter than the controller's `cycles`, and some are longer.
-fn on_a_log(source: Str, lengths: [Cycles] = [1, 70, 2, 33, 5]) -> Bench {
-  controller = parser.parse(source)
-  Bench(controller, :whole_log(samples.drawn_log(controller, lengths)))
-}
-
-fn expect_same_on(bench: Bench, first_seed: Seed, batches: Size) -> List<Verdict> {
-  plan = Plan.of(bench, Seeds { first: first_seed, count: max_seed })
-    else panic("the controller passes its audit")
-  expect_same_under(bench, plan, first_seed, batches)
-}
-
 test "on a log, the samples' verdicts are those of their seeds run alone" (seed: u32) {
   _ = expect_same_on(on_a_log(each(samples.overspeed, samples.station, samples.boarding)), seed, 1)
 }
 
-test "on a log, so are random controllers'" {
+test "on a log, random controllers' verdicts are those of their seeds run alone" {
   bench = on_a_log(samples.random_source(each(0..150)), [1, 9, 2])
   plan = Plan.of(bench) catch bad {
     expect bench.scenario(bad.seed) fails trial.BadRide { .. }
@@ -89,71 +91,39 @@ test "on a log, so are random controllers'" {
   if plan is some(planned) { _ = expect_same_under(bench, planned, 0, 1) }
 }
 
-test "on a log, a fault can expose scratch from either side of a snapshot" {
-  rare = "if s == 0 \{ n = n + 1 x = (n + 1) * (n + 2) - 1 }"
-  source = "cycles 1 sensor s in 0..{each(3, 40)} var n = 0 output brake = 1 output x = 1 {rare}"
-  _ = expect_same_on(on_a_log(source, [31, 32, 33, 64, 65, 150]), 0, 20)
-}
-
-test "on a log, each ride has its own limit for hanging" {
-  declarations = "cycles 2 var n = 0 var m = {each(20, 38, 90)} output x = 0"
-  bench = on_a_log("{declarations} n = 1 while n > 0 \{ n = n - 1 }", [1, 2, 3, 8])
-  expect expect_same_on(bench, 0, 20).any(verdict => verdict.outcome is :hung)
-}
-
-test "a log's rides get a plan, however long they are and whatever `cycles` says" {
-  (cycles, length) = each((1_000_000, 3), (1, 30_000))
-  bench = on_a_log("cycles {cycles} output x = 0 x = 1 - x", [length, 2])
-  plan = Plan.of(bench) else panic("the controller passes its audit")
-  _ = expect_same_under(bench, plan, 0, 1, 8)
-}
-
-test "unless there's no room for the traces of those that are taken" {
-  variables = List.filled_by(2000, index => "var v{index} = 0").join(" ")
-  var bench = on_a_log("cycles 1 {variables} output x = 0", [2, 70_000])
-  expect Plan.of(bench, Seeds { first: 1, count: 1 }) is not none
-    and Plan.of(bench, Seeds { first: 1, count: 2 }) is none
-
-  bench.selection = samples.only(bench.selection, "r1")
-  expect Plan.of(bench, Seeds { first: 1, count: 1000, step: 2 }) is not none
-}
-
-// A build can be right without a fault, and still break something that the lanes take for granted.
-test "a miscompiled build that gets a plan has the verdicts of its seeds run alone" {
-  body = each(
-    "x = s * x % 7",
-    "if s == 1 \{ x = s } else \{ x = 2 }",
-    "x = 0 while x < s \{ x = x + 1 }",
-    "if 1 > 2 \{ x = s }",
-    "if 1 > 2 \{ x = 1 x = -1 x = x * 7 }",
-  )
-  var bench = Bench(parser.parse("cycles 3 sensor s in 0..2 output x = 3 {body}"))
-  build = each(Build.all)
-  for mutant in mutants(bench.program(build)) {
-    if build is :plain { bench.plain = mutant } else { bench.coded = mutant }
-    if Plan.of(bench) is some(plan) { _ = expect_same_under(bench, plan, 0, 1) }
-  }
-}
-
-test "one that reads a missing sensor gets no plan, even if only a fault can lead there" {
-  var bench = Bench(parser.parse("cycles 3 sensor s in 0..2 output x = 3 if 1 > 2 \{ x = 1 }"))
-  address = bench.plain.code.find_where(each => each.opcode is :move) else panic("x is assigned")
-  bench.plain.code[address].opcode = :sense
-  expect Plan.of(bench) is none
-}
-
 test "a batch needn't be full" {
   _ = expect_same_verdicts(samples.station, (1 << 56) - 200, 2, each(1, 2, 63))
 }
+
+// Faults that read what an earlier cycle left in a scratch register.
 
 test "a fault can expose scratch from many cycles before" {
   rare = "if s == 0 \{ x = (s + 1) * (s + 2) - 1 }"
   _ = expect_same_verdicts("cycles 30 sensor s in 0..9 output brake = 1 output x = 1 {rare}", 0, 20)
 }
 
-test "so can a fault in a loop that too few rides take for the lanes" {
+test "a fault can expose scratch in a loop that too few rides take for the lanes" {
   rare = "if s == 1 \{ x = (s + 1) * (s + 2) } n = 0 while s == 0 and n < 9 \{ n = n + 1 }"
   _ = expect_same_verdicts("cycles 9 sensor s in 0..99 var n = 0 output x = 1 {rare}", 0, 40)
+}
+
+test "on a log, a fault can expose scratch from either side of a snapshot" {
+  rare = "if s == 0 \{ n = n + 1 x = (n + 1) * (n + 2) - 1 }"
+  source = "cycles 1 sensor s in 0..{each(3, 40)} var n = 0 output brake = 1 output x = 1 {rare}"
+  _ = expect_same_on(on_a_log(source, [31, 32, 33, 64, 65, 150]), 0, 20)
+}
+
+// Hangs.
+
+test "a ride can hang in a loop" {
+  countdown = "cycles 3 var n = 0 output x = 0 n = 1 while n > 0 \{ n = n - 1 }"
+  expect expect_same_verdicts(countdown, 0, 150).any(verdict => verdict.outcome is :hung)
+}
+
+test "on a log, each ride has its own limit for hanging" {
+  declarations = "cycles 2 var n = 0 var m = {each(20, 38, 90)} output x = 0"
+  bench = on_a_log("{declarations} n = 1 while n > 0 \{ n = n - 1 }", [1, 2, 3, 8])
+  expect expect_same_on(bench, 0, 20).any(verdict => verdict.outcome is :hung)
 }
 
 // Reading m for n makes this ride end `late_by` steps after the watchdog's limit. No variable that
@@ -231,21 +201,18 @@ test "whole batches near the watchdog's limit have the verdicts of their seeds r
   _ = expect_same_verdicts("{declarations} n = 1 while n > 0 \{ n = n - 1 }", 0, 20)
 }
 
-test "a ride can hang in a loop" {
-  countdown = "cycles 3 var n = 0 output x = 0 n = 1 while n > 0 \{ n = n - 1 }"
-  expect expect_same_verdicts(countdown, 0, 150).any(verdict => verdict.outcome is :hung)
-}
+// What's too large for the fast way.
 
 test "a very long ride has no plan" {
   expect Plan.of(Bench(parser.parse("cycles 1000000 output x = 0"))) is none
 }
 
-test "nor has a controller with more scratch registers than a mask has bits" {
+test "a controller with more scratch registers than a mask has bits has no plan" {
   nested = "(x + 1) + (".repeat(70) + "1" + ")".repeat(70)
   expect Plan.of(Bench(parser.parse("cycles 1 output x = 0 x = {nested}"))) is none
 }
 
-test "the last scratch register that fits in the mask is followed too" {
+test "the last scratch register that fits in the mask is followed" {
   (depth, fits) = each((64, true), (65, false))
   nested = "(x + 1) - (".repeat(depth) + "1" + ")".repeat(depth)
   source = "cycles 3 output x = 0 x = {nested}"
@@ -254,10 +221,53 @@ test "the last scratch register that fits in the mask is followed too" {
   if fits { _ = expect_same_verdicts(source, 0, 20) }
 }
 
+test "a log's rides get a plan, however long they are and whatever `cycles` says" {
+  (cycles, length) = each((1_000_000, 3), (1, 30_000))
+  bench = on_a_log("cycles {cycles} output x = 0 x = 1 - x", [length, 2])
+  plan = Plan.of(bench) else panic("the controller passes its audit")
+  _ = expect_same_under(bench, plan, 0, 1, 8)
+}
+
+test "a log gets no plan if there's no room for the traces of the rides that are taken" {
+  variables = List.filled_by(2000, index => "var v{index} = 0").join(" ")
+  var bench = on_a_log("cycles 1 {variables} output x = 0", [2, 70_000])
+  expect Plan.of(bench, Seeds { first: 1, count: 1 }) is not none
+    and Plan.of(bench, Seeds { first: 1, count: 2 }) is none
+
+  bench.selection = samples.only(bench.selection, "r1")
+  expect Plan.of(bench, Seeds { first: 1, count: 1000, step: 2 }) is not none
+}
+
 test "the lanes give up on an endless loop" {
   set_time_limit(120s)
   bench = Bench(parser.parse("cycles 1 output x = 0 while x == 0 \{ }"))
   plan = Plan.of(bench) else panic("the controller passes its audit")
   var batch = Batch(bench, plan)
   expect not batch.run(bench, plan, Seeds { first: 0, count: 1 })
+}
+
+// Miscompiled builds.
+
+// A build can be right without a fault, and still break something that the lanes take for granted.
+test "a miscompiled build that gets a plan has the verdicts of its seeds run alone" {
+  body = each(
+    "x = s * x % 7",
+    "if s == 1 \{ x = s } else \{ x = 2 }",
+    "x = 0 while x < s \{ x = x + 1 }",
+    "if 1 > 2 \{ x = s }",
+    "if 1 > 2 \{ x = 1 x = -1 x = x * 7 }",
+  )
+  var bench = Bench(parser.parse("cycles 3 sensor s in 0..2 output x = 3 {body}"))
+  build = each(Build.all)
+  for mutant in mutants(bench.program(build)) {
+    if build is :plain { bench.plain = mutant } else { bench.coded = mutant }
+    if Plan.of(bench) is some(plan) { _ = expect_same_under(bench, plan, 0, 1) }
+  }
+}
+
+test "a build that reads a missing sensor gets no plan, even if only a fault can lead there" {
+  var bench = Bench(parser.parse("cycles 3 sensor s in 0..2 output x = 3 if 1 > 2 \{ x = 1 }"))
+  address = bench.plain.code.find_where(each => each.opcode is :move) else panic("x is assigned")
+  bench.plain.code[address].opcode = :sense
+  expect Plan.of(bench) is none
 }

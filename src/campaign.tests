@@ -11,6 +11,9 @@ import ./ride_log
 import ./samples
 import ./syntax { Cycles }
 
+// No ride runs this expression, which is too long for the audit.
+const unauditable = "if n > 0 \{ n = n{" % 7".repeat(2000)} }"
+
 // Expects the summary to be what running each seed alone gives.
 fn expect_same_as_replays(bench: Bench, first_seed: Seed, count: Size, step: SeedStep = 1) {
   whole = run(bench, Seeds { first: first_seed, count, step }, count)
@@ -43,14 +46,13 @@ fn expect_same_as_replays(bench: Bench, first_seed: Seed, count: Size, step: See
   }
 }
 
+// What a campaign counts.
+
 test "a campaign counts what replaying each seed gives" {
   expect_same_as_replays(Bench(parser.parse(samples.boarding)), 1000, 300)
 }
 
-// No ride runs this expression, which is too long for the audit.
-const unauditable = "if n > 0 \{ n = n{" % 7".repeat(2000)} }"
-
-test "so does a campaign whose seeds have to be run one by one" {
+test "a campaign whose seeds have to be run one by one counts what their replays give" {
   unaudited =
     Bench(parser.parse("cycles 12 var n = 0 output brake = 1 brake = 5 * n {unauditable}"))
   expect Plan.of(unaudited) is none
@@ -61,14 +63,14 @@ test "so does a campaign whose seeds have to be run one by one" {
   expect_same_as_replays(Bench(parser.parse(redrawn)), 28_740_371_084_739_700, 200)
 }
 
-test "so does a campaign on a log, with more rides than seeds or fewer" {
+test "a campaign on a log counts what replays give, with more rides than seeds or fewer" {
   controller = parser.parse(samples.overspeed)
   lengths = List<Cycles>.filled_by(each(1, 3, 64, 100, 400), index => 1 + index * 7 % 30)
   bench = Bench(controller, :whole_log(samples.drawn_log(controller, lengths)))
   expect_same_as_replays(bench, each(0, (1 << 56) - 299), 300)
 }
 
-test "so does a campaign whose seeds are some way apart, in either way" {
+test "a campaign whose seeds are some way apart counts what their replays give, in either way" {
   (count, is_planned) = each((7, false), (300, true))
   controller = parser.parse(samples.overspeed)
   log = samples.drawn_log(controller, [9, 30, 7, 12, 41, 8])
@@ -85,14 +87,6 @@ test "so does a campaign whose seeds are some way apart, in either way" {
   bench = Bench(controller, selection)
   expect is_worth_planning(bench, Seeds { first, count, step }) == is_planned
   expect_same_as_replays(bench, first, count, step)
-}
-
-test "seeds that keep to one ride are planned by that ride's length" {
-  controller = parser.parse(samples.overspeed)
-  log = samples.drawn_log(controller, [1, 1, 250])
-  (long, short) = (Bench(controller, :one_ride(log, 2)), Bench(controller, :one_ride(log, 1)))
-  expect is_worth_planning(long, Seeds { first: 3, count: 8, step: 3 })
-  expect not is_worth_planning(short, Seeds { first: 2, count: 1000, step: 3 })
 }
 
 test "a campaign with a limit keeps each site's lowest seeds" {
@@ -118,6 +112,8 @@ test "no seed is lost or repeated at the end of a part" {
   expect_same_as_replays(bench, 5, each(1, 2, 3, 4, 3 * max_part_size))
 }
 
+// The controller's own mistakes.
+
 test "a campaign stops at the first ride on which the controller itself fails" {
   bench = Bench(parser.parse("cycles 1 sensor s in 0..50 output x = 0 x = 1 / s"))
   var first_bad: Seed = 0
@@ -130,7 +126,7 @@ test "a campaign stops at the first ride on which the controller itself fails" {
   panic("the campaign should have failed")
 }
 
-test "on a log, that's the lowest seed that takes such a ride, in either way" {
+test "a campaign on a log names the lowest seed whose ride has a mistake, in either way" {
   // The audit can't follow the second of these.
   body = each("x = 1 / s", "x = 1 / s {unauditable}")
   controller = parser.parse("cycles 1 sensor s in 0..9 var n = 0 output x = 0 {body}")
@@ -144,6 +140,8 @@ test "on a log, that's the lowest seed that takes such a ride, in either way" {
   expect run(bench, Seeds { first: 2501, count: 9000 }, 3) fails BadRide { seed: 3040, .. }
 }
 
+// Which way a campaign takes.
+
 fn takes_the_fast_way(bench: Bench, trials: Size) -> Bool {
   plan = Plan.of(bench) else return false
   var batch = Batch(bench, plan)
@@ -156,6 +154,14 @@ fn expect_way(source: Str, is_fast: Bool) {
   bench = Bench(parser.parse(source))
   expect takes_the_fast_way(bench, 8) == is_fast
   expect_same_as_replays(bench, 0, 8)
+}
+
+test "seeds that keep to one ride are planned by that ride's length" {
+  controller = parser.parse(samples.overspeed)
+  log = samples.drawn_log(controller, [1, 1, 250])
+  (long, short) = (Bench(controller, :one_ride(log, 2)), Bench(controller, :one_ride(log, 1)))
+  expect is_worth_planning(long, Seeds { first: 3, count: 8, step: 3 })
+  expect not is_worth_planning(short, Seeds { first: 2, count: 1000, step: 3 })
 }
 
 // With two variables a frame has four rows, and there's one more frame than there are cycles.
@@ -205,6 +211,8 @@ fn sweeps_allowed() -> Int {
   (1 << 30) / (found.fixed_steps + found.node_steps.sum(steps => steps.max() else 0))
 }
 
+// The checks at run time.
+
 fn braking_above(limit: Int, applied: Int = 1) -> Bench {
   body = "if s > {limit} \{ brake = {applied} } else \{ brake = 0 }"
   Bench(parser.parse("cycles 40 sensor s in 0..999 output brake = 1 {body}"))
@@ -252,7 +260,7 @@ test "a campaign refuses a miscompiled build, whether or not it's large enough t
   expect is_refused(miscompiled(each(Build.all), each(Slip.all)), 0, trials)
 }
 
-test "so does a campaign on a log" {
+test "a campaign on a log refuses a miscompiled build" {
   var bench = miscompiled(each(Build.all), each(Slip.all))
   rows = "0\n601\n999\n".repeat(10)
   bench.selection = :whole_log(ride_log.parse(bench.controller, "log.csv", "s\n{rows}"))
@@ -296,7 +304,7 @@ test "a spot check stops a fast way that has gone wrong, on one seed in 8,192" {
     == "the fast way disagrees with replay"
 }
 
-test "it's still one seed in 8,192 if they're some way apart" {
+test "one seed in 8,192 is spot-checked, even if the seeds are some way apart" {
   plan = Plan.of(braking_above(100)) else panic("the controller passes its audit")
 
   // No multiple of 100 is the last of 8,192 seeds in a row, and all of the others are.

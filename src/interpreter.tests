@@ -22,7 +22,7 @@ test "a remainder is never negative" {
   expect [value_of("-7 / -2"), value_of("-7 % -2")] == [4, 1]
 }
 
-test "each relation" {
+test "each relation holds just where it should" {
   source = """
     cycles 3 sensor s in 0..2 output x = 0
     x = 0

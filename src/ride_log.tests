@@ -26,7 +26,7 @@ test "columns come in any order, and an empty field repeats its sensor's reading
   ]
 }
 
-test "other columns are ignored, whatever they hold" {
+test "columns that aren't a sensor's or the ride's are ignored, whatever they hold" {
   contents = concat(["note,speed,note,,brake,trip,wind\n\",1,", [0xff, 0], ",,x,,2"])
   expect rides_in(contents) == [Ride { name: "1", cycles: 1, readings: [1, 2] }]
 }
@@ -58,7 +58,7 @@ test "rides never run together because of how their column's heading is spelled"
   }
 }
 
-test "other headings don't name the rides, and aren't refused" {
+test "a heading such as `trip` doesn't name the rides, and isn't refused" {
   heading = each("trip", "rides", "ride id", "\"ride", "ride\"", "'ride'", "\"\"ride\"\"", "\"")
   expect rides_in("{heading}\na\nb", "") == [Ride { name: "1", cycles: 2, readings: [] }]
 }
@@ -110,7 +110,7 @@ test "a bad log is refused at its first bad line" {
   expect refusal(contents) == expected
 }
 
-test "every sensor that's wrong on that line is named" {
+test "every sensor that's wrong on a log's first bad line is named" {
   expect refusal("speed,wind\n1,1\nx,\n").count("sensor") == 1
   expect refusal("speed,wind\n1,1\nx,26")
     == "3: sensor `speed` reads `x`, which isn't a whole number; "

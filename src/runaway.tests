@@ -62,7 +62,7 @@ test "a loop stops just where its path changes or it overflows" {
   expect_same_run(program, Processor(program, 2), each(0, 257, 2001, 2002, 2003, 100_000))
 }
 
-test "so does a loop on a flipped bit" {
+test "a loop on a flipped bit ends as it does on the processor" {
   program = plain.compile(parser.parse(source(9, "while n > m \{ x = n n = n - 1 }")))
   var cpu = Processor(program, 2)
   cell = program.layout.variables[each(0, 1)]
