@@ -11,7 +11,8 @@ import ./ride
 import ./samples
 import ./syntax { Relation }
 
-fn findings_of(controller: Controller, program: Program) -> Findings? {
+// Audits a build against its controller's flowchart.
+pub fn findings_of(controller: Controller, program: Program) -> Findings? {
   check(controller, flowchart.draw(controller.body), program)
 }
 

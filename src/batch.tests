@@ -2,8 +2,7 @@ import ./miscompiling { mutants }
 import ./outcome { Outcome }
 import ./parser
 import ./processor { Processor }
-import ./samples
-import ./syntax { Cycles }
+import ./samples { on_a_log }
 
 // Expects the verdicts of running each seed alone, and returns them.
 fn expect_same_verdicts(
@@ -40,12 +39,6 @@ fn expect_same_under(
   verdicts
 }
 
-// Some of these rides are shorter than the controller's `cycles`, and some are longer.
-fn on_a_log(source: Str, lengths: [Cycles] = [1, 70, 2, 33, 5]) -> Bench {
-  controller = parser.parse(source)
-  Bench(controller, :whole_log(samples.drawn_log(controller, lengths)))
-}
-
 fn expect_same_on(bench: Bench, first_seed: Seed, batches: Size) -> List<Verdict> {
   plan = Plan.of(bench, Seeds { first: first_seed, count: max_seed })
     else panic("the controller passes its audit")
@@ -78,7 +71,9 @@ test "random controllers' verdicts are those of their seeds run alone" {
 }
 
 test "on a log, the samples' verdicts are those of their seeds run alone" (seed: u32) {
-  _ = expect_same_on(on_a_log(each(samples.overspeed, samples.station, samples.boarding)), seed, 1)
+  // Some of these rides are shorter than the controller's `cycles`, and some are longer.
+  source = each(samples.overspeed, samples.station, samples.boarding)
+  _ = expect_same_on(on_a_log(source, [1, 70, 2, 33, 5]), seed, 1)
 }
 
 test "on a log, random controllers' verdicts are those of their seeds run alone" {
@@ -230,12 +225,13 @@ test "a log's rides get a plan, however long they are and whatever `cycles` says
 
 test "a log gets no plan if there's no room for the traces of the rides that are taken" {
   variables = List.filled_by(2000, index => "var v{index} = 0").join(" ")
-  var bench = on_a_log("cycles 1 {variables} output x = 0", [2, 70_000])
+  source = "cycles 1 {variables} output x = 0"
+  bench = on_a_log(source, [2, 70_000])
   expect Plan.of(bench, Seeds { first: 1, count: 1 }) is not none
     and Plan.of(bench, Seeds { first: 1, count: 2 }) is none
 
-  bench.selection = samples.only(bench.selection, "r1")
-  expect Plan.of(bench, Seeds { first: 1, count: 1000, step: 2 }) is not none
+  on_short_ride = on_a_log(source, [2, 70_000], only: "r1")
+  expect Plan.of(on_short_ride, Seeds { first: 1, count: 1000, step: 2 }) is not none
 }
 
 test "the lanes give up on an endless loop" {

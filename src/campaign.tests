@@ -1,14 +1,13 @@
 import runtime
 import sim
 import tasks
-import ./audit
-import ./flowchart
+import ./audit { findings_of }
 import ./fault { Kind }
 import ./outcome { Outcome }
 import ./parser
 import ./ride { Seed, SeedStep }
 import ./ride_log
-import ./samples
+import ./samples { on_a_log }
 import ./syntax { Cycles }
 
 // No ride runs this expression, which is too long for the audit.
@@ -64,27 +63,18 @@ test "a campaign whose seeds have to be run one by one counts what their replays
 }
 
 test "a campaign on a log counts what replays give, with more rides than seeds or fewer" {
-  controller = parser.parse(samples.overspeed)
   lengths = List<Cycles>.filled_by(each(1, 3, 64, 100, 400), index => 1 + index * 7 % 30)
-  bench = Bench(controller, :whole_log(samples.drawn_log(controller, lengths)))
-  expect_same_as_replays(bench, each(0, (1 << 56) - 299), 300)
+  expect_same_as_replays(on_a_log(samples.overspeed, lengths), each(0, (1 << 56) - 299), 300)
 }
 
 test "a campaign whose seeds are some way apart counts what their replays give, in either way" {
   (count, is_planned) = each((7, false), (300, true))
-  controller = parser.parse(samples.overspeed)
-  log = samples.drawn_log(controller, [9, 30, 7, 12, 41, 8])
 
   // These keep to one ride, take three, and take all six from the last to the first.
   step = each(6, 4, 5)
   first = each(0, 3, (1 << 56) - (count - 1) * step)
-  selection: Selection = if step == 6 {
-    :one_ride(log, ride_log.turn_of(first, 6))
-  } else {
-    :whole_log(log)
-  }
-
-  bench = Bench(controller, selection)
+  only: Text? = if step == 6 { "r{ride_log.turn_of(first, 6) + 1}" } else { none }
+  bench = on_a_log(samples.overspeed, [9, 30, 7, 12, 41, 8], only)
   expect is_worth_planning(bench, Seeds { first, count, step }) == is_planned
   expect_same_as_replays(bench, first, count, step)
 }
@@ -157,9 +147,8 @@ fn expect_way(source: Str, is_fast: Bool) {
 }
 
 test "seeds that keep to one ride are planned by that ride's length" {
-  controller = parser.parse(samples.overspeed)
-  log = samples.drawn_log(controller, [1, 1, 250])
-  (long, short) = (Bench(controller, :one_ride(log, 2)), Bench(controller, :one_ride(log, 1)))
+  long = on_a_log(samples.overspeed, [1, 1, 250], only: "r3")
+  short = on_a_log(samples.overspeed, [1, 1, 250], only: "r2")
   expect is_worth_planning(long, Seeds { first: 3, count: 8, step: 3 })
   expect not is_worth_planning(short, Seeds { first: 2, count: 1000, step: 3 })
 }
@@ -206,12 +195,21 @@ fn long_but_quick(cycles: Int, passes: Int) -> Text {
 
 fn sweeps_allowed() -> Int {
   bench = Bench(parser.parse(long_but_quick(1, 1)))
-  nodes = flowchart.draw(bench.controller.body)
-  found = audit.check(bench.controller, nodes, bench.coded) else panic("the build is right")
+  found = findings_of(bench.controller, bench.coded) else panic("the build is right")
   (1 << 30) / (found.fixed_steps + found.node_steps.sum(steps => steps.max() else 0))
 }
 
 // The checks at run time.
+
+// Returns the message, if the work panics.
+fn panic_in(work: fn() -> Campaign fails BadRide) -> Text? {
+  sim.allow_panics(1)
+  _ = tasks.isolated(() => work()) catch tasks.StopReport(_) {
+    return runtime.last_stop()?.message else panic("a stop has a message")
+  }
+
+  none
+}
 
 fn braking_above(limit: Int, applied: Int = 1) -> Bench {
   body = "if s > {limit} \{ brake = {applied} } else \{ brake = 0 }"
@@ -239,16 +237,10 @@ fn miscompiled(build: Build, slip: Slip) -> Bench {
 
 // Returns whether the campaign panics because a build is wrong. It mustn't for any other reason.
 fn is_refused(bench: Bench, first_seed: Seed, trials: Size) -> Bool {
-  sim.allow_panics(1)
-  _ = tasks.isolated(
-    () => run(bench, Seeds { first: first_seed, count: trials }, 3)
-  ) catch tasks.StopReport(_) {
-    expect runtime.last_stop()?.message
-      == "a build disagrees with the interpreter, without any fault"
-    return true
-  }
-
-  false
+  message =
+    panic_in(() => run(bench, Seeds { first: first_seed, count: trials }, 3)) else return false
+  expect message == "a build disagrees with the interpreter, without any fault"
+  true
 }
 
 test "a campaign refuses a miscompiled build, whether or not it's large enough to be planned" {
@@ -286,13 +278,7 @@ test "a build that fails its audit is counted only on the rides that it gets rig
 
 // Returns the message if these seeds panic under a plan that was made for another bench.
 fn panic_under(plan: Plan, bench: Bench, first: Seed, count: Size, step: SeedStep = 1) -> Text? {
-  seeds = Seeds { first, count, step }
-  sim.allow_panics(1)
-  _ = tasks.isolated(() => run_part(bench, plan, seeds, 3)) catch tasks.StopReport(_) {
-    return runtime.last_stop()?.message
-  }
-
-  none
+  panic_in(() => run_part(bench, plan, Seeds { first, count, step }, 3))
 }
 
 test "a spot check stops a fast way that has gone wrong, on one seed in 8,192" {

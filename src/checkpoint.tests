@@ -1,12 +1,12 @@
+import ./audit { findings_of }
 import ./coded
-import ./flowchart
 import ./listing
 import ./parser
 
 fn checkpoints_of(source: Str) -> Checkpoints {
   controller = parser.parse("cycles 9 sensor s in 0..9 var a = 0 var b = 0 output x = 0 {source}")
   program = coded.compile(controller)
-  findings = audit.check(controller, flowchart.draw(controller.body), program) else panic("unclear")
+  findings = findings_of(controller, program) else panic("unclear")
   Checkpoints.of(program, findings) else panic("too much scratch")
 }
 

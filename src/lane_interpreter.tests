@@ -1,9 +1,17 @@
-import ./audit
+import ./audit { findings_of }
 import ./flowchart
 import ./parser
 import ./samples { edge_values }
 import ./syntax { Operator, Relation }
 import ./trial { Bench }
+
+// Returns none unless both builds pass the audit.
+fn code_for(bench: Bench) -> Code? {
+  controller = bench.controller
+  plain = try findings_of(controller, bench.plain)
+  coded = try findings_of(controller, bench.coded)
+  lane_code.compile(controller, flowchart.draw(controller.body), plain, coded)
+}
 
 // Expects the lanes to give up just if a ride has a mistake, and otherwise to have the
 // interpreter's outputs and the builds' steps, in the first `compared` lanes.
@@ -15,16 +23,11 @@ fn expect_same_rides(source: Str, first_seed: Seed = 0, compared: Size = lanes.c
   scenarios = seeds[..compared].filter_map(seed => bench.scenario(seed) catch _ { none })
   is_sound = scenarios.size == compared
 
-  nodes = flowchart.draw(controller.body)
-  (some(plain), some(coded)) = (
-    audit.check(controller, nodes, bench.plain),
-    audit.check(controller, nodes, bench.coded),
-  ) else {
+  code = code_for(bench) else {
     expect not is_sound
     return
   }
 
-  code = lane_code.compile(controller, nodes, plain, coded)
   var rides = Rides(controller, code)
   expect rides.run(controller, code, seeds) == is_sound
   if not is_sound { return }
@@ -91,10 +94,7 @@ test "lanes skip a long branch that none of them takes" {
 fn takes_passes(passes: Int, body: Str) -> Bool {
   bench = Bench(parser.parse("cycles 1 const passes = {passes} output n = 0 {body}"))
   controller = bench.controller
-  nodes = flowchart.draw(controller.body)
-  plain = audit.check(controller, nodes, bench.plain) else panic("the build is right")
-  coded = audit.check(controller, nodes, bench.coded) else panic("the build is right")
-  code = lane_code.compile(controller, nodes, plain, coded)
+  code = code_for(bench) else panic("the builds are right")
   var rides = Rides(controller, code)
   if not rides.run(controller, code, [0; lanes.count]) { return false }
   expect bench.scenario(0).expected == [rides.values(1, 0)[0]]

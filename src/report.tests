@@ -1,20 +1,13 @@
-import ./parser
 import ./rates { Weights }
 import ./ride { Seeds }
-import ./samples
+import ./samples { on_a_log }
 import ./syntax { Cycles }
 
-type Length = Int where 1 <= it <= 40
+type Length = Cycles where it <= 40
 type Lengths = List<Length> where 1 <= it.size <= 12
 type Trials = Int where 1 <= it <= 40
 
-fn on_a_log(lengths: [Length]) -> Bench {
-  controller = parser.parse("cycles 1 sensor s in 0..3 output brake = 1 brake = s")
-  Bench(
-    controller,
-    :whole_log(samples.drawn_log(controller, lengths.map(length => Cycles(length)))),
-  )
-}
+const echo = "cycles 1 sensor s in 0..3 output brake = 1 brake = s"
 
 fn of_equal_trials(events: Int, trials: Size) -> Text {
   frequency(events, trials, :tried(Weights.equal(trials)), () => panic("they aren't weighed"))
@@ -39,7 +32,7 @@ test "a log only gets a rate or a bound if every ride was tried" (
   first: u32,
   trials: Trials,
 ) {
-  bench = on_a_log(lengths)
+  bench = on_a_log(echo, lengths)
   printed = closing_lines(bench, Seeds { first, count: trials })
   log = bench.selection.log() else panic("there's a log")
   tried = Set.of(List.filled_by(trials, index => "{log.ride_of(first + index).name}"))
@@ -59,9 +52,8 @@ test "with --only, the answer speaks for just that ride, so the others needn't b
   trials: Trials,
 ) {
   seeds = Seeds { first: 1, count: trials, step: lengths.size }
-  var bench = on_a_log(lengths)
-  bench.selection = samples.only(bench.selection, "r1")
-  expect closing_lines(bench, seeds) == closing_lines(on_a_log(lengths[..1]), seeds)
+  expect closing_lines(on_a_log(echo, lengths, only: "r1"), seeds)
+    == closing_lines(on_a_log(echo, lengths[..1]), seeds)
 }
 
 // Any count of trials up to 10 divides this.
@@ -101,7 +93,7 @@ test "every cycle of a log counts the same, however its trials are shared out" (
   extra: u8,
 ) {
   lengths = [length] + others
-  bench = on_a_log(lengths)
+  bench = on_a_log(echo, lengths)
   seeds = Seeds { first, count: rounds * lengths.size + Int(extra) % lengths.size }
   results = campaign.run(bench, seeds, seeds_shown)
   expect closing_lines(bench, seeds) == """
@@ -115,7 +107,8 @@ test "every cycle of a log counts the same, however its trials are shared out" (
 }
 
 test "a bound of exactly 100% is left out, and one below it isn't" {
-  expect not closing_lines(on_a_log([7, 7, 7]), Seeds { first: 1, count: 3 }).contains("under")
-  expect closing_lines(on_a_log([7, 7]), Seeds { first: 1, count: 4 })
+  expect not closing_lines(on_a_log(echo, [7, 7, 7]), Seeds { first: 1, count: 3 })
+    .contains("under")
+  expect closing_lines(on_a_log(echo, [7, 7]), Seeds { first: 1, count: 4 })
     .ends_with("coded: in 0 of 4 trials, so under 75.0% by running time, with 95% confidence\n")
 }

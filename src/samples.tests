@@ -9,6 +9,7 @@ import ./ride
 import ./ride_log { Log }
 import ./selection { Selection }
 import ./syntax { Controller, Cycles, Operator, Relation }
+import ./trial { Bench }
 
 pub const overspeed: Str = embed "../controllers/overspeed.cable"
 pub const station: Str = embed "../controllers/station.cable"
@@ -47,7 +48,7 @@ pub fn expect_agreement_on_edges(body: Str, compile: fn(Controller) -> Program) 
 
 // Returns a log with a ride of each of these lengths. The nth has the readings that seed n would
 // draw, if that were the controller's `cycles`.
-pub fn drawn_log(controller: Controller, lengths: [Cycles]) -> Log {
+fn drawn_log(controller: Controller, lengths: [Cycles]) -> Log {
   names = controller.sensors.map(sensor => ",{controller.variables[sensor.variable].name}")
   var text = "ride{names.join("")}\n"
   for index, cycles in lengths {
@@ -61,9 +62,10 @@ pub fn drawn_log(controller: Controller, lengths: [Cycles]) -> Log {
   ride_log.parse(controller, "drawn.csv", text)
 }
 
-// Keeps to one ride of a selection's log, as `--only` does.
-pub fn only(selection: Selection, name: Text) -> Selection {
-  Selection.of(selection.log() else panic("there's a log"), name)
+// Returns a bench whose log is `drawn_log`'s, so that its rides are named r1, r2 and so on.
+pub fn on_a_log(source: Str, lengths: [Cycles], only: Text? = none) -> Bench {
+  controller = parser.parse(source)
+  Bench(controller, Selection.of(drawn_log(controller, lengths), only))
 }
 
 // Writes a controller that uses all of the language, with these operators. Its loops always end.

@@ -52,11 +52,10 @@ test "a ride lasts as long as its scenario says, whatever the controller's `cycl
 }
 
 test "a recorded ride with a seed's own readings is the same trial, whatever `cycles` says" {
-  controller = parser.parse(each(samples.overspeed, samples.station, samples.boarding))
   lengths = List<Cycles>.filled_by(30, index => 1 + index * 7 % 100)
-  recorded = Bench(controller, :whole_log(samples.drawn_log(controller, lengths)))
+  recorded = samples.on_a_log(each(samples.overspeed, samples.station, samples.boarding), lengths)
   for index, cycles in lengths {
-    drawn = Bench(Controller { ..controller, cycles })
+    drawn = Bench(Controller { ..recorded.controller, cycles })
     for build in Build.all {
       expect recorded.run(build, recorded.scenario(index + 1))
         == drawn.run(build, drawn.scenario(index + 1))
