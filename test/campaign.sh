@@ -1,6 +1,7 @@
 #!/bin/sh
 # Runs a campaign of the size that the spec speaks of on each sample, and replays what escaped.
 set -eu
+. "$(dirname "$0")/reports.inc"
 
 for controller in "$(dirname "$0")"/../controllers/*.cable; do
   timeout 30 "$PROGRAM" inject "$controller" --trials 50000 --all > report
@@ -13,8 +14,7 @@ for controller in "$(dirname "$0")"/../controllers/*.cable; do
 
   # The report lists every escape from the coded build, and each one replays as an escape.
   sed -n '/^Coded build/,$p' report > coded
-  awk '/^$/ { column = 0 } column { print substr($0, column) }
-       /seeds to replay/ { column = index($0, "seeds to replay") }' coded > seeds
+  coded_escapes report > seeds
   for seed in $(cat seeds); do "$PROGRAM" replay "$controller" "$seed"; done > stories
   [ "$(grep -c 'coded build: silently wrong' stories)" = "$(awk '/all faults/ { print $7 }' coded)" ]
   [ "$(awk '/^Seed/ { build = $3 } build == "coded" && /danger/ { n++ } END { print n + 0 }' stories)" \

@@ -2,20 +2,21 @@
 # Runs campaigns on the sample log, on a hundred rides of 2,000 to 4,000 cycles, and on one ride of
 # many.
 set -eu
+. "$(dirname "$0")/reports.inc"
 
 cp "$(dirname "$0")/../controllers/overspeed.cable" "$(dirname "$0")/../logs/overspeed.csv" .
 
 # Expects the rides' rows to add up to the totals, and the coded build's escapes to replay on their
 # own rides. It takes the log, and then any more options.
 check() {
-  timeout 10 "$PROGRAM" inject overspeed.cable --rides "$@" --trials 50000 --all | tr -d , > report
+  timeout 10 "$PROGRAM" inject overspeed.cable --rides "$@" --trials 50000 --all > printed
+  tr -d , < printed > report
   sed -n '/^Ride/,/^$/p' report | grep '^ ' > rides
   awk '/all faults/ { print $3, $7, $8 }' report > totals
   awk '{ for (i = 3; i <= 7; i++) sum[i] += $i }
        END { print sum[3], sum[4], sum[5]; print sum[3], sum[6], sum[7] }' rides | diff totals -
 
-  sed -n '/^Coded build/,$p' report |
-    awk '/^$/ { listing = 0 } listing { sub(/.*  /, ""); print } /seeds to replay/ { listing = 1 }' > seeds
+  coded_escapes printed > seeds
   [ -s seeds ]
   for seed in $(cat seeds); do "$PROGRAM" replay overspeed.cable "$seed" --rides "$1"; done |
     awk '/^Ride/ { ride = $2 } /coded build: silently wrong/ { n[ride]++ }
