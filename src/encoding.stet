@@ -51,6 +51,14 @@ pub fn flip_bit(word: Int, bit: Int) -> Int {
   word ^ Int.wrap(u64(1) << bit)
 }
 
+// The rest are promises about the code. They stand by themselves, so no other proof calls them.
+
+// The `bound` instruction passes a valid word just if its value is legal. coded.stet's claims only
+// cover the results of legal operands, and this is for any value that a fault may leave.
+pub proof fn the_bound_is_exact(value: Int, signature: Signature) {
+  claim (-word_limit <= multiplier * value + signature < word_limit) == is_legal(value)
+}
+
 pub proof fn every_legal_value_passes_its_check(value: Value, signature: Signature) {
   claim decode(encode(value, signature), signature) == value
 }

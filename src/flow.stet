@@ -3,9 +3,8 @@
 // A comparison subtracts two code words. Read as unsigned, a negative word is 2^64 larger, so the
 // difference's remainder modulo A shows both its signature and its sign. The coded build folds that
 // remainder into its flow register, and the compiler works out here what each path should hold.
-import ./encoding { Signature, Value, multiplier }
+import ./encoding { Signature, multiplier }
 import ./meaning
-import ./processor
 
 pub type Residue = Int where 0 <= it < multiplier
 
@@ -29,10 +28,7 @@ pub fn residue(signature: Signature, is_negative: Bool) -> Residue {
   if is_negative { (signature + sign_residue) % multiplier } else { signature }
 }
 
-pub proof fn the_remainder_shows_the_sign(left: Value, right: Value, signature: Signature) {
-  claim processor.unsigned_remainder(multiplier * (left - right) + signature, multiplier)
-    == residue(signature, left < right)
-}
+// These two are lemmas for coded.stet's proofs about a comparison and a division.
 
 pub proof fn any_remainder_shows_the_sign(value: Int, signature: Signature) {
   spec word = multiplier * value + signature
@@ -47,19 +43,15 @@ pub proof fn a_corrupted_word_has_another_remainder(word: Int, signature: Signat
   }
 }
 
+// These two are promises about the flow. They stand by themselves, so no other proof calls them.
+
+// coded.stet's claims suppose that a jump goes where its operand says. This is for one that
+// doesn't.
 pub proof fn the_wrong_branch_changes_the_flow(flow: Signature, signature: Signature) {
   claim after_decision(flow, signature, true) != after_decision(flow, signature, false)
 }
 
-// A corrupted word shows in the flow, whichever branch it leads to.
-pub proof fn a_corrupted_word_changes_the_flow(flow: Signature, signature: Signature, word: Int) {
-  require word.floor_mod(multiplier) != signature
-
-  claim fold(flow, processor.unsigned_remainder(word, multiplier))
-    != after_decision(flow, signature, word < 0)
-}
-
-// No later decision can put a wrong flow right, even one on a corrupted word.
+// No later decision can put a wrong flow right, even one on a corrupted word, and the error grows.
 pub proof fn a_wrong_flow_stays_wrong(
   expected: Signature,
   actual: Int,

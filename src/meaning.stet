@@ -22,6 +22,9 @@ pub spec fn quotient(left: Int, right: Int) -> Int {
   }
 }
 
+// This is a promise, which no other proof calls. A coded division takes its quotient as a guess,
+// and only checks the remainder's range. `quotient` claims that the right guess passes, and this
+// says that no other does.
 pub proof fn only_one_quotient(left: Int, right: Int, whole: Int) {
   require 0 <= left - whole * right < magnitude(right)
 

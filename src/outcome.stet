@@ -83,7 +83,8 @@ pub fn first_brake_release(expected: [Value], released: [Int], width: Size, brak
   none
 }
 
-// So a trial can be ended at its first wrong output, as far as its outcome goes.
+// This is a promise, which no other proof calls. It's why the fast way may end a trial at its first
+// wrong output, as far as its outcome goes.
 pub proof fn a_wrong_output_settles_the_outcome(
   expected: [Value],
   so_far: [Int],
