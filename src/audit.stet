@@ -8,13 +8,13 @@ part audit_terms
 
 import ./algebra { Algebra, Doubt, Form, number }
 import ./encoding { is_legal, multiplier, value_limit }
-import ./flowchart { Node, NodeId, Order }
+import ./flowchart { Node, NodeId, Order, Test }
 import ./machine_code { CellId, Instruction, Opcode, Program, zero }
 import ./headroom
 import ./interpreter
 import ./meaning
 import ./processor
-import ./syntax { Controller, Expression, Operator }
+import ./syntax { Controller, Expression, Operator, VariableId }
 
 // What holds on every healthy ride. Between nodes, a variable's register holds its value times
 // `scale`, plus its offset. A cycle starts with the flow as it is at power-on, and needs nothing
@@ -22,8 +22,16 @@ import ./syntax { Controller, Expression, Operator }
 pub data Findings {
   scale: Int,
   offsets: List<Int>,
-  fixed_steps: Int,            // for each cycle's sensors and outputs
-  node_steps: List<[Int; 3]>,  // for each Order, which makes no difference to an assignment
+  fixed_steps: Int,  // for each cycle's sensors and outputs
+  assignment_steps: Map<NodeId, Int>,
+  test_steps: Map<NodeId, [Int; Order.all.size]>,
+}
+
+// The most steps that a cycle can take, if it passes through each node once at most.
+pub fn Findings.max_sweep_steps(self) -> Int {
+  @fixed_steps
+    + @assignment_steps.values().sum()
+    + @test_steps.values().sum(steps => steps.max() else panic("there's a count for each Order"))
 }
 
 // Returns none if the build is wrong, or if the audit can't tell.
@@ -85,6 +93,11 @@ type Auditor {
   flows: List<Int?>,  // what every path brings to each node, once one has
 }
 
+// One way through a node. An assignment has one, and a test has one for each Order.
+type Route =
+  | assignment(variable: VariableId, value: read Expression, next: NodeId)
+  | test(read Test, Order)
+
 // Both sides' state, within one node.
 type Stretch {
   algebra: Algebra = Algebra(),
@@ -122,23 +135,31 @@ fn confirm(is_so: Bool) {
 fn walk(take auditor: Auditor, nodes: [Node]) -> Findings {
   confirm(auditor.flows.size == nodes.size + 1)
   confirm(auditor.variable_in.size == auditor.controller.variables.size)
-  var fixed_steps = auditor.check_sensing(), node_steps = List<[Int; 3]>()
+  var fixed_steps = auditor.check_sensing()
+  var assignment_steps = Map<NodeId, Int>(), test_steps = Map<NodeId, [Int; Order.all.size]>()
   for id, node in nodes {
-    // No healthy ride takes a path that's impossible, so its steps don't matter.
-    var steps = [0; 3]
-    for order in Order.all {
-      steps[Int(order)] = if node.action is :assign(_, _, _) and order is not :less {
-        steps[0]
-      } else {
-        auditor.check_node(id, node, order) catch :impossible { 0 }
+    match node.action {
+      :assign(variable, value, next) =>
+        assignment_steps[id] = auditor.check_route(id, :assignment(variable, value, next))
+      :test(asked) => {
+        var steps = [0; Order.all.size]
+        for order in Order.all {
+          steps[Int(order)] = auditor.check_route(id, :test(asked, order))
+        }
+
+        test_steps[id] = steps
       }
     }
-
-    node_steps.push(steps)
   }
 
   fixed_steps += auditor.check_sending()
-  Findings { scale: auditor.scale, offsets: auditor.offsets, fixed_steps, node_steps }
+  Findings {
+    scale: auditor.scale,
+    offsets: auditor.offsets,
+    fixed_steps,
+    assignment_steps,
+    test_steps,
+  }
 }
 
 fn Auditor.starting_flow(self) -> Int {
@@ -155,26 +176,29 @@ fn Auditor.check_sensing(edit self) -> Int {
   @arrive(edit stretch, none, 0)
 }
 
-fn Auditor.check_node(edit self, id: NodeId, node: Node, order: Order) -> Int {
-  flow = @flows[id] else fail Doubt.impossible
+// No healthy ride takes a route that's impossible, so its steps don't matter.
+fn Auditor.check_route(edit self, id: NodeId, route: Route) -> Int {
+  flow = @flows[id] else return 0
   start = Stretch { flow, address: @program.layout.starts[id] }
 
   // Multiplied out, an expression like `(t - 1700000000) * 10` has numbers that don't fit in a
   // word. With aliases, each operation is followed as if it were a statement of its own. But each
   // alias leaves a fact, so some very long expressions only pass without them.
-  @follow(start, id, node, order) catch :unclear {
-    @follow(Stretch { ..start, uses_aliases: true }, id, node, order)
+  (@follow(start, id, route) catch :unclear {
+    @follow(Stretch { ..start, uses_aliases: true }, id, route)
+  }) catch :impossible {
+    0
   }
 }
 
-fn Auditor.follow(edit self, take stretch: Stretch, id: NodeId, node: Node, order: Order) -> Int {
-  match node.action {
-    :assign(variable, value, next) => {
+fn Auditor.follow(edit self, take stretch: Stretch, id: NodeId, route: Route) -> Int {
+  match route {
+    :assignment(variable, value, next) => {
       result = stretch.evaluate(value)
       stretch.assigned[variable] = result
       @arrive(edit stretch, id, next)
     }
-    :test(asked) => {
+    :test(asked, order) => {
       left = stretch.evaluate(asked.left)
       difference = left.minus(stretch.evaluate(asked.right))
       match order {

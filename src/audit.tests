@@ -106,8 +106,8 @@ test "the steps are those that the build takes" {
   for order in Order.all {
     var cpu = Processor(program, controller.cycles)
     expect cpu.run(program, [Int(order), 1], 1000) == :finished
-    body = if order is :equal { found.node_steps[1][0] } else { 0 }
-    expect cpu.steps == found.fixed_steps + found.node_steps[0][Int(order)] + body
+    body = if order is :equal { found.assignment_steps[1] } else { 0 }
+    expect cpu.steps == found.fixed_steps + found.test_steps[0][Int(order)] + body
   }
 }
 

@@ -196,7 +196,8 @@ fn long_but_quick(cycles: Int, passes: Int) -> Text {
 fn sweeps_allowed() -> Int {
   bench = Bench(parser.parse(long_but_quick(1, 1)))
   found = findings_of(bench.controller, bench.coded) else panic("the build is right")
-  (1 << 30) / (found.fixed_steps + found.node_steps.sum(steps => steps.max() else 0))
+  longest_tests = found.test_steps.values().sum(steps => steps.max() else 0)
+  (1 << 30) / (found.fixed_steps + found.assignment_steps.values().sum() + longest_tests)
 }
 
 // The checks at run time.

@@ -75,8 +75,8 @@ pub fn compile(controller: Controller, nodes: [Node], plain: Findings, coded: Fi
       :test(asked) => writer.branch(asked, Order.all.map(order => {
         costs.exit(
           asked.next(order),
-          plain.node_steps[id][Int(order)],
-          coded.node_steps[id][Int(order)],
+          plain.test_steps[id][Int(order)],
+          coded.test_steps[id][Int(order)],
         )
       }))
     }
@@ -93,12 +93,8 @@ pub fn compile(controller: Controller, nodes: [Node], plain: Findings, coded: Fi
     starts,
     initial: writer.initial,
     entry: costs.exit(0, plain.fixed_steps, coded.fixed_steps),
-    max_sweep_steps: max(max_sweep_steps(plain), max_sweep_steps(coded)),
+    max_sweep_steps: max(plain.max_sweep_steps(), coded.max_sweep_steps()),
   }
-}
-
-fn max_sweep_steps(build: Findings) -> Int {
-  build.fixed_steps + build.node_steps.sum(steps => max(steps[0], max(steps[1], steps[2])))
 }
 
 // Only tests count steps, so each pays for the assignments that come after it.
@@ -116,7 +112,7 @@ fn Costs.exit(self, node: NodeId, plain_steps: Int, coded_steps: Int) -> Exit {
 fn steps_to_a_test(nodes: [Node], build: Findings) -> List<Int> {
   var steps = List.filled(nodes.size + 1, 0)
   for id, node in reverse nodes {
-    if node.action is :assign(_, _, next) { steps[id] = build.node_steps[id][0] + steps[next] }
+    if node.action is :assign(_, _, next) { steps[id] = build.assignment_steps[id] + steps[next] }
   }
 
   steps
