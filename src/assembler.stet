@@ -23,6 +23,7 @@ pub type Assembler {
   temporaries: Map<Size, CellId> = Map(),
   addresses: List<u32?> = [],  // for each label that has been placed
   starts: List<u32> = [],
+  results: Set<Int> = Set(),
   words: ProofOnly<SpecMap<CellId, Int>> = proof_only(SpecMap<CellId, Int>()),
   pub readonly progress: ProofOnly<Progress> = proof_only(Progress.running),
 }
@@ -148,6 +149,14 @@ pub fn Assembler.place(edit self, label: Label) {
 // The next instructions are those of the flowchart's next node.
 pub fn Assembler.start_node(edit self) { @starts.push(u32(@code.size)) }
 
+// One of the source's operations has just been emitted, and leaves its result in this register.
+pub fn Assembler.end_operation(edit self, register: CellId) {
+  address = @code.find_last_where(
+    each => each.opcode.target is :register and each.target == register
+  ) else panic("an operation writes its result")
+  @results.add(address)
+}
+
 // A jump's target is a label.
 pub fn Assembler.emit(
   edit self,
@@ -204,6 +213,6 @@ pub fn Assembler.finish(
     sensor_count: controller.sensors.size,
     registers: @registers,
     origins: @origins,
-    layout: Layout { variables, temporaries: @temporaries.values(), flow, starts: @starts },
+    layout: Layout { variables, flow, starts: @starts, results: @results },
   }
 }

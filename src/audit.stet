@@ -4,7 +4,10 @@
 // machine code. If they always agree, then on any ride where the controller makes no mistake, the
 // build finishes with the right outputs and no alarm. It then takes a known number of steps at each
 // node, and has known words in its variables, so a campaign needn't run it up to the fault.
-part audit_terms
+//
+// Each side's values are sums of multiples of the unknowns. Where those multiples grow too large
+// for a word, the node is run again with an alias for each operation's result (audit_aliases.stet).
+part audit_aliases, audit_terms
 
 import ./algebra { Algebra, Doubt, Form, number }
 import ./encoding { is_legal, multiplier, value_limit }
@@ -105,8 +108,8 @@ type Stretch {
   written: Map<CellId, Form> = Map(),  // the registers that the machine code has
   sent: Map<u32, Form> = Map(),
   sent_flow: Form? = none,
-  uses_aliases: Bool = false,  // for the result of each of the source's operations
-  flow: Int,                   // at the start
+  notation: Notation = :multiplied_out,
+  flow: Int,  // at the start
   address: Int,
   steps: Int = 0,
 }
@@ -180,15 +183,7 @@ fn Auditor.check_sensing(edit self) -> Int {
 fn Auditor.check_route(edit self, id: NodeId, route: Route) -> Int {
   flow = @flows[id] else return 0
   start = Stretch { flow, address: @program.layout.starts[id] }
-
-  // Multiplied out, an expression like `(t - 1700000000) * 10` has numbers that don't fit in a
-  // word. With aliases, each operation is followed as if it were a statement of its own. But each
-  // alias leaves a fact, so some very long expressions only pass without them.
-  (@follow(start, id, route) catch :unclear {
-    @follow(Stretch { ..start, uses_aliases: true }, id, route)
-  }) catch :impossible {
-    0
-  }
+  @follow_in_either_notation(start, id, route) catch :impossible { 0 }
 }
 
 fn Auditor.follow(edit self, take stretch: Stretch, id: NodeId, route: Route) -> Int {
@@ -334,8 +329,7 @@ fn Stretch.calculate(edit self, operator: Operator, left: Form, right: Form) -> 
   }
 
   @algebra.assume(value, -value_limit, value_limit - 1)
-  if not @uses_aliases { return value }
-  alias = @algebra.alias(value)
+  alias = @aliased(value, 1) else return value
   @algebra.assume(alias, -value_limit, value_limit - 1)
   alias
 }
@@ -398,7 +392,7 @@ fn Auditor.step(self, edit stretch: Stretch) {
   next = @next_instruction(stretch)
   left = @read(edit stretch, next.left)
   right = @read(edit stretch, next.right)
-  takes_alias = stretch.uses_aliases and @leaves_a_result(stretch.address)
+  leaves_result = @program.layout.results.has(stretch.address)
   stretch.steps += 1
   stretch.address += 1
   match next.opcode {
@@ -419,25 +413,10 @@ fn Auditor.step(self, edit stretch: Stretch) {
       }
 
       _ = stretch.algebra.range(word)  // This fails unless it fits.
-      stretch.written[next.target] = if takes_alias { stretch.aliased(word, @scale) } else { word }
+      alias = if leaves_result { stretch.aliased(word, @scale) } else { none }
+      stretch.written[next.target] = alias else word
     }
   }
-}
-
-// Whether an instruction finishes one of the source's operations. A wrong answer here can only make
-// the audit unclear, since an alias never changes a word.
-fn Auditor.leaves_a_result(self, address: Int) -> Bool {
-  target = @program.code[address].target
-  (@variable_in.has(target) or @program.layout.temporaries.has(target))
-    and (@program.wiring is :plain(_) or @program.origins[address].result_signature is not none)
-}
-
-// Returns the same word, in terms of the alias for the value that it holds.
-fn Stretch.aliased(edit self, word: Form, scale: Int) -> Form {
-  claim if succeeds and @algebra.atoms_hold() { @value(result) == @value(word) }
-
-  value = @algebra.quotient(word, number(scale))
-  word.plus(@algebra.alias(value).minus(value), scale)
 }
 
 fn Auditor.read(self, edit stretch: Stretch, cell: CellId) -> Form {

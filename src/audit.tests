@@ -99,6 +99,15 @@ test "a sum that's too long for aliases passes" {
   expect_both_pass("{header} x = a{" + 100000".repeat(5000)}")
 }
 
+test "a layout that doesn't say where the results are only leaves the audit unclear" {
+  controller = parser.parse("{header} x = (a - 1700000000) * 10 * (b - 1700000000)")
+  var program = each(plain.compile(controller), coded.compile(controller))
+  expect program.layout.results.size == 4 and findings_of(controller, program) is not none
+
+  program.layout.results = Set()
+  expect findings_of(controller, program) is none
+}
+
 test "the steps are those that the build takes" {
   controller = parser.parse("{header} if a == b \{ x = a / 3 }")
   program = each(plain.compile(controller), coded.compile(controller))

@@ -112,7 +112,9 @@ Compiler is Backend {
 
   fn calculate(edit self, to: Place, operator: Operator, left: Place, right: Place) {
     (x, y) = (@operand(left), @operand(right))
-    @operate(@destination(to), operator, x, y)
+    target = @destination(to)
+    @operate(target, operator, x, y)
+    @out.end_operation(target.cell)
   }
 
   fn new_label(edit self) -> Label {

@@ -51,9 +51,9 @@ pub data Origin { line: Int, result_signature: Signature? = none }
 // Where the compiler says that things are. The audit takes none of it on trust.
 pub data Layout {
   variables: List<CellId> = [],
-  temporaries: List<CellId> = [],  // for an expression's partial results
   flow: CellId? = none,
-  starts: List<u32> = [],  // the address of each of the flowchart's nodes, and then of its end
+  starts: List<u32> = [],     // the address of each of the flowchart's nodes, and then of its end
+  results: Set<Int> = Set(),  // the addresses at which the source's operations leave their results
 }
 
 pub data Program {

@@ -60,6 +60,7 @@ Compiler is Backend {
     (target, a, b) = (@cell(to), @cell(left), @cell(right))
     @out.emit(opcode_for(operator), target, a, b)
     if operator is not :remainder { @out.emit_with(:bound, 0, target, value_limit) }
+    @out.end_operation(target)
   }
 
   fn jump_if(edit self, relation: Relation, left: Place, right: Place, label: Label) {
