@@ -1,5 +1,6 @@
 import random { Rng }
 import ./coded
+import ./drawn_ride
 import ./encoding { Value }
 import ./interpreter
 import ./miscompiling { mutants }
@@ -7,7 +8,6 @@ import ./outcome
 import ./parser
 import ./plain
 import ./processor { Processor }
-import ./ride
 import ./samples
 import ./syntax { Relation }
 
@@ -44,7 +44,7 @@ test "random controllers pass, if they can finish a ride" {
   var doubted = List<Int>()
   for seed in 0..200 {
     controller = parser.parse(samples.random_source(seed))
-    if interpreter.run(controller, controller.cycles, ride.draw(controller, 1)).mistake
+    if interpreter.run(controller, controller.cycles, drawn_ride.readings(controller, 1)).mistake
         is not none {
       continue
     }

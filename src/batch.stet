@@ -11,12 +11,12 @@ import ./fault { Kind }
 import ./flowchart
 import ./healthy { Healthy }
 import ./lane_code { Code }
-import ./lane_interpreter { Rides }
+import ./lane_interpreter { DrawnRides }
 import ./lane_machine_code
 import ./lanes { Lane }
 import ./machine_code { Program }
 import ./pursuits { Course }
-import ./ride { Seed, Seeds, max_seed }
+import ./seeds as ride { Seed, Seeds, max_seed }
 import ./syntax { Controller }
 import ./trace { Trace, Traces }
 import ./trial { Bench, Build, Verdict }
@@ -73,7 +73,7 @@ fn BuildPlan.of(controller: Controller, program: Program, findings: Findings) ->
 
 // This is used again for one row of seeds after another.
 pub type Batch {
-  rides: Rides?,  // if they're drawn
+  rides: DrawnRides?,  // if they're drawn
   plain: Convoy,
   coded: Convoy,
   streams: List<(Kind, Rng)> = [],
@@ -81,7 +81,7 @@ pub type Batch {
 
 pub fn Batch.new(bench: Bench, plan: Plan) -> Batch {
   Batch {
-    rides: if plan.source is :drawn(code) { Rides(bench.controller, code) } else { none },
+    rides: if plan.source is :drawn(code) { DrawnRides(bench.controller, code) } else { none },
     plain: Convoy(plan.plain.checkpoints, plan.plain.code),
     coded: Convoy(plan.coded.checkpoints, plan.coded.code),
   }

@@ -2,8 +2,8 @@
 import parallel
 import ./batch { Batch, Plan }
 import ./lanes
-import ./ride { Seeds }
 import ./ride_log { RideCount }
+import ./seeds as ride { Seeds }
 import ./selection { Selection }
 import ./summary { Summary }
 import ./trial { BadRide, Bench, Build }

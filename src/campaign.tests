@@ -2,12 +2,13 @@ import runtime
 import sim
 import tasks
 import ./audit { findings_of }
+import ./drawn_ride
 import ./fault { Kind }
 import ./outcome { Outcome }
 import ./parser
-import ./ride { Seed, SeedStep }
 import ./ride_log
 import ./samples { on_a_log }
+import ./seeds as ride { Seed, SeedStep }
 import ./syntax { Cycles }
 
 // No ride runs this expression, which is too long for the audit.
@@ -107,7 +108,7 @@ test "no seed is lost or repeated at the end of a part" {
 test "a campaign stops at the first ride on which the controller itself fails" {
   bench = Bench(parser.parse("cycles 1 sensor s in 0..50 output x = 0 x = 1 / s"))
   var first_bad: Seed = 0
-  while ride.draw(bench.controller, first_bad) != [0] { first_bad += 1 }
+  while drawn_ride.readings(bench.controller, first_bad) != [0] { first_bad += 1 }
   _ = run(bench, Seeds { first: 0, count: 1000 }, 3) catch bad {
     expect bad.seed == first_bad
     return
@@ -263,8 +264,8 @@ test "a campaign on a log refuses a miscompiled build" {
 test "a build that fails its audit is counted only on the rides that it gets right" {
   bench = miscompiled(each(Build.all), :wrong_limit)
   var first_seed: Seed = 0, right = 0
-  while right < 64 or not ride.draw(bench.controller, first_seed + right).has(601) {
-    is_wrong = ride.draw(bench.controller, first_seed + right).has(601)
+  while right < 64 or not drawn_ride.readings(bench.controller, first_seed + right).has(601) {
+    is_wrong = drawn_ride.readings(bench.controller, first_seed + right).has(601)
     (first_seed, right) = if is_wrong {
       (first_seed + right + 1, 0)
     } else {

@@ -12,9 +12,9 @@ import ./machine_code { CellId, Program }
 // The audit shows that a healthy ride never has this word.
 pub const unknown = Int.min_value()
 
-// Tracing each 64 variables takes a walk over the whole build. Any after this many are taken to be
-// carried, which can only make a ride rejoin later.
-const max_traced = 1024
+// Searching for the reads of each 64 variables takes a walk over the whole build. Any after this
+// many are taken to be carried, which can only make a ride rejoin later.
+const max_searched_variables = 1024
 
 // A variable's register holds its value times the build's scale, plus the offset.
 pub data Holder { variable: Size, cell: CellId, offset: Int }
@@ -36,9 +36,9 @@ pub fn Checkpoints.of(program: Program, findings: Findings) -> Checkpoints? {
     Holder { variable, cell: cells[variable], offset: findings.offsets[variable] }
   })
 
-  traced = holders.first_items(max_traced)
-  var carried = copy holders[traced.size..]
-  for some_holders in traced.chunks(64) {
+  searched = holders.first_items(max_searched_variables)
+  var carried = copy holders[searched.size..]
+  for some_holders in searched.chunks(64) {
     live = liveness.live_masks(program.code, some_holders.map(holder => holder.cell))[0]
     for bit, holder in some_holders {
       if (live >> bit) & 1 == 1 { carried.push(holder) }

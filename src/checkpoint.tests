@@ -22,7 +22,13 @@ test "a variable is carried if any path reads it first" {
 }
 
 test "no carried variable is missed, however many there are" {
-  count = each(60, 61, max_traced - 4, max_traced - 3, max_traced + 70)
+  count = each(
+    60,
+    61,
+    max_searched_variables - 4,
+    max_searched_variables - 3,
+    max_searched_variables + 70,
+  )
   declarations = List.filled_by(count, index => "output v{index} = 0").join(" ")
   resets = List.filled_by(count / 2, index => "v{2 * index + 1} = 1").join(" ")
   carried = Set.of(checkpoints_of("{declarations} {resets}").carried.map(each => each.variable))

@@ -1,6 +1,6 @@
+import ./drawn_ride
 import ./parser
 import ./processor { Processor }
-import ./ride
 import ./samples { expect_agreement, expect_agreement_on_edges }
 
 test "every operator agrees with the interpreter on the edge values" {
@@ -26,13 +26,13 @@ test "every operator agrees with the interpreter" (a: encoding.Value, b: encodin
 
 test "the samples agree with the interpreter" (seed: u16) {
   controller = parser.parse(each(samples.overspeed, samples.station, samples.boarding))
-  expect_agreement(controller, compile(controller), ride.draw(controller, seed))
+  expect_agreement(controller, compile(controller), drawn_ride.readings(controller, seed))
 }
 
 test "random controllers agree with the interpreter" {
   for seed in 0..500 {
     controller = parser.parse(samples.random_source(seed))
-    expect_agreement(controller, compile(controller), ride.draw(controller, seed))
+    expect_agreement(controller, compile(controller), drawn_ride.readings(controller, seed))
   }
 }
 
@@ -45,7 +45,7 @@ test "a controller that uses up the signatures still agrees with the interpreter
 test "every result carries the signature that the compiler worked out" {
   controller = parser.parse(each(samples.overspeed, samples.station, samples.boarding))
   program = compile(controller)
-  readings = ride.draw(controller, 1)
+  readings = drawn_ride.readings(controller, 1)
   var cpu = Processor(program, controller.cycles)
   loop {
     address = cpu.address

@@ -1,9 +1,9 @@
 import ./coded
+import ./drawn_ride
 import ./interpreter
 import ./outcome { Outcome }
 import ./parser
 import ./plain
-import ./ride
 import ./samples
 import ./syntax { Controller, Cycles, Operator, Relation }
 
@@ -109,7 +109,7 @@ test "no faulty instruction gets past random controllers" {
   source = samples.random_source(each(0..300), [:add, :subtract, :divide, :remainder])
   controller = Controller { ..parser.parse(source), cycles: 2 }
   program = coded.compile(controller)
-  readings = ride.draw(controller, 1)
+  readings = drawn_ride.readings(controller, 1)
   reference = interpreter.run(controller, controller.cycles, readings)
   if reference.mistake is none {
     for kind in instruction_faults {

@@ -1,12 +1,12 @@
 // The healthy rides that a batch's faulty ones start from and are judged against, one in each lane.
 //
 // Frame n is the state after n cycles, so a cycle's readings and outputs are in the frame after it.
-import ./lane_interpreter { Rides }
+import ./lane_interpreter { DrawnRides }
 import ./lanes { Lane, Row }
 import ./trace { Trace }
 import ./trial { Build }
 
-pub type Healthy = drawn(read Rides) | recorded([read Trace])
+pub type Healthy = drawn(read DrawnRides) | recorded([read Trace])
 
 // How long a lane's ride lasts.
 pub inline fn Healthy.cycles(self, lane: Lane) -> Int {

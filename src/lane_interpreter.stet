@@ -3,39 +3,39 @@ import ./interpreter
 import ./lane_code { Code, Exit, Operation }
 import ./lane_readings
 import ./lanes { Row }
-import ./ride { Seed }
+import ./seeds as ride { Seed }
 import ./syntax { Controller, Cycles }
 import ./trial { Build }
 
 // Frame n is the state after n cycles. It has a row for each variable, and then one for the steps
 // that each build has taken. So a cycle's readings and outputs are in the frame after it.
-pub type Rides {
+pub type DrawnRides {
   pub readonly cycles: Cycles,
   pub readonly frames: List<Row>,
   pub readonly stride: Size,
   rows: List<Row>,
 }
 
-pub fn Rides.new(controller: Controller, code: Code) -> Rides {
+pub fn DrawnRides.new(controller: Controller, code: Code) -> DrawnRides {
   rows = code.initial.map(value => [i32(value); lanes.count])
   stride = stride_for(controller)
   var frames = List.filled((controller.cycles + 1) * stride, [i32(0); lanes.count])
   frames[..controller.variables.size].copy_from(rows[..controller.variables.size])
-  Rides { cycles: controller.cycles, frames, stride, rows }
+  DrawnRides { cycles: controller.cycles, frames, stride, rows }
 }
 
 pub fn stride_for(controller: Controller) -> Size { controller.variables.size + Build.all.size }
 
-pub inline fn Rides.values(self, frame: Int, variable: Size) -> read Row {
+pub inline fn DrawnRides.values(self, frame: Int, variable: Size) -> read Row {
   @frames[frame * @stride + variable]
 }
 
-pub inline fn Rides.steps(self, frame: Int, build: Build) -> read Row {
+pub inline fn DrawnRides.steps(self, frame: Int, build: Build) -> read Row {
   @frames[(frame + 1) * @stride - Build.all.size + Int(build)]
 }
 
 // Returns false if a ride has a mistake, and also for the rare ones that the lanes can't take.
-pub fn Rides.run(
+pub fn DrawnRides.run(
   edit self,
   controller: Controller,
   code: Code,
@@ -46,7 +46,7 @@ pub fn Rides.run(
 }
 
 // Returns a variable's value in each lane's own frame.
-pub simd fn Rides.values_in(self, frames: Row, variable: Size) -> Row {
+pub simd fn DrawnRides.values_in(self, frames: Row, variable: Size) -> Row {
   (rows, stride) = (@frames[variable..], i32(@stride))
   var starts = [i32(0); lanes.count], values = [i32(0); lanes.count]
   for k in 0..lanes.count { starts[k] = frames[k] * stride }
@@ -54,12 +54,12 @@ pub simd fn Rides.values_in(self, frames: Row, variable: Size) -> Row {
   values
 }
 
-pub fn Rides.steps_in(self, frames: Row, build: Build) -> Row {
+pub fn DrawnRides.steps_in(self, frames: Row, build: Build) -> Row {
   @values_in(frames, @stride - Build.all.size + Int(build))
 }
 
 // Returns the cycle in which each lane's build takes the given step.
-pub simd fn Rides.cycles_at(self, build: Build, steps: Row) -> Row {
+pub simd fn DrawnRides.cycles_at(self, build: Build, steps: Row) -> Row {
   var cycles = [i32(0); lanes.count]
   for frame in 1..@frames.size / @stride {
     taken = @steps(frame, build)

@@ -28,7 +28,7 @@ fn expect_same_rides(source: Str, first_seed: Seed = 0, compared: Size = lanes.c
     return
   }
 
-  var rides = Rides(controller, code)
+  var rides = DrawnRides(controller, code)
   expect rides.run(controller, code, seeds) == is_sound
   if not is_sound { return }
   for lane, scenario in scenarios {
@@ -95,7 +95,7 @@ fn takes_passes(passes: Int, body: Str) -> Bool {
   bench = Bench(parser.parse("cycles 1 const passes = {passes} output n = 0 {body}"))
   controller = bench.controller
   code = code_for(bench) else panic("the builds are right")
-  var rides = Rides(controller, code)
+  var rides = DrawnRides(controller, code)
   if not rides.run(controller, code, [0; lanes.count]) { return false }
   expect bench.scenario(0).expected == [rides.values(1, 0)[0]]
   true

@@ -1,9 +1,9 @@
-// Draws the readings of many rides at once, just as `ride.draw` does for one.
+// Draws the readings of many rides at once, just as `drawn_ride.readings` does for one.
 //
 // This repeats the random package's generator, xoshiro256** seeded by SplitMix64, whose results
 // that package promises to keep.
 import ./lanes { Row }
-import ./ride { Seed }
+import ./seeds as ride { Seed }
 import ./syntax { Sensor }
 
 // This many generators stay in the processor's registers.

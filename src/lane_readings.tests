@@ -1,3 +1,4 @@
+import ./drawn_ride
 import ./encoding { Value }
 import ./parser
 
@@ -14,7 +15,7 @@ fn is_drawn(declarations: Str, first_seed: Seed) -> Bool {
       controller.sensors.map(sensor => Int(frame[sensor.variable][lane]))
     })
 
-    expect drawn == ride.draw(controller, seed).map(value => Int(value))
+    expect drawn == drawn_ride.readings(controller, seed).map(value => Int(value))
   }
 
   true

@@ -12,9 +12,9 @@ import ./parser
 import ./plain
 import ./replay
 import ./report
-import ./ride { Seed, max_seed }
 import ./ride_log { Log }
 import ./ride_report
+import ./seeds as ride { Seed, max_seed }
 import ./selection { Selection }
 import ./syntax { Controller }
 import ./trial { BadRide, Bench, Scenario }

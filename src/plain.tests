@@ -1,5 +1,5 @@
+import ./drawn_ride
 import ./parser
-import ./ride
 import ./samples { expect_agreement, expect_agreement_on_edges }
 
 test "every operator agrees with the interpreter on the edge values" {
@@ -13,12 +13,12 @@ test "every relation agrees with the interpreter on the edge values" {
 
 test "the samples agree with the interpreter" (seed: u16) {
   controller = parser.parse(each(samples.overspeed, samples.station, samples.boarding))
-  expect_agreement(controller, compile(controller), ride.draw(controller, seed))
+  expect_agreement(controller, compile(controller), drawn_ride.readings(controller, seed))
 }
 
 test "random controllers agree with the interpreter" {
   for seed in 0..500 {
     controller = parser.parse(samples.random_source(seed))
-    expect_agreement(controller, compile(controller), ride.draw(controller, seed))
+    expect_agreement(controller, compile(controller), drawn_ride.readings(controller, seed))
   }
 }

@@ -2,7 +2,7 @@
 import ./listing
 import ./machine_code { Program }
 import ./outcome
-import ./ride { Seed }
+import ./seeds { Seed }
 import ./trial { Bench, Build, Scenario, Trial }
 
 pub fn text(bench: Bench, seed: Seed) -> Text {

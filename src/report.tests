@@ -1,6 +1,6 @@
 import ./rates { Weights }
-import ./ride { Seeds }
 import ./samples { on_a_log }
+import ./seeds as ride { Seeds }
 import ./syntax { Cycles }
 
 type Length = Cycles where it <= 40

@@ -2,15 +2,15 @@
 //
 // It's read as bytes, since the columns that are ignored may hold anything.
 import ./encoding { Value }
-import ./ride { Seed }
+import ./seeds { Seed }
 import ./syntax { Controller, Cycles, Sensor }
 
 // `readings` has one for each sensor in the first cycle, then for each in the second, and so on.
-pub data Ride { name: Text, cycles: Cycles, readings: List<Value> }
+pub data RecordedRide { name: Text, cycles: Cycles, readings: List<Value> }
 
 pub type RideCount = Size where it > 0
 
-pub type Log { pub readonly file_name: Text, pub readonly rides: List<Ride> }
+pub type Log { pub readonly file_name: Text, pub readonly rides: List<RecordedRide> }
   claim @rides.size > 0
 
 // Seeds take the rides in turn, from seed 1, and so seed 0 takes the last.
@@ -26,7 +26,7 @@ pub spec fn is_turn_of(seed: Int, ride: Int, ride_count: Int) -> Bool {
   ride_count > 0 and ride == if seed == 0 { ride_count - 1 } else { (seed - 1) % ride_count }
 }
 
-pub fn Log.ride_of(self, seed: Seed) -> read Ride { @rides[turn_of(seed, @rides.size)] }
+pub fn Log.ride_of(self, seed: Seed) -> read RecordedRide { @rides[turn_of(seed, @rides.size)] }
 
 // Lines count from 1.
 pub data BadLog { line: Int?, message: Text }
@@ -107,7 +107,11 @@ fn refuse_any(problems: [Text]) {
   if not problems.is_empty() { fail BadRow { message: problems.join("; ") } }
 }
 
-type Reader { controller: read Controller, rides: List<Ride> = [], names: Set<Text> = Set() }
+type Reader {
+  controller: read Controller,
+  rides: List<RecordedRide> = [],
+  names: Set<Text> = Set(),
+}
 
 fn Reader.add_row(edit self, columns: Columns, fields: [[u8]]) {
   if fields.size != columns.count {
@@ -152,7 +156,7 @@ fn Reader.start_cycle(edit self, name: [u8]) {
   }
 
   @names.add(text)
-  @rides.push(Ride { name: text, cycles: 1, readings: [] })
+  @rides.push(RecordedRide { name: text, cycles: 1, readings: [] })
 }
 
 // `previous` is none on a ride's first row. A failure's message goes after the sensor's name.

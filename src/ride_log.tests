@@ -6,7 +6,7 @@ fn controller_with(declarations: Str) -> Controller {
   parser.parse("cycles 4 {declarations} output brake = 1")
 }
 
-fn rides_in(contents: [u8], declarations: Str = two_sensors) -> List<Ride> {
+fn rides_in(contents: [u8], declarations: Str = two_sensors) -> List<RecordedRide> {
   parse(controller_with(declarations), "log.csv", contents).rides
 }
 
@@ -21,19 +21,19 @@ fn refusal(contents: [u8], declarations: Str = two_sensors) -> Text {
 
 test "columns come in any order, and an empty field repeats its sensor's reading" {
   expect rides_in("wind,ride,speed\n5,7,-50\n,7,700\n25,7,\n,7,\n0,07,-0") == [
-    Ride { name: "7", cycles: 4, readings: [-50, 5, 700, 5, 700, 25, 700, 25] },
-    Ride { name: "07", cycles: 1, readings: [0, 0] },
+    RecordedRide { name: "7", cycles: 4, readings: [-50, 5, 700, 5, 700, 25, 700, 25] },
+    RecordedRide { name: "07", cycles: 1, readings: [0, 0] },
   ]
 }
 
 test "columns that aren't a sensor's or the ride's are ignored, whatever they hold" {
   contents = concat(["note,speed,note,,brake,trip,wind\n\",1,", [0xff, 0], ",,x,,2"])
-  expect rides_in(contents) == [Ride { name: "1", cycles: 1, readings: [1, 2] }]
+  expect rides_in(contents) == [RecordedRide { name: "1", cycles: 1, readings: [1, 2] }]
 }
 
 test "a sensor named ride makes the log one ride" {
   expect rides_in("ride\n3\n\n4\n3", "sensor ride in 0..9")
-    == [Ride { name: "1", cycles: 3, readings: [3, 4, 3] }]
+    == [RecordedRide { name: "1", cycles: 3, readings: [3, 4, 3] }]
   expect refusal("ride,ride\n3,3", "sensor ride in 0..9")
     == "1: sensor `ride` has more than one column"
   expect rides_in("ride\na\nb", "var ride = 0").map(ride => ride.name) == ["a", "b"]
@@ -51,16 +51,16 @@ test "rides never run together because of how their column's heading is spelled"
     == "2: column `{heading}` has to be headed exactly `ride` to name the rides"
   expect rides_in(with_exact, sensor).map(ride => ride.name) == ["3", "4"]
   expect rides_in(with_exact, "sensor ride in 0..9")
-    == [Ride { name: "1", cycles: 2, readings: [3, 4] }]
+    == [RecordedRide { name: "1", cycles: 2, readings: [3, 4] }]
   if heading == word {
     expect rides_in(log, "sensor {word} in 0..9")
-      == [Ride { name: "1", cycles: 2, readings: [1, 2] }]
+      == [RecordedRide { name: "1", cycles: 2, readings: [1, 2] }]
   }
 }
 
 test "a heading such as `trip` doesn't name the rides, and isn't refused" {
   heading = each("trip", "rides", "ride id", "\"ride", "ride\"", "'ride'", "\"\"ride\"\"", "\"")
-  expect rides_in("{heading}\na\nb", "") == [Ride { name: "1", cycles: 2, readings: [] }]
+  expect rides_in("{heading}\na\nb", "") == [RecordedRide { name: "1", cycles: 2, readings: [] }]
 }
 
 test "a sensor only excuses the heading that's exactly its name" {
@@ -70,7 +70,7 @@ test "a sensor only excuses the heading that's exactly its name" {
 }
 
 test "a controller with no sensors still gets a cycle for each row" {
-  expect rides_in("time,note\n1,\n,\n", "") == [Ride { name: "1", cycles: 2, readings: [] }]
+  expect rides_in("time,note\n1,\n,\n", "") == [RecordedRide { name: "1", cycles: 2, readings: [] }]
 }
 
 test "the widest range is read to its ends" {
@@ -135,11 +135,12 @@ table Padding | bytes: Str {
 type Row { starts_ride: Bool, a: i32, b: i32, omits_repeats: Bool, padding: Padding, end: LineEnd }
 
 test "rides are read back, however they're written" (rows: List<Row>, has_mark: Bool) {
-  var text = "{if has_mark { "\u{feff}" } else { "" }}b,ride,time,a\n", expected = List<Ride>()
+  var text = "{if has_mark { "\u{feff}" } else { "" }}b,ride,time,a\n"
+  var expected = List<RecordedRide>()
   var before: Row? = none
   for row in rows {
     if row.starts_ride or expected.is_empty() {
-      expected.push(Ride { name: "é {expected.size}", cycles: 1, readings: [] })
+      expected.push(RecordedRide { name: "é {expected.size}", cycles: 1, readings: [] })
       before = none
     } else {
       expected[expected.size - 1].cycles += 1

@@ -1,11 +1,11 @@
 // Controllers for the tests, and the comparison of a build with the interpreter.
 import random { Rng }
+import ./drawn_ride
 import ./encoding { Value }
 import ./interpreter
 import ./machine_code { Program }
 import ./parser
 import ./processor { Ending, Processor }
-import ./ride
 import ./ride_log { Log }
 import ./selection { Selection }
 import ./syntax { Controller, Cycles, Operator, Relation }
@@ -52,7 +52,7 @@ fn drawn_log(controller: Controller, lengths: [Cycles]) -> Log {
   names = controller.sensors.map(sensor => ",{controller.variables[sensor.variable].name}")
   var text = "ride{names.join("")}\n"
   for index, cycles in lengths {
-    readings = ride.draw(Controller { ..controller, cycles }, index + 1)
+    readings = drawn_ride.readings(Controller { ..controller, cycles }, index + 1)
     for cycle in 0..cycles {
       fields = readings[cycle * names.size..][..names.size].map(reading => ",{reading}")
       text.add("r{index + 1}{fields.join("")}\n")

@@ -1,6 +1,6 @@
 // Which rides a command works on, and which seeds take them.
-import ./ride { Seed, Seeds, max_seed }
-import ./ride_log { Log, Ride, RideCount, is_turn_of, turn_of }
+import ./ride_log { Log, RecordedRide, RideCount, is_turn_of, turn_of }
+import ./seeds as ride { Seed, Seeds, max_seed }
 
 pub type Selection =
   | drawn                          // There's no log, so each seed draws a ride of its own.
@@ -42,7 +42,7 @@ pub fn Selection.log_size(self) -> RideCount? {
 }
 
 // Returns those of the log's rides that are selected, or none if there's no log.
-pub fn Selection.recorded_rides(self) -> [Ride]? {
+pub fn Selection.recorded_rides(self) -> [RecordedRide]? {
   match self {
     :drawn => none
     :whole_log(log) => log.rides[..]

@@ -1,8 +1,8 @@
 // Adds up one build's trials, and remembers where the silently wrong ones struck.
 import ./fault { Kind }
 import ./outcome { Outcome }
-import ./ride { Seed }
 import ./ride_log { RideCount, is_turn_of, turn_of }
+import ./seeds as ride { Seed }
 import ./tally { Tally }
 import ./trial { Site, Verdict }
 

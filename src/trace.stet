@@ -5,8 +5,8 @@ import ./encoding { Value }
 import ./interpreter
 import ./machine_code { CellId }
 import ./processor { Processor }
-import ./ride { Seed, Seeds }
-import ./ride_log { Ride, turn_of }
+import ./ride_log { RecordedRide, turn_of }
+import ./seeds as ride { Seed, Seeds }
 import ./syntax { Controller, Cycles }
 import ./trial { BadRide, Bench, Build }
 
@@ -66,7 +66,12 @@ pub type Traces { seeds: Seeds, in_turn: List<Trace> }
 // the lowest seed, if there is one. Both builds have to have passed the audit. `rides` are the
 // bench's selected ones, which the seeds take in turn, and `scratch` has each build's scratch
 // registers.
-pub fn Traces.of(bench: Bench, rides: [Ride], scratch: [List<CellId>], seeds: Seeds) -> Traces? {
+pub fn Traces.of(
+  bench: Bench,
+  rides: [RecordedRide],
+  scratch: [List<CellId>],
+  seeds: Seeds,
+) -> Traces? {
   count = min(seeds.count, rides.size)
   var frames = 0
   for index in 0..count {

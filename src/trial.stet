@@ -1,6 +1,7 @@
 // A trial is one ride of one build, with one fault. Its seed decides all of that.
 import random { Rng }
 import ./coded
+import ./drawn_ride
 import ./encoding { Value }
 import ./fault { Fault, Kind }
 import ./interpreter
@@ -8,8 +9,8 @@ import ./machine_code { CellId, Program }
 import ./outcome { Outcome }
 import ./plain
 import ./processor { Ending, Processor }
-import ./ride { Seed }
 import ./ride_log
+import ./seeds { Seed }
 import ./selection { Selection }
 import ./syntax { Controller, Cycles }
 
@@ -48,7 +49,8 @@ pub fn Bench.program(self, build: Build) -> read Program {
 
 // Returns the length of a seed's ride, and its readings.
 pub fn Bench.ride_of(self, seed: Seed) -> (Cycles, List<Value>) {
-  some(log) = @selection.log() else return (@controller.cycles, ride.draw(@controller, seed))
+  some(log) =
+    @selection.log() else return (@controller.cycles, drawn_ride.readings(@controller, seed))
   recorded = log.ride_of(seed)
   (recorded.cycles, recorded.readings)
 }
@@ -76,7 +78,8 @@ pub fn Bench.scenario(self, seed: Seed) -> Scenario {
           }
         }
       } else {
-        result.cycles == @controller.cycles and result.readings == ride.draw(@controller, seed)
+        result.cycles == @controller.cycles
+          and result.readings == drawn_ride.readings(@controller, seed)
       }
   }
 

@@ -1,7 +1,7 @@
 // The `inject` command, on the one ride that `--only` names.
 import server/scenarios { CommandResult, run_command, write_file }
 import ../main { listed_seeds, with_logs, with_tool }
-import ../ride { max_seed }
+import ../seeds { max_seed }
 import ./inputs
 
 test "inject --only names the ride, and lists no other" with scenarios {
