@@ -16,7 +16,7 @@ import ./lane_machine_code
 import ./lanes { Lane }
 import ./machine_code { Program }
 import ./pursuits { Course }
-import ./seeds as ride { Seed, Seeds, max_seed }
+import ./seeds as ride { Seed, Seeds }
 import ./syntax { Controller }
 import ./trace { Trace, Traces }
 import ./trial { Bench, Build, Verdict }
@@ -34,7 +34,7 @@ const max_recorded_rows = 1 << 16
 
 // Returns none if the controller's trials have to be run one by one. With a log, the plan is only
 // for these seeds, and it may fail with the BadRide of the lowest.
-pub fn Plan.of(bench: Bench, seeds: Seeds = Seeds { first: 0, count: max_seed }) -> Plan? {
+pub fn Plan.of(bench: Bench, seeds: Seeds) -> Plan? {
   // There's no other way to get a Plan, and no batch runs without one.
   claim if succeeds and result is not none {
     passes_audit(bench, :plain) and passes_audit(bench, :coded)

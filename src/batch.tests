@@ -2,7 +2,8 @@ import ./miscompiling { mutants }
 import ./outcome { Outcome }
 import ./parser
 import ./processor { Processor }
-import ./samples { on_a_log }
+import ./samples { every_seed, on_a_log }
+import ./seeds { max_seed }
 
 // Expects the verdicts of running each seed alone, and returns them.
 fn expect_same_verdicts(
@@ -12,7 +13,7 @@ fn expect_same_verdicts(
   count: Size = lanes.count,
 ) -> List<Verdict> {
   bench = Bench(parser.parse(source))
-  plan = Plan.of(bench) else panic("the controller passes its audit")
+  plan = Plan.of(bench, every_seed) else panic("the controller passes its audit")
   expect_same_under(bench, plan, first_seed, batches, count)
 }
 
@@ -64,7 +65,7 @@ test "random controllers' verdicts are those of their seeds run alone" {
   )
   if is_sound {
     _ = expect_same_verdicts(source, 0, 1)
-  } else if Plan.of(bench) is some(plan) {
+  } else if Plan.of(bench, every_seed) is some(plan) {
     var batch = Batch(bench, plan)
     expect not batch.run(bench, plan, Seeds { first: 0, count: lanes.count })
   }
@@ -78,7 +79,7 @@ test "on a log, the samples' verdicts are those of their seeds run alone" (seed:
 
 test "on a log, random controllers' verdicts are those of their seeds run alone" {
   bench = on_a_log(samples.random_source(each(0..150)), [1, 9, 2])
-  plan = Plan.of(bench) catch bad {
+  plan = Plan.of(bench, every_seed) catch bad {
     expect bench.scenario(bad.seed) fails trial.BadRide { .. }
     return
   }
@@ -148,7 +149,7 @@ fn close_call(bench: Bench, cycle: Int, late_by: Int) -> Seed {
 
 // Runs copies of one seed's plain trial in the first `count` lanes.
 fn pursue_copies(bench: Bench, seed: Seed, count: Size) -> pursuits.Pursuits {
-  plan = Plan.of(bench) else panic("the controller passes its audit")
+  plan = Plan.of(bench, every_seed) else panic("the controller passes its audit")
   var batch = Batch(bench, plan)
   expect batch.run(bench, plan, Seeds { first: seed, count: 1 })
   course = Course {
@@ -199,12 +200,12 @@ test "whole batches near the watchdog's limit have the verdicts of their seeds r
 // What's too large for the fast way.
 
 test "a very long ride has no plan" {
-  expect Plan.of(Bench(parser.parse("cycles 1000000 output x = 0"))) is none
+  expect Plan.of(Bench(parser.parse("cycles 1000000 output x = 0")), every_seed) is none
 }
 
 test "a controller with more scratch registers than a mask has bits has no plan" {
   nested = "(x + 1) + (".repeat(70) + "1" + ")".repeat(70)
-  expect Plan.of(Bench(parser.parse("cycles 1 output x = 0 x = {nested}"))) is none
+  expect Plan.of(Bench(parser.parse("cycles 1 output x = 0 x = {nested}")), every_seed) is none
 }
 
 test "the last scratch register that fits in the mask is followed" {
@@ -212,14 +213,14 @@ test "the last scratch register that fits in the mask is followed" {
   nested = "(x + 1) - (".repeat(depth) + "1" + ")".repeat(depth)
   source = "cycles 3 output x = 0 x = {nested}"
   bench = Bench(parser.parse(source))
-  expect (Plan.of(bench) is not none) == fits
+  expect (Plan.of(bench, every_seed) is not none) == fits
   if fits { _ = expect_same_verdicts(source, 0, 20) }
 }
 
 test "a log's rides get a plan, however long they are and whatever `cycles` says" {
   (cycles, length) = each((1_000_000, 3), (1, 30_000))
   bench = on_a_log("cycles {cycles} output x = 0 x = 1 - x", [length, 2])
-  plan = Plan.of(bench) else panic("the controller passes its audit")
+  plan = Plan.of(bench, every_seed) else panic("the controller passes its audit")
   _ = expect_same_under(bench, plan, 0, 1, 8)
 }
 
@@ -237,7 +238,7 @@ test "a log gets no plan if there's no room for the traces of the rides that are
 test "the lanes give up on an endless loop" {
   set_time_limit(120s)
   bench = Bench(parser.parse("cycles 1 output x = 0 while x == 0 \{ }"))
-  plan = Plan.of(bench) else panic("the controller passes its audit")
+  plan = Plan.of(bench, every_seed) else panic("the controller passes its audit")
   var batch = Batch(bench, plan)
   expect not batch.run(bench, plan, Seeds { first: 0, count: 1 })
 }
@@ -257,7 +258,7 @@ test "a miscompiled build that gets a plan has the verdicts of its seeds run alo
   build = each(Build.all)
   for mutant in mutants(bench.program(build)) {
     if build is :plain { bench.plain = mutant } else { bench.coded = mutant }
-    if Plan.of(bench) is some(plan) { _ = expect_same_under(bench, plan, 0, 1) }
+    if Plan.of(bench, every_seed) is some(plan) { _ = expect_same_under(bench, plan, 0, 1) }
   }
 }
 
@@ -265,5 +266,5 @@ test "a build that reads a missing sensor gets no plan, even if only a fault can
   var bench = Bench(parser.parse("cycles 3 sensor s in 0..2 output x = 3 if 1 > 2 \{ x = 1 }"))
   address = bench.plain.code.find_where(each => each.opcode is :move) else panic("x is assigned")
   bench.plain.code[address].opcode = :sense
-  expect Plan.of(bench) is none
+  expect Plan.of(bench, every_seed) is none
 }

@@ -7,7 +7,7 @@ import ./fault { Kind }
 import ./outcome { Outcome }
 import ./parser
 import ./ride_log
-import ./samples { on_a_log }
+import ./samples { every_seed, on_a_log }
 import ./seeds as ride { Seed, SeedStep }
 import ./syntax { Cycles }
 
@@ -55,7 +55,7 @@ test "a campaign counts what replaying each seed gives" {
 test "a campaign whose seeds have to be run one by one counts what their replays give" {
   unaudited =
     Bench(parser.parse("cycles 12 var n = 0 output brake = 1 brake = 5 * n {unauditable}"))
-  expect Plan.of(unaudited) is none
+  expect Plan.of(unaudited, every_seed) is none
   expect_same_as_replays(unaudited, 0, 200)
 
   // One of these seeds has to draw a reading again.
@@ -134,7 +134,7 @@ test "a campaign on a log names the lowest seed whose ride has a mistake, in eit
 // Which way a campaign takes.
 
 fn takes_the_fast_way(bench: Bench, trials: Size) -> Bool {
-  plan = Plan.of(bench) else return false
+  plan = Plan.of(bench, every_seed) else return false
   var batch = Batch(bench, plan)
   is_worth_planning(bench, Seeds { first: 0, count: trials })
     and batch.run(bench, plan, Seeds { first: 0, count: trials })
@@ -249,7 +249,7 @@ test "a campaign refuses a miscompiled build, whether or not it's large enough t
   (trials, is_planned) = each((7, false), (200, true))
   sound = braking_above(600)
   expect is_worth_planning(sound, Seeds { first: 0, count: trials }) == is_planned
-    and Plan.of(sound) is not none
+    and Plan.of(sound, every_seed) is not none
   expect not is_refused(sound, 0, trials)
   expect is_refused(miscompiled(each(Build.all), each(Slip.all)), 0, trials)
 }
@@ -284,7 +284,7 @@ fn panic_under(plan: Plan, bench: Bench, first: Seed, count: Size, step: SeedSte
 }
 
 test "a spot check stops a fast way that has gone wrong, on one seed in 8,192" {
-  plan = Plan.of(braking_above(100)) else panic("the controller passes its audit")
+  plan = Plan.of(braking_above(100), every_seed) else panic("the controller passes its audit")
   (seed, before) = (each(8191, 16_383), each(0, 1, 63, 64))
   expect panic_under(plan, braking_above(100), seed - before, before + 1) is none
   expect panic_under(plan, braking_above(900), seed - 64, 64) is none
@@ -293,7 +293,7 @@ test "a spot check stops a fast way that has gone wrong, on one seed in 8,192" {
 }
 
 test "one seed in 8,192 is spot-checked, even if the seeds are some way apart" {
-  plan = Plan.of(braking_above(100)) else panic("the controller passes its audit")
+  plan = Plan.of(braking_above(100), every_seed) else panic("the controller passes its audit")
 
   // No multiple of 100 is the last of 8,192 seeds in a row, and all of the others are.
   (step, offset) = each((100, 0), (8192, 8191))

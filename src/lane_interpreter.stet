@@ -95,7 +95,7 @@ simd fn run_cycles(
 
   // Within this many sweeps, no cycle has too many passes, and the steps fit in their rows.
   var sweeps_left =
-    min(interpreter.max_passes, (1 << 30) / code.max_sweep_steps) - controller.cycles
+    min(interpreter.max_passes, lanes.max_steps / code.max_sweep_steps) - controller.cycles
   if sweeps_left < 0 { return false }
 
   zeros = [[i32(0); group]; groups]

@@ -2,6 +2,9 @@
 
 pub const count = 64
 
+// The lanes count steps in 32 bits, so they only take a healthy ride of up to this many.
+pub const max_steps = 1 << 30
+
 pub type Lane = Int where 0 <= it < count
 
 // A value for each lane.

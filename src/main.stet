@@ -51,7 +51,7 @@ data ReplayOptions {
   rides: cli.File?,  // take the readings from this log
 }
 
-type Trials = Int where 1 <= it <= 1 << 56
+type Trials = Int where 1 <= it <= max_seed
 
 Command is cli.Cli
 InjectOptions is cli.Cli { rides as "--rides LOG", only as "--only NAME" }

@@ -7,6 +7,7 @@ import ./machine_code { Program }
 import ./parser
 import ./processor { Ending, Processor }
 import ./ride_log { Log }
+import ./seeds { Seeds, max_seed }
 import ./selection { Selection }
 import ./syntax { Controller, Cycles, Operator, Relation }
 import ./trial { Bench }
@@ -14,6 +15,9 @@ import ./trial { Bench }
 pub const overspeed: Str = embed "../controllers/overspeed.cable"
 pub const station: Str = embed "../controllers/station.cable"
 pub const boarding: Str = embed "../controllers/boarding.cable"
+
+// A plan for these seeds serves for any.
+pub const every_seed = Seeds { first: 0, count: max_seed }
 
 // The ends of the range, pairs whose product just fits or just doesn't, and the multiplier.
 pub const edge_values: List<Value> = [

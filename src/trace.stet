@@ -3,6 +3,7 @@
 import parallel
 import ./encoding { Value }
 import ./interpreter
+import ./lanes
 import ./machine_code { CellId }
 import ./processor { Processor }
 import ./ride_log { RecordedRide, turn_of }
@@ -12,9 +13,6 @@ import ./trial { BadRide, Bench, Build }
 
 // A campaign keeps this many values at most, which is 1 GiB.
 const max_traced_values = 1 << 27
-
-// The lanes count steps in 32 bits.
-const max_steps = 1 << 30
 
 // A real ride may not take a branch for thousands of cycles, and so leave a scratch register alone.
 // A snapshot of them every so many cycles ends the search for what one holds.
@@ -125,7 +123,7 @@ fn Trace.run_build(
 
     cpu.cycle = 0
     cpu.released.clear()
-    ending = try cpu.run(program, readings[cycle * program.sensor_count..], max_steps)
+    ending = try cpu.run(program, readings[cycle * program.sensor_count..], lanes.max_steps)
     var is_right = ending is :finished
     for index, variable in bench.controller.outputs {
       is_right = is_right and cpu.released[index] == @value(cycle + 1, variable)
