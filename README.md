@@ -156,7 +156,7 @@ step of the ride.
 
 ## How a campaign is fast
 
-`replay` runs a seed in the plain way: the interpreter, each build without its fault, and each build
+`replay` runs a seed in the slow way: the interpreter, each build without its fault, and each build
 with it. `inject` gets the same verdicts from far less work. On the samples it tries about five
 million seeds a second, on four cores with AVX-512, in under 5 MB.
 
@@ -166,7 +166,7 @@ million seeds a second, on four cores with AVX-512, in under 5 MB.
 3. Each build's machine code is run from the cycle of its fault, again 64 at a time
    (src/convoy.stet), until its verdict can't change or it's back in step with the healthy ride.
 
-Seeds are run in the plain way if there are only a few, if an expression has many hundreds of
+Seeds are run in the slow way if there are only a few, if an expression has many hundreds of
 operators or needs more than 64 scratch registers, if a ride makes about a million loop passes or
 might take a billion steps, or if cycles times variables comes to more than about 60,000. Below that
 size, each core records up to 16 MiB of rides. The size of an expression's numbers doesn't matter.
@@ -174,7 +174,7 @@ size, each core records up to 16 MiB of rides. The size of an expression's numbe
 With a log, step 2 is replaced: each ride that's taken is run once without faults, and its seeds share
 that trace (src/trace.stet). 50,000 trials of overspeed on a hundred rides of 2,000 to 4,000 cycles
 take 0.1 to 0.25 s. The limits on loop passes and on one ride's size don't apply, but all seeds are
-run in the plain way if a ride takes a billion steps, or if the traces would pass 1 GiB, which is
+run in the slow way if a ride takes a billion steps, or if the traces would pass 1 GiB, which is
 some 17 million cycles of overspeed.
 
 ### How slow it can still get
@@ -188,7 +188,7 @@ trials first. These times are for 50,000 trials on four cores.
 - **A fault that's never washed out** has to be followed to its ride's end. Overspeed takes about 2 s
   on a million recorded cycles of noise, but 90 s on a million in which the rope runs away and
   `strikes` is never reset.
-- **The plain way** runs every ride in full. That's some 50 to 100 times slower on noise, and can be
+- **The slow way** runs every ride in full. That's some 50 to 100 times slower on noise, and can be
   thousands of times slower on a long recorded ride. Overspeed takes 0.8 s with `cycles 8191` and
   72 s with `cycles 8192`. With `cycles 1000000`, it would take over two and a half hours.
 
@@ -206,7 +206,7 @@ trials first. These times are for 50,000 trials on four cores.
 
 ### Proved, and where each proof stops
 
-The "plain way" of running a seed is `replay`'s, and the "fast way" is the one that `inject` usually
+The "slow way" of running a seed is `replay`'s, and the "fast way" is the one that `inject` usually
 takes. Each way runs both builds. The proofs cover pieces, and these joins between them aren't proved:
 
 - **That a whole build is right.** The plain compiler, and how the coded one puts its operations
@@ -245,7 +245,7 @@ The audit, on rides where the controller makes no mistake:
   So it isn't proved that an audited build is right.
 
 Judging a trial:
-- In the plain way, a ride in which any output differs from the interpreter's is silently wrong, and
+- In the slow way, a ride in which any output differs from the interpreter's is silently wrong, and
   the other outcomes are as the table under "Trials" says. It's a brake release just if, in some
   cycle, `brake` is 0 and the interpreter's isn't.
 - The fast way judges each cycle by the same rules, and never takes back a wrong output or a brake
@@ -258,7 +258,7 @@ Judging a trial:
 - In both ways, a brake release is also silently wrong.
 
 Recorded rides:
-- The plain way takes a seed's ride to be the one whose turn it is, and its right outputs to be the
+- The slow way takes a seed's ride to be the one whose turn it is, and its right outputs to be the
   interpreter's on all of that ride. That the fast way does too is only tested and spot-checked.
 - A field that isn't empty never gives a reading outside its sensor's range. That it gives the number
   that was written, and the rest of reading a log, are only tested.
@@ -280,10 +280,10 @@ Counting:
 ### Checked at run time
 
 The program panics, and prints no counts, if any of these checks fails.
-- `run`, `replay` and the plain way run each build without its fault on each ride, and check that it
+- `run`, `replay` and the slow way run each build without its fault on each ride, and check that it
   finishes with the right outputs and no alarm. The fast way is only taken once both builds have
   passed the audit, which checks that for all rides. Tracing a log's ride also checks both builds on it.
-- One seed in 8,192 that's run in the fast way is also run in the plain way, and has to get the same
+- One seed in 8,192 that's run in the fast way is also run in the slow way, and has to get the same
   verdicts. Those are seeds 8,191, 16,383 and so on, so a small campaign may have none. With a log
   they may all fall on one ride, as they do if it has 2, 4 or 8. With `--only`, it's one in 8,192 of
   that ride's seeds.

@@ -1,4 +1,8 @@
 // Runs the trials of many seeds, on all cores, and adds them up.
+//
+// There are two ways to run a seed, and each runs both builds. The slow way runs its rides in full,
+// one by one, as `replay` does (trial.stet). The fast way gets the same verdicts for a row of seeds
+// at once (batch.stet), but needs a Plan.
 import parallel
 import ./batch { Batch, Plan }
 import ./lanes
@@ -182,10 +186,10 @@ fn run_part(bench: Bench, plan: Plan?, seeds: Seeds, seed_limit: Size) -> Campai
   part
 }
 
-// A seed costs some 50 times as much in the plain way, so this adds under 1%.
+// A seed costs some 50 times as much in the slow way, so this adds under 1%.
 const spot_check_interval = 8192
 
-// Runs the last seed of each interval in the plain way too, which checks its ride without the
+// Runs the last seed of each interval in the slow way too, which checks its ride without the
 // fault. An interval is counted in steps, or seeds that are far apart might all miss its end, or
 // all hit it.
 fn spot_check(bench: Bench, batch: Batch, row: Seeds) {

@@ -40,7 +40,7 @@ check hundred.csv
 check hundred.csv --only 41
 [ "$(awk '{ print $1, $2, $3 }' rides)" = '41 2820 50000' ]
 
-# There's no time to try the seeds of these other rides, nor to try this one's in the plain way.
+# There's no time to try the seeds of these other rides, nor to try this one's in the slow way.
 awk 'BEGIN { for (ride = 100; ride < 131072; ride++) print ride ",1,1" }' | cat hundred.csv - > many.csv
 check many.csv --only 41
 [ "$(awk '{ print $1, $2, $3 }' rides)" = '41 2820 50000' ]
