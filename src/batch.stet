@@ -16,7 +16,7 @@ import ./lane_machine_code
 import ./lanes { Lane }
 import ./machine_code { Program }
 import ./pursuits { Course }
-import ./seeds as ride { Seed, Seeds }
+import ./seeds { Seed, Seeds }
 import ./syntax { Controller }
 import ./trace { Trace, Traces }
 import ./trial { Bench, Build, Verdict }

@@ -7,7 +7,7 @@ import parallel
 import ./batch { Batch, Plan }
 import ./lanes
 import ./ride_log { RideCount }
-import ./seeds as ride { Seeds }
+import ./seeds { Seeds }
 import ./selection { Selection }
 import ./summary { Summary }
 import ./trial { BadRide, Bench, Build }

@@ -8,7 +8,7 @@ import ./outcome { Outcome }
 import ./parser
 import ./ride_log
 import ./samples { every_seed, on_a_log }
-import ./seeds as ride { Seed, SeedStep }
+import ./seeds { Seed, SeedStep }
 import ./syntax { Cycles }
 
 // No ride runs this expression, which is too long for the audit.

@@ -3,7 +3,7 @@ import ./interpreter
 import ./lane_code { Code, Exit, Operation }
 import ./lane_readings
 import ./lanes { Row }
-import ./seeds as ride { Seed }
+import ./seeds { Seed }
 import ./syntax { Controller, Cycles }
 import ./trial { Build }
 

@@ -3,7 +3,7 @@
 // This repeats the random package's generator, xoshiro256** seeded by SplitMix64, whose results
 // that package promises to keep.
 import ./lanes { Row }
-import ./seeds as ride { Seed }
+import ./seeds { Seed }
 import ./syntax { Sensor }
 
 // This many generators stay in the processor's registers.

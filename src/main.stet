@@ -14,7 +14,7 @@ import ./replay
 import ./report
 import ./ride_log { Log }
 import ./ride_report
-import ./seeds as ride { Seed, max_seed }
+import ./seeds { Seed, max_seed }
 import ./selection { Selection }
 import ./syntax { Controller }
 import ./trial { BadRide, Bench, Scenario }

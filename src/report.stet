@@ -7,7 +7,7 @@ import ./listing
 import ./machine_code { Program }
 import ./outcome { Outcome }
 import ./rates { Basis, Estimate, Fraction }
-import ./seeds as ride { Seed }
+import ./seeds { Seed }
 import ./selection { Selection }
 import ./summary { Escapes, Summary }
 import ./tally { Tally }

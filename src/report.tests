@@ -1,6 +1,6 @@
 import ./rates { Weights }
 import ./samples { on_a_log }
-import ./seeds as ride { Seeds }
+import ./seeds { Seeds }
 import ./syntax { Cycles }
 
 type Length = Cycles where it <= 40

@@ -1,6 +1,6 @@
 // Which rides a command works on, and which seeds take them.
 import ./ride_log { Log, RecordedRide, RideCount, is_turn_of, turn_of }
-import ./seeds as ride { Seed, Seeds, max_seed }
+import ./seeds { Seed, Seeds, max_seed }
 
 pub type Selection =
   | drawn                          // There's no log, so each seed draws a ride of its own.

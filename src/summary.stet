@@ -2,7 +2,7 @@
 import ./fault { Kind }
 import ./outcome { Outcome }
 import ./ride_log { RideCount, is_turn_of, turn_of }
-import ./seeds as ride { Seed }
+import ./seeds { Seed }
 import ./tally { Tally }
 import ./trial { Site, Verdict }
 

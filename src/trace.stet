@@ -7,7 +7,7 @@ import ./lanes
 import ./machine_code { CellId }
 import ./processor { Processor }
 import ./ride_log { RecordedRide, turn_of }
-import ./seeds as ride { Seed, Seeds }
+import ./seeds { Seed, Seeds }
 import ./syntax { Controller, Cycles }
 import ./trial { BadRide, Bench, Build }
 
