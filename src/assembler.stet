@@ -23,7 +23,7 @@ pub type Assembler {
   temporaries: Map<Size, CellId> = Map(),
   addresses: List<u32?> = [],  // for each label that has been placed
   starts: List<u32> = [],
-  results: Set<Int> = Set(),
+  results: List<Size> = [],  // the addresses that `end_operation` found
   words: ProofOnly<SpecMap<CellId, Int>> = proof_only(SpecMap<CellId, Int>()),
   pub readonly progress: ProofOnly<Progress> = proof_only(Progress.running),
 }
@@ -154,7 +154,7 @@ pub fn Assembler.end_operation(edit self, register: CellId) {
   address = @code.find_last_where(
     each => each.opcode.target is :register and each.target == register
   ) else panic("an operation writes its result")
-  @results.add(address)
+  @results.push(address)
 }
 
 // A jump's target is a label.
@@ -206,6 +206,9 @@ pub fn Assembler.finish(
     Instruction { ..instruction, target: address }
   })
 
+  var leaves_result = List.filled(code.size, false)
+  for address in @results { leaves_result[address] = true }
+
   Program {
     code,
     cells: @cells,
@@ -213,6 +216,6 @@ pub fn Assembler.finish(
     sensor_count: controller.sensors.size,
     registers: @registers,
     origins: @origins,
-    layout: Layout { variables, flow, starts: @starts, results: @results },
+    layout: Layout { variables, flow, starts: @starts, leaves_result },
   }
 }

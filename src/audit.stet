@@ -392,7 +392,7 @@ fn Auditor.step(self, edit stretch: Stretch) {
   next = @next_instruction(stretch)
   left = @read(edit stretch, next.left)
   right = @read(edit stretch, next.right)
-  leaves_result = @program.layout.results.has(stretch.address)
+  leaves_result = @program.layout.leaves_result.get(stretch.address) == true
   stretch.steps += 1
   stretch.address += 1
   match next.opcode {

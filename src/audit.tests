@@ -102,9 +102,10 @@ test "a sum that's too long for aliases passes" {
 test "a layout that doesn't say where the results are only leaves the audit unclear" {
   controller = parser.parse("{header} x = (a - 1700000000) * 10 * (b - 1700000000)")
   var program = each(plain.compile(controller), coded.compile(controller))
-  expect program.layout.results.size == 4 and findings_of(controller, program) is not none
+  expect program.layout.leaves_result.count(each => each) == 4
+  expect findings_of(controller, program) is not none
 
-  program.layout.results = Set()
+  program.layout.leaves_result = []
   expect findings_of(controller, program) is none
 }
 

@@ -29,6 +29,7 @@ fn Stretch.aliased(edit self, word: Form, scale: Int) -> Form? {
   }
 
   if @notation is :multiplied_out { return none }
+  if scale == 1 { return @algebra.alias(word) }
   value = @algebra.quotient(word, number(scale))
   word.plus(@algebra.alias(value).minus(value), scale)
 }

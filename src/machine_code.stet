@@ -52,8 +52,10 @@ pub data Origin { line: Int, result_signature: Signature? = none }
 pub data Layout {
   variables: List<CellId> = [],
   flow: CellId? = none,
-  starts: List<u32> = [],     // the address of each of the flowchart's nodes, and then of its end
-  results: Set<Int> = Set(),  // the addresses at which the source's operations leave their results
+  starts: List<u32> = [],  // the address of each of the flowchart's nodes, and then of its end
+
+  // For each address, whether it leaves the result of one of the source's operations.
+  leaves_result: List<Bool> = [],
 }
 
 pub data Program {
