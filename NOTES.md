@@ -27,8 +27,8 @@ None.
 - Assignments aren't folded into the flow, and a product doesn't check its operands.
 - `--trials N` tries N seeds, and each seed is one trial of each build. The two share their
   readings and their kind of fault. The five kinds are equally likely, and so are a ride's steps.
-- Without `--only`, those seeds are in a row. With it, if fewer than N of the ride's seeds are left up
-  to 2^56, `inject` exits with 2, and tries none.
+- Without `--only`, those seeds are in a row. With it, the table of rides has just the named one,
+  and if fewer than N of its seeds are left up to 2^56, `inject` exits with 2, and tries none.
 - A bound is compared with 100% before it's rounded, so one just below can print as `100.0%`.
 - The average ride's steps are averaged over the trials, and not by running time.
 - A mistake in `run --only` names the first seed from `--seed` on that takes the ride, or the last
@@ -36,7 +36,6 @@ None.
 - `--only` without `--rides` is refused like any wrong option, before the controller is read.
 - A seed only names the same trial for the same controller, the same log if there is one, and the
   same version of the compiler.
-- Faults don't reach the program's code or constants, the sensors, the latches or the checker.
 - An operand that an instruction doesn't use is 0. So a swap makes `move` read 0, and neither a swap
   nor a wrong operand affects `jump` or `commit`.
 - A wrong flow fails the check of all of that cycle's outputs. If a few more decisions come first,
