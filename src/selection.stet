@@ -29,6 +29,9 @@ pub spec fn Selection.is_for(self, only: Text?) -> Bool {
 }
 
 pub fn Selection.log(self) -> read Log? {
+  // The claims about a trial's ride use this too, so it mustn't lose a log.
+  claim (result is none) == (self is :drawn)
+
   match self {
     :drawn => none
     :whole_log(log) | :one_ride(log, _) => log
